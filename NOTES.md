@@ -1,0 +1,42 @@
+# Notes
+
+## Open questions about the spec
+- **Who is the moderator?** An exchange has to wait on exactly one person, so each dispute names one: a third member, whom the opener proposes and the opponent sees before taking a side.
+- **What may a moderator rule?** That the latest summary is fair, which accepts it, or that it isn't. In that case it's written again and goes straight back to the moderator. The choice never returns to the speaker, even if they've changed their mind.
+- **How does a dispute end?** The brief doesn't say. See "Ending" below.
+- **Who is the group?** Everyone with an account on this server. Anyone who confirms an email address can join, and can then read every dispute. A closed group should turn that off in share/joining.stet.
+
+## Rules that must always hold
+An *exchange* is one point and the attempts to summarize it. Its *speaker* made the point, and its *listener* is the other side.
+
+1. Only the person who made a point can accept or return its summary, until the third return. From then on only the moderator can.
+2. Every exchange waits on exactly one person, and nobody else can add to it. It stops waiting when its summary is accepted or its dispute ends.
+3. No rebuttal is posted before the summary that it depends on is accepted. The listener posts it, so the roles swap.
+4. Only the listener writes a summary, and nobody accepts their own.
+5. The two sides and the moderator are three different people.
+6. Nobody's words are put in someone else's name, and nothing that has been posted is changed or removed.
+7. A dispute that has ended stays as it ended.
+8. Neither side can replace the moderator, even if they're staff.
+9. Nobody else can read or change your notes, not even an admin.
+
+| Who | May see | May do |
+|-|-|-|
+| A visitor | Nothing of the group | Join or sign in |
+| A member | Every dispute in full, everyone's name and record, and their own notes | Start a dispute, keep notes, and mark an accepted summary as helpful in a dispute that they have no part in |
+| A side | The same | Take their turn, or withdraw |
+| A dispute's moderator | The same | Rule after the third return, hand over to someone else, or close the dispute |
+| Staff | Email addresses too | Invite and disable members. Replace the moderator of, or close, a dispute in which they have no side |
+| An admin | The same as staff | The same, and give out roles |
+
+## Other rules
+- **Starting.** The opener names the question, their position, an opponent and a moderator. The opponent states a position or declines, and then the opener makes the first point.
+- Someone who is disabled, or hasn't accepted their invitation to the group, can't be named as an opponent or a moderator.
+- A member can have five unanswered invitations out at once, since each one sends mail.
+- **Turns.** A return needs a correction, and a ruling needs a reason. Returns are counted afresh for each point. A listener may send the same summary again.
+- A move made from a screen that's out of date is refused, so nobody accepts a summary that they haven't seen.
+- No turn has a deadline.
+- **Ending.** In place of a rebuttal, a side can say that they're persuaded or that they still differ. Either side can withdraw at any time. No ending carries a message, since that would be an answer which nobody has to summarize.
+- **Handing over.** Each change of moderator is shown in the dispute, with who made it.
+- **Mail.** Someone whose turn has waited for ten minutes gets one email about it, unless they've turned that off.
+- **Names.** No two members have the same name, whatever its capitals.
+- **Lengths,** in characters: a name 100, a question or a position 160, a point 3,000, a summary 1,500, a correction or a reason 1,000, and notes 3,000.
