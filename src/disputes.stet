@@ -1,0 +1,35 @@
+// Starting a dispute.
+import calls
+import server/backend { Tx, User }
+import ../share/words { Position, Question }
+import ./access
+import ./dispute { Dispute }
+import ./state { State }
+
+pub data Proposal { question: Question, position: Position, opponent_id: Text, moderator_id: Text }
+
+// Returns the new dispute's id.
+export mutation start(user: User, edit db: State, edit tx: Tx, proposal: Proposal) -> Text {
+  Proposal { question, position, opponent_id, moderator_id } = proposal
+  access.check_available(tx, opponent_id, "opponent_id")
+  access.check_available(tx, moderator_id, "moderator_id")
+  if opponent_id == user.id {
+    fail calls.invalid("Choose someone else for the other side.", field: "opponent_id")
+  }
+
+  if moderator_id == user.id or moderator_id == opponent_id {
+    fail calls.invalid("The moderator can't be one of the two sides.", field: "moderator_id")
+  }
+
+  id = tx.new_id()
+  db.disputes.insert(id, Dispute {
+    question,
+    opener_id: user.id,
+    opener_position: position,
+    opponent_id,
+    moderator_id,
+    started_at: tx.now,
+  })
+
+  id
+}
