@@ -2,6 +2,9 @@
 import unicode
 
 pub const max_headline = 160
+pub const max_point = 3_000
+pub const max_summary = 1_500
+pub const max_remark = 1_000
 
 fn fits(text: Str, limit: Int) -> Bool {
   not unicode.trim(text).is_empty() and text.char_count() <= limit
@@ -11,3 +14,11 @@ pub type Question = Text where fits(it, max_headline), "Ask a question of up to 
 
 pub type Position = Text
   where fits(it, max_headline), "State your position in up to 160 characters."
+
+pub type Point = Text where fits(it, max_point), "Make your point in up to 3,000 characters."
+pub type Summary = Text where fits(it, max_summary), "Write a summary of up to 1,500 characters."
+
+pub type Correction = Text
+  where fits(it, max_remark), "Say what the summary missed, in up to 1,000 characters."
+
+pub type Reason = Text where fits(it, max_remark), "Give your reason in up to 1,000 characters."
