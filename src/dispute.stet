@@ -1,11 +1,53 @@
-// A dispute: a question, its two sides and its moderator.
+// A dispute: a question, its two sides and its moderator. This also says whose turn it is.
 import ../share/words { Position, Question }
+import ./exchange { Exchange }
 
 pub data Dispute {
   question: Question,
   opener_id: Text,
   opener_position: Position,
   opponent_id: Text,
+  opponent_position: Position? = none,  // none until they take the other side
   moderator_id: Text,
+  handovers: List<Handover> = [],
+  ending: Ending? = none,
   started_at: Moment,
+  changed_at: Moment,
+  revision: Int = 1,  // This goes up with each move, so that an outdated screen can be recognized.
 } where opener_id != opponent_id, moderator_id != opener_id, moderator_id != opponent_id
+
+// A change of moderator.
+pub data Handover { author_id: Text, from_id: Text, to_id: Text, at: Moment }
+
+pub type Outcome = declined | persuaded | still_differ | withdrawn | closed
+pub data Ending { outcome: Outcome, author_id: Text }
+
+pub type Task = take_side | open | summarize | check | rule | rebut
+pub data Turn { person_id: Text, task: Task }
+
+pub fn Dispute.has_side(self, person_id: Str) -> Bool {
+  person_id == @opener_id or person_id == @opponent_id
+}
+
+pub fn Dispute.listener_id(self, exchange: Exchange) -> Text {
+  // The rules and the turns both call this, so only this claim would notice a mistake in it.
+  claim (result == @opener_id or result == @opponent_id) and result != exchange.speaker_id
+
+  if exchange.speaker_id == @opener_id { @opponent_id } else { @opener_id }
+}
+
+// The one person whom the dispute waits on, given its latest exchange.
+pub fn Dispute.turn(self, latest: Exchange?) -> Turn? {
+  claim (result is none) == (@ending is not none)
+
+  if @ending is not none { return none }
+  if @opponent_position is none { return Turn { person_id: @opponent_id, task: :take_side } }
+
+  exchange = latest else return Turn { person_id: @opener_id, task: :open }
+  match exchange.stage() {
+    :awaiting_summary => Turn { person_id: @listener_id(exchange), task: :summarize }
+    :awaiting_speaker => Turn { person_id: exchange.speaker_id, task: :check }
+    :awaiting_moderator => Turn { person_id: @moderator_id, task: :rule }
+    :accepted => Turn { person_id: @listener_id(exchange), task: :rebut }
+  }
+}

@@ -29,6 +29,7 @@ export mutation start(user: User, edit db: State, edit tx: Tx, proposal: Proposa
     opponent_id,
     moderator_id,
     started_at: tx.now,
+    changed_at: tx.now,
   })
 
   id

@@ -1,5 +1,6 @@
 // These tests break each rule in `State.rules` on purpose. The mutations never do, so nothing else
 // would notice if a rule were weakened or removed. The same works for a rule that you add.
+import ./dispute { bees }
 
 // Returns whether the rules let `user_id` make this edit to an empty State.
 fn is_allowed(user_id: Str, role: Int = 0, make_edit: fn(edit State)) -> Bool {
@@ -17,15 +18,6 @@ test "only staff can set someone else's name" {
 }
 
 test "nobody starts a dispute in someone else's name" {
-  anns = Dispute {
-    question: "Bees?",
-    opener_id: "ann",
-    opener_position: "Yes",
-    opponent_id: "bo",
-    moderator_id: "mo",
-    started_at: Moment.epoch(),
-  }
-
-  expect is_allowed("ann", current => current.disputes.put("bees", anns))
-  expect not is_allowed("bo", current => current.disputes.put("bees", anns))
+  expect is_allowed("ann", current => current.disputes.put("bees", bees()))
+  expect not is_allowed("bo", current => current.disputes.put("bees", bees()))
 }
