@@ -4,6 +4,8 @@ import server/members
 import server/saved_state
 import server/store
 import ./dispute { Dispute }
+import ./exchange { Exchange }
+import ./exchange_rules
 import ./roles { Role }
 
 // A form shows the message that follows each `where`.
@@ -14,6 +16,9 @@ pub type State {
   // By user id. Show these to others, and not email addresses.
   pub names: store.Table<Text, UserName> = store.Table(),
   pub disputes: store.Table<Text, Dispute> = store.Table(),  // by id
+
+  // By dispute id, and then by number, which counts from 1.
+  pub exchanges: store.Table<(Text, Int), Exchange> = store.Table(),
 }
 
 pub State is store.Tables
@@ -37,10 +42,10 @@ pub State is saved_state.Stored {
   staff_role = Role.staff.rank()  // The lowest rank for an export that takes `Staff`.
 
   // This runs after every change, whichever mutation, job or sign-up made it. If a rule is broken,
-  // nothing is saved. To add a rule, copy one of these, and test it in state.tests.
+  // nothing is saved. `proved require` has `stet prove` show that no change can break one.
   fn rules(before: State, after: State, edit tx: saved_state.Tx) {
     // A new table won't compile until it's listed here. Give it a rule, or write `name: _`.
-    State { names, disputes } = after
+    State { names, disputes, exchanges: _ } = after
 
     only_own_name = names.all_changes(before.names, (member_id, _, _) => member_id == tx.user_id)
     tx.guard_rule(
@@ -51,5 +56,39 @@ pub State is saved_state.Stored {
     is_opener = disputes.all_new_values(before.disputes, it => it.opener_id, id => id == tx.user_id)
     kept_opener = tx.keeps_rule("nobody starts a dispute in someone else's name", is_opener)
     proved require kept_opener
+
+    keep_exchange_rules(before, after, edit tx)
   }
+}
+
+inline fn keep_exchange_rules(before: State, after: State, edit tx: saved_state.Tx) {
+  kept_decider = tx.keeps_rule(
+    "only the speaker decides on a summary until the third return, and then only the moderator",
+    exchange_rules.right_person_decides(before, after, tx.user_id),
+  )
+  proved require kept_decider
+
+  kept_listener = tx.keeps_rule(
+    "only the listener writes a summary, and they never decide on it",
+    exchange_rules.listener_only_summarizes(before, after, tx.user_id),
+  )
+  proved require kept_listener
+
+  kept_turns = tx.keeps_rule(
+    "only the person whom an exchange waits on can add to it",
+    exchange_rules.moves_in_turn(before, after, tx.user_id),
+  )
+  proved require kept_turns
+
+  kept_rebuttals = tx.keeps_rule(
+    "a rebuttal comes from the listener, after their summary is accepted",
+    exchange_rules.rebuttals_follow_acceptance(before, after, tx.user_id),
+  )
+  proved require kept_rebuttals
+
+  kept_words = tx.keeps_rule(
+    "what's posted is in its author's name, and is never changed or removed",
+    exchange_rules.words_are_kept(before, after, tx.user_id),
+  )
+  proved require kept_words
 }

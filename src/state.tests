@@ -2,13 +2,17 @@
 // would notice if a rule were weakened or removed. The same works for a rule that you add.
 import ./dispute { bees }
 
+pub fn passes_rules(before: State, after: State, user_id: Str, role: Int = 0) -> Bool {
+  var tx = saved_state.fake_tx(user_id, Moment.epoch(), role)
+  saved_state.run_rules(before, after, edit tx)
+  tx.broken_rule is none
+}
+
 // Returns whether the rules let `user_id` make this edit to an empty State.
 fn is_allowed(user_id: Str, role: Int = 0, make_edit: fn(edit State)) -> Bool {
-  before = State {}
-  var after = copy before, tx = saved_state.fake_tx(user_id, Moment.epoch(), role)
+  var after = State {}
   make_edit(edit after)
-  saved_state.run_rules(before, after, edit tx)
-  tx.broken_rule is none  // It's an Error, whose text() is the rule's message, or else its name.
+  passes_rules(State {}, after, user_id, role)
 }
 
 test "only staff can set someone else's name" {

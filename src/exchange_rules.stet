@@ -1,0 +1,67 @@
+// How an exchange may change. `State.rules` asks these about every change, whichever code made it.
+// Apart from `moves_in_turn`, they don't use the code that works out stages and turns, so that a
+// mistake there can't get past them.
+import ./exchange { Act, Exchange }
+import ./state { State }
+
+pub fn right_person_decides(before: State, after: State, user_id: Str) -> Bool {
+  after.exchanges.all_changes(before.exchanges, (key, was, now) => {
+    exchange = was else return true
+    dispute = before.disputes.get(key.0) else return false
+    returns = exchange.steps.count(step => step.act is :returned(_))
+    match last_act(now) {
+      some(:accepted | :returned(_)) => returns < 3 and user_id == exchange.speaker_id
+      some(:ruled_fair(_) | :ruled_unfair(_)) => returns >= 3 and user_id == dispute.moderator_id
+      some(:summarized(_)) | none => true
+    }
+  })
+}
+
+pub fn listener_only_summarizes(before: State, after: State, user_id: Str) -> Bool {
+  after.exchanges.all_changes(before.exchanges, (key, was, now) => {
+    exchange = was else return true
+    dispute = before.disputes.get(key.0) else return false
+    (last_act(now) is some(:summarized(_))) == (user_id == dispute.listener_id(exchange))
+  })
+}
+
+pub fn moves_in_turn(before: State, after: State, user_id: Str) -> Bool {
+  after.exchanges.all_changes(before.exchanges, (key, was, _) => {
+    exchange = was else return true
+    dispute = before.disputes.get(key.0) else return false
+    not is_accepted(exchange) and dispute.turn(exchange)?.person_id == user_id
+  })
+}
+
+// Every point but a dispute's first is a rebuttal. This reads `before`, so one change can't both
+// accept a summary and post the rebuttal.
+pub fn rebuttals_follow_acceptance(before: State, after: State, user_id: Str) -> Bool {
+  after.exchanges.all_changes(before.exchanges, (key, was, _) => {
+    if was is not none { return true }
+    (dispute_id, number) = key
+    dispute = before.disputes.get(dispute_id) else return false
+    if dispute.opponent_position is none or dispute.ending is not none { return false }
+    if number <= 1 { return number == 1 and user_id == dispute.opener_id }
+
+    previous = before.exchanges.get((dispute_id, number - 1)) else return false
+    is_accepted(previous) and user_id == dispute.listener_id(previous)
+  })
+}
+
+// A change either posts the user's own point, or adds one step of theirs.
+pub fn words_are_kept(before: State, after: State, user_id: Str) -> Bool {
+  after.exchanges.all_changes(before.exchanges, (_, was, now) => {
+    exchange = now else return false
+    earlier = was else return exchange.speaker_id == user_id and exchange.steps.is_empty()
+    step = exchange.steps.last() else return false
+    var expected = copy earlier
+    expected.steps.push(step)
+    step.author_id == user_id and exchange == expected
+  })
+}
+
+fn last_act(exchange: Exchange?) -> Act? { (try exchange).steps.last()?.act }
+
+fn is_accepted(exchange: Exchange) -> Bool {
+  last_act(exchange) is some(:accepted | :ruled_fair(_))
+}

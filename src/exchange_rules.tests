@@ -1,0 +1,93 @@
+// These tests break each rule on purpose. The mutations never do, so nothing else would notice if
+// one were weakened.
+import ./dispute { Dispute, Ending, bees }
+import ./exchange { anns_exchange, returns }
+import ./state { passes_rules }
+
+const everyone: List<Text> = ["ann", "bo", "mo", "reader", ""]
+
+fn state_with(exchanges: [Exchange], dispute: Dispute = bees()) -> State {
+  var made = State {}
+  made.disputes.insert("bees", dispute)
+  for i, exchange in exchanges { made.exchanges.insert(("bees", i + 1), exchange) }
+  made
+}
+
+fn after_acts(acts: [Act]) -> State { state_with([anns_exchange(acts)]) }
+
+fn who_may(rule: fn(State, State, Str) -> Bool, before: State, after: State) -> List<Text> {
+  everyone.filter(user_id => rule(before, after, user_id))
+}
+
+fn who_may_add(rule: fn(State, State, Str) -> Bool, acts: List<Act>, act: Act) -> List<Text> {
+  who_may(rule, after_acts(acts), after_acts(acts + [act]))
+}
+
+test "only the speaker decides before the third return" {
+  acts = returns(each(0..3), then: [:summarized("So")])
+  expect who_may_add(right_person_decides, acts, each(:accepted, :returned("No."))) == ["ann"]
+  expect who_may_add(right_person_decides, acts, :ruled_fair("Yes.")).is_empty()
+}
+
+test "only the moderator decides after the third return" {
+  acts = each(returns(3), returns(3, then: [:ruled_unfair("No."), :summarized("So")]))
+  ruling: Act = each(:ruled_fair("Yes."), :ruled_unfair("No."))
+  expect who_may_add(right_person_decides, acts, ruling) == ["mo"]
+  expect who_may_add(right_person_decides, acts, :accepted).is_empty()
+}
+
+test "only the listener summarizes, and they can't accept" {
+  expect who_may_add(listener_only_summarizes, [], :summarized("So")) == ["bo"]
+  expect not who_may_add(listener_only_summarizes, [:summarized("So")], :accepted).has("bo")
+}
+
+test "one person can add to an exchange, until it's accepted or the dispute ends" {
+  expect who_may_add(moves_in_turn, [:summarized("So")], :summarized("Again")) == ["ann"]
+  expect who_may_add(moves_in_turn, [:summarized("So"), :accepted], :returned("No.")).is_empty()
+
+  ended = Dispute { ..bees(), ending: Ending { outcome: :withdrawn, author_id: "ann" } }
+  before = state_with([anns_exchange([])], ended)
+  after = state_with([anns_exchange([:summarized("So")])], ended)
+  expect who_may(moves_in_turn, before, after).is_empty()
+}
+
+fn who_may_rebut(acts: [Act]) -> List<Text> {
+  after = state_with([anns_exchange(acts), Exchange { ..anns_exchange([]), speaker_id: "bo" }])
+  who_may(rebuttals_follow_acceptance, after_acts(acts), after)
+}
+
+test "a rebuttal takes an accepted summary, and comes from the listener" {
+  expect who_may_rebut(returns(each(0..=3))).is_empty()
+  expect who_may_rebut([:summarized("So")]).is_empty()
+  expect who_may_rebut(returns(3, then: [:ruled_unfair("No.")])).is_empty()
+  expect who_may_rebut([:summarized("So"), :accepted]) == ["bo"]
+  expect who_may_rebut(returns(3, then: [:ruled_fair("Yes.")])) == ["bo"]
+}
+
+test "the first point is the opener's, once the other side is taken" {
+  expect who_may(rebuttals_follow_acceptance, state_with([]), after_acts([])) == ["ann"]
+
+  invitation = state_with([], Dispute { ..bees(), opponent_position: none })
+  expect who_may(rebuttals_follow_acceptance, invitation, after_acts([])).is_empty()
+}
+
+test "words can't be forged, changed or removed" {
+  expect who_may(words_are_kept, state_with([]), after_acts([])) == ["ann"]
+  expect who_may_add(words_are_kept, [], :summarized("So")) == ["bo"]
+
+  accepted = anns_exchange([:summarized("So"), :accepted])
+  expect who_may(words_are_kept, state_with([]), state_with([accepted])).is_empty()
+
+  tampered = each(
+    state_with([]),
+    after_acts([]),
+    after_acts([:summarized("Something else"), :accepted]),
+    state_with([Exchange { ..accepted, point: "Something else" }]),
+  )
+  expect who_may(words_are_kept, after_acts([:summarized("So")]), tampered).is_empty()
+}
+
+test "the store applies these rules" {
+  (before, after) = (after_acts([:summarized("So")]), after_acts([:summarized("So"), :accepted]))
+  expect everyone.filter(user_id => passes_rules(before, after, user_id)) == ["ann"]
+}
