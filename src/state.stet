@@ -4,6 +4,7 @@ import server/members
 import server/saved_state
 import server/store
 import ./dispute { Dispute }
+import ./dispute_rules
 import ./exchange { Exchange }
 import ./exchange_rules
 import ./roles { Role }
@@ -45,7 +46,7 @@ pub State is saved_state.Stored {
   // nothing is saved. `proved require` has `stet prove` show that no change can break one.
   fn rules(before: State, after: State, edit tx: saved_state.Tx) {
     // A new table won't compile until it's listed here. Give it a rule, or write `name: _`.
-    State { names, disputes, exchanges: _ } = after
+    State { names, disputes: _, exchanges: _ } = after
 
     only_own_name = names.all_changes(before.names, (member_id, _, _) => member_id == tx.user_id)
     tx.guard_rule(
@@ -53,12 +54,29 @@ pub State is saved_state.Stored {
       only_own_name or tx.role >= Role.staff.rank(),
     )
 
-    is_opener = disputes.all_new_values(before.disputes, it => it.opener_id, id => id == tx.user_id)
-    kept_opener = tx.keeps_rule("nobody starts a dispute in someone else's name", is_opener)
-    proved require kept_opener
-
+    keep_dispute_rules(before, after, edit tx)
     keep_exchange_rules(before, after, edit tx)
   }
+}
+
+inline fn keep_dispute_rules(before: State, after: State, edit tx: saved_state.Tx) {
+  kept_sides = tx.keeps_rule(
+    "each side states their own position, and a dispute is never reworded or removed",
+    dispute_rules.sides_speak_for_themselves(before, after, tx.user_id),
+  )
+  proved require kept_sides
+
+  kept_endings = tx.keeps_rule(
+    "a dispute that has ended stays as it ended",
+    dispute_rules.endings_are_final(before, after),
+  )
+  proved require kept_endings
+
+  kept_moderator = tx.keeps_rule(
+    "only the moderator, or staff who have no side, can replace the moderator",
+    dispute_rules.sides_keep_their_moderator(before, after, tx.user_id, tx.role),
+  )
+  proved require kept_moderator
 }
 
 inline fn keep_exchange_rules(before: State, after: State, edit tx: saved_state.Tx) {

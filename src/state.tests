@@ -1,6 +1,5 @@
 // These tests break each rule in `State.rules` on purpose. The mutations never do, so nothing else
 // would notice if a rule were weakened or removed. The same works for a rule that you add.
-import ./dispute { bees }
 
 pub fn passes_rules(before: State, after: State, user_id: Str, role: Int = 0) -> Bool {
   var tx = saved_state.fake_tx(user_id, Moment.epoch(), role)
@@ -19,9 +18,4 @@ test "only staff can set someone else's name" {
   expect is_allowed("ann", current => current.names.put("ann", "Ann"))
   expect not is_allowed("bo", current => current.names.put("ann", "Ann"))
   expect is_allowed("bo", Role.staff.rank(), current => current.names.put("ann", "Ann"))
-}
-
-test "nobody starts a dispute in someone else's name" {
-  expect is_allowed("ann", current => current.disputes.put("bees", bees()))
-  expect not is_allowed("bo", current => current.disputes.put("bees", bees()))
 }
