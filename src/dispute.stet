@@ -1,4 +1,5 @@
 // A dispute: a question, its two sides and its moderator. This also says whose turn it is.
+import ../share/turns { Task }
 import ../share/words { Position, Question }
 import ./exchange { Exchange }
 
@@ -22,7 +23,6 @@ pub data Handover { author_id: Text, from_id: Text, to_id: Text, at: Moment }
 pub type Outcome = declined | persuaded | still_differ | withdrawn | closed
 pub data Ending { outcome: Outcome, author_id: Text }
 
-pub type Task = take_side | open | summarize | check | rule | rebut
 pub data Turn { person_id: Text, task: Task }
 
 pub fn Dispute.has_side(self, person_id: Str) -> Bool {

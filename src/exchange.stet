@@ -1,6 +1,6 @@
 // An exchange: one point, and the attempts to summarize it. Its stage is worked out from its steps
 // and is never saved, so the two can't disagree.
-import ../share/returns { max_returns }
+import ../share/turns { max_returns }
 import ../share/words { Correction, Point, Reason, Summary }
 
 pub type Act =

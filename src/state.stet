@@ -3,7 +3,7 @@
 import server/members
 import server/saved_state
 import server/store
-import ./dispute { Dispute }
+import ./dispute { Dispute, Turn }
 import ./dispute_rules
 import ./exchange { Exchange }
 import ./exchange_rules
@@ -23,6 +23,14 @@ pub type State {
 }
 
 pub State is store.Tables
+
+pub fn State.latest_exchange(self, dispute_id: Str) -> Exchange? {
+  @exchanges.get((dispute_id, @exchanges.count_under(dispute_id)))
+}
+
+pub fn State.turn_in(self, dispute_id: Str) -> Turn? {
+  (try @disputes.get(dispute_id)).turn(@latest_exchange(dispute_id))
+}
 
 pub const database = saved_state.Database<State>.new()
 
@@ -54,59 +62,52 @@ pub State is saved_state.Stored {
       only_own_name or tx.role >= Role.staff.rank(),
     )
 
-    keep_dispute_rules(before, after, edit tx)
-    keep_exchange_rules(before, after, edit tx)
+    kept_sides = tx.keeps_rule(
+      "each side states their own position, and a dispute is never reworded or removed",
+      dispute_rules.sides_speak_for_themselves(before, after, tx.user_id),
+    )
+    proved require kept_sides
+
+    kept_endings = tx.keeps_rule(
+      "a dispute that has ended stays as it ended",
+      dispute_rules.endings_are_final(before, after),
+    )
+    proved require kept_endings
+
+    kept_moderator = tx.keeps_rule(
+      "only the moderator, or staff who have no side, can replace the moderator",
+      dispute_rules.sides_keep_their_moderator(before, after, tx.user_id, tx.role),
+    )
+    proved require kept_moderator
+
+    kept_decider = tx.keeps_rule(
+      "only the speaker decides on a summary until the third return, and then only the moderator",
+      exchange_rules.right_person_decides(before, after, tx.user_id),
+    )
+    proved require kept_decider
+
+    kept_listener = tx.keeps_rule(
+      "only the listener writes a summary, and they never decide on it",
+      exchange_rules.listener_only_summarizes(before, after, tx.user_id),
+    )
+    proved require kept_listener
+
+    kept_turns = tx.keeps_rule(
+      "only the person whom an exchange waits on can add to it",
+      exchange_rules.moves_in_turn(before, after, tx.user_id),
+    )
+    proved require kept_turns
+
+    kept_rebuttals = tx.keeps_rule(
+      "a rebuttal comes from the listener, after their summary is accepted",
+      exchange_rules.rebuttals_follow_acceptance(before, after, tx.user_id),
+    )
+    proved require kept_rebuttals
+
+    kept_words = tx.keeps_rule(
+      "what's posted is in its author's name, and is never changed or removed",
+      exchange_rules.words_are_kept(before, after, tx.user_id),
+    )
+    proved require kept_words
   }
-}
-
-inline fn keep_dispute_rules(before: State, after: State, edit tx: saved_state.Tx) {
-  kept_sides = tx.keeps_rule(
-    "each side states their own position, and a dispute is never reworded or removed",
-    dispute_rules.sides_speak_for_themselves(before, after, tx.user_id),
-  )
-  proved require kept_sides
-
-  kept_endings = tx.keeps_rule(
-    "a dispute that has ended stays as it ended",
-    dispute_rules.endings_are_final(before, after),
-  )
-  proved require kept_endings
-
-  kept_moderator = tx.keeps_rule(
-    "only the moderator, or staff who have no side, can replace the moderator",
-    dispute_rules.sides_keep_their_moderator(before, after, tx.user_id, tx.role),
-  )
-  proved require kept_moderator
-}
-
-inline fn keep_exchange_rules(before: State, after: State, edit tx: saved_state.Tx) {
-  kept_decider = tx.keeps_rule(
-    "only the speaker decides on a summary until the third return, and then only the moderator",
-    exchange_rules.right_person_decides(before, after, tx.user_id),
-  )
-  proved require kept_decider
-
-  kept_listener = tx.keeps_rule(
-    "only the listener writes a summary, and they never decide on it",
-    exchange_rules.listener_only_summarizes(before, after, tx.user_id),
-  )
-  proved require kept_listener
-
-  kept_turns = tx.keeps_rule(
-    "only the person whom an exchange waits on can add to it",
-    exchange_rules.moves_in_turn(before, after, tx.user_id),
-  )
-  proved require kept_turns
-
-  kept_rebuttals = tx.keeps_rule(
-    "a rebuttal comes from the listener, after their summary is accepted",
-    exchange_rules.rebuttals_follow_acceptance(before, after, tx.user_id),
-  )
-  proved require kept_rebuttals
-
-  kept_words = tx.keeps_rule(
-    "what's posted is in its author's name, and is never changed or removed",
-    exchange_rules.words_are_kept(before, after, tx.user_id),
-  )
-  proved require kept_words
 }

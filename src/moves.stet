@@ -1,0 +1,122 @@
+// The moves that someone can make when it's their turn.
+import calls { Seen }
+import server/backend { Tx, User }
+import ../share/turns { Task }
+import ../share/words { Correction, Point, Position, Reason, Summary }
+import ./access
+import ./dispute { Dispute }
+import ./exchange { Act, Exchange, Step }
+import ./state { State }
+
+// How far a dispute had got when the person saw it. Every move brings this back, so that nobody
+// accepts one summary while looking at another.
+pub data Version { dispute_id: Text, revision: Int }
+
+export mutation take_side(
+  user: User,
+  edit db: State,
+  edit tx: Tx,
+  seen: Seen<Version>,
+  position: Position,
+) {
+  var dispute = begin_move(db, user, seen, :take_side)
+  dispute.opponent_position = position
+  save_dispute(edit db, seen.value.dispute_id, dispute, tx.now)
+}
+
+export mutation open(user: User, edit db: State, edit tx: Tx, seen: Seen<Version>, point: Point) {
+  add_point(edit db, user, seen, :open, point, tx.now)
+}
+
+export mutation summarize(
+  user: User,
+  edit db: State,
+  edit tx: Tx,
+  seen: Seen<Version>,
+  summary: Summary,
+) {
+  add_step(edit db, user, seen, :summarized(summary), tx.now)
+}
+
+export mutation accept(user: User, edit db: State, edit tx: Tx, seen: Seen<Version>) {
+  add_step(edit db, user, seen, :accepted, tx.now)
+}
+
+export mutation send_back(
+  user: User,
+  edit db: State,
+  edit tx: Tx,
+  seen: Seen<Version>,
+  correction: Correction,
+) {
+  add_step(edit db, user, seen, :returned(correction), tx.now)
+}
+
+pub type Ruling = fair | unfair
+
+export mutation rule(
+  user: User,
+  edit db: State,
+  edit tx: Tx,
+  seen: Seen<Version>,
+  ruling: Ruling,
+  reason: Reason,
+) {
+  act: Act = if ruling is :fair { :ruled_fair(reason) } else { :ruled_unfair(reason) }
+  add_step(edit db, user, seen, act, tx.now)
+}
+
+export mutation rebut(user: User, edit db: State, edit tx: Tx, seen: Seen<Version>, point: Point) {
+  add_point(edit db, user, seen, :rebut, point, tx.now)
+}
+
+fn add_point(
+  edit db: State,
+  user: User,
+  seen: Seen<Version>,
+  task: Task,
+  point: Point,
+  now: Moment,
+) {
+  id = seen.value.dispute_id
+  dispute = begin_move(db, user, seen, task)
+  number = db.exchanges.count_under(id) + 1
+  if task is :open and number != 1 { panic("exchanges are numbered from 1, with no gaps") }
+  db.exchanges.insert((id, number), Exchange { speaker_id: user.id, point, made_at: now })
+  save_dispute(edit db, id, dispute, now)
+}
+
+fn add_step(edit db: State, user: User, seen: Seen<Version>, act: Act, now: Moment) {
+  id = seen.value.dispute_id
+  dispute = begin_move(db, user, seen, task_of(act))
+  var exchange = db.latest_exchange(id) else panic("these tasks only come up in an exchange")
+  exchange.steps.push(Step { author_id: user.id, at: now, act })
+  db.exchanges.put((id, db.exchanges.count_under(id)), exchange)
+  save_dispute(edit db, id, dispute, now)
+}
+
+table task_of(act: Act) -> Task {
+  :summarized(_)                     => :summarize
+  :accepted or :returned(_)          => :check
+  :ruled_fair(_) or :ruled_unfair(_) => :rule
+}
+
+// The turn is checked first, since that refusal says more about what has happened.
+pub fn begin_move(db: State, user: User, seen: Seen<Version>, task: Task) -> Dispute {
+  dispute = access.dispute_to_move(db, user, seen.value.dispute_id, task)
+  check_up_to_date(seen, dispute)
+  dispute
+}
+
+pub fn check_up_to_date(seen: Seen<Version>, dispute: Dispute) {
+  seen.check_unchanged(
+    Version { dispute_id: seen.value.dispute_id, revision: dispute.revision },
+    message: "This dispute has moved on since you saw it. Read what's new, and try again.",
+  )
+}
+
+pub fn save_dispute(edit db: State, id: Str, take dispute: Dispute, now: Moment) {
+  dispute.revision += 1
+  dispute.changed_at = now
+  db.disputes.put(id, dispute)
+}
