@@ -5,11 +5,16 @@ import server/backend { Tx, User }
 import ../share/turns { Task }
 import ./account
 import ./dispute { Dispute, Turn }
+import ./exchange { Exchange }
 import ./state { State }
 
 // Every member may read every dispute. A visitor has no User to ask with.
 pub fn dispute(db: State, _user: User, id: Str) -> Dispute {
   db.disputes.get(id) else fail calls.not_found("There's no such dispute.")
+}
+
+pub fn exchanges(db: State, _user: User, dispute_id: Str) -> List<Exchange> {
+  db.exchanges.all().under(dispute_id).values()
 }
 
 // Returns the dispute if it's waiting for this user to do this task.

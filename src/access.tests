@@ -14,6 +14,7 @@ test "each route keeps users apart" with scenarios {
     :shared("/_calls/reset/*"),
     :shared("/_calls/disputes/*"),
     :shared("/_calls/moves/*"),
+    :shared("/_calls/transcript/read"),
   ])
 }
 

@@ -1,7 +1,12 @@
-import server/scenarios
+import calls { ExportCall }
+import tasks
+import server/scenarios { anonymous, kill, start }
+import ./account { signed_in }
 import ./disputes
 import ./main { play }
+import ./overview { Status }
 import ./scenes { Trio, refusal }
+import ./transcript
 
 with scenarios
 
@@ -27,3 +32,144 @@ test "a rebuttal is locked until the speaker accepts the summary, and then the r
 }
 
 fn at(dispute_id: Str, revision: Int) -> Seen<Version> { Seen.of(Version { dispute_id, revision }) }
+
+test "nobody but the speaker can accept, until the third return leaves it to the moderator" {
+  play(() => {
+    (trio, admin) = (Trio(), signed_in("admin"))
+    (early, late) = (trio.begin(), trio.begin())
+    early.return_summaries(2)
+    early.summarize("Try 3")
+    for other in [trio.bo, trio.mo, admin] {
+      expect refusal(other, Server.moves.accept(early.seen())).contains("waiting for ann to check")
+      expect refusal(other, Server.moves.rule(early.seen(), :fair, "Yes.")).contains("for ann")
+    }
+
+    late.return_summaries(3)
+    for other in [trio.ann, trio.bo, admin] {
+      expect refusal(other, Server.moves.accept(late.seen())).contains("waiting for mo to rule")
+      expect refusal(other, Server.moves.rule(late.seen(), :fair, "Yes.")).contains("for mo")
+    }
+  })
+}
+
+test "a screen that shows an earlier summary can't accept a later one" {
+  play(() => {
+    debate = Trio().begin()
+    debate.summarize("You want a bigger harvest.")
+    outdated = debate.seen()
+    debate.ann.send(Server.moves.send_back(outdated, "Nearly."))
+    debate.summarize("You don't care who gets stung.")
+    expect refusal(debate.ann, Server.moves.accept(outdated)).contains("has moved on")
+    expect debate.transcript().exchanges[0].acceptance is none
+  })
+}
+
+test "of an acceptance and two returns that are sent at once, exactly one counts" {
+  play(() => {
+    debate = Trio().begin()
+    debate.summarize("You like bees.")
+    seen = debate.seen()
+    verdicts = [
+      Server.moves.accept(seen),
+      Server.moves.send_back(seen, "No."),
+      Server.moves.send_back(seen, "Not quite."),
+    ]
+    replies = simulate(only: [], () => tasks.map_index(3, i => debate.ann.post_call(verdicts[i])))
+    expect replies.count(reply => reply.status() == 200) == 1
+    expect debate.transcript().exchanges[0].steps.size == 2
+  })
+}
+
+test "a return counts once, even if it's sent again after a crash or a disk failure" {
+  play(() => {
+    debate = Trio().begin()
+    debate.summarize("You like bees.")
+    same_call = debate.ann.with_header("idempotency-key", "first-return")
+    send_back = Server.moves.send_back(debate.seen(), "No.")
+    _ = simulate(() => same_call.post_call(send_back))
+    same_call.send(send_back)
+    kill()
+    start([])
+    expect debate.transcript().exchanges[0].return_count == 1
+  })
+}
+
+test "a visitor can't read a dispute or move in it" {
+  play(() => {
+    debate = Trio().begin()
+    expect anonymous().send(Server.transcript.read(debate.id)) fails e and e.kind is :signed_out
+    expect anonymous().send(Server.moves.summarize(debate.seen(), "So")) fails e
+      and e.kind is :signed_out
+    expect refusal(debate.bo, Server.moves.accept(at("unknown", 1))) == "There's no such dispute."
+  })
+}
+
+// ## Against a plain model
+
+// The brief's rules, kept as counters and not as a history.
+data Model {
+  speaker: Text = "ann",
+  listener: Text = "bo",
+  returns: Int = 0,
+  task: Task = :summarize,
+}
+
+fn Model.awaited(self) -> Text {
+  match @task {
+    :check => @speaker
+    :rule => "mo"
+    else => @listener
+  }
+}
+
+fn Model.advance(edit self, is_fair: Bool) {
+  match @task {
+    :summarize => @task = if @returns == 3 { :rule } else { :check }
+    :check | :rule if is_fair => @task = :rebut
+    :check => {
+      @returns += 1
+      @task = if @returns == 3 { :rule } else { :summarize }
+    }
+    :rule => @task = :summarize
+    else => self = Model { speaker: @listener, listener: @speaker }
+  }
+}
+
+fn move_for(task: Task, seen: Seen<Version>, is_fair: Bool) -> ExportCall<()> {
+  match task {
+    :take_side => Server.moves.take_side(seen, "No")
+    :open => Server.moves.open(seen, "A point")
+    :summarize => Server.moves.summarize(seen, "A summary")
+    :check if is_fair => Server.moves.accept(seen)
+    :check => Server.moves.send_back(seen, "A correction")
+    :rule => Server.moves.rule(seen, if is_fair { :fair } else { :unfair }, "A reason")
+    :rebut => Server.moves.rebut(seen, "A rebuttal")
+  }
+}
+
+// Each letter is a verdict: y finds the summary fair, and n doesn't.
+test "at each step, everyone tries every move, and only the model's is allowed" {
+  set_time_limit(2m)
+  verdicts = each("ynynny", "nnnynny", "ynnnnnyy")
+  play(() => {
+    (debate, admin) = (Trio().begin(), signed_in("admin"))
+    people = [("ann", debate.ann), ("bo", debate.bo), ("mo", debate.mo), ("admin", admin)]
+    var model = Model {}, given = 0
+    while given < verdicts.size {
+      (seen, is_fair) = (debate.seen(), verdicts[given] == 'y')
+      expect admin.send(Server.transcript.read(debate.id)).overview.status
+        == Status.waiting(model.awaited(), model.task)
+
+      for (name, client) in people {
+        for task in Task.all.filter(it => name != model.awaited() or it != model.task) {
+          expect client.send(move_for(task, seen, is_fair)) fails e and e.kind is :forbidden
+        }
+      }
+
+      (_, mover) = people.first_where(it => it.0 == model.awaited()) else never
+      mover.send(move_for(model.task, seen, is_fair))
+      if model.task is :check | :rule { given += 1 }
+      model.advance(is_fair)
+    }
+  })
+}

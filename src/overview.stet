@@ -1,0 +1,55 @@
+// A dispute at a glance, as the lists and the top of its own screen show it.
+import server/backend { User }
+import ../share/turns { Task }
+import ./account { name_of }
+import ./dispute { Dispute, Outcome }
+import ./state { State }
+
+pub data Overview {
+  key id: Text,
+  question: Text,
+  opener: Stance,
+  opponent: Stance,
+  moderator: Text,
+  status: Status,
+  accepted_count: Int,
+  changed_at: Moment,
+}
+
+pub data Stance { name: Text, position: Text? }
+
+pub type Status =
+  | my_turn(task: Task)
+  | waiting(name: Text, task: Task)
+  | ended(name: Text, outcome: Outcome)
+
+pub fn overview_of(db: State, user: User, id: Str, dispute: Dispute) -> Overview {
+  Overview {
+    id,
+    question: dispute.question,
+    opener: Stance { name: name_of(db, dispute.opener_id), position: dispute.opener_position },
+    opponent: Stance {
+      name: name_of(db, dispute.opponent_id),
+      position: dispute.opponent_position,
+    },
+    moderator: name_of(db, dispute.moderator_id),
+    status: status_of(db, user, id, dispute),
+    accepted_count: accepted_count(db, id),
+    changed_at: dispute.changed_at,
+  }
+}
+
+fn status_of(db: State, user: User, id: Str, dispute: Dispute) -> Status {
+  if dispute.ending is some(ending) { return :ended(name_of(db, ending.author_id), ending.outcome) }
+
+  turn = db.turn_in(id) else panic("a dispute that hasn't ended waits on someone")
+  if turn.person_id == user.id { return :my_turn(turn.task) }
+  :waiting(name_of(db, turn.person_id), turn.task)
+}
+
+// Only the latest exchange can be without an accepted summary.
+fn accepted_count(db: State, id: Str) -> Int {
+  latest = db.latest_exchange(id) else return 0
+  count = db.exchanges.count_under(id)
+  if latest.stage() is :accepted { count } else { count - 1 }
+}

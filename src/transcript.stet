@@ -1,0 +1,70 @@
+// Everything that has been said in one dispute.
+import server/backend { User }
+import ./access
+import ./account { name_of }
+import ./dispute { Dispute }
+import ./exchange { Act, Exchange }
+import ./moves { Version }
+import ./overview { Overview, overview_of }
+import ./state { State }
+
+pub data Transcript { version: Version, overview: Overview, exchanges: List<ShownExchange> }
+
+pub type Side = opener | opponent
+
+pub data ShownExchange {
+  key number: Int,
+  side: Side,  // the speaker's
+  speaker: Text,
+  listener: Text,
+  point: Text,
+  made_at: Moment,
+  steps: List<ShownStep>,
+  return_count: Int,
+  acceptance: Acceptance?,
+}
+
+pub data ShownStep { author: Text, at: Moment, act: Act }
+pub data Acceptance { summary: Text, accepted_by: Text, is_ruling: Bool }
+
+export query read(user: User, db: State, id: Text) -> Transcript {
+  dispute = access.dispute(db, user, id)
+  var exchanges = List<ShownExchange>()
+  for i, exchange in access.exchanges(db, user, id) {
+    exchanges.push(shown(db, dispute, i + 1, exchange))
+  }
+
+  Transcript {
+    version: Version { dispute_id: id, revision: dispute.revision },
+    overview: overview_of(db, user, id, dispute),
+    exchanges,
+  }
+}
+
+fn shown(db: State, dispute: Dispute, number: Int, exchange: Exchange) -> ShownExchange {
+  ShownExchange {
+    number,
+    side: if exchange.speaker_id == dispute.opener_id { :opener } else { :opponent },
+    speaker: name_of(db, exchange.speaker_id),
+    listener: name_of(db, dispute.listener_id(exchange)),
+    point: exchange.point,
+    made_at: exchange.made_at,
+    steps: exchange.steps.map(step => ShownStep {
+      author: name_of(db, step.author_id),
+      at: step.at,
+      act: step.act,
+    }),
+    return_count: exchange.return_count(),
+    acceptance: acceptance_of(db, exchange),
+  }
+}
+
+fn acceptance_of(db: State, exchange: Exchange) -> Acceptance? {
+  summary = try exchange.accepted_summary()
+  verdict = try exchange.steps.last()
+  Acceptance {
+    summary,
+    accepted_by: name_of(db, verdict.author_id),
+    is_ruling: verdict.act is :ruled_fair(_),
+  }
+}
