@@ -1,10 +1,10 @@
 // The first screen.
-import ../../src/account
-import ./layout { Layout }
+import ./layout { MemberLayout }
+import ./welcome { HowItWorks }
 
-view HomeScreen() at "/" in Layout {
-  live name = await Server.account.my_name()
-
-  <h1><a href="/account">{@name}</a></h1>
-  <button on.click={Server.sign_out("/")}>"Sign out"</button>
+view HomeScreen() at "/" in MemberLayout {
+  <main class="flow">
+    <h1>"Disputes"</h1>
+    <HowItWorks/>
+  </main>
 }

@@ -1,4 +1,8 @@
 // What the screens share.
+import avatar { Avatar }
+import icons { Icon }
+import router
+import ../../src/account
 import ./sign_in { SignInAgain }
 
 // Goes around every screen.
@@ -6,14 +10,41 @@ pub view Layout(children: view()) {
   <title>"Say It Back First"</title>
   if Server.session_ended { <SignInAgain/> }
 
-  // Put any header in here too. An invisible screen keeps its typing and its scroll position.
-  <div class.signed-out={Server.session_ended}>
-    <main class="flow narrow">children()</main>
-  </div>
+  // An invisible screen keeps its typing and its scroll position.
+  <div class.signed-out={Server.session_ended}>children()</div>
 
   // The last title wins, and the screen's may be private.
   if Server.session_ended { <title>"Sign in again"</title> }
 }
+
+// Goes around the screens that need an account.
+pub view MemberLayout(children: view()) in Layout {
+  live name = await Server.account.my_name()
+
+  task live { await Server.follow_changes() }
+
+  <div class="shell">
+    <header>
+      <a class="brand" href="/"><Icon name={icons.messages_square}/>"Say It Back First"</a>
+      <nav>
+        <a href="/" aria-current={if router.segments().is_empty() { "page" }}>
+          <Icon name={icons.list}/>"Disputes"
+        </a>
+      </nav>
+      <div class="row">
+        <a class="me" href="/account" aria-label="Your account">
+          <Avatar name={@name}/>
+          <span class="wide-only">{@name}</span>
+        </a>
+        <button class="ghost small" on.click={Server.sign_out("/")}>"Sign out"</button>
+      </div>
+    </header>
+    children()
+  </div>
+}
+
+// Goes around the forms that someone uses before they've signed in.
+pub view VisitorLayout(children: view()) in Layout { <main class="flow narrow">children()</main> }
 
 // An input and its label. If what's typed is refused, Stet puts the reason after the label, inside
 // the div.
