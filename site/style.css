@@ -12,7 +12,12 @@
 .opponent { --voice: light-dark(#a3481a, #f0a578) }
 .moderator { --voice: light-dark(#6a4a9c, #bfa6ea) }
 .opener, .opponent, .moderator { --voice-tint: color-mix(in srgb, var(--voice) 8%, var(--card)) }
+.voice { color: var(--voice) }
 
+/* What people have written is set like a book, and keeps their line breaks. */
+.words { font: 1.1rem / 1.5 var(--font-heading); white-space: pre-line }
+
+.status { white-space: normal }
 h1 { font-size: clamp(1.6rem, 4vw, 2.2rem) }
 main { overflow-wrap: anywhere }
 main.flow:not(.narrow) { width: 100%; max-width: 72rem; margin-inline: auto }

@@ -1,0 +1,47 @@
+// One dispute, for its sides, its moderator and its readers.
+import avatar { Avatar }
+import ../../src/overview { Overview, Stance }
+import ../../src/transcript { Side }
+import ./exchange_card { ExchangeCard }
+import ./layout { MemberLayout }
+import ./status { StatusLine }
+
+view DisputeScreen(id: Text) at "/disputes/{id}" in MemberLayout {
+  live dispute = await Server.transcript.read(id)
+
+  <title>{@dispute.overview.question}</title>
+  <main class="flow">
+    <Heading overview={@dispute.overview}/>
+    <div class="conversation">
+      for exchange in @dispute.exchanges { <ExchangeCard exchange={exchange}/> }
+    </div>
+  </main>
+}
+
+view Heading(overview: Overview) {
+  <div class="heading">
+    <h1 dir="auto">{overview.question}</h1>
+    <div class="row muted">
+      <span role="status"><StatusLine status={overview.status}/></span>
+      <span class="end">"Moderated by {overview.moderator}"</span>
+    </div>
+    <div class="stances">
+      <StanceCard side={:opener} stance={overview.opener}/>
+      <StanceCard side={:opponent} stance={overview.opponent}/>
+    </div>
+  </div>
+}
+
+view StanceCard(side: Side, stance: Stance) {
+  <div class="stance {side.name}">
+    <Avatar name={stance.name} class="wide-only"/>
+    <div>
+      <strong class="voice">{stance.name}</strong>
+      if stance.position is some(position) {
+        <p class="words" dir="auto">{position}</p>
+      } else {
+        <p class="muted">"Invited to take the other side"</p>
+      }
+    </div>
+  </div>
+}

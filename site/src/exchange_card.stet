@@ -1,0 +1,114 @@
+// One point, with the summaries, corrections and rulings that followed it.
+import icons { Icon }
+import extra/diff_view
+import extra/prose_diff
+import widgets/relative_time { RelativeTime }
+import ../../share/turns { max_returns }
+import ../../src/transcript { Acceptance, ShownExchange, ShownStep, Side }
+
+pub fn opposite(side: Side) -> Side {
+  if side is :opener { :opponent } else { :opener }
+}
+
+pub fn latest_summary(steps: [ShownStep]) -> Text? {
+  for step in reverse steps {
+    if step.act is :summarized(summary) { return summary }
+  }
+
+  none
+}
+
+pub view ExchangeCard(exchange: ShownExchange) {
+  <article class="card exchange" aria-label="Point {exchange.number}">
+    <div class="point {exchange.side.name}">
+      verb = if exchange.number == 1 { "opens" } else { "answers" }
+      <Byline name={exchange.speaker} deed={verb} at={exchange.made_at}/>
+      <p class="words" dir="auto">{exchange.point.trim()}</p>
+    </div>
+    if exchange.acceptance is some(acceptance) {
+      // Once there's an accepted summary, the way there is folded up.
+      if exchange.return_count > 0 {
+        <details>
+          <summary>{exchange.return_count.with_noun("return", "returns")} " along the way"</summary>
+          <Steps exchange={exchange}/>
+        </details>
+      }
+      <div class="accepted {opposite(exchange.side).name}">
+        <p class="byline"><strong class="voice">{exchange.listener}</strong>" says it back"</p>
+        <p class="words" dir="auto">{acceptance.summary.trim()}</p>
+        <Verdict acceptance={acceptance}/>
+      </div>
+    } else if not exchange.steps.is_empty() {
+      <Steps exchange={exchange}/>
+      <ReturnMeter count={exchange.return_count}/>
+    }
+  </article>
+}
+
+pub view Verdict(acceptance: Acceptance) {
+  if acceptance.is_ruling {
+    <p class="verdict moderator voice">
+      <Icon name={icons.scale}/>"Ruled fair by {acceptance.accepted_by}"
+    </p>
+  } else {
+    <p class="verdict success"><Icon name={icons.check}/>"Accepted by {acceptance.accepted_by}"</p>
+  }
+}
+
+view Steps(exchange: ShownExchange) {
+  <ol class="steps">
+    for i, step in exchange.steps key i {
+      match step.act {
+        :summarized(summary) => <li class={opposite(exchange.side).name}>
+          <Remark step={step} deed="says it back" text={summary}/>
+          if latest_summary(exchange.steps[..i]) is some(earlier) {
+            <Changes earlier={earlier} later={summary}/>
+          }
+        </li>
+        :returned(correction) => <li class={exchange.side.name}>
+          <Remark step={step} deed="returns it" text={correction}/>
+        </li>
+        :accepted => <li class={exchange.side.name}>
+          <Byline name={step.author} deed="accepts it" at={step.at}/>
+        </li>
+        :ruled_fair(reason) => <li class="moderator">
+          <Remark step={step} deed="rules it fair" text={reason}/>
+        </li>
+        :ruled_unfair(reason) => <li class="moderator">
+          <Remark step={step} deed="asks for another try" text={reason}/>
+        </li>
+      }
+    }
+  </ol>
+}
+
+view Remark(step: ShownStep, deed: Str, text: Str) {
+  <Byline name={step.author} deed={deed} at={step.at}/>
+  <p class="words" dir="auto">{text.trim()}</p>
+}
+
+view Byline(name: Str, deed: Str, at: Moment) {
+  <p class="byline">
+    <span><strong class="voice">{name}</strong>" {deed}"</span>
+    " · "
+    <RelativeTime at={at} is_past={true}/>
+  </p>
+}
+
+view Changes(earlier: Str, later: Str) {
+  <details class="changes">
+    <summary>"Compare with the last try"</summary>
+    <diff_view.Prose
+      before={prose_diff.from_text(earlier)}
+      after={prose_diff.from_text(later)}
+      whole_text={true}
+    />
+  </details>
+}
+
+view ReturnMeter(count: Int) {
+  <p class="returns moderator">
+    for i in 0..max_returns { <i class.used={i < count}></i> }
+    "{count} of {max_returns} returns used"
+  </p>
+}
