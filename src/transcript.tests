@@ -44,6 +44,29 @@ test "an accepted summary is shown with its point, and the returns are folded aw
   })
 }
 
+test "the summaries leave out points, corrections, and what's returned or undecided" {
+  play(() => {
+    debate = Trio().begin()
+    tab = joined("reader").open_tab("/disputes/{debate.id}")
+    tab.click("Accepted summaries")
+    expect tab.is_visible("No summary has been accepted yet.")
+
+    debate.return_summaries(3)
+    debate.mo.send(Server.moves.rule(debate.seen(), :fair, "Close enough."))
+    debate.bo.send(Server.moves.rebut(debate.seen(), "They sting."))
+    debate.ann.send(Server.moves.summarize(debate.seen(), "You fear for the children."))
+    debate.bo.send(Server.moves.accept(debate.seen()))
+    debate.ann.send(Server.moves.rebut(debate.seen(), "A hedge would help."))
+    debate.summarize("You want a hedge.")
+
+    tab.reload()
+    expect tab.texts(css("[role=tabpanel] .words")) == ["Try 3", "You fear for the children."]
+    expect tab.texts(css(".summaries h2"))
+      == ["ann's point, as bo put it", "bo's point, as ann put it"]
+    expect tab.texts(css(".verdict")) == ["Ruled fair by mo", "Accepted by bo"]
+  })
+}
+
 test "a link to no dispute says so" {
   play(() => {
     expect joined("ann").open_tab("/disputes/x").is_visible("There's no such dispute.")

@@ -1,19 +1,47 @@
 // One dispute, for its sides, its moderator and its readers.
 import avatar { Avatar }
+import widgets/tabs
 import ../../src/overview { Overview, Stance }
 import ../../src/transcript { Side }
 import ./exchange_card { ExchangeCard }
 import ./layout { MemberLayout }
 import ./status { StatusLine }
+import ./summaries { Summaries }
 
-view DisputeScreen(id: Text) at "/disputes/{id}" in MemberLayout {
+table Reading | label: Str {
+  everything  | "Everything said"
+  summaries   | "Accepted summaries"
+}
+
+// The reading is kept in the address, so that a link can lead straight to the summaries.
+view DisputeScreen(
+  id: Text,
+  edit reading: Reading = :everything,
+) at "/disputes/{id}" in MemberLayout {
   live dispute = await Server.transcript.read(id)
 
   <title>{@dispute.overview.question}</title>
   <main class="flow">
     <Heading overview={@dispute.overview}/>
     <div class="conversation">
-      for exchange in @dispute.exchanges { <ExchangeCard exchange={exchange}/> }
+      <tabs.Tabs
+        id="reading"
+        aria-label="What to read"
+        items={Reading.all}
+        selected={@reading}
+        on.select={@reading = value}
+      >
+        view label(choice) { {choice.label} }
+      </tabs.Tabs>
+      <tabs.Panel id="reading" class="conversation">
+        if @reading is :summaries {
+          <Summaries exchanges={@dispute.exchanges}/>
+        } else if @dispute.exchanges.is_empty() {
+          <p class="muted">"No point has been made."</p>
+        } else {
+          for exchange in @dispute.exchanges { <ExchangeCard exchange={exchange}/> }
+        }
+      </tabs.Panel>
     </div>
   </main>
 }

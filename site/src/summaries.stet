@@ -1,0 +1,28 @@
+// The whole dispute as just its accepted summaries.
+import icons { Icon }
+import ../../src/transcript { ShownExchange }
+import ./exchange_card { Verdict }
+
+pub view Summaries(exchanges: [ShownExchange]) {
+  if exchanges.all(exchange => exchange.acceptance is none) {
+    <div class="empty">
+      <Icon name={icons.ear}/>
+      <p>"No summary has been accepted yet."</p>
+    </div>
+  } else {
+    <p class="muted">"Each side's case, in the words of the person who disagrees with it."</p>
+    <ol class="summaries">
+      for exchange in exchanges {
+        acceptance = exchange.acceptance else continue
+        <li class={exchange.side.name}>
+          <h2>
+            <strong class="voice">"{exchange.speaker}'s point"</strong>
+            ", as {exchange.listener} put it"
+          </h2>
+          <p class="words" dir="auto">{acceptance.summary.trim()}</p>
+          <Verdict acceptance={acceptance}/>
+        </li>
+      }
+    </ol>
+  }
+}
