@@ -16,6 +16,7 @@
 
 /* What people have written is set like a book, and keeps their line breaks. */
 .words { font: 1.1rem / 1.5 var(--font-heading); white-space: pre-line }
+textarea.words { min-height: 7.5rem; white-space: pre-wrap }
 
 .status { white-space: normal }
 h1 { font-size: clamp(1.6rem, 4vw, 2.2rem) }

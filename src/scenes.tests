@@ -1,5 +1,6 @@
 // What the scenes share. In each, Ann opens a dispute with Bo, and Mo moderates it.
 import calls { ExportCall, Seen }
+import test_tabs { BrowserTab }
 import server/scenarios { TestClient }
 import ../share/words { Point, Summary }
 import ./disputes { Proposal }
@@ -46,6 +47,8 @@ pub fn Trio.begin(self) -> Debate {
 
 // A dispute on the scene's server, with the people in it.
 pub data Debate { id: Text, ann: TestClient, bo: TestClient, mo: TestClient }
+
+pub fn Debate.tab_of(self, client: TestClient) -> BrowserTab { client.open_tab("/disputes/{@id}") }
 
 pub fn Debate.transcript(self) -> Transcript { @mo.send(Server.transcript.read(@id)) }
 pub fn Debate.seen(self) -> Seen<Version> { Seen.of(@transcript().version) }

@@ -1,5 +1,6 @@
 // One dispute, for its sides, its moderator and its readers.
 import avatar { Avatar }
+import drafts
 import widgets/tabs
 import ../../src/overview { Overview, Stance }
 import ../../src/transcript { Side }
@@ -7,6 +8,7 @@ import ./exchange_card { ExchangeCard }
 import ./layout { MemberLayout }
 import ./status { StatusLine }
 import ./summaries { Summaries }
+import ./turn_panel { TurnPanel }
 
 table Reading | label: Str {
   everything  | "Everything said"
@@ -42,6 +44,8 @@ view DisputeScreen(
           for exchange in @dispute.exchanges { <ExchangeCard exchange={exchange}/> }
         }
       </tabs.Panel>
+      <TurnPanel dispute={@dispute}/>
+      <drafts.UnsavedDrafts/>
     </div>
   </main>
 }
@@ -51,6 +55,7 @@ view Heading(overview: Overview) {
     <h1 dir="auto">{overview.question}</h1>
     <div class="row muted">
       <span role="status"><StatusLine status={overview.status}/></span>
+      if overview.status is :my_turn(_) { <a href="#turn">"Go to your turn"</a> }
       <span class="end">"Moderated by {overview.moderator}"</span>
     </div>
     <div class="stances">

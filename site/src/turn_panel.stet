@@ -1,0 +1,51 @@
+// What comes next in a dispute: the reader's own turn, or whose it is.
+import calls
+import icons { Icon }
+import ../../share/turns { Task }
+import ../../src/transcript { Transcript }
+import ./status { status_text }
+import ./turn_forms { CheckForm, PointForm, RulingForm, SideForm, SummaryForm }
+
+pub view TurnPanel(dispute: Transcript) {
+  live status = dispute.overview.status
+
+  // This gets the focus when a form goes away.
+  <section id="turn" class="turn" class.mine={@status is :my_turn(_)} tabindex="-1">
+    <h2>
+      match @status {
+        :my_turn(_) => <Icon name={icons.pen_line}/>
+        :waiting(_, _) => <Icon name={icons.hourglass}/>
+        :ended(_, _) => <Icon name={icons.flag}/>
+      }
+      {status_text(@status)}
+    </h2>
+    if @status is :my_turn(task) { <MyTurn dispute={dispute} task={task}/> }
+  </section>
+}
+
+view MyTurn(dispute: Transcript, task: Task) {
+  live decision = calls.deciding_on(dispute.version)
+  live seen = @decision.seen
+  live overview = dispute.overview
+
+  match (task, dispute.exchanges.last()) {
+    (:take_side, _) => <SideForm
+      seen={@seen}
+      opener={@overview.opener.name}
+      moderator={@overview.moderator}
+    />
+    (:open, _) | (_, none) => <PointForm
+      seen={@seen}
+      number={1}
+      listener={@overview.opponent.name}
+    />
+    (:summarize, some(latest)) => <SummaryForm seen={@seen} exchange={latest}/>
+    (:check, some(latest)) => <CheckForm seen={@seen} exchange={latest}/>
+    (:rule, some(latest)) => <RulingForm seen={@seen} exchange={latest}/>
+    (:rebut, some(latest)) => <PointForm
+      seen={@seen}
+      number={latest.number + 1}
+      listener={latest.speaker}
+    />
+  }
+}
