@@ -2,6 +2,7 @@
 // test the user themselves.
 import calls
 import server/backend { Tx, User }
+import server/store
 import ../share/turns { Task }
 import ./account
 import ./dispute { Dispute, Turn }
@@ -11,6 +12,21 @@ import ./state { State }
 // Every member may read every dispute. A visitor has no User to ask with.
 pub fn dispute(db: State, _user: User, id: Str) -> Dispute {
   db.disputes.get(id) else fail calls.not_found("There's no such dispute.")
+}
+
+pub fn disputes_by_activity(
+  db: State,
+  _user: User,
+) -> store.Iter<Text, Dispute, store.InMemory, store.ByIndex<Moment>> {
+  from db
+  claim not result.has_started
+
+  db.disputes.all_by(it => it.changed_at).reversed()
+}
+
+// The disputes under way in which the user has a part.
+pub fn open_dispute_ids(db: State, user: User) -> List<Text> {
+  db.disputes.all_with_key(it => it.open_for, user.id).keys()
 }
 
 pub fn exchanges(db: State, _user: User, dispute_id: Str) -> List<Exchange> {

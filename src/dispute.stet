@@ -29,6 +29,10 @@ pub fn Dispute.has_side(self, person_id: Str) -> Bool {
   person_id == @opener_id or person_id == @opponent_id
 }
 
+pub fn Dispute.has_part(self, person_id: Str) -> Bool {
+  @has_side(person_id) or person_id == @moderator_id
+}
+
 pub fn Dispute.listener_id(self, exchange: Exchange) -> Text {
   // The rules and the turns both call this, so only this claim would notice a mistake in it.
   claim (result == @opener_id or result == @opponent_id) and result != exchange.speaker_id

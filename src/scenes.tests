@@ -2,7 +2,7 @@
 import calls { ExportCall, Seen }
 import test_tabs { BrowserTab }
 import server/scenarios { TestClient }
-import ../share/words { Point, Summary }
+import ../share/words { Question, Summary }
 import ./disputes { Proposal }
 import ./moves { Version }
 import ./people { invited }
@@ -32,8 +32,8 @@ pub fn Trio.proposal(self) -> Proposal {
 }
 
 // Ann invites Bo to a dispute.
-pub fn Trio.invite(self) -> Debate {
-  id = @ann.send(Server.disputes.start(@proposal()))
+pub fn Trio.invite(self, question: Question = "Should we keep bees?") -> Debate {
+  id = @ann.send(Server.disputes.start(Proposal { ..@proposal(), question }))
   Debate { id, ann: @ann, bo: @bo, mo: @mo }
 }
 

@@ -13,10 +13,23 @@ import ./roles { Role }
 pub type UserName = Text
   where not it.is_blank() and it.char_count() <= 100, "Enter a name of up to 100 characters."
 
+// `open_for` finds the disputes that haven't ended, by each person who has a part in them.
+pub data DisputeIndexes { changed_at: store.Index<Moment>, open_for: store.Index<Text> }
+
+pub DisputeIndexes is store.Indexes<Text, Dispute> {
+  fn add_keys(edit self, _id: Text, dispute: Dispute) {
+    @changed_at.add(dispute.changed_at)
+    if dispute.ending is not none { return }
+    @open_for.add(dispute.opener_id)
+    @open_for.add(dispute.opponent_id)
+    @open_for.add(dispute.moderator_id)
+  }
+}
+
 pub type State {
   // By user id. Show these to others, and not email addresses.
   pub names: store.Table<Text, UserName> = store.Table(),
-  pub disputes: store.Table<Text, Dispute> = store.Table(),  // by id
+  pub disputes: store.Table<Text, Dispute, store.InMemory, DisputeIndexes> = store.Table(),
 
   // By dispute id, and then by number, which counts from 1.
   pub exchanges: store.Table<(Text, Int), Exchange> = store.Table(),

@@ -1,10 +1,84 @@
-// The first screen.
+// The first screen: what's waiting on this member, and then the whole group's disputes.
+import icons { Icon }
+import widgets/tabs
+import ../../src/lists { Shelf }
+import ./dispute_card { DisputeCards }
 import ./layout { MemberLayout }
 import ./welcome { HowItWorks }
 
-view HomeScreen() at "/" in MemberLayout {
+view HomeScreen(
+  edit shelf: Shelf = :under_way,
+  edit search: Text = "",
+  edit before: Text? = none,
+) at "/" in MemberLayout {
+  live my_turns = await Server.lists.my_turns()
+  live page = await Server.lists.browse(@shelf, @search, @before)
+
   <main class="flow">
-    <h1>"Disputes"</h1>
+    <header>
+      <h1>"Disputes"</h1>
+    </header>
+    if not @my_turns.is_empty() {
+      <h2>"Waiting on you"</h2>
+      <DisputeCards id="my-turns" disputes={@my_turns}/>
+    }
+    <div class="toolbar">
+      <tabs.Tabs
+        id="shelf"
+        aria-label="Which disputes"
+        items={Shelf.all}
+        selected={@shelf}
+        on.select={(@shelf, @before) = (value, none)}
+      >
+        view label(choice) { {shelf_label(choice)} }
+      </tabs.Tabs>
+      <input
+        type="search"
+        aria-label="Search"
+        placeholder="Search by question or name"
+        value={edit @search}
+        on.input={@before = none}
+      />
+    </div>
+    <tabs.Panel id="shelf" class="stack">
+      if @page.items.is_empty() {
+        <div class="empty">
+          <Icon name={icons.messages_square}/>
+          <p>
+            if @search.is_blank() {
+              {when_empty(@shelf)}
+            } else {
+              "Nothing here matches that search."
+            }
+          </p>
+        </div>
+      } else {
+        <DisputeCards id="listed" disputes={@page.items}/>
+      }
+      <div class="row">
+        if @before is not none {
+          <a href="/?shelf={@shelf.name}&search={@search}">"Most recent"</a>
+        }
+        if @page.next is some(next) {
+          <a class="end" href="/?shelf={@shelf.name}&search={@search}&before={next}">
+            "Older disputes"
+          </a>
+        }
+      </div>
+    </tabs.Panel>
+    <h2>"How it works"</h2>
     <HowItWorks/>
   </main>
+}
+
+table shelf_label(shelf: Shelf) -> Str {
+  :under_way => "Under way"
+  :ended     => "Ended"
+  :mine      => "Mine"
+}
+
+table when_empty(shelf: Shelf) -> Str {
+  :under_way => "Nobody is disagreeing just now. Is there a question that you'd like to talk through?"
+  :ended     => "No dispute has ended yet."
+  :mine      => "You haven't had a part in a dispute yet."
 }

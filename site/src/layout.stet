@@ -3,6 +3,7 @@ import avatar { Avatar }
 import icons { Icon }
 import router
 import ../../src/account
+import ../../src/lists
 import ./sign_in { SignInAgain }
 
 // Goes around every screen.
@@ -20,6 +21,7 @@ pub view Layout(children: view()) {
 // Goes around the screens that need an account.
 pub view MemberLayout(children: view()) in Layout {
   live name = await Server.account.my_name()
+  live my_turns = await Server.lists.my_turns()
 
   task live { await Server.follow_changes() }
 
@@ -29,6 +31,9 @@ pub view MemberLayout(children: view()) in Layout {
       <nav>
         <a href="/" aria-current={if router.segments().is_empty() { "page" }}>
           <Icon name={icons.list}/>"Disputes"
+          if not @my_turns.is_empty() {
+            <span class="badge warning" title="Waiting on you">"{@my_turns.size}"</span>
+          }
         </a>
       </nav>
       <div class="row">

@@ -1,0 +1,76 @@
+import test_tabs { css }
+import server/scenarios { wait }
+import ./account { joined }
+import ./main { play }
+import ./moves
+import ./scenes { Trio }
+
+with scenarios, test_tabs
+
+test "a member sees their own turns oldest first, and every dispute by its latest move" {
+  play(() => {
+    trio = Trio()
+    bees = trio.begin()
+    wait(1s)
+    _ = trio.invite("A pond?")
+    wait(1s)
+    trio.bo.send(Server.moves.take_side(trio.invite("A café?").seen(), "No"))
+    wait(1s)
+    bees.agree_on("You like bees.")
+
+    tab = trio.bo.open_tab("/")
+    expect tab.texts(css("#my-turns h3")) == ["A pond?", "Should we keep bees?"]
+    expect tab.texts(css("nav .badge")) == ["2"]
+    expect tab.texts(css("#listed h3")) == ["Should we keep bees?", "A café?", "A pond?"]
+    expect tab.texts(css("#listed .status")) == [
+      "Your turn to answer the point",
+      "Waiting for ann to make the first point",
+      "Your turn to take the other side",
+    ]
+
+    tab.type("Search", "CAFE ")
+    wait(1s)
+    expect tab.texts(css("#listed h3")) == ["A café?"]
+  })
+}
+
+test "a card counts the accepted summaries, and not the points" {
+  play(() => {
+    debate = Trio().begin()
+    debate.agree_on("You like bees.")
+    expect debate.mo.open_tab("/").texts(css("#listed .tally")) == ["1 summary accepted"]
+    debate.bo.send(Server.moves.rebut(debate.seen(), "They sting."))
+    expect debate.mo.open_tab("/").texts(css("#listed .tally")) == ["1 summary accepted"]
+  })
+}
+
+test "a dispute is its moderator's too, but not a reader's" {
+  play(() => {
+    debate = Trio().begin()
+    expect debate.mo.open_tab("/?shelf=mine").count(css("#listed li")) == 1
+
+    tab = joined("reader").open_tab("/")
+    expect tab.count(css("#listed li")) == 1 and tab.count(css("#my-turns")) == 0
+    tab.click("Mine")
+    expect tab.is_visible("You haven't had a part in a dispute yet.")
+    tab.click("Ended")
+    expect tab.is_visible("No dispute has ended yet.")
+  })
+}
+
+test "the second page starts where the first one ends, and a search starts over" {
+  play(() => {
+    trio = Trio()
+    _ = trio.invite("The oldest?")
+    wait(1s)
+    for _ in 0..20 { _ = trio.begin() }
+
+    tab = trio.mo.open_tab("/")
+    expect tab.count(css("#listed li")) == 20
+    tab.click("Older disputes")
+    expect tab.texts(css("#listed h3")) == ["The oldest?"]
+    tab.type("Search", "bees")
+    wait(1s)
+    expect tab.count(css("#listed li")) == 20
+  })
+}
