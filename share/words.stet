@@ -10,6 +10,7 @@ fn fits(text: Str, limit: Int) -> Bool {
   not unicode.trim(text).is_empty() and text.char_count() <= limit
 }
 
+pub type UserName = Text where fits(it, 100), "Enter a name of up to 100 characters."
 pub type Question = Text where fits(it, max_headline), "Ask a question of up to 160 characters."
 
 pub type Position = Text

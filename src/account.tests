@@ -1,9 +1,10 @@
 // Scenes get their users from `joined`, `signed_in` and `join_by_form`, and from people.tests.
 import test_tabs { BrowserTab, open_tab }
 import server/scenarios {
-  Checkpoint, Reply, TestClient, anonymous, as_user, becomes_true, checkpoint, last_as_reply,
+  Checkpoint, Reply, TestClient, anonymous, as_user, becomes_true, checkpoint, kill, last_as_reply,
+  start,
 }
-import ./main { play }
+import ./main { play, play_with }
 import ./people { invited }
 
 // `Server.FILE.NAME(…)` makes the call that the page would. A client's `send` sends it and returns
@@ -90,5 +91,43 @@ test "a visitor joins from the welcome screen, and a sign-out clears every tab"
     expect tab.is_visible("Your account")
     open_tab("/").click("Sign out")
     expect tab.is_visible("Sign in") and not tab.is_visible("Your account")
+  })
+}
+
+test "a member can change their name, but not to someone else's" with scenarios, test_tabs {
+  play(() => {
+    (ann, _) = (joined("ann"), joined("bo"))
+    tab = ann.open_tab("/account")
+    tab.type("Your name", " BO")
+    tab.click("Change name")
+    expect tab.is_visible("Someone in the group already goes by that name.")
+    tab.type("Your name", "Ann")
+    tab.click("Change name")
+    expect ann.send(Server.account.my_name()) == "Ann"
+  })
+}
+
+test "nobody joins or is invited under a name that's taken" with scenarios {
+  play(() => {
+    inviting = Server.people.invite("ADMIN", "cy@example.com", :member)
+    expect signed_in("admin").send(inviting) fails e and e.message.contains("already goes by")
+    if not anyone_may_join { return }
+
+    since = checkpoint()
+    _ = post_join("bo", none)
+    code = mailed_code("bo", since)
+    joining = Server.account.join("admin", "bo@example.com", "a-password", code)
+    expect anonymous().post_call(joining).contains("already goes by")
+    expect post_join("bo", code).status() == 200
+  })
+}
+
+test "the first admin is added even if a member already goes by Admin" with scenarios {
+  if not anyone_may_join { return }
+  play_with([], () => {
+    _ = joined("Admin")
+    kill()
+    start(["ADMIN_EMAIL=owner@example.com", "ADMIN_PASSWORD=a-password"])
+    expect signed_in("owner").send(Server.account.my_name()) == "Admin 2"
   })
 }

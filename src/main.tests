@@ -2,15 +2,14 @@
 import server/scenarios
 import ./account { joined }  // so that stet eval has it
 
-// Starts the server and runs a scene. Put any settings that the server needs here, as in "LIMIT=5".
+// Starts the server with an admin, and runs a scene.
 pub fn play(scene: fn()) {
-  settings: [Str] = [
-    "ADMIN_EMAIL=admin@example.com",
-    "ADMIN_PASSWORD=a-password",
-    "SMTP={scenarios.mail_relay_address("smtp")}",
-    "MAIL_FROM=app@example.com",
-    "SITE_URL=https://app.example",
-  ]
+  play_with(["ADMIN_EMAIL=admin@example.com", "ADMIN_PASSWORD=a-password"], scene)
+}
 
-  scenarios.run(main, settings: settings, scene)
+pub fn play_with(settings: [Str], scene: fn()) {
+  relay: Text = "SMTP={scenarios.mail_relay_address("smtp")}"
+  var all: List<Str> = [relay, "MAIL_FROM=app@example.com", "SITE_URL=https://app.example"]
+  all.extend(settings)
+  scenarios.run(main, settings: all, scene)
 }

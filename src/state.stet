@@ -1,17 +1,22 @@
 // What the server saves, and the rules that it follows. Rows are held in memory, and each change is
 // synced to a log on disk before the reply is sent.
+import unicode
 import server/members
 import server/saved_state
 import server/store
+import ../share/words { UserName }
 import ./dispute { Dispute, Turn }
 import ./dispute_rules
 import ./exchange { Exchange }
 import ./exchange_rules
 import ./roles { Role }
 
-// A form shows the message that follows each `where`.
-pub type UserName = Text
-  where not it.is_blank() and it.char_count() <= 100, "Enter a name of up to 100 characters."
+pub data NameIndexes { spelling: store.Index<Text> }
+
+// People choose an opponent and a moderator by name, so no two members may share one.
+pub NameIndexes is store.Indexes<Text, UserName> {
+  fn add_keys(edit self, _id: Text, name: UserName) { @spelling.add_unique(unicode.name_key(name)) }
+}
 
 // `open_for` finds the disputes that haven't ended, by each person who has a part in them.
 pub data DisputeIndexes { changed_at: store.Index<Moment>, open_for: store.Index<Text> }
@@ -28,7 +33,7 @@ pub DisputeIndexes is store.Indexes<Text, Dispute> {
 
 pub type State {
   // By user id. Show these to others, and not email addresses.
-  pub names: store.Table<Text, UserName> = store.Table(),
+  pub names: store.Table<Text, UserName, store.InMemory, NameIndexes> = store.Table(),
   pub disputes: store.Table<Text, Dispute, store.InMemory, DisputeIndexes> = store.Table(),
 
   // By dispute id, and then by number, which counts from 1.

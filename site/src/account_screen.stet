@@ -1,9 +1,13 @@
 // A user's own account.
+import editing { Draft }
+import widgets/toasts
+import ../../share/words { UserName }
 import ../../src/account
 import ./layout { Field, MemberLayout }
 
 view AccountScreen() at "/account" in MemberLayout {
   live is_staff = await Server.account.is_staff()
+  live name = await Server.account.my_name()
   var is_changed = false
 
   <title>"Your account"</title>
@@ -12,6 +16,7 @@ view AccountScreen() at "/account" in MemberLayout {
       <h1>"Your account"</h1>
       if @is_staff { <a class="button" href="/people">"People"</a> }
     </header>
+    <NameForm name={@name}/>
     <form
       class="card"
       on.submit={
@@ -41,4 +46,21 @@ view AccountScreen() at "/account" in MemberLayout {
       </p>
     </form>
   </main>
+}
+
+view NameForm(name: UserName) {
+  var draft = Draft.of(name)
+
+  <form
+    class="card"
+    edits={edit @draft}
+    key={1}
+    on.submit={
+      await Server.account.rename(form)
+      toasts.show("Your name has been changed.", kind: :success)
+    }
+  >
+    <Field label="Your name" value={edit @draft} required autocomplete="name"/>
+    <button>"Change name"</button>
+  </form>
 }

@@ -2,6 +2,7 @@
 import avatar { Avatar }
 import icons { Icon }
 import router
+import widgets/toasts
 import ../../src/account
 import ../../src/lists
 import ./sign_in { SignInAgain }
@@ -46,6 +47,7 @@ pub view MemberLayout(children: view()) in Layout {
     </header>
     children()
   </div>
+  <toasts.ToastList/>
 }
 
 // Goes around the forms that someone uses before they've signed in.
