@@ -2,6 +2,7 @@
 // test the user themselves.
 import calls
 import server/backend { Tx, User }
+import server/members { Member }
 import server/store
 import ../share/turns { Task }
 import ./account
@@ -46,11 +47,10 @@ pub fn dispute_to_move(db: State, user: User, id: Str, task: Task) -> Dispute {
   fail calls.forbidden("You can't do that now. We're waiting for {name} to {turn.task.phrase}.")
 }
 
+pub fn is_active(member: Member) -> Bool { not member.disabled and not member.invited }
+
 // A dispute would wait forever on someone who can't sign in.
 pub fn check_available(tx: Tx, member_id: Str, field: Str) {
-  if tx.members.get(member_id) is some(member) and not member.disabled and not member.invited {
-    return
-  }
-
+  if tx.members.get(member_id) is some(member) and is_active(member) { return }
   fail calls.invalid("That person isn't an active member of the group.", field: field)
 }

@@ -8,6 +8,9 @@ import ./state { State }
 
 pub data Proposal { question: Question, position: Position, opponent_id: Text, moderator_id: Text }
 
+// Each invitation sends mail, so this keeps one member from pestering the rest.
+const max_unanswered = 5
+
 // Returns the new dispute's id.
 export mutation start(user: User, edit db: State, edit tx: Tx, proposal: Proposal) -> Text {
   Proposal { question, position, opponent_id, moderator_id } = proposal
@@ -19,6 +22,10 @@ export mutation start(user: User, edit db: State, edit tx: Tx, proposal: Proposa
 
   if moderator_id == user.id or moderator_id == opponent_id {
     fail calls.invalid("The moderator can't be one of the two sides.", field: "moderator_id")
+  }
+
+  if unanswered_count(db, user) >= max_unanswered {
+    fail calls.invalid("You have five invitations out. Wait for an answer, or withdraw one.")
   }
 
   id = tx.new_id()
@@ -33,4 +40,10 @@ export mutation start(user: User, edit db: State, edit tx: Tx, proposal: Proposa
   })
 
   id
+}
+
+fn unanswered_count(db: State, user: User) -> Int {
+  access.open_dispute_ids(db, user)
+    .map(id => access.dispute(db, user, id))
+    .count(dispute => dispute.opener_id == user.id and dispute.opponent_position is none)
 }

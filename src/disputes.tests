@@ -1,6 +1,9 @@
+import test_tabs { css }
 import server/scenarios
-import ./account { signed_in }
+import ./account { joined, signed_in }
+import ./group
 import ./main { play }
+import ./moves
 import ./people
 import ./scenes { Trio, refusal }
 
@@ -26,6 +29,7 @@ test "someone who is unknown, disabled or only invited can't be given a part" {
     admin.send(Server.people.set_disabled(disabled_id, true))
     admin.send(Server.people.invite("ed", "ed@example.com", :member))
 
+    expect trio.ann.send(Server.group.others()).map(it => it.name) == ["Admin", "bo", "mo"]
     for id in ["nobody", disabled_id, people.id_of(admin, "ed")] {
       for proposal in [
         Proposal { ..trio.proposal(), opponent_id: id },
@@ -35,5 +39,46 @@ test "someone who is unknown, disabled or only invited can't be given a part" {
           == "That person isn't an active member of the group."
       }
     }
+  })
+}
+
+test "a member can have five unanswered invitations, whatever they've been sent" {
+  play(() => {
+    trio = Trio()
+    _ = trio.bo.send(Server.disputes.start(Proposal {
+      ..trio.proposal(),
+      opponent_id: trio.ann_id,
+    }))
+
+    first = trio.invite()
+    for _ in 0..4 { _ = trio.invite() }
+
+    sixth = Server.disputes.start(trio.proposal())
+    expect refusal(trio.ann, sixth).contains("five invitations")
+    trio.bo.send(Server.moves.take_side(first.seen(), "No"))
+    expect refusal(trio.ann, sixth) == ""
+  })
+}
+
+test "a member starts a dispute from the page, after mending a mistake" with test_tabs {
+  play(() => {
+    tab = Trio().ann.open_tab("/")
+    tab.click("Start a dispute")
+    tab.type("The question", "A pond?")
+    tab.type("Your position", "Yes")
+    for field in ["The other side", "A moderator you both trust"] { tab.type(field, "bo") }
+    tab.click("Send the invitation")
+    expect tab.is_visible("The moderator can't be one of the two sides.")
+
+    tab.type("A moderator you both trust", "mo")
+    tab.click("Send the invitation")
+    expect tab.texts(css("h1")) == ["A pond?"] and tab.is_visible("Moderated by mo")
+    expect tab.texts(css("#turn")) == ["Waiting for bo to take the other side"]
+  })
+}
+
+test "a group of two is told that it takes three" with test_tabs {
+  play(() => {
+    expect joined("ann").open_tab("/start").has_text(css("main"), "takes three members")
   })
 }

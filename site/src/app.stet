@@ -8,6 +8,7 @@ import ./home_screen
 import ./layout { Layout }
 import ./people_screen
 import ./reset_screens
+import ./start_screen
 import ./welcome { Welcome }
 
 // The page's settings, which an ordinary app leaves as they are.

@@ -17,6 +17,7 @@ view HomeScreen(
   <main class="flow">
     <header>
       <h1>"Disputes"</h1>
+      <a class="button primary" href="/start"><Icon name={icons.plus}/>"Start a dispute"</a>
     </header>
     if not @my_turns.is_empty() {
       <h2>"Waiting on you"</h2>
