@@ -6,9 +6,12 @@ import server/members { Member }
 import server/store
 import ../share/turns { Task }
 import ./account
-import ./dispute { Dispute, Turn }
+import ./dispute { Dispute, Outcome, Turn }
 import ./exchange { Exchange }
+import ./roles { Role }
 import ./state { State }
+
+const has_ended = "This dispute has ended."
 
 // Every member may read every dispute. A visitor has no User to ask with.
 pub fn dispute(db: State, _user: User, id: Str) -> Dispute {
@@ -40,11 +43,44 @@ pub fn dispute_to_move(db: State, user: User, id: Str, task: Task) -> Dispute {
   claim succeeds == (db.turn_in(id) == Turn { person_id: user.id, task })
 
   found = dispute(db, user, id)
-  turn = db.turn_in(id) else fail calls.invalid("This dispute has ended.")
+  turn = db.turn_in(id) else fail calls.invalid(has_ended)
   if turn == (Turn { person_id: user.id, task }) { return found }
 
   name: Text = if turn.person_id == user.id { "you" } else { account.name_of(db, turn.person_id) }
   fail calls.forbidden("You can't do that now. We're waiting for {name} to {turn.task.phrase}.")
+}
+
+// Staff can step in for a moderator who is away, but never in a dispute of their own.
+pub fn oversees(user: User, found: Dispute) -> Bool {
+  is_in_charge = user.id == found.moderator_id or user.role >= Role.staff.rank()
+  is_in_charge and not found.has_side(user.id) and found.ending is none
+}
+
+// The page offers just these, so it never shows a button that the server would refuse.
+pub fn outcomes_for(db: State, user: User, id: Str) -> List<Outcome> {
+  found = dispute(db, user, id)
+  turn = db.turn_in(id) else return []
+  own_task = if turn.person_id == user.id { some(turn.task) } else { none }
+  Outcome.all.filter(outcome => match outcome {
+    :declined => own_task == :take_side
+    :persuaded | :still_differ => own_task == :rebut
+    :withdrawn => found.has_side(user.id) and own_task != :take_side
+    :closed => oversees(user, found)
+  })
+}
+
+pub fn dispute_to_end(db: State, user: User, id: Str, outcome: Outcome) -> Dispute {
+  found = dispute(db, user, id)
+  if found.ending is not none { fail calls.invalid(has_ended) }
+  if not outcomes_for(db, user, id).has(outcome) { fail calls.forbidden(who_may_end(outcome)) }
+  found
+}
+
+table who_may_end(outcome: Outcome) -> Str {
+  :declined                   => "Only the person who was invited can decline, before they've taken a side."
+  :persuaded or :still_differ => "You can only say that in place of your own rebuttal."
+  :withdrawn                  => "Only someone who has taken a side can withdraw."
+  :closed                     => "Only the moderator, or staff who have no side, can close a dispute."
 }
 
 pub fn is_active(member: Member) -> Bool { not member.disabled and not member.invited }

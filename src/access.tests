@@ -13,6 +13,7 @@ test "each route keeps users apart" with scenarios {
     :shared("/_calls/account/join"),
     :shared("/_calls/reset/*"),
     :shared("/_calls/disputes/*"),
+    :shared("/_calls/endings/*"),
     :shared("/_calls/group/*"),
     :shared("/_calls/lists/*"),
     :shared("/_calls/moves/*"),

@@ -29,3 +29,12 @@ pub fn sides_keep_their_moderator(before: State, after: State, user_id: Str, ran
     dispute.moderator_id == earlier.moderator_id or (is_in_charge and not has_side)
   })
 }
+
+// Nobody is shown as persuaded, or as having withdrawn, unless they said so.
+pub fn endings_are_signed(before: State, after: State, user_id: Str) -> Bool {
+  after.disputes.all_new_values(
+    before.disputes,
+    dispute => dispute.ending,
+    ending => ending is none or ending?.author_id == user_id,
+  )
+}

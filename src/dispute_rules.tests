@@ -33,8 +33,9 @@ test "not even an admin can reword or remove a dispute, or replace a side" {
   expect who_may_change(bees(), tampered, :admin).is_empty()
 }
 
-test "a dispute that has ended stays as it ended" {
+test "an ending is in its author's name, and is final" {
   ended = Dispute { ..bees(), ending: Ending { outcome: :withdrawn, author_id: "bo" } }
+  expect who_may_change(bees(), ended, :admin) == ["bo"]
   expect who_may_change(ended, bees(), :admin).is_empty()
 }
 

@@ -4,6 +4,7 @@ import server/http
 import ./account
 import ./account_mail
 import ./disputes
+import ./endings
 import ./group
 import ./lists
 import ./moves
@@ -23,6 +24,7 @@ pub fn config() -> http.Config {
 pub fn add(edit router: backend.Router) {
   account.add_routes(edit router)
   disputes.add_routes(edit router)
+  endings.add_routes(edit router)
   group.add_routes(edit router)
   lists.add_routes(edit router)
   moves.add_routes(edit router)

@@ -87,8 +87,9 @@ pub State is saved_state.Stored {
     proved require kept_sides
 
     kept_endings = tx.keeps_rule(
-      "a dispute that has ended stays as it ended",
-      dispute_rules.endings_are_final(before, after),
+      "an ending is in its author's name, and is final",
+      dispute_rules.endings_are_final(before, after)
+        and dispute_rules.endings_are_signed(before, after, tx.user_id),
     )
     proved require kept_endings
 

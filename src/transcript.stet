@@ -2,13 +2,18 @@
 import server/backend { User }
 import ./access
 import ./account { name_of }
-import ./dispute { Dispute }
+import ./dispute { Dispute, Outcome }
 import ./exchange { Act, Exchange }
 import ./moves { Version }
 import ./overview { Overview, overview_of }
 import ./state { State }
 
-pub data Transcript { version: Version, overview: Overview, exchanges: List<ShownExchange> }
+pub data Transcript {
+  version: Version,
+  overview: Overview,
+  exchanges: List<ShownExchange>,
+  allowed_outcomes: List<Outcome>,
+}
 
 pub type Side = opener | opponent
 
@@ -38,6 +43,7 @@ export query read(user: User, db: State, id: Text) -> Transcript {
     version: Version { dispute_id: id, revision: dispute.revision },
     overview: overview_of(db, user, id, dispute),
     exchanges,
+    allowed_outcomes: access.outcomes_for(db, user, id),
   }
 }
 

@@ -3,7 +3,8 @@ import avatar { Avatar }
 import drafts
 import widgets/tabs
 import ../../src/overview { Overview, Stance }
-import ../../src/transcript { Side }
+import ../../src/transcript { Side, Transcript }
+import ./ending_buttons { EndingButtons }
 import ./exchange_card { ExchangeCard }
 import ./layout { MemberLayout }
 import ./status { StatusLine }
@@ -25,29 +26,40 @@ view DisputeScreen(
   <title>{@dispute.overview.question}</title>
   <main class="flow">
     <Heading overview={@dispute.overview}/>
-    <div class="conversation">
-      <tabs.Tabs
-        id="reading"
-        aria-label="What to read"
-        items={Reading.all}
-        selected={@reading}
-        on.select={@reading = value}
-      >
-        view label(choice) { {choice.label} }
-      </tabs.Tabs>
-      <tabs.Panel id="reading" class="conversation">
-        if @reading is :summaries {
-          <Summaries exchanges={@dispute.exchanges}/>
-        } else if @dispute.exchanges.is_empty() {
-          <p class="muted">"No point has been made."</p>
-        } else {
-          for exchange in @dispute.exchanges { <ExchangeCard exchange={exchange}/> }
+    <div class="body">
+      <Conversation dispute={@dispute} reading={edit @reading}/>
+      <aside>
+        if not @dispute.allowed_outcomes.is_empty() {
+          <EndingButtons version={@dispute.version} outcomes={@dispute.allowed_outcomes}/>
         }
-      </tabs.Panel>
-      <TurnPanel dispute={@dispute}/>
-      <drafts.UnsavedDrafts/>
+      </aside>
     </div>
   </main>
+}
+
+view Conversation(dispute: Transcript, edit reading: Reading) {
+  <div class="conversation">
+    <tabs.Tabs
+      id="reading"
+      aria-label="What to read"
+      items={Reading.all}
+      selected={@reading}
+      on.select={@reading = value}
+    >
+      view label(choice) { {choice.label} }
+    </tabs.Tabs>
+    <tabs.Panel id="reading" class="conversation">
+      if @reading is :summaries {
+        <Summaries exchanges={dispute.exchanges}/>
+      } else if dispute.exchanges.is_empty() {
+        <p class="muted">"No point has been made."</p>
+      } else {
+        for exchange in dispute.exchanges { <ExchangeCard exchange={exchange}/> }
+      }
+    </tabs.Panel>
+    <TurnPanel dispute={dispute}/>
+    <drafts.UnsavedDrafts/>
+  </div>
 }
 
 view Heading(overview: Overview) {

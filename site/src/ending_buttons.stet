@@ -1,0 +1,43 @@
+// The ways in which this person may end a dispute. Each asks first, since none can be undone.
+import calls
+import widgets/dialog
+import ../../src/dispute { Outcome }
+import ../../src/endings
+import ../../src/moves { Version }
+
+pub view EndingButtons(version: Version, outcomes: [Outcome]) {
+  live decision = calls.deciding_on(version)
+
+  fn end(outcome: Outcome) {
+    is_sure = await dialog.confirm(
+      "End this dispute?",
+      detail: "{consequence(outcome)} It stays readable, but can't be reopened.",
+      accept: "End it",
+      is_destructive: true,
+    )
+    if is_sure { await Server.endings.end(@decision.seen, outcome) }
+  }
+
+  <div id="endings" class="stack">
+    <h2>"Bring it to an end"</h2>
+    for outcome in outcomes {
+      <button on.click={await end(outcome)}>{label(outcome)}</button>
+    }
+  </div>
+}
+
+table label(outcome: Outcome) -> Str {
+  :declined     => "Decline the invitation"
+  :persuaded    => "I'm persuaded"
+  :still_differ => "I understand, and still differ"
+  :withdrawn    => "Withdraw"
+  :closed       => "Close the dispute"
+}
+
+table consequence(outcome: Outcome) -> Str {
+  :declined     => "The group will see that you declined."
+  :persuaded    => "The group will see that you were persuaded."
+  :still_differ => "The group will see that you understand, and still differ."
+  :withdrawn    => "The group will see that you withdrew."
+  :closed       => "The group will see that you closed it."
+}

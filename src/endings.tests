@@ -1,0 +1,80 @@
+import tasks
+import test_tabs { css }
+import server/scenarios { TestClient }
+import ./account { joined, signed_in }
+import ./main { play }
+import ./people
+import ./scenes { Debate, Trio, refusal }
+import ./transcript
+
+with scenarios
+
+// Checks that the page is offered just these endings, and that the server refuses the rest.
+fn expect_outcomes(debate: Debate, client: TestClient, allowed: [Outcome]) {
+  expect client.send(Server.transcript.read(debate.id)).allowed_outcomes == allowed
+  for outcome in Outcome.all.filter(it => not allowed.has(it)) {
+    expect client.send(Server.endings.end(debate.seen(), outcome)) fails e and e.kind is :forbidden
+  }
+}
+
+test "each person has their own ways to end a dispute, which depend on the turn" {
+  play(() => {
+    trio = Trio()
+    (invitation, debate) = (trio.invite(), trio.begin())
+    expect_outcomes(invitation, trio.ann, [:withdrawn])
+    expect_outcomes(invitation, trio.bo, [:declined])
+    expect_outcomes(debate, trio.bo, [:withdrawn])
+
+    debate.agree_on("You like bees.")
+    expect_outcomes(debate, trio.bo, [:persuaded, :still_differ, :withdrawn])
+    expect_outcomes(debate, trio.mo, [:closed])
+    expect_outcomes(debate, signed_in("admin"), [:closed])
+    expect_outcomes(debate, joined("reader"), [])
+
+    signed_in("admin").send(Server.people.set_role(trio.ann_id, :staff))
+    expect_outcomes(debate, trio.ann, [:withdrawn])
+  })
+}
+
+test "nothing more can be done in a dispute that has ended" {
+  play(() => {
+    debate = Trio().begin()
+    debate.ann.send(Server.endings.end(debate.seen(), :withdrawn))
+    seen = debate.seen()
+    expect refusal(debate.bo, Server.moves.summarize(seen, "So")) == "This dispute has ended."
+    expect refusal(debate.mo, Server.endings.end(seen, :closed)) == "This dispute has ended."
+  })
+}
+
+test "of a summary, a withdrawal and a closing that are sent at once, exactly one counts" {
+  play(() => {
+    debate = Trio().begin()
+    seen = debate.seen()
+    tries = [
+      (debate.bo, Server.moves.summarize(seen, "So")),
+      (debate.ann, Server.endings.end(seen, :withdrawn)),
+      (debate.mo, Server.endings.end(seen, :closed)),
+    ]
+    replies = simulate(only: [], () => tasks.map_index(3, i => tries[i].0.post_call(tries[i].1)))
+    expect replies.count(reply => reply.status() == 200) == 1
+  })
+}
+
+test "someone who is persuaded is asked first, and the dispute moves to Ended" with test_tabs {
+  play(() => {
+    debate = Trio().begin()
+    debate.agree_on("You like bees.")
+    tab = debate.tab_of(debate.bo)
+    tab.click("I'm persuaded")
+    tab.click("Cancel")
+    expect tab.is_visible("Post your rebuttal")
+    tab.click("I'm persuaded")
+    tab.click("End it")
+    expect tab.texts(css("#turn")) == ["bo was persuaded"] and tab.count(css("#endings")) == 0
+
+    tab.visit("/")
+    expect tab.count(css(".cards")) == 0
+    tab.click("Ended")
+    expect tab.texts(css("#listed .status")) == ["bo was persuaded"]
+  })
+}
