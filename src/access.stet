@@ -56,6 +56,16 @@ pub fn oversees(user: User, found: Dispute) -> Bool {
   is_in_charge and not found.has_side(user.id) and found.ending is none
 }
 
+pub fn dispute_to_hand_over(db: State, user: User, id: Str) -> Dispute {
+  found = dispute(db, user, id)
+  if found.ending is not none { fail calls.invalid(has_ended) }
+  if not oversees(user, found) {
+    fail calls.forbidden("Only the moderator, or staff who have no side, can hand a dispute over.")
+  }
+
+  found
+}
+
 // The page offers just these, so it never shows a button that the server would refuse.
 pub fn outcomes_for(db: State, user: User, id: Str) -> List<Outcome> {
   found = dispute(db, user, id)

@@ -29,7 +29,8 @@ test "someone who is unknown, disabled or only invited can't be given a part" {
     admin.send(Server.people.set_disabled(disabled_id, true))
     admin.send(Server.people.invite("ed", "ed@example.com", :member))
 
-    expect trio.ann.send(Server.group.others()).map(it => it.name) == ["Admin", "bo", "mo"]
+    expect trio.ann.send(Server.group.candidates()).map(it => it.name)
+      == ["Admin", "ann", "bo", "mo"]
     for id in ["nobody", disabled_id, people.id_of(admin, "ed")] {
       for proposal in [
         Proposal { ..trio.proposal(), opponent_id: id },

@@ -4,12 +4,13 @@ import ./access
 import ./account { name_of }
 import ./state { database }
 
-pub data Candidate { key id: Text, name: Text }
+pub data Candidate { key id: Text, name: Text, is_me: Bool }
 
-// The other people who can be given a part in a dispute.
-export query others(user: User) -> List<Candidate> {
-  database.members()
-    .list().items
-    .filter(member => access.is_active(member) and member.id != user.id)
-    .map(member => Candidate { id: member.id, name: name_of(database.state(), member.id) })
+// The people who can be given a part in a dispute.
+export query candidates(user: User) -> List<Candidate> {
+  database.members().list().items.filter(access.is_active).map(member => Candidate {
+    id: member.id,
+    name: name_of(database.state(), member.id),
+    is_me: member.id == user.id,
+  })
 }

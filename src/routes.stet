@@ -7,6 +7,7 @@ import ./disputes
 import ./endings
 import ./group
 import ./lists
+import ./moderators
 import ./moves
 import ./people
 import ./reset
@@ -27,6 +28,7 @@ pub fn add(edit router: backend.Router) {
   endings.add_routes(edit router)
   group.add_routes(edit router)
   lists.add_routes(edit router)
+  moderators.add_routes(edit router)
   moves.add_routes(edit router)
   people.add_routes(edit router)
   reset.add_routes(edit router)

@@ -12,7 +12,9 @@ pub data Transcript {
   version: Version,
   overview: Overview,
   exchanges: List<ShownExchange>,
+  handovers: List<ShownHandover>,
   allowed_outcomes: List<Outcome>,
+  may_hand_over: Bool,
 }
 
 pub type Side = opener | opponent
@@ -30,6 +32,7 @@ pub data ShownExchange {
 }
 
 pub data ShownStep { author: Text, at: Moment, act: Act }
+pub data ShownHandover { author: Text, predecessor: Text, successor: Text, at: Moment }
 pub data Acceptance { summary: Text, accepted_by: Text, is_ruling: Bool }
 
 export query read(user: User, db: State, id: Text) -> Transcript {
@@ -43,7 +46,14 @@ export query read(user: User, db: State, id: Text) -> Transcript {
     version: Version { dispute_id: id, revision: dispute.revision },
     overview: overview_of(db, user, id, dispute),
     exchanges,
+    handovers: dispute.handovers.map(handover => ShownHandover {
+      author: name_of(db, handover.author_id),
+      predecessor: name_of(db, handover.from_id),
+      successor: name_of(db, handover.to_id),
+      at: handover.at,
+    }),
     allowed_outcomes: access.outcomes_for(db, user, id),
+    may_hand_over: access.oversees(user, dispute),
   }
 }
 

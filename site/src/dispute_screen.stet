@@ -7,6 +7,7 @@ import ../../src/transcript { Side, Transcript }
 import ./ending_buttons { EndingButtons }
 import ./exchange_card { ExchangeCard }
 import ./layout { MemberLayout }
+import ./moderator_panel { ModeratorPanel }
 import ./status { StatusLine }
 import ./summaries { Summaries }
 import ./turn_panel { TurnPanel }
@@ -29,6 +30,7 @@ view DisputeScreen(
     <div class="body">
       <Conversation dispute={@dispute} reading={edit @reading}/>
       <aside>
+        <ModeratorPanel dispute={@dispute}/>
         if not @dispute.allowed_outcomes.is_empty() {
           <EndingButtons version={@dispute.version} outcomes={@dispute.allowed_outcomes}/>
         }

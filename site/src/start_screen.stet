@@ -6,7 +6,8 @@ import ./layout { Field, MemberLayout }
 import ./person_picker { PersonPicker }
 
 view StartScreen() at "/start" in MemberLayout {
-  live others = await Server.group.others()
+  live candidates = await Server.group.candidates()
+  live others = @candidates.filter(person => not person.is_me)
 
   <title>"Start a dispute"</title>
   <main class="flow narrow">

@@ -1,0 +1,33 @@
+// Giving a dispute a new moderator, so that it doesn't wait forever on one who is away.
+import calls { Seen }
+import server/backend { Tx, User }
+import ./access
+import ./dispute { Handover }
+import ./moves { Version, check_up_to_date, save_dispute }
+import ./state { State }
+
+export mutation hand_over(
+  user: User,
+  edit db: State,
+  edit tx: Tx,
+  seen: Seen<Version>,
+  to_id: Text,
+) {
+  id = seen.value.dispute_id
+  var dispute = access.dispute_to_hand_over(db, user, id)
+  check_up_to_date(seen, dispute)
+  access.check_available(tx, to_id, "to_id")
+  if dispute.has_part(to_id) {
+    fail calls.invalid("Choose someone who has no part in this dispute yet.", field: "to_id")
+  }
+
+  dispute.handovers.push(Handover {
+    author_id: user.id,
+    from_id: dispute.moderator_id,
+    to_id,
+    at: tx.now,
+  })
+
+  dispute.moderator_id = to_id
+  save_dispute(edit db, id, dispute, tx.now)
+}
