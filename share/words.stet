@@ -23,3 +23,4 @@ pub type Correction = Text
   where fits(it, max_remark), "Say what the summary missed, in up to 1,000 characters."
 
 pub type Reason = Text where fits(it, max_remark), "Give your reason in up to 1,000 characters."
+pub type NoteText = Text where it.char_count() <= max_point, "Keep your notes to 3,000 characters."

@@ -3,6 +3,7 @@
 import calls
 import server/backend { Tx, User }
 import server/members { Member }
+import server/private_rows { Private }
 import server/store
 import ../share/turns { Task }
 import ./account
@@ -91,6 +92,15 @@ table who_may_end(outcome: Outcome) -> Str {
   :persuaded or :still_differ => "You can only say that in place of your own rebuttal."
   :withdrawn                  => "Only someone who has taken a side can withdraw."
   :closed                     => "Only the moderator, or staff who have no side, can close a dispute."
+}
+
+// Returns none if the row is someone else's.
+pub fn own<T>(user: User, stored: Private<T>) -> read T? {
+  from stored
+
+  claim if result is not none { stored.owner == user.id }
+
+  stored.read(private_rows.read_as(user.id))
 }
 
 pub fn is_active(member: Member) -> Bool { not member.disabled and not member.invited }

@@ -9,6 +9,7 @@ import ./group
 import ./lists
 import ./moderators
 import ./moves
+import ./notes
 import ./people
 import ./reset
 import ./state { database }
@@ -30,6 +31,7 @@ pub fn add(edit router: backend.Router) {
   lists.add_routes(edit router)
   moderators.add_routes(edit router)
   moves.add_routes(edit router)
+  notes.add_routes(edit router)
   people.add_routes(edit router)
   reset.add_routes(edit router)
   transcript.add_routes(edit router)

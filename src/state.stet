@@ -2,9 +2,10 @@
 // synced to a log on disk before the reply is sent.
 import unicode
 import server/members
+import server/private_rows { Private }
 import server/saved_state
 import server/store
-import ../share/words { UserName }
+import ../share/words { NoteText, UserName }
 import ./dispute { Dispute, Turn }
 import ./dispute_rules
 import ./exchange { Exchange }
@@ -31,6 +32,8 @@ pub DisputeIndexes is store.Indexes<Text, Dispute> {
   }
 }
 
+pub data Note { text: NoteText }
+
 pub type State {
   // By user id. Show these to others, and not email addresses.
   pub names: store.Table<Text, UserName, store.InMemory, NameIndexes> = store.Table(),
@@ -38,6 +41,9 @@ pub type State {
 
   // By dispute id, and then by number, which counts from 1.
   pub exchanges: store.Table<(Text, Int), Exchange> = store.Table(),
+
+  // By user id, and then by dispute id.
+  pub notes: store.Table<(Text, Text), Private<Note>> = store.Table(),
 }
 
 pub State is store.Tables
@@ -72,13 +78,21 @@ pub State is saved_state.Stored {
   // nothing is saved. `proved require` has `stet prove` show that no change can break one.
   fn rules(before: State, after: State, edit tx: saved_state.Tx) {
     // A new table won't compile until it's listed here. Give it a rule, or write `name: _`.
-    State { names, disputes: _, exchanges: _ } = after
+    State { names, disputes: _, exchanges: _, notes } = after
 
     only_own_name = names.all_changes(before.names, (member_id, _, _) => member_id == tx.user_id)
     tx.guard_rule(
       "only staff can set someone else's name",
       only_own_name or tx.role >= Role.staff.rank(),
     )
+
+    kept_notes = tx.keeps_rule(
+      "only its owner can write, change or remove a note",
+      notes.all_changes(before.notes, (key, _, note) => {
+        key.0 == tx.user_id and (note is none or note?.owner == tx.user_id)
+      }),
+    )
+    proved require kept_notes
 
     kept_sides = tx.keeps_rule(
       "each side states their own position, and a dispute is never reworded or removed",

@@ -19,3 +19,16 @@ test "only staff can set someone else's name" {
   expect not is_allowed("bo", current => current.names.put("ann", "Ann"))
   expect is_allowed("bo", Role.staff.rank(), current => current.names.put("ann", "Ann"))
 }
+
+test "only its owner can write a note" {
+  (anns, bos) = (Private("ann", Note { text: "Hm" }), Private("bo", Note { text: "Hm" }))
+  expect is_allowed("ann", current => current.notes.put(("ann", "bees"), anns))
+  expect not is_allowed("ann", current => current.notes.put(("ann", "bees"), bos))
+
+  forged = each(anns, bos)
+  expect not is_allowed(
+    "bo",
+    Role.admin.rank(),
+    current => current.notes.put(("ann", "bees"), forged),
+  )
+}

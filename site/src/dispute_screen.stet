@@ -2,12 +2,14 @@
 import avatar { Avatar }
 import drafts
 import widgets/tabs
+import ../../src/notes
 import ../../src/overview { Overview, Stance }
 import ../../src/transcript { Side, Transcript }
 import ./ending_buttons { EndingButtons }
 import ./exchange_card { ExchangeCard }
 import ./layout { MemberLayout }
 import ./moderator_panel { ModeratorPanel }
+import ./notes_form { NotesForm }
 import ./status { StatusLine }
 import ./summaries { Summaries }
 import ./turn_panel { TurnPanel }
@@ -23,6 +25,7 @@ view DisputeScreen(
   edit reading: Reading = :everything,
 ) at "/disputes/{id}" in MemberLayout {
   live dispute = await Server.transcript.read(id)
+  live my_notes = await Server.notes.mine(id)
 
   <title>{@dispute.overview.question}</title>
   <main class="flow">
@@ -30,6 +33,7 @@ view DisputeScreen(
     <div class="body">
       <Conversation dispute={@dispute} reading={edit @reading}/>
       <aside>
+        <NotesForm dispute_id={id} saved={@my_notes}/>
         <ModeratorPanel dispute={@dispute}/>
         if not @dispute.allowed_outcomes.is_empty() {
           <EndingButtons version={@dispute.version} outcomes={@dispute.allowed_outcomes}/>

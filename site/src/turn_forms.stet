@@ -6,6 +6,7 @@ import icons { Icon }
 import ../../share/turns { max_returns }
 import ../../share/words { Point, Summary, max_point, max_remark, max_summary }
 import ../../src/moves { Version }
+import ../../src/notes
 import ../../src/transcript { ShownExchange }
 import ./exchange_card { latest_summary }
 import ./layout { Field }
@@ -23,6 +24,7 @@ pub view SideForm(seen: Seen<Version>, opener: Str, moderator: Str) {
 
 pub view PointForm(seen: Seen<Version>, number: Int, listener: Str) {
   var draft = Draft<Point>.blank()
+  live my_notes = Server.notes.mine(seen.value.dispute_id)
   live noun: Text = if number == 1 { "point" } else { "rebuttal" }
 
   <form
@@ -48,7 +50,12 @@ pub view PointForm(seen: Seen<Version>, number: Int, listener: Str) {
       required
     />
     <drafts.Autosave name="point {number}"/>
-    <div class="row"><button class="primary">"Post your {@noun}"</button></div>
+    <div class="row">
+      <button class="primary">"Post your {@noun}"</button>
+      if @draft.text().is_empty() and Point.of(@my_notes else "") is some(noted) {
+        <button type="button" on.click={@draft.set(noted)}>"Start from my notes"</button>
+      }
+    </div>
   </form>
 }
 
