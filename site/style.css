@@ -13,6 +13,7 @@
 .moderator { --voice: light-dark(#6a4a9c, #bfa6ea) }
 .opener, .opponent, .moderator { --voice-tint: color-mix(in srgb, var(--voice) 8%, var(--card)) }
 .voice { color: var(--voice) }
+:is(.opener, .opponent, .moderator) .avatar { background: var(--voice); color: var(--background) }
 
 /* What people have written is set like a book, and keeps their line breaks. */
 .words { font: 1.1rem / 1.5 var(--font-heading); white-space: pre-line }
@@ -21,9 +22,13 @@ textarea.words { min-height: 7.5rem; white-space: pre-wrap }
 .status { white-space: normal }
 h1 { font-size: clamp(1.6rem, 4vw, 2.2rem) }
 main { overflow-wrap: anywhere }
-main.flow:not(.narrow) { width: 100%; max-width: 72rem; margin-inline: auto }
+form.card, #turn form { max-width: none }
+nav .badge { background: var(--primary); color: var(--primary-foreground); font-weight: 600 }
 .brand { font-family: var(--font-heading); font-size: 1.2rem }
 .me { display: flex; gap: 0.5rem; align-items: center; color: inherit; text-decoration: none }
+
+/* These are spaced by their grids' gaps. */
+:is(.card, .stack, .conversation, .heading) :is(h1, h2, h3, p, ol, blockquote) { margin-block: 0 }
 
 .sign-in { width: 100%; max-width: 24rem; margin-inline: auto }
 .signed-out { visibility: hidden }

@@ -83,6 +83,17 @@ test "a summary that's blank or too long is explained, and a draft outlasts a re
   })
 }
 
+test "a look at the summaries folds the form away, and keeps what was typed" {
+  play(() => {
+    debate = Trio().begin()
+    bo = debate.tab_of(debate.bo)
+    write(bo, "Your summary", "Half a thought", "Accepted summaries")
+    expect not bo.is_visible("Send summary")
+    bo.click("Take your turn")
+    expect bo.value("Your summary") == "Half a thought"
+  })
+}
+
 test "a summary is posted once, whatever the network does" {
   play(() => {
     debate = Trio().begin()

@@ -7,7 +7,7 @@
 }
 
 .card { position: relative; display: grid; grid-template-rows: auto 1fr auto; gap: 0.9rem }
-.card:hover, .card.mine { border-color: var(--primary) }
+.card:hover { border-color: var(--primary) }
 
 h3 { font: 600 1.3rem / 1.25 var(--font-heading) }
 h3 a { color: inherit; text-decoration: none }

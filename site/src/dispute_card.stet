@@ -11,7 +11,7 @@ pub view DisputeCards(disputes: [Overview], ...ul) {
 }
 
 view DisputeCard(dispute: Overview) {
-  <li class="card" class.mine={dispute.status is :my_turn(_)}>
+  <li class="card">
     <h3 dir="auto"><a href="/disputes/{dispute.id}">{dispute.question}</a></h3>
     <div class="sides">
       <StanceLine side={:opener} stance={dispute.opener}/>

@@ -63,7 +63,11 @@ view Conversation(dispute: Transcript, edit reading: Reading) {
         for exchange in dispute.exchanges { <ExchangeCard exchange={exchange}/> }
       }
     </tabs.Panel>
-    <TurnPanel dispute={dispute}/>
+    <TurnPanel
+      dispute={dispute}
+      is_folded={@reading is :summaries}
+      on.unfold={@reading = :everything}
+    />
     <drafts.UnsavedDrafts/>
   </div>
 }
@@ -74,7 +78,7 @@ view Heading(overview: Overview) {
     <div class="row muted">
       <span role="status"><StatusLine status={overview.status}/></span>
       if overview.status is :my_turn(_) { <a href="#turn">"Go to your turn"</a> }
-      <span class="end">"Moderated by {overview.moderator}"</span>
+      <span class="end wide-only">"Moderated by {overview.moderator}"</span>
     </div>
     <div class="stances">
       <StanceCard side={:opener} stance={overview.opener}/>

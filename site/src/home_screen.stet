@@ -2,8 +2,10 @@
 import icons { Icon }
 import widgets/tabs
 import ../../src/lists { Shelf }
+import ../../src/overview { Overview }
 import ./dispute_card { DisputeCards }
 import ./layout { MemberLayout }
+import ./status { status_text }
 import ./welcome { HowItWorks }
 
 view HomeScreen(
@@ -21,7 +23,7 @@ view HomeScreen(
     </header>
     if not @my_turns.is_empty() {
       <h2>"Waiting on you"</h2>
-      <DisputeCards id="my-turns" disputes={@my_turns}/>
+      <MyTurns disputes={@my_turns}/>
     }
     <div class="toolbar">
       <tabs.Tabs
@@ -70,6 +72,19 @@ view HomeScreen(
     <h2>"How it works"</h2>
     <HowItWorks/>
   </main>
+}
+
+view MyTurns(disputes: [Overview]) {
+  <ul id="my-turns">
+    for dispute in disputes {
+      <li>
+        <a href="/disputes/{dispute.id}">
+          <h3 dir="auto">{dispute.question}</h3>
+          <span class="row">{status_text(dispute.status)}<Icon name={icons.arrow_right}/></span>
+        </a>
+      </li>
+    }
+  </ul>
 }
 
 table shelf_label(shelf: Shelf) -> Str {

@@ -20,6 +20,7 @@ pub view PersonPicker(label: Str, name: HtmlName, people: [Candidate]) {
         no_options="Nobody by that name"
         not_an_option="Choose someone from the list."
         placeholder="Type a name"
+        style.width="100%"
         required
       />
     </label>

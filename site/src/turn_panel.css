@@ -10,6 +10,7 @@
 }
 
 .turn.mine { border: 2px solid var(--primary); background: var(--card); color: inherit }
+button { justify-self: start }
 h2 { display: flex; gap: 0.5rem; align-items: center }
 
 @media print {

@@ -6,7 +6,9 @@ import ../../src/transcript { Transcript }
 import ./status { status_text }
 import ./turn_forms { CheckForm, PointForm, RulingForm, SideForm, SummaryForm }
 
-pub view TurnPanel(dispute: Transcript) {
+// A turn needs the point in view, so among the summaries its form is folded away. It's only hidden,
+// which keeps what has been typed.
+pub view TurnPanel(dispute: Transcript, is_folded: Bool, on.unfold) {
   live status = dispute.overview.status
 
   // This gets the focus when a form goes away.
@@ -19,7 +21,12 @@ pub view TurnPanel(dispute: Transcript) {
       }
       {status_text(@status)}
     </h2>
-    if @status is :my_turn(task) { <MyTurn dispute={dispute} task={task}/> }
+    if @status is :my_turn(task) {
+      if is_folded {
+        <button class="primary" on.click={on.unfold()}>"Take your turn"</button>
+      }
+      <div class="stack" hidden={is_folded}><MyTurn dispute={dispute} task={task}/></div>
+    }
   </section>
 }
 
