@@ -4,6 +4,7 @@ import server/backend { Tx, User }
 import ../share/words { Position, Question }
 import ./access
 import ./dispute { Dispute }
+import ./reminders
 import ./state { State }
 
 pub data Proposal { question: Question, position: Position, opponent_id: Text, moderator_id: Text }
@@ -39,6 +40,7 @@ export mutation start(user: User, edit db: State, edit tx: Tx, proposal: Proposa
     changed_at: tx.now,
   })
 
+  reminders.schedule(edit db, id, tx.now)
   id
 }
 

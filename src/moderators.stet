@@ -4,6 +4,7 @@ import server/backend { Tx, User }
 import ./access
 import ./dispute { Handover }
 import ./moves { Version, check_up_to_date, save_dispute }
+import ./reminders
 import ./state { State }
 
 export mutation hand_over(
@@ -30,4 +31,5 @@ export mutation hand_over(
 
   dispute.moderator_id = to_id
   save_dispute(edit db, id, dispute, tx.now)
+  if db.turn_in(id)?.person_id == to_id { reminders.schedule(edit db, id, tx.now) }
 }

@@ -6,6 +6,7 @@ import ../share/words { Correction, Point, Position, Reason, Summary }
 import ./access
 import ./dispute { Dispute }
 import ./exchange { Act, Exchange, Step }
+import ./reminders
 import ./state { State }
 
 // How far a dispute had got when the person saw it. Every move brings this back, so that nobody
@@ -21,7 +22,7 @@ export mutation take_side(
 ) {
   var dispute = begin_move(db, user, seen, :take_side)
   dispute.opponent_position = position
-  save_dispute(edit db, seen.value.dispute_id, dispute, tx.now)
+  finish_move(edit db, seen.value.dispute_id, dispute, tx.now)
 }
 
 export mutation open(user: User, edit db: State, edit tx: Tx, seen: Seen<Version>, point: Point) {
@@ -83,7 +84,7 @@ fn add_point(
   number = db.exchanges.count_under(id) + 1
   if task is :open and number != 1 { panic("exchanges are numbered from 1, with no gaps") }
   db.exchanges.insert((id, number), Exchange { speaker_id: user.id, point, made_at: now })
-  save_dispute(edit db, id, dispute, now)
+  finish_move(edit db, id, dispute, now)
 }
 
 fn add_step(edit db: State, user: User, seen: Seen<Version>, act: Act, now: Moment) {
@@ -92,7 +93,7 @@ fn add_step(edit db: State, user: User, seen: Seen<Version>, act: Act, now: Mome
   var exchange = db.latest_exchange(id) else panic("these tasks only come up in an exchange")
   exchange.steps.push(Step { author_id: user.id, at: now, act })
   db.exchanges.put((id, db.exchanges.count_under(id)), exchange)
-  save_dispute(edit db, id, dispute, now)
+  finish_move(edit db, id, dispute, now)
 }
 
 table task_of(act: Act) -> Task {
@@ -102,10 +103,15 @@ table task_of(act: Act) -> Task {
 }
 
 // The turn is checked first, since that refusal says more about what has happened.
-pub fn begin_move(db: State, user: User, seen: Seen<Version>, task: Task) -> Dispute {
+fn begin_move(db: State, user: User, seen: Seen<Version>, task: Task) -> Dispute {
   dispute = access.dispute_to_move(db, user, seen.value.dispute_id, task)
   check_up_to_date(seen, dispute)
   dispute
+}
+
+fn finish_move(edit db: State, id: Str, take dispute: Dispute, now: Moment) {
+  save_dispute(edit db, id, dispute, now)
+  reminders.schedule(edit db, id, now)
 }
 
 pub fn check_up_to_date(seen: Seen<Version>, dispute: Dispute) {

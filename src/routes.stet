@@ -11,6 +11,7 @@ import ./moderators
 import ./moves
 import ./notes
 import ./people
+import ./reminders
 import ./reset
 import ./state { database }
 import ./transcript
@@ -33,11 +34,14 @@ pub fn add(edit router: backend.Router) {
   moves.add_routes(edit router)
   notes.add_routes(edit router)
   people.add_routes(edit router)
+  reminders.add_routes(edit router)
   reset.add_routes(edit router)
   transcript.add_routes(edit router)
   backend.add_sign_out(edit router, database)
   router.background(() => account_mail.send_codes(database))
   router.background(() => account_mail.send_links(database))
+  router.background(() => reminders.queue_when_due())
+  router.background(() => reminders.send_queued())
 }
 
 // Says who sent each request.

@@ -32,6 +32,12 @@ pub DisputeIndexes is store.Indexes<Text, Dispute> {
   }
 }
 
+pub data ReminderIndexes { due: store.Due }
+
+pub ReminderIndexes is store.Indexes<Text, Moment> {
+  fn add_keys(edit self, _id: Text, due: Moment) { @due.add(due) }
+}
+
 pub data Note { text: NoteText }
 
 pub type State {
@@ -44,6 +50,10 @@ pub type State {
 
   // By user id, and then by dispute id.
   pub notes: store.Table<(Text, Text), Private<Note>> = store.Table(),
+
+  // When to mail the person whose turn it is, by dispute id.
+  pub reminders: store.Table<Text, Moment, store.InMemory, ReminderIndexes> = store.Table(),
+  pub wants_mail: store.Table<Text, Bool> = store.Table(),  // by user id, for those who have chosen
 }
 
 pub State is store.Tables
@@ -78,7 +88,7 @@ pub State is saved_state.Stored {
   // nothing is saved. `proved require` has `stet prove` show that no change can break one.
   fn rules(before: State, after: State, edit tx: saved_state.Tx) {
     // A new table won't compile until it's listed here. Give it a rule, or write `name: _`.
-    State { names, disputes: _, exchanges: _, notes } = after
+    State { names, disputes: _, exchanges: _, notes, reminders: _, wants_mail: _ } = after
 
     only_own_name = names.all_changes(before.names, (member_id, _, _) => member_id == tx.user_id)
     tx.guard_rule(

@@ -3,11 +3,13 @@ import editing { Draft }
 import widgets/toasts
 import ../../share/words { UserName }
 import ../../src/account
+import ../../src/reminders
 import ./layout { Field, MemberLayout }
 
 view AccountScreen() at "/account" in MemberLayout {
   live is_staff = await Server.account.is_staff()
   live name = await Server.account.my_name()
+  live wants_mail = await Server.reminders.is_on()
   var is_changed = false
 
   <title>"Your account"</title>
@@ -16,6 +18,15 @@ view AccountScreen() at "/account" in MemberLayout {
       <h1>"Your account"</h1>
       if @is_staff { <a class="button" href="/people">"People"</a> }
     </header>
+    <label>
+      <input
+        type="checkbox"
+        role="switch"
+        checked={@wants_mail}
+        on.change={await Server.reminders.switch(checked)}
+      />
+      "Email me when it's my turn"
+    </label>
     <NameForm name={@name}/>
     <form
       class="card"

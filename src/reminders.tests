@@ -1,0 +1,75 @@
+import test_tabs
+import server/scenarios { Checkpoint, checkpoint, kill, last_as_reply, set_peer, start, wait }
+import ./account { signed_in }
+import ./endings
+import ./main { play }
+import ./moderators
+import ./people { invited }
+import ./scenes { Trio }
+
+with scenarios
+
+fn mail_counts(since: Checkpoint, names: [Str]) -> List<Int> {
+  names.map(name => Int(since.outgoing_calls("MAIL {name}@example.com").size))
+}
+
+test "a turn that has waited ten minutes gets one email, even across a restart" {
+  play(() => {
+    trio = Trio()
+    (since, debate) = (checkpoint(), trio.begin())
+    wait(9m, jumps: 9)
+    expect since.outgoing_calls("MAIL").is_empty()
+
+    kill()
+    start([])
+    wait(2h)
+    expect mail_counts(since, ["ann", "bo", "mo"]) == [0, 1, 0]
+    email = last_as_reply(since.outgoing_calls("MAIL"))
+    expect email.header("subject") == "It's your turn to say the point back"
+    expect email.contains("https://app.example/disputes/{debate.id}")
+  })
+}
+
+test "there's no email if it's turned off, the member is disabled or the dispute has ended"
+    with test_tabs {
+  play(() => {
+    trio = Trio()
+    (since, debate) = (checkpoint(), trio.begin())
+    each(
+      trio.bo.open_tab("/account").click("Email me when it's my turn"),
+      signed_in("admin").send(Server.people.set_disabled(trio.bo_id, true)),
+      trio.ann.send(Server.endings.end(debate.seen(), :withdrawn)),
+    )
+    wait(15m)
+    expect since.outgoing_calls("MAIL").is_empty()
+  })
+}
+
+test "an email that's held up by an outage is dropped if the turn has passed" {
+  play(() => {
+    debate = Trio().begin()
+    set_peer("smtp", :down)
+    wait(15m)
+    debate.summarize("You like bees.")
+    since = checkpoint()
+    set_peer("smtp", :ok)
+    wait(1h)
+    expect mail_counts(since, ["ann", "bo"]) == [1, 0]
+  })
+}
+
+test "a handover tells the new moderator of a ruling that's due, and repeats no other email" {
+  play(() => {
+    (trio, (_, di_id)) = (Trio(), invited("di"))
+    (stuck, moving) = (trio.begin(), trio.begin())
+    stuck.return_summaries(3)
+    wait(15m)
+    since = checkpoint()
+    for debate in [stuck, moving] {
+      trio.mo.send(Server.moderators.hand_over(debate.seen(), di_id))
+    }
+
+    wait(15m)
+    expect mail_counts(since, ["bo", "mo", "di"]) == [0, 0, 1]
+  })
+}
