@@ -51,6 +51,8 @@ pub fn dispute_to_move(db: State, user: User, id: Str, task: Task) -> Dispute {
   fail calls.forbidden("You can't do that now. We're waiting for {name} to {turn.task.phrase}.")
 }
 
+pub fn is_reader(user: User, found: Dispute) -> Bool { not found.has_part(user.id) }
+
 // Staff can step in for a moderator who is away, but never in a dispute of their own.
 pub fn oversees(user: User, found: Dispute) -> Bool {
   is_in_charge = user.id == found.moderator_id or user.role >= Role.staff.rank()

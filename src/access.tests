@@ -16,6 +16,7 @@ test "each route keeps users apart" with scenarios {
     :shared("/_calls/endings/*"),
     :shared("/_calls/group/*"),
     :shared("/_calls/lists/*"),
+    :shared("/_calls/marks/*"),
     :shared("/_calls/moderators/*"),
     :shared("/_calls/moves/*"),
     :shared("/_calls/transcript/read"),

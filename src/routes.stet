@@ -7,6 +7,7 @@ import ./disputes
 import ./endings
 import ./group
 import ./lists
+import ./marks
 import ./moderators
 import ./moves
 import ./notes
@@ -30,6 +31,7 @@ pub fn add(edit router: backend.Router) {
   endings.add_routes(edit router)
   group.add_routes(edit router)
   lists.add_routes(edit router)
+  marks.add_routes(edit router)
   moderators.add_routes(edit router)
   moves.add_routes(edit router)
   notes.add_routes(edit router)

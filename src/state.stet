@@ -48,6 +48,9 @@ pub type State {
   // By dispute id, and then by number, which counts from 1.
   pub exchanges: store.Table<(Text, Int), Exchange> = store.Table(),
 
+  // When a reader found a summary helpful, by its exchange's key and then by their id.
+  pub marks: store.Table<(Text, Int, Text), Moment> = store.Table(),
+
   // By user id, and then by dispute id.
   pub notes: store.Table<(Text, Text), Private<Note>> = store.Table(),
 
@@ -88,13 +91,19 @@ pub State is saved_state.Stored {
   // nothing is saved. `proved require` has `stet prove` show that no change can break one.
   fn rules(before: State, after: State, edit tx: saved_state.Tx) {
     // A new table won't compile until it's listed here. Give it a rule, or write `name: _`.
-    State { names, disputes: _, exchanges: _, notes, reminders: _, wants_mail: _ } = after
+    State { names, disputes: _, exchanges: _, marks, notes, reminders: _, wants_mail: _ } = after
 
     only_own_name = names.all_changes(before.names, (member_id, _, _) => member_id == tx.user_id)
     tx.guard_rule(
       "only staff can set someone else's name",
       only_own_name or tx.role >= Role.staff.rank(),
     )
+
+    kept_marks = tx.keeps_rule(
+      "a reader gives and takes back only their own marks",
+      marks.all_changes(before.marks, (key, _, _) => key.2 == tx.user_id),
+    )
+    proved require kept_marks
 
     kept_notes = tx.keeps_rule(
       "only its owner can write, change or remove a note",

@@ -32,3 +32,8 @@ test "only its owner can write a note" {
     current => current.notes.put(("ann", "bees"), forged),
   )
 }
+
+test "a reader gives only their own marks" {
+  expect is_allowed("di", current => current.marks.put(("bees", 1, "di"), Moment.epoch()))
+  expect not is_allowed("bo", current => current.marks.put(("bees", 1, "di"), Moment.epoch()))
+}

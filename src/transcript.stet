@@ -33,13 +33,15 @@ pub data ShownExchange {
 
 pub data ShownStep { author: Text, at: Moment, act: Act }
 pub data ShownHandover { author: Text, predecessor: Text, successor: Text, at: Moment }
-pub data Acceptance { summary: Text, accepted_by: Text, is_ruling: Bool }
+pub data Acceptance { summary: Text, accepted_by: Text, is_ruling: Bool, marks: Marks }
+pub data Marks { dispute_id: Text, number: Int, count: Int, is_mine: Bool, may_mark: Bool }
 
 export query read(user: User, db: State, id: Text) -> Transcript {
   dispute = access.dispute(db, user, id)
   var exchanges = List<ShownExchange>()
   for i, exchange in access.exchanges(db, user, id) {
-    exchanges.push(shown(db, dispute, i + 1, exchange))
+    marks = marks_of(db, user, id, i + 1, may_mark: access.is_reader(user, dispute))
+    exchanges.push(shown(db, dispute, i + 1, exchange, marks))
   }
 
   Transcript {
@@ -57,7 +59,13 @@ export query read(user: User, db: State, id: Text) -> Transcript {
   }
 }
 
-fn shown(db: State, dispute: Dispute, number: Int, exchange: Exchange) -> ShownExchange {
+fn shown(
+  db: State,
+  dispute: Dispute,
+  number: Int,
+  exchange: Exchange,
+  marks: Marks,
+) -> ShownExchange {
   ShownExchange {
     number,
     side: if exchange.speaker_id == dispute.opener_id { :opener } else { :opponent },
@@ -71,16 +79,27 @@ fn shown(db: State, dispute: Dispute, number: Int, exchange: Exchange) -> ShownE
       act: step.act,
     }),
     return_count: exchange.return_count(),
-    acceptance: acceptance_of(db, exchange),
+    acceptance: acceptance_of(db, exchange, marks),
   }
 }
 
-fn acceptance_of(db: State, exchange: Exchange) -> Acceptance? {
+fn acceptance_of(db: State, exchange: Exchange, marks: Marks) -> Acceptance? {
   summary = try exchange.accepted_summary()
   verdict = try exchange.steps.last()
   Acceptance {
     summary,
     accepted_by: name_of(db, verdict.author_id),
     is_ruling: verdict.act is :ruled_fair(_),
+    marks,
+  }
+}
+
+fn marks_of(db: State, user: User, dispute_id: Str, number: Int, may_mark: Bool) -> Marks {
+  Marks {
+    dispute_id,
+    number,
+    count: db.marks.count_under((dispute_id, number)),
+    is_mine: db.marks.has((dispute_id, number, user.id)),
+    may_mark,
   }
 }

@@ -9,7 +9,6 @@
 details > .steps { margin-top: 0.75rem }
 
 .byline, .returns, summary { color: var(--muted-foreground); font-size: 0.875rem; font-weight: 400 }
-.verdict { display: flex; gap: 0.35rem; align-items: center; font-size: 0.875rem; font-weight: 600 }
 
 .returns { display: flex; gap: 0.3rem; align-items: center }
 .returns i { width: 0.7rem; height: 0.7rem; border: 1.5px solid var(--voice); border-radius: 50% }

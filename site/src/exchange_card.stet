@@ -1,12 +1,12 @@
 // One point, with the summaries, corrections and rulings that followed it.
-import icons { Icon }
 import extra/diff_view
 import extra/prose_diff
 import widgets/relative_time { RelativeTime }
 import ../../share/turns { max_returns }
 import ../../src/transcript { Acceptance, ShownExchange, ShownStep, Side }
+import ./verdict { Verdict }
 
-pub fn opposite(side: Side) -> Side {
+fn opposite(side: Side) -> Side {
   if side is :opener { :opponent } else { :opener }
 }
 
@@ -43,16 +43,6 @@ pub view ExchangeCard(exchange: ShownExchange) {
       <ReturnMeter count={exchange.return_count}/>
     }
   </article>
-}
-
-pub view Verdict(acceptance: Acceptance) {
-  if acceptance.is_ruling {
-    <p class="verdict moderator voice">
-      <Icon name={icons.scale}/>"Ruled fair by {acceptance.accepted_by}"
-    </p>
-  } else {
-    <p class="verdict success"><Icon name={icons.check}/>"Accepted by {acceptance.accepted_by}"</p>
-  }
 }
 
 view Steps(exchange: ShownExchange) {

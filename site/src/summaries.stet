@@ -1,7 +1,7 @@
 // The whole dispute as just its accepted summaries.
 import icons { Icon }
 import ../../src/transcript { ShownExchange }
-import ./exchange_card { Verdict }
+import ./verdict { Verdict }
 
 pub view Summaries(exchanges: [ShownExchange]) {
   if exchanges.all(exchange => exchange.acceptance is none) {

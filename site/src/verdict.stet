@@ -1,0 +1,36 @@
+// The foot of an accepted summary: who accepted it, and how many readers it helped.
+import icons { Icon }
+import ../../src/marks
+import ../../src/transcript { Acceptance, Marks }
+
+pub view Verdict(acceptance: Acceptance) {
+  <div class="row">
+    if acceptance.is_ruling {
+      <p class="verdict moderator voice">
+        <Icon name={icons.scale}/>"Ruled fair by {acceptance.accepted_by}"
+      </p>
+    } else {
+      <p class="verdict success">
+        <Icon name={icons.check}/>"Accepted by {acceptance.accepted_by}"
+      </p>
+    }
+    <Helpfulness tally={acceptance.marks}/>
+  </div>
+}
+
+view Helpfulness(tally: Marks) {
+  <div class="row end">
+    if tally.count > 0 {
+      <small class="muted helped">"Helped " {tally.count.with_noun("reader", "readers")}</small>
+    }
+    if tally.may_mark {
+      <button
+        class="small ghost"
+        aria-pressed={tally.is_mine}
+        on.click={await Server.marks.set(tally.dispute_id, tally.number, not tally.is_mine)}
+      >
+        <Icon name={icons.lightbulb}/>"This helped me"
+      </button>
+    }
+  </div>
+}

@@ -1,0 +1,26 @@
+// Readers mark the accepted summaries that helped them understand. Points can't be marked, so the
+// only applause is for listening.
+import calls
+import server/backend { Tx, User }
+import ./access
+import ./state { State }
+
+export mutation set(
+  user: User,
+  edit db: State,
+  edit tx: Tx,
+  dispute_id: Text,
+  number: Int,
+  is_helpful: Bool,
+) {
+  if not access.is_reader(user, access.dispute(db, user, dispute_id)) {
+    fail calls.forbidden("Only readers who have no part in a dispute can mark its summaries.")
+  }
+
+  if db.exchanges.get((dispute_id, number))?.stage() != :accepted {
+    fail calls.invalid("Only an accepted summary can be marked.")
+  }
+
+  key: (Text, Int, Text) = (dispute_id, number, user.id)
+  if is_helpful { db.marks.put(key, tx.now) } else { db.marks.remove(key) }
+}
