@@ -19,6 +19,7 @@ test "each route keeps users apart" with scenarios {
     :shared("/_calls/marks/*"),
     :shared("/_calls/moderators/*"),
     :shared("/_calls/moves/*"),
+    :shared("/_calls/records/all"),
     :shared("/_calls/transcript/read"),
     :shared_input("/_calls/notes/*", "dispute_id"),
   ])

@@ -12,6 +12,7 @@ import ./moderators
 import ./moves
 import ./notes
 import ./people
+import ./records
 import ./reminders
 import ./reset
 import ./state { database }
@@ -36,6 +37,7 @@ pub fn add(edit router: backend.Router) {
   moves.add_routes(edit router)
   notes.add_routes(edit router)
   people.add_routes(edit router)
+  records.add_routes(edit router)
   reminders.add_routes(edit router)
   reset.add_routes(edit router)
   transcript.add_routes(edit router)

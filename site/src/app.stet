@@ -7,6 +7,7 @@ import ./dispute_screen
 import ./home_screen
 import ./layout { Layout }
 import ./people_screen
+import ./records_screen
 import ./reset_screens
 import ./start_screen
 import ./welcome { Welcome }

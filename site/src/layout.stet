@@ -37,6 +37,9 @@ pub view MemberLayout(children: view()) in Layout {
             <span class="badge warning" title="Waiting on you">"{@my_turns.size}"</span>
           }
         </a>
+        <a href="/listeners" aria-current={if router.segments() == ["listeners"] { "page" }}>
+          <Icon name={icons.ear}/>"Listeners"
+        </a>
       </nav>
       <div class="row">
         <a class="me" href="/account" aria-label="Your account">

@@ -1,0 +1,34 @@
+// The group's table of who has listened, and how well.
+import icons { Icon }
+import extra/data_table
+import ../../src/records
+import ./layout { MemberLayout }
+
+view RecordsScreen() at "/listeners" in MemberLayout {
+  live everyone = await Server.records.all()
+  live columns = [
+    data_table.column("name", "Member"),
+    data_table.column("disputes", "Disputes", numeric: true),
+    data_table.column("accepted", "Summaries accepted", numeric: true),
+    data_table.column("first_tries", "At the first try", numeric: true),
+    data_table.column("marks", "Marked helpful", numeric: true),
+    data_table.column("rulings", "Rulings given", numeric: true),
+  ]
+  live table = data_table.table(@everyone, record => record.name, @columns, default_sort: "name")
+
+  <title>"Listeners"</title>
+  <main class="flow">
+    <hgroup>
+      <h1>"Listeners"</h1>
+      <p>"Nobody keeps score of who won. This counts the times that someone was understood."</p>
+    </hgroup>
+    if @everyone.is_empty() {
+      <div class="empty">
+        <Icon name={icons.ear}/><p>"Members appear here once they've taken a side."</p>
+      </div>
+    } else {
+      <data_table.Table table={@table} label="Listeners"/>
+      <data_table.Footer table={@table}/>
+    }
+  </main>
+}
