@@ -1,9 +1,15 @@
+import calls { Edit }
 import server/access_test { Customer }
 import server/scenarios { anonymous }
 import server/two_worlds
+import ../share/words { NoteText }
 import ./account { joined, signed_in }
+import ./disputes { Proposal }
 import ./main { play }
+import ./moves
+import ./notes
 import ./people { invited }
+import ./scenes { Trio }
 
 // This fails if a user can see or change what's another's, or use what's only for staff. It finds
 // each export by itself. What the whole group is meant to share is listed here.
@@ -26,17 +32,29 @@ test "each route keeps users apart" with scenarios {
 }
 
 // The test above lets a `:shared` route send anything. This one plays a scene twice, changing only
-// a secret, and fails if any route then sends an outsider something different. Copy it for each
-// thing that your app hides, such as a private title or a bid.
+// a secret, and fails if any route then sends an outsider something different.
 test "only staff can tell what a member's email address is" with scenarios {
   set_time_limit(5m)
   two_worlds.run(play, worlds => {
-    (admin, (bo, _)) = (signed_in("admin"), invited("bo"))
+    (admin, trio) = (signed_in("admin"), Trio())
     _ = worlds.secretly_either(
       owner: admin,
-      outsiders: [bo, anonymous()],
-      () => admin.post_call(Server.people.invite("Ann", "ann@example.com", :member)),
-      () => admin.post_call(Server.people.invite("Ann", "amy@example.com", :member)),
+      outsiders: [trio.ann, anonymous()],
+      () => admin.post_call(Server.people.invite("Cy", "cyd@example.com", :member)),
+      () => admin.post_call(Server.people.invite("Cy", "cyr@example.com", :member)),
+    )
+    _ = trio.invite()
+  })
+}
+
+test "a visitor can't tell that anything has been said" with scenarios {
+  set_time_limit(5m)
+  two_worlds.run(play, worlds => {
+    debate = Trio().begin()
+    _ = worlds.secretly(
+      owner: debate.bo,
+      outsiders: [anonymous()],
+      () => debate.bo.post_call(Server.moves.summarize(debate.seen(), "You like bees.")),
     )
   })
 }
@@ -47,18 +65,34 @@ const only_for_admins = """
   /_calls/people/set_disabled
   """
 
+const only_for_members = """
+  /_calls/* except /_calls/account/join /_calls/account/sign_in /_calls/reset/* /_calls/session
+  /_calls/sign_out
+  """
+
 // This is called for each of two users, on one server. If the test can't make an export work, it
 // prints a line to add here, and a release waits for that.
 fn set_up_users(name: Str) -> Customer {
   (user, signed_out, admin) = (joined(name), joined("old-{name}"), signed_in("admin"))
   expect signed_out.post("/_calls/sign_out", "").status() == 204
-  ((clerk, _), (leaver, leaver_id)) =
+  ((clerk, clerk_id), (leaver, leaver_id)) =
     (invited("clerk-{name}", :staff), invited("left-{name}", :staff))
+  proposal = Proposal {
+    question: "Bees?",
+    position: "Yes",
+    opponent_id: leaver_id,
+    moderator_id: clerk_id,
+  }
+
+  dispute_id = user.send(Server.disputes.start(proposal))
+  note = NoteText.of("A private thought of {name}") else never
+  _ = user.send(Server.notes.save(dispute_id, Edit.of("", note)))
+
   Customer {
     people: [user],
     staff: [copy admin, copy clerk],  // They may see every user's data.
     staff_only: ["/_calls/people/*"],
-    refused: [(signed_out, "/_calls/account/my_name"), (clerk, only_for_admins)],
+    refused: [(signed_out, only_for_members), (clerk, only_for_admins)],
     leavers: [(leaver, admin.new_call(Server.people.set_disabled(leaver_id, true)))],
   }
 }

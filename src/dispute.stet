@@ -44,6 +44,15 @@ pub fn Dispute.listener_id(self, exchange: Exchange) -> Text {
 pub fn Dispute.turn(self, latest: Exchange?) -> Turn? {
   claim (result is none) == (@ending is not none)
 
+  // Nobody is ever asked to judge a summary that they wrote, or to answer their own point.
+  claim if result is some(turn) and latest is some(current) {
+    match turn.task {
+      :check | :rule => turn.person_id != @listener_id(current)
+      :summarize | :rebut => turn.person_id != current.speaker_id
+      :take_side | :open => true
+    }
+  }
+
   if @ending is not none { return none }
   if @opponent_position is none { return Turn { person_id: @opponent_id, task: :take_side } }
 

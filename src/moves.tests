@@ -5,6 +5,7 @@ import ./account { signed_in }
 import ./disputes
 import ./main { play }
 import ./overview { Status }
+import ./people
 import ./scenes { Trio, refusal }
 import ./transcript
 
@@ -101,6 +102,17 @@ test "a visitor can't read a dispute or move in it" {
     expect anonymous().send(Server.moves.summarize(debate.seen(), "So")) fails e
       and e.kind is :signed_out
     expect refusal(debate.bo, Server.moves.accept(at("unknown", 1))) == "There's no such dispute."
+  })
+}
+
+test "someone who has been disabled can't read their dispute or take their turn" {
+  play(() => {
+    trio = Trio()
+    debate = trio.begin()
+    signed_in("admin").send(Server.people.set_disabled(trio.bo_id, true))
+    expect trio.bo.send(Server.transcript.read(debate.id)) fails e and e.kind is :signed_out
+    expect trio.bo.send(Server.moves.summarize(debate.seen(), "So")) fails e
+      and e.kind is :signed_out
   })
 }
 

@@ -26,6 +26,7 @@ view StartScreen() at "/start" in MemberLayout {
 }
 
 view ProposalForm(others: [Candidate]) {
+  // allow(unchecked-edit): This only adds a dispute, and its fields start blank.
   <form
     class="card"
     key={1}

@@ -35,7 +35,7 @@ view MyTurn(dispute: Transcript, task: Task) {
   live seen = @decision.seen
   live overview = dispute.overview
 
-  match (task, dispute.exchanges.last()) {
+  match (task, copy dispute.exchanges.last()) {
     (:take_side, _) => <SideForm
       seen={@seen}
       opener={@overview.opener.name}
