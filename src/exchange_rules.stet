@@ -25,6 +25,15 @@ pub fn listener_only_summarizes(before: State, after: State, user_id: Str) -> Bo
   })
 }
 
+// The moderator rules on the summary that has just been returned, or on a new one.
+pub fn verdicts_follow_summaries(before: State, after: State) -> Bool {
+  after.exchanges.all_changes(before.exchanges, (_, was, now) => match last_act(now) {
+    some(:accepted | :returned(_)) => last_act(was) is some(:summarized(_))
+    some(:ruled_fair(_) | :ruled_unfair(_)) => last_act(was) is some(:summarized(_) | :returned(_))
+    some(:summarized(_)) | none => true
+  })
+}
+
 pub fn moves_in_turn(before: State, after: State, user_id: Str) -> Bool {
   after.exchanges.all_changes(before.exchanges, (key, was, _) => {
     exchange = was else return true

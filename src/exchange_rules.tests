@@ -41,6 +41,17 @@ test "only the listener summarizes, and they can't accept" {
   expect not who_may_add(listener_only_summarizes, [:summarized("So")], :accepted).has("bo")
 }
 
+test "a verdict needs a summary that awaits one" {
+  expect verdicts_follow_summaries(after_acts([:summarized("Try 1")]), after_acts(returns(1)))
+  expect not verdicts_follow_summaries(
+    after_acts([]),
+    after_acts([each(:accepted, :ruled_fair("Yes."))]),
+  )
+
+  returned_twice = after_acts(returns(1, then: [:returned("Still no.")]))
+  expect not verdicts_follow_summaries(after_acts(returns(1)), returned_twice)
+}
+
 test "one person can add to an exchange, until it's accepted or the dispute ends" {
   expect who_may_add(moves_in_turn, [:summarized("So")], :summarized("Again")) == ["ann"]
   expect who_may_add(moves_in_turn, [:summarized("So"), :accepted], :returned("No.")).is_empty()

@@ -144,6 +144,12 @@ pub State is saved_state.Stored {
     )
     proved require kept_listener
 
+    kept_verdicts = tx.keeps_rule(
+      "nothing is accepted or returned unless a summary awaits a verdict",
+      exchange_rules.verdicts_follow_summaries(before, after),
+    )
+    proved require kept_verdicts
+
     kept_turns = tx.keeps_rule(
       "only the person whom an exchange waits on can add to it",
       exchange_rules.moves_in_turn(before, after, tx.user_id),
