@@ -54,6 +54,7 @@ test "after the third return, the moderator asks for another try and then rules 
     expect ann.texts(css("#turn")) == ["Waiting for mo to rule on the summary"]
     write(mo, "Your reason", "That has it.", "Rule it fair")
     expect ann.texts(css(".accepted p")) == ["bo says it back", "Try 4", "Ruled fair by mo"]
+    expect ann.texts(css(".accepted q")) == ["That has it."]
   })
 }
 

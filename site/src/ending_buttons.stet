@@ -20,9 +20,11 @@ pub view EndingButtons(version: Version, outcomes: [Outcome]) {
 
   <div id="endings" class="stack">
     <h2>"Bring it to an end"</h2>
-    for outcome in outcomes {
-      <button on.click={await end(outcome)}>{label(outcome)}</button>
-    }
+    <div class="row">
+      for outcome in outcomes {
+        <button on.click={await end(outcome)}>{label(outcome)}</button>
+      }
+    </div>
   </div>
 }
 

@@ -37,6 +37,9 @@ pub view ExchangeCard(exchange: ShownExchange) {
         <p class="byline"><strong class="voice">{exchange.listener}</strong>" says it back"</p>
         <p class="words" dir="auto">{acceptance.summary.trim()}</p>
         <Verdict acceptance={acceptance}/>
+        if exchange.steps.last() is some(last) and last.act is :ruled_fair(reason) {
+          <q class="muted" dir="auto">{reason.trim()}</q>
+        }
       </div>
     } else if not exchange.steps.is_empty() {
       <Steps exchange={exchange}/>

@@ -20,7 +20,9 @@ view RecordsScreen() at "/listeners" in MemberLayout {
   <main class="flow">
     <hgroup>
       <h1>"Listeners"</h1>
-      <p>"Nobody keeps score of who won. This counts the times that someone was understood."</p>
+      <p>
+        "Nobody keeps score of who won. This counts how often each member understood the other side."
+      </p>
     </hgroup>
     if @everyone.is_empty() {
       <div class="empty">
