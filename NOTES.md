@@ -39,5 +39,5 @@ An *exchange* is one point and the attempts to summarize it. Its *speaker* made 
 - **Handing over.** Each change of moderator is shown in the dispute, with who made it.
 - **Listeners.** The table has those who have had a side or given a ruling. An invitation counts once the other side is taken, and a summary that was ruled fair counts as accepted.
 - **Mail.** Someone whose turn has waited for ten minutes gets one email about it, unless they've turned that off.
-- **Names.** No two members have the same name, whatever its capitals.
+- **Names.** No two members have the same name, whatever its capitals or spacing. A new name shows on earlier posts too.
 - **Lengths,** in characters: a name 100, a question or a position 160, a point 3,000, a summary 1,500, a correction or a reason 1,000, and notes 3,000.

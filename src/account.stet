@@ -1,7 +1,6 @@
 // Joining, signing in, and a user's own account.
 import calls { Edit }
 import error
-import unicode
 import server/backend { Password, Session, User }
 import ../share/joining { anyone_may_join }
 import ../share/words { UserName }
@@ -12,7 +11,7 @@ import ./state { database, State }
 pub fn name_of(db: State, user_id: Str) -> Text { db.names.get(user_id) else "" }
 
 pub fn holder_of(db: State, name: Str) -> Text? {
-  db.names.find(it => it.spelling, unicode.name_key(name)).map(row => row.0)
+  db.names.find(it => it.spelling, state.spelling_of(name)).map(row => row.0)
 }
 
 pub fn set_name(edit db: State, user_id: Str, name: UserName) {

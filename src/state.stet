@@ -16,8 +16,11 @@ pub data NameIndexes { spelling: store.Index<Text> }
 
 // People choose an opponent and a moderator by name, so no two members may share one.
 pub NameIndexes is store.Indexes<Text, UserName> {
-  fn add_keys(edit self, _id: Text, name: UserName) { @spelling.add_unique(unicode.name_key(name)) }
+  fn add_keys(edit self, _id: Text, name: UserName) { @spelling.add_unique(spelling_of(name)) }
 }
+
+// A page shows a run of spaces as one, so names are compared that way too.
+pub fn spelling_of(name: Str) -> Text { unicode.name_key(name.words().list().join(" ")) }
 
 // `open_for` finds the disputes that haven't ended, by each person who has a part in them.
 pub data DisputeIndexes { changed_at: store.Index<Moment>, open_for: store.Index<Text> }

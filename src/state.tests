@@ -37,3 +37,8 @@ test "a reader gives only their own marks" {
   expect is_allowed("di", current => current.marks.put(("bees", 1, "di"), Moment.epoch()))
   expect not is_allowed("bo", current => current.marks.put(("bees", 1, "di"), Moment.epoch()))
 }
+
+test "names that differ only in capitals or spacing are the same name" {
+  expect spelling_of(" bo  DIDDLEY ") == spelling_of("Bo Diddley")
+  expect spelling_of("Ann E") != spelling_of("Anne")
+}
