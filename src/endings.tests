@@ -78,3 +78,20 @@ test "someone who is persuaded is asked first, and the dispute moves to Ended" w
     expect tab.texts(css("#listed .status")) == ["bo was persuaded"]
   })
 }
+
+test "each other ending is shown with who chose it" with test_tabs {
+  play(() => {
+    trio = Trio()
+    understood = trio.begin()
+    understood.agree_on("You like bees.")
+    for (debate, client, outcome, shown) in [
+      (trio.invite(), trio.bo, Outcome.declined, "bo declined"),
+      (trio.begin(), trio.ann, Outcome.withdrawn, "ann withdrew"),
+      (trio.begin(), trio.mo, Outcome.closed, "Closed by mo"),
+      (understood, trio.bo, Outcome.still_differ, "bo understands, and still differs"),
+    ] {
+      client.send(Server.endings.end(debate.seen(), outcome))
+      expect debate.tab_of(trio.ann).texts(css("#turn")) == [shown]
+    }
+  })
+}

@@ -31,6 +31,7 @@ test "a member sees their own turns oldest first, and every dispute by its lates
     tab.type("Search", "CAFE ")
     wait(1s)
     expect tab.texts(css("#listed h3")) == ["A café?"]
+    expect tab.texts(css("#listed .sides p > *")) == ["ann", "Yes, two hives", "bo", "No"]
   })
 }
 

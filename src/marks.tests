@@ -2,6 +2,7 @@ import test_tabs { css }
 import server/scenarios
 import ./account { joined }
 import ./main { play }
+import ./moves
 import ./scenes { Trio, refusal }
 
 with scenarios
@@ -18,6 +19,13 @@ test "each reader counts once, and can take their mark back" with test_tabs {
     expect tab.attribute("This helped me", "aria-pressed") == "true"
     tab.click("This helped me")
     expect tab.texts(css(".helped")) == ["Helped 1 reader"]
+
+    // The next summary starts with no marks.
+    debate.bo.send(Server.moves.rebut(debate.seen(), "They sting."))
+    debate.ann.send(Server.moves.summarize(debate.seen(), "You fear stings."))
+    debate.bo.send(Server.moves.accept(debate.seen()))
+    tab.reload()
+    expect tab.count(css(".accepted")) == 2 and tab.texts(css(".helped")) == ["Helped 1 reader"]
   })
 }
 

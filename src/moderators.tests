@@ -30,7 +30,8 @@ test "a moderator hands over a ruling, which then waits on the new one alone" wi
   })
 }
 
-test "staff can replace a moderator, but a reader can't, and nor can a side who is staff" {
+test "staff can replace a moderator, but a reader can't, and nor can a side who is staff"
+    with test_tabs {
   play(() => {
     (trio, admin, (di, di_id)) = (Trio(), signed_in("admin"), invited("di"))
     debate = trio.begin()
@@ -42,6 +43,7 @@ test "staff can replace a moderator, but a reader can't, and nor can a side who 
     }
 
     expect refusal(admin, handing_over) == ""
+    expect debate.tab_of(trio.bo).texts(css(".handover")) == ["Admin passed this from mo to di"]
   })
 }
 
