@@ -1,10 +1,11 @@
 # Notes
 
 ## Open questions about the spec
-- **Who is the moderator?** An exchange has to wait on exactly one person, so each dispute names one: a third member, whom the opener proposes and the opponent sees before taking a side.
+- **Who is the moderator?** An exchange has to wait on exactly one person, so each dispute names one: a third member, whom the opener proposes and the opponent sees before taking a side. They aren't asked first, but can hand the dispute over.
 - **What may a moderator rule?** That the latest summary is fair, which accepts it, or that it isn't. In that case it's written again and goes straight back to the moderator. The choice never returns to the speaker, even if they've changed their mind.
 - **How does a dispute end?** The brief doesn't say. See "Ending" below.
 - **Who is the group?** Everyone with an account on this server. Anyone who confirms an email address can join, and can then read every dispute. A closed group should turn that off in share/joining.stet.
+- **Should staff be able to take down abuse?** Today they can close the dispute and disable its author, but the words stay readable.
 
 ## Rules that must always hold
 An *exchange* is one point and the attempts to summarize it. Its *speaker* made the point, and its *listener* is the other side.
@@ -16,7 +17,7 @@ An *exchange* is one point and the attempts to summarize it. Its *speaker* made 
 5. The two sides and the moderator are three different people.
 6. Nobody's words are put in someone else's name, and nothing that has been posted is changed or removed.
 7. A dispute that has ended stays as it ended.
-8. Neither side can replace the moderator, even if they're staff.
+8. Neither side can replace the moderator, even if they're staff. Staff do keep their usual power over accounts, including a moderator's.
 9. Nobody else can read or change your notes, not even an admin.
 
 | Who | May see | May do |
@@ -37,6 +38,7 @@ An *exchange* is one point and the attempts to summarize it. Its *speaker* made 
 - No turn has a deadline.
 - **Ending.** In place of a rebuttal, a side can say that they're persuaded or that they still differ. Either side can withdraw at any time. No ending carries a message, since that would be an answer which nobody has to summarize.
 - **Handing over.** Each change of moderator is shown in the dispute, with who made it.
+- **Marks and notes** can still be changed after a dispute has ended.
 - **Listeners.** The table has those who have had a side or given a ruling. An invitation counts once the other side is taken, and a summary that was ruled fair counts as accepted.
 - **Mail.** Someone whose turn has waited for ten minutes gets one email about it, unless they've turned that off.
 - **Names.** No two members have the same name, whatever its capitals or spacing. A new name shows on earlier posts too.
