@@ -1,4 +1,7 @@
-// How a dispute's own row may change. `State.rules` asks these about every change.
+// How a dispute's own row may change. `State.rules` asks these about every change. They don't use
+// access.stet or the code that works out turns, so that a mistake there can't get past them.
+import ./dispute { Dispute }
+import ./exchange_rules { is_accepted }
 import ./roles { Role }
 import ./state { State }
 
@@ -24,9 +27,7 @@ pub fn sides_keep_their_moderator(before: State, after: State, user_id: Str, ran
   after.disputes.all_changes(before.disputes, (_, was, now) => {
     earlier = was else return true
     dispute = now else return true
-    is_in_charge = user_id == earlier.moderator_id or rank >= Role.staff.rank()
-    has_side = user_id == earlier.opener_id or user_id == earlier.opponent_id
-    dispute.moderator_id == earlier.moderator_id or (is_in_charge and not has_side)
+    dispute.moderator_id == earlier.moderator_id or is_in_charge(earlier, user_id, rank)
   })
 }
 
@@ -37,4 +38,32 @@ pub fn endings_are_signed(before: State, after: State, user_id: Str) -> Bool {
     dispute => dispute.ending,
     ending => ending is none or ending?.author_id == user_id,
   )
+}
+
+// A side's ending is judged by where it leaves the dispute, so one change can't both take a side
+// and decline, or both post a rebuttal and end in place of one.
+pub fn right_person_ends(before: State, after: State, user_id: Str, rank: Int) -> Bool {
+  after.disputes.all_changes(before.disputes, (id, was, now) => {
+    dispute = now else return true
+    ending = dispute.ending else return true
+    earlier = was else return false
+    is_only_invited = user_id == dispute.opponent_id and dispute.opponent_position is none
+    match ending.outcome {
+      :declined => is_only_invited
+      :persuaded | :still_differ => {
+        latest = after.latest_exchange(id) else return false
+        is_accepted(latest) and user_id == dispute.listener_id(latest)
+      }
+      :withdrawn => is_a_side(dispute, user_id) and not is_only_invited
+      :closed => is_in_charge(earlier, user_id, rank)
+    }
+  })
+}
+
+fn is_a_side(dispute: Dispute, user_id: Str) -> Bool {
+  user_id == dispute.opener_id or user_id == dispute.opponent_id
+}
+
+fn is_in_charge(dispute: Dispute, user_id: Str, rank: Int) -> Bool {
+  (user_id == dispute.moderator_id or rank >= Role.staff.rank()) and not is_a_side(dispute, user_id)
 }

@@ -1,15 +1,18 @@
 // These tests break each rule on purpose, and ask the store's rules who could do that.
-import ./dispute { Dispute, Ending, bees }
+import ./dispute { Ending, Outcome, bees }
+import ./exchange { Exchange, anns_exchange, returns }
 import ./state { passes_rules }
 
-fn state_with(dispute: Dispute?) -> State {
+const everyone: List<Text> = ["ann", "bo", "mo", "reader"]
+
+fn state_with(dispute: Dispute?, exchanges: [Exchange] = []) -> State {
   var made = State {}
   if dispute is some(saved) { made.disputes.insert("bees", saved) }
+  for i, exchange in exchanges { made.exchanges.insert(("bees", i + 1), exchange) }
   made
 }
 
 fn who_may_change(was: Dispute?, now: Dispute?, role: Role = :member) -> List<Text> {
-  everyone: List<Text> = ["ann", "bo", "mo", "reader"]
   (before, after) = (state_with(was), state_with(now))
   everyone.filter(user_id => passes_rules(before, after, user_id, role.rank()))
 }
@@ -43,4 +46,69 @@ test "neither side can replace the moderator, even if they're staff" {
   replaced = Dispute { ..bees(), moderator_id: "reader" }
   expect who_may_change(bees(), replaced) == ["mo"]
   expect who_may_change(bees(), replaced, each(:staff, :admin)) == ["mo", "reader"]
+}
+
+// ## Who may end a dispute
+
+fn ended_by(author_id: Str, outcome: Outcome, dispute: Dispute) -> Dispute {
+  Dispute { ..dispute, ending: Ending { outcome, author_id } }
+}
+
+// Each person signs the ending that they try.
+fn who_may_end(
+  outcome: Outcome,
+  dispute: Dispute,
+  exchanges: [Exchange],
+  role: Role,
+) -> List<Text> {
+  before = state_with(dispute, exchanges)
+  everyone.filter(user_id => {
+    after = state_with(ended_by(user_id, outcome, dispute), exchanges)
+    passes_rules(before, after, user_id, role.rank())
+  })
+}
+
+test "an invitation is declined by its opponent, or withdrawn by its opener" {
+  (invitation, role) = (Dispute { ..bees(), opponent_position: none }, each(Role.member, :admin))
+  expect who_may_end(:declined, invitation, [], role) == ["bo"]
+  expect who_may_end(:withdrawn, invitation, [], role) == ["ann"]
+  expect who_may_change(invitation, ended_by("bo", :declined, bees()), role).is_empty()
+}
+
+test "once both have a side, either can withdraw and neither can decline" {
+  role = each(Role.member, :admin)
+  expect who_may_end(:withdrawn, bees(), [anns_exchange([])], role) == ["ann", "bo"]
+  expect who_may_end(:declined, bees(), [], role).is_empty()
+}
+
+test "only someone whose rebuttal is unlocked can be persuaded, or still differ" {
+  outcome = each(Outcome.persuaded, :still_differ)
+  accepted = anns_exchange(
+    each(returns(0, then: [:summarized("So"), :accepted]), returns(3, then: [:ruled_fair("Yes.")]))
+  )
+  expect who_may_end(outcome, bees(), [accepted], :admin) == ["bo"]
+  expect who_may_end(outcome, bees(), [accepted, Exchange { ..accepted, speaker_id: "bo" }], :admin)
+    == ["ann"]
+
+  expect who_may_end(outcome, bees(), [], :admin).is_empty()
+  for acts in [returns(0), returns(0, then: [:summarized("So")]), returns(3)] {
+    expect who_may_end(outcome, bees(), [accepted, anns_exchange(acts)], :admin).is_empty()
+  }
+}
+
+test "an ending in place of a rebuttal can't come with one" {
+  accepted = anns_exchange([:summarized("So"), :accepted])
+  last_word = Exchange { ..anns_exchange([]), speaker_id: "bo" }
+  after = state_with(ended_by("bo", :still_differ, bees()), [accepted, last_word])
+  expect not passes_rules(state_with(bees(), [accepted]), after, "bo")
+}
+
+test "neither side can close a dispute, even if they're staff" {
+  expect who_may_end(:closed, bees(), [], :member) == ["mo"]
+  expect who_may_end(:closed, bees(), [], each(:staff, :admin)) == ["mo", "reader"]
+}
+
+test "a dispute can't begin as one that has ended" {
+  invitation = Dispute { ..bees(), opponent_position: none }
+  expect who_may_change(none, ended_by("ann", :withdrawn, invitation)).is_empty()
 }

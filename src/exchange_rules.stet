@@ -71,6 +71,6 @@ pub fn words_are_kept(before: State, after: State, user_id: Str) -> Bool {
 
 fn last_act(exchange: Exchange?) -> Act? { (try exchange).steps.last()?.act }
 
-fn is_accepted(exchange: Exchange) -> Bool {
+pub fn is_accepted(exchange: Exchange) -> Bool {
   last_act(exchange) is some(:accepted | :ruled_fair(_))
 }

@@ -129,6 +129,12 @@ pub State is saved_state.Stored {
     )
     proved require kept_endings
 
+    kept_outcomes = tx.keeps_rule(
+      "a dispute is only ended by someone who may end it in that way",
+      dispute_rules.right_person_ends(before, after, tx.user_id, tx.role),
+    )
+    proved require kept_outcomes
+
     kept_moderator = tx.keeps_rule(
       "only the moderator, or staff who have no side, can replace the moderator",
       dispute_rules.sides_keep_their_moderator(before, after, tx.user_id, tx.role),
