@@ -1,6 +1,6 @@
 // How a dispute's own row may change. `State.rules` asks these about every change. They don't use
 // access.stet or the code that works out turns, so that a mistake there can't get past them.
-import ./dispute { Dispute }
+import ./dispute { Dispute, Handover }
 import ./exchange_rules { is_accepted }
 import ./roles { Role }
 import ./state { State }
@@ -28,6 +28,20 @@ pub fn sides_keep_their_moderator(before: State, after: State, user_id: Str, ran
     earlier = was else return true
     dispute = now else return true
     dispute.moderator_id == earlier.moderator_id or is_in_charge(earlier, user_id, rank)
+  })
+}
+
+// A change of moderator adds one true handover, in the user's name. Nothing else touches the list.
+pub fn handovers_are_recorded(before: State, after: State, user_id: Str) -> Bool {
+  after.disputes.all_changes(before.disputes, (_, was, now) => {
+    dispute = now else return true
+    earlier = was else return dispute.handovers.is_empty()
+    (from_id, to_id) = (earlier.moderator_id, dispute.moderator_id)
+    if to_id == from_id { return dispute.handovers == earlier.handovers }
+
+    var expected = copy earlier.handovers
+    expected.push(Handover { author_id: user_id, from_id, to_id, at: dispute.changed_at })
+    dispute.handovers == expected
   })
 }
 

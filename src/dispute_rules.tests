@@ -42,10 +42,52 @@ test "an ending is in its author's name, and is final" {
   expect who_may_change(ended, bees(), :admin).is_empty()
 }
 
+// ## Handing over
+
+fn handover(author_id: Str, from_id: Str, to_id: Str) -> Handover {
+  Handover { author_id, from_id, to_id, at: Moment.epoch() }
+}
+
+fn moderated_by_di(handovers: List<Handover>) -> Dispute {
+  Dispute { ..bees(), moderator_id: "di", handovers }
+}
+
+// Each person signs the handover that they try.
+fn who_may_hand_over(role: Role) -> List<Text> {
+  everyone.filter(user_id => {
+    who_may_change(bees(), moderated_by_di([handover(user_id, "mo", "di")]), role).has(user_id)
+  })
+}
+
 test "neither side can replace the moderator, even if they're staff" {
-  replaced = Dispute { ..bees(), moderator_id: "reader" }
-  expect who_may_change(bees(), replaced) == ["mo"]
-  expect who_may_change(bees(), replaced, each(:staff, :admin)) == ["mo", "reader"]
+  expect who_may_hand_over(:member) == ["mo"]
+  expect who_may_hand_over(each(:staff, :admin)) == ["mo", "reader"]
+}
+
+test "a change of moderator takes one true handover, in its author's name" {
+  honest = handover("mo", "mo", "di")
+  expect who_may_change(bees(), moderated_by_di([honest]), :admin) == ["mo"]
+
+  untrue = moderated_by_di(
+    each([], [honest, honest], [handover("mo", "cy", "di")], [handover("mo", "mo", "cy")])
+  )
+  expect who_may_change(bees(), untrue, :admin).is_empty()
+}
+
+test "not even an admin can make up, reword or erase a handover" {
+  inherited = Dispute { ..bees(), handovers: [handover("cy", "cy", "mo")] }
+  expect who_may_change(bees(), inherited, :admin).is_empty()
+  expect who_may_change(none, Dispute { ..inherited, opponent_position: none }, :admin).is_empty()
+
+  next = handover("mo", "mo", "di")
+  expect who_may_change(inherited, moderated_by_di(inherited.handovers + [next]), :admin) == ["mo"]
+
+  tampered = each(
+    bees(),
+    Dispute { ..bees(), handovers: [handover("mo", "cy", "mo")] },
+    moderated_by_di([next]),
+  )
+  expect who_may_change(inherited, tampered, :admin).is_empty()
 }
 
 // ## Who may end a dispute

@@ -141,6 +141,12 @@ pub State is saved_state.Stored {
     )
     proved require kept_moderator
 
+    kept_handovers = tx.keeps_rule(
+      "each change of moderator is recorded in its author's name, and the record is kept",
+      dispute_rules.handovers_are_recorded(before, after, tx.user_id),
+    )
+    proved require kept_handovers
+
     kept_decider = tx.keeps_rule(
       "only the speaker decides on a summary until the third return, and then only the moderator",
       exchange_rules.right_person_decides(before, after, tx.user_id),
