@@ -74,6 +74,24 @@ pub fn right_person_ends(before: State, after: State, user_id: Str, rank: Int) -
   })
 }
 
+// So two screens that have the same revision show the same dispute, down to its last summary.
+pub fn revisions_go_up(before: State, after: State) -> Bool {
+  after.disputes.all_changes(
+    before.disputes,
+    (id, was, _) => was is none or is_revised(before, after, id),
+  )
+    and after.exchanges.all_changes(
+      before.exchanges,
+      (key, _, _) => is_revised(before, after, key.0),
+    )
+}
+
+fn is_revised(before: State, after: State, id: Str) -> Bool {
+  earlier = before.disputes.get(id) else return false
+  dispute = after.disputes.get(id) else return false
+  dispute.revision > earlier.revision
+}
+
 fn is_a_side(dispute: Dispute, user_id: Str) -> Bool {
   user_id == dispute.opener_id or user_id == dispute.opponent_id
 }

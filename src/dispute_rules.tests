@@ -1,7 +1,7 @@
 // These tests break each rule on purpose, and ask the store's rules who could do that.
 import ./dispute { Ending, Outcome, bees }
 import ./exchange { Exchange, anns_exchange, returns }
-import ./state { passes_rules }
+import ./state { passes_rules, revised }
 
 const everyone: List<Text> = ["ann", "bo", "mo", "reader"]
 
@@ -13,7 +13,7 @@ fn state_with(dispute: Dispute?, exchanges: [Exchange] = []) -> State {
 }
 
 fn who_may_change(was: Dispute?, now: Dispute?, role: Role = :member) -> List<Text> {
-  (before, after) = (state_with(was), state_with(now))
+  (before, after) = (state_with(was), revised(state_with(now)))
   everyone.filter(user_id => passes_rules(before, after, user_id, role.rank()))
 }
 
@@ -105,7 +105,7 @@ fn who_may_end(
 ) -> List<Text> {
   before = state_with(dispute, exchanges)
   everyone.filter(user_id => {
-    after = state_with(ended_by(user_id, outcome, dispute), exchanges)
+    after = revised(state_with(ended_by(user_id, outcome, dispute), exchanges))
     passes_rules(before, after, user_id, role.rank())
   })
 }
@@ -141,7 +141,7 @@ test "only someone whose rebuttal is unlocked can be persuaded, or still differ"
 test "an ending in place of a rebuttal can't come with one" {
   accepted = anns_exchange([:summarized("So"), :accepted])
   last_word = Exchange { ..anns_exchange([]), speaker_id: "bo" }
-  after = state_with(ended_by("bo", :still_differ, bees()), [accepted, last_word])
+  after = revised(state_with(ended_by("bo", :still_differ, bees()), [accepted, last_word]))
   expect not passes_rules(state_with(bees(), [accepted]), after, "bo")
 }
 
@@ -153,4 +153,23 @@ test "neither side can close a dispute, even if they're staff" {
 test "a dispute can't begin as one that has ended" {
   invitation = Dispute { ..bees(), opponent_position: none }
   expect who_may_change(none, ended_by("ann", :withdrawn, invitation)).is_empty()
+}
+
+// ## Revisions
+
+test "a revision never goes backward" {
+  (before, after) = (state_with(Dispute { ..bees(), revision: 2 }), state_with(bees()))
+  expect not everyone.any(user_id => passes_rules(before, after, user_id, Role.admin.rank()))
+}
+
+fn needs_revision(user_id: Str, before: State, after: State) -> Bool {
+  passes_rules(before, revised(after), user_id) and not passes_rules(before, after, user_id)
+}
+
+test "a position, a point, a summary or an ending has to raise the revision" {
+  (has_sides, has_point) = (state_with(bees()), state_with(bees(), [anns_exchange([])]))
+  expect needs_revision("bo", state_with(Dispute { ..bees(), opponent_position: none }), has_sides)
+  expect needs_revision("ann", has_sides, has_point)
+  expect needs_revision("bo", has_point, state_with(bees(), [anns_exchange([:summarized("So")])]))
+  expect needs_revision("mo", has_sides, state_with(ended_by("mo", :closed, bees())))
 }

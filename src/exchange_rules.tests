@@ -2,7 +2,7 @@
 // one were weakened.
 import ./dispute { Dispute, Ending, bees }
 import ./exchange { anns_exchange, returns }
-import ./state { passes_rules }
+import ./state { passes_rules, revised }
 
 const everyone: List<Text> = ["ann", "bo", "mo", "reader", ""]
 
@@ -100,5 +100,5 @@ test "words can't be forged, changed or removed" {
 
 test "the store applies these rules" {
   (before, after) = (after_acts([:summarized("So")]), after_acts([:summarized("So"), :accepted]))
-  expect everyone.filter(user_id => passes_rules(before, after, user_id)) == ["ann"]
+  expect everyone.filter(user_id => passes_rules(before, revised(after), user_id)) == ["ann"]
 }

@@ -147,6 +147,12 @@ pub State is saved_state.Stored {
     )
     proved require kept_handovers
 
+    kept_revisions = tx.keeps_rule(
+      "every change to a dispute or its exchanges raises its revision",
+      dispute_rules.revisions_go_up(before, after),
+    )
+    proved require kept_revisions
+
     kept_decider = tx.keeps_rule(
       "only the speaker decides on a summary until the third return, and then only the moderator",
       exchange_rules.right_person_decides(before, after, tx.user_id),

@@ -7,6 +7,17 @@ pub fn passes_rules(before: State, after: State, user_id: Str, role: Int = 0) ->
   tx.broken_rule is none
 }
 
+// Raises each dispute's revision. Without that, the rules would refuse any change to one, and a
+// test of some other rule would pass for the wrong reason.
+pub fn revised(original: State) -> State {
+  var state = copy original
+  for id in state.disputes.all().keys() {
+    _ = state.disputes.update(id, dispute => { dispute.revision += 1 })
+  }
+
+  state
+}
+
 // Returns whether the rules let `user_id` make this edit to an empty State.
 fn is_allowed(user_id: Str, role: Int = 0, make_edit: fn(edit State)) -> Bool {
   var after = State {}
