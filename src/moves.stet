@@ -6,6 +6,7 @@ import ../share/words { Correction, Point, Position, Reason, Summary }
 import ./access
 import ./dispute { Dispute }
 import ./exchange { Act, Exchange, Step }
+import ./move_spec { adds_point, adds_step, is_due, waits_on }
 import ./reminders
 import ./state { State }
 
@@ -20,12 +21,24 @@ export mutation take_side(
   seen: Seen<Version>,
   position: Position,
 ) {
+  spec id = seen.value.dispute_id
+  claim succeeds == is_due(old db, seen.value, user.id, :take_side)
+  claim if succeeds {
+    db.disputes.row(id) is some(saved)
+      and saved.opponent_position == position
+      and if move_spec.latest(db, id) is none { waits_on(db, id, saved.opener_id, :open) }
+  }
+
   var dispute = begin_move(db, user, seen, :take_side)
   dispute.opponent_position = position
   finish_move(edit db, seen.value.dispute_id, dispute, tx.now)
 }
 
 export mutation open(user: User, edit db: State, edit tx: Tx, seen: Seen<Version>, point: Point) {
+  spec posted = Exchange { speaker_id: user.id, point, made_at: old tx.now }
+  claim succeeds == is_due(old db, seen.value, user.id, :open)
+  claim if succeeds { adds_point(old db, db, seen.value.dispute_id, posted) }
+
   add_point(edit db, user, seen, :open, point, tx.now)
 }
 
@@ -36,10 +49,18 @@ export mutation summarize(
   seen: Seen<Version>,
   summary: Summary,
 ) {
+  spec step = Step { author_id: user.id, at: old tx.now, act: :summarized(summary) }
+  claim succeeds == is_due(old db, seen.value, user.id, :summarize)
+  claim if succeeds { adds_step(old db, db, seen.value.dispute_id, step) }
+
   add_step(edit db, user, seen, :summarized(summary), tx.now)
 }
 
 export mutation accept(user: User, edit db: State, edit tx: Tx, seen: Seen<Version>) {
+  spec step = Step { author_id: user.id, at: old tx.now, act: :accepted }
+  claim succeeds == is_due(old db, seen.value, user.id, :check)
+  claim if succeeds { adds_step(old db, db, seen.value.dispute_id, step) }
+
   add_step(edit db, user, seen, :accepted, tx.now)
 }
 
@@ -50,6 +71,10 @@ export mutation send_back(
   seen: Seen<Version>,
   correction: Correction,
 ) {
+  spec step = Step { author_id: user.id, at: old tx.now, act: :returned(correction) }
+  claim succeeds == is_due(old db, seen.value, user.id, :check)
+  claim if succeeds { adds_step(old db, db, seen.value.dispute_id, step) }
+
   add_step(edit db, user, seen, :returned(correction), tx.now)
 }
 
@@ -63,11 +88,27 @@ export mutation rule(
   ruling: Ruling,
   reason: Reason,
 ) {
+  spec step = Step {
+    author_id: user.id,
+    at: old tx.now,
+    act: match ruling {
+      :fair => :ruled_fair(reason)
+      :unfair => :ruled_unfair(reason)
+    },
+  }
+
+  claim succeeds == is_due(old db, seen.value, user.id, :rule)
+  claim if succeeds { adds_step(old db, db, seen.value.dispute_id, step) }
+
   act: Act = if ruling is :fair { :ruled_fair(reason) } else { :ruled_unfair(reason) }
   add_step(edit db, user, seen, act, tx.now)
 }
 
 export mutation rebut(user: User, edit db: State, edit tx: Tx, seen: Seen<Version>, point: Point) {
+  spec posted = Exchange { speaker_id: user.id, point, made_at: old tx.now }
+  claim succeeds == is_due(old db, seen.value, user.id, :rebut)
+  claim if succeeds { adds_point(old db, db, seen.value.dispute_id, posted) }
+
   add_point(edit db, user, seen, :rebut, point, tx.now)
 }
 
