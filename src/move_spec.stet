@@ -3,6 +3,7 @@
 import ../share/turns { Task }
 import ./dispute { Dispute, Turn }
 import ./exchange { Act, Exchange, Step }
+import ./history { exchange_count, latest }
 import ./moves { Version }
 import ./state { State }
 
@@ -50,12 +51,6 @@ pub spec fn waits_on(db: State, id: Text, person_id: Text, task: Task) -> Bool {
   dispute = db.disputes.row(id) else return false
   dispute.turn(latest(db, id)) == Turn { person_id, task }
 }
-
-pub spec fn latest(db: State, id: Text) -> Exchange? {
-  db.exchanges.row((id, exchange_count(db, id)))
-}
-
-spec fn exchange_count(db: State, id: Text) -> Int { db.exchanges.count_in(:under(id)) }
 
 spec fn other_side(dispute: Dispute, side_id: Text) -> Text {
   if side_id == dispute.opener_id { dispute.opponent_id } else { dispute.opener_id }

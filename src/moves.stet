@@ -6,6 +6,7 @@ import ../share/words { Correction, Point, Position, Reason, Summary }
 import ./access
 import ./dispute { Dispute }
 import ./exchange { Act, Exchange, Step }
+import ./history
 import ./move_spec { adds_point, adds_step, is_due, waits_on }
 import ./reminders
 import ./state { State }
@@ -26,7 +27,7 @@ export mutation take_side(
   claim if succeeds {
     db.disputes.row(id) is some(saved)
       and saved.opponent_position == position
-      and if move_spec.latest(db, id) is none { waits_on(db, id, saved.opener_id, :open) }
+      and if history.is_sound(old db) { waits_on(db, id, saved.opener_id, :open) }
   }
 
   var dispute = begin_move(db, user, seen, :take_side)

@@ -10,6 +10,7 @@ import ./dispute { Dispute, Turn }
 import ./dispute_rules
 import ./exchange { Exchange }
 import ./exchange_rules
+import ./history
 import ./roles { Role }
 
 pub data NameIndexes { spelling: store.Index<Text> }
@@ -188,5 +189,17 @@ pub State is saved_state.Stored {
       exchange_rules.words_are_kept(before, after, tx.user_id),
     )
     proved require kept_words
+
+    if not tx.skips_proof {
+      proved require if history.is_sound(before) { history.is_sound(after) }
+    }
+  }
+
+  // A new release runs this with an empty `before`, and doesn't start on rows that fail it.
+  fn invariants(before: State, after: State, edit checks: saved_state.Checks) {
+    checks.guard_rule(
+      "exchanges are numbered from 1, and each answers an accepted one by the other side",
+      before.exchanges.size() > 0 or history.passes_audit(after),
+    )
   }
 }
