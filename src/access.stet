@@ -34,8 +34,21 @@ pub fn open_dispute_ids(db: State, user: User) -> List<Text> {
   db.disputes.all_with_key(it => it.open_for, user.id).keys()
 }
 
-pub fn exchanges(db: State, _user: User, dispute_id: Str) -> List<Exchange> {
-  db.exchanges.all().under(dispute_id).values()
+// Each exchange comes with its key, which ends in its number.
+pub fn exchanges(db: State, _user: User, dispute_id: Str) -> List<((Text, Int), Exchange)> {
+  claim every (key, exchange) in result {
+    identical(db.exchanges.row((dispute_id, key.1)), some(exchange))
+  }
+
+  claim every number: Int {
+    if db.exchanges.row((dispute_id, number)) is not none {
+      any (key, _) in result { key.1 == number }
+    }
+  }
+
+  claim every i in 1..result.size { result[i - 1].0.1 < result[i].0.1 }
+
+  db.exchanges.all().under(dispute_id).to_list()
 }
 
 // Returns the dispute if it's waiting for this user to do this task.

@@ -54,5 +54,9 @@ fn belongs_to(exchange: Exchange, found: Dispute?) -> Bool {
   dispute = found else return false
   dispute.opponent_position is not none
     and dispute.has_side(exchange.speaker_id)
-    and exchange.steps.first()?.act is none | some(:summarized(_))
+    and begins_with_summary(exchange)
+}
+
+pub fn begins_with_summary(exchange: Exchange) -> Bool {
+  exchange.steps.first()?.act is none | some(:summarized(_))
 }

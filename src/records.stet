@@ -27,8 +27,8 @@ export query all(user: User, db: State) -> List<Record> {
     if dispute.opponent_position is none { continue }
     record_of(edit records, dispute.opener_id).disputes += 1
     record_of(edit records, dispute.opponent_id).disputes += 1
-    for i, exchange in access.exchanges(db, user, id) {
-      count_exchange(edit records, dispute, exchange, marks: db.marks.count_under((id, i + 1)))
+    for (key, exchange) in access.exchanges(db, user, id) {
+      count_exchange(edit records, dispute, exchange, marks: db.marks.count_under(key))
     }
   }
 

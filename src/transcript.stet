@@ -4,9 +4,12 @@ import ./access
 import ./account { name_of }
 import ./dispute { Dispute, Outcome }
 import ./exchange { Act, Exchange }
+import ./history
+import ./move_spec
 import ./moves { Version }
 import ./overview { Overview, overview_of }
 import ./state { State }
+import ./transcript_spec { shows_verdict, shows_words }
 
 pub data Transcript {
   version: Version,
@@ -37,12 +40,39 @@ pub data Acceptance { summary: Text, accepted_by: Text, is_ruling: Bool, marks: 
 pub data Marks { dispute_id: Text, number: Int, count: Int, is_mine: Bool, may_mark: Bool }
 
 export query read(user: User, db: State, id: Text) -> Transcript {
-  dispute = access.dispute(db, user, id)
-  var exchanges = List<ShownExchange>()
-  for i, exchange in access.exchanges(db, user, id) {
-    marks = marks_of(db, user, id, i + 1, may_mark: access.is_reader(user, dispute))
-    exchanges.push(shown(db, dispute, i + 1, exchange, marks))
+  claim succeeds == (db.disputes.row(id) is not none)
+  claim if succeeds {
+    move_spec.is_current(db, result.version) and result.version.dispute_id == id
   }
+
+  // Each of the dispute's exchanges is shown once, in order, and nothing else is.
+  claim if succeeds {
+    every number: Int {
+      if db.exchanges.row((id, number)) is not none {
+        any it in result.exchanges { it.number == number }
+      }
+    }
+  }
+
+  claim if succeeds {
+    every i in 1..result.exchanges.size {
+      result.exchanges[i - 1].number < result.exchanges[i].number
+    }
+  }
+
+  claim if succeeds and db.disputes.row(id) is some(found) {
+    every it in result.exchanges {
+      db.exchanges.row((id, it.number)) is some(saved)
+        and shows_words(db, found, saved, it)
+        and if history.is_sound(db) { shows_verdict(db, saved, it.acceptance) }
+    }
+  }
+
+  dispute = access.dispute(db, user, id)
+  exchanges = access.exchanges(db, user, id).map((((_, number), exchange)) => {
+    marks = marks_of(db, user, id, number, may_mark: access.is_reader(user, dispute))
+    shown(db, dispute, number, exchange, marks)
+  })
 
   Transcript {
     version: Version { dispute_id: id, revision: dispute.revision },
@@ -66,6 +96,9 @@ fn shown(
   exchange: Exchange,
   marks: Marks,
 ) -> ShownExchange {
+  claim result.number == number and shows_words(db, dispute, exchange, result)
+  claim if history.begins_with_summary(exchange) { shows_verdict(db, exchange, result.acceptance) }
+
   ShownExchange {
     number,
     side: if exchange.speaker_id == dispute.opener_id { :opener } else { :opponent },

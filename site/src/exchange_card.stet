@@ -10,7 +10,11 @@ fn opposite(side: Side) -> Side {
   if side is :opener { :opponent } else { :opener }
 }
 
+// This is the summary that the speaker or the moderator is asked about.
 pub fn latest_summary(steps: [ShownStep]) -> Text? {
+  spec last = steps.last_where(step => step.act is :summarized(_))
+  claim if last?.act is some(:summarized(text)) { result == text } else { result is none }
+
   for step in reverse steps {
     if step.act is :summarized(summary) { return summary }
   }

@@ -1,0 +1,47 @@
+// What a reader has to be shown of an exchange. The claims in transcript.stet are written with
+// these, which share no helper with the code that they judge.
+import ./dispute { Dispute }
+import ./exchange { Exchange, Step }
+import ./state { State }
+import ./transcript { Acceptance, ShownExchange }
+
+// The point and each step are shown as they were saved, under the right names.
+pub spec fn shows_words(
+  db: State,
+  dispute: Dispute,
+  saved: Exchange,
+  shown: ShownExchange,
+) -> Bool {
+  is_openers = saved.speaker_id == dispute.opener_id
+
+  shown.point == saved.point
+    and (shown.side is :opener) == is_openers
+    and shown.speaker == name(db, saved.speaker_id)
+    and shown.listener == name(db, if is_openers { dispute.opponent_id } else { dispute.opener_id })
+    and shown.steps.size == saved.steps.size
+    and every i, step in saved.steps {
+      shown.steps[i].act == step.act and shown.steps[i].author == name(db, step.author_id)
+    }
+}
+
+// There's an acceptance just if the last step accepted a summary. It has that summary, and says who
+// gave the verdict.
+pub spec fn shows_verdict(db: State, saved: Exchange, shown: Acceptance?) -> Bool {
+  verdict = saved.steps.last() else return shown is none
+  if verdict.act is not (:accepted | :ruled_fair(_)) { return shown is none }
+
+  acceptance = shown else return false
+  is_last_summary(saved.steps, acceptance.summary)
+    and acceptance.accepted_by == name(db, verdict.author_id)
+    and acceptance.is_ruling == (verdict.act is :ruled_fair(_))
+}
+
+spec fn is_last_summary(steps: [Step], text: Text) -> Bool {
+  any at, step in steps {
+    step.act is :summarized(summary)
+      and summary == text
+      and every later in at + 1..steps.size { steps[later].act is not :summarized(_) }
+  }
+}
+
+spec fn name(db: State, member_id: Text) -> Text { db.names.row(member_id) else "" }
