@@ -4,6 +4,7 @@ import server/backend { Tx, User }
 import ../share/words { Position, Question }
 import ./access
 import ./dispute { Dispute }
+import ./move_spec { waits_on }
 import ./reminders
 import ./state { State }
 
@@ -14,6 +15,14 @@ const max_unanswered = 5
 
 // Returns the new dispute's id.
 export mutation start(user: User, edit db: State, edit tx: Tx, proposal: Proposal) -> Text {
+  claim if succeeds {
+    db.disputes.row(result) is some(saved)
+      and saved.question == proposal.question
+      and saved.opener_position == proposal.position
+      and saved.moderator_id == proposal.moderator_id
+      and waits_on(db, result, proposal.opponent_id, :take_side)
+  }
+
   Proposal { question, position, opponent_id, moderator_id } = proposal
   access.check_available(tx, opponent_id, "opponent_id")
   access.check_available(tx, moderator_id, "moderator_id")

@@ -3,6 +3,7 @@ import calls { Seen }
 import server/backend { Tx, User }
 import ./access
 import ./dispute { Ending, Outcome }
+import ./move_spec { is_current, may_end }
 import ./moves { Version, check_up_to_date, save_dispute }
 import ./state { State }
 
@@ -13,6 +14,13 @@ export mutation end(
   seen: Seen<Version>,
   outcome: Outcome,
 ) {
+  spec version = seen.value
+  claim succeeds
+    == (is_current(old db, version) and may_end(old db, version.dispute_id, user, outcome))
+  claim if succeeds {
+    db.disputes.row(version.dispute_id)?.ending == Ending { outcome, author_id: user.id }
+  }
+
   id = seen.value.dispute_id
   var dispute = access.dispute_to_end(db, user, id, outcome)
   check_up_to_date(seen, dispute)

@@ -3,6 +3,7 @@ import calls { Seen }
 import server/backend { Tx, User }
 import ./access
 import ./dispute { Handover }
+import ./move_spec { is_current }
 import ./moves { Version, check_up_to_date, save_dispute }
 import ./reminders
 import ./state { State }
@@ -14,6 +15,10 @@ export mutation hand_over(
   seen: Seen<Version>,
   to_id: Text,
 ) {
+  claim if succeeds {
+    is_current(old db, seen.value) and db.disputes.row(seen.value.dispute_id)?.moderator_id == to_id
+  }
+
   id = seen.value.dispute_id
   var dispute = access.dispute_to_hand_over(db, user, id)
   check_up_to_date(seen, dispute)

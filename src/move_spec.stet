@@ -1,10 +1,12 @@
-// What a move has to do, in the brief's terms. The claims in moves.stet are written with these.
-// They share no helper with the code that makes a move, and are never built.
+// What a move or an ending has to do. The mutations' claims are written with these, which are never
+// built. All that they share with the code is `Dispute.turn`, and they say what it has to return.
+import server/backend { User }
 import ../share/turns { Task }
-import ./dispute { Dispute, Turn }
+import ./dispute { Dispute, Outcome, Turn }
 import ./exchange { Act, Exchange, Step }
 import ./history { exchange_count, latest }
 import ./moves { Version }
+import ./roles { Role }
 import ./state { State }
 
 // It's this person's turn to do this, and their screen is up to date.
@@ -14,6 +16,18 @@ pub spec fn is_due(db: State, seen: Version, person_id: Text, task: Task) -> Boo
 
 pub spec fn is_current(db: State, seen: Version) -> Bool {
   db.disputes.row(seen.dispute_id)?.revision == seen.revision
+}
+
+pub spec fn may_end(db: State, id: Text, user: User, outcome: Outcome) -> Bool {
+  dispute = db.disputes.row(id) else return false
+  has_side = user.id == dispute.opener_id or user.id == dispute.opponent_id
+  is_only_invited = waits_on(db, id, user.id, :take_side)
+  dispute.ending is none and match outcome {
+    :declined => is_only_invited
+    :persuaded | :still_differ => waits_on(db, id, user.id, :rebut)
+    :withdrawn => has_side and not is_only_invited
+    :closed => not has_side and (user.id == dispute.moderator_id or user.role >= Role.staff.rank())
+  }
 }
 
 // The point starts a new exchange, and the other side has to say it back.
