@@ -69,6 +69,18 @@ pub fn words_are_kept(before: State, after: State, user_id: Str) -> Bool {
   })
 }
 
+pub fn readers_mark_accepted_summaries(before: State, after: State, user_id: Str) -> Bool {
+  after.marks.all_changes(before.marks, (key, _, now) => {
+    if now is none { return true }
+    dispute = before.disputes.get(key.0) else return false
+    exchange = before.exchanges.get((key.0, key.1)) else return false
+    is_accepted(exchange)
+      and user_id != dispute.opener_id
+      and user_id != dispute.opponent_id
+      and user_id != dispute.moderator_id
+  })
+}
+
 fn last_act(exchange: Exchange?) -> Act? { (try exchange).steps.last()?.act }
 
 pub fn is_accepted(exchange: Exchange) -> Bool {

@@ -98,6 +98,31 @@ test "words can't be forged, changed or removed" {
   expect who_may(words_are_kept, after_acts([:summarized("So")]), tampered).is_empty()
 }
 
+fn with_mark(unmarked: State, number: Int, marker_id: Str) -> State {
+  var marked = copy unmarked
+  marked.marks.put(("bees", number, marker_id), Moment.epoch())
+  marked
+}
+
+fn who_may_mark(before: State, number: Int) -> List<Text> {
+  members: List<Text> = ["ann", "bo", "mo", "reader"]
+  members.filter(user_id => passes_rules(before, with_mark(before, number, user_id), user_id))
+}
+
+test "a reader gives and takes back only their own marks" {
+  unmarked = after_acts([:summarized("So"), :accepted])
+  marked = with_mark(unmarked, 1, "reader")
+  expect everyone.filter(user_id => passes_rules(unmarked, marked, user_id)) == ["reader"]
+  expect everyone.filter(user_id => passes_rules(marked, unmarked, user_id)) == ["reader"]
+}
+
+test "only a reader marks a summary, and only one that's accepted" {
+  accepted = after_acts([:summarized("So"), :accepted])
+  expect who_may_mark(accepted, 1) == ["reader"]
+  expect who_may_mark(accepted, 2).is_empty()
+  expect who_may_mark(after_acts([:summarized("So")]), 1).is_empty()
+}
+
 test "the store applies these rules" {
   (before, after) = (after_acts([:summarized("So")]), after_acts([:summarized("So"), :accepted]))
   expect everyone.filter(user_id => passes_rules(before, revised(after), user_id)) == ["ann"]

@@ -58,3 +58,13 @@ test "an admin can disable another, even the first, but not themselves" with sce
     expect ann.send(Server.people.set_disabled(ann_id, true)) fails e and e.kind is :forbidden
   })
 }
+
+test "not even an admin can rename or remove someone who has joined" with scenarios {
+  play(() => {
+    ((ann, ann_id), admin) = (invited("ann"), signed_in("admin"))
+    expect admin.send(Server.people.invite("Someone else", "ann@example.com", :member)) fails e
+      and e.code == "taken"
+    expect admin.send(Server.people.withdraw(ann_id)) fails e and e.code == "in_use"
+    expect ann.send(Server.account.my_name()) == "ann"
+  })
+}

@@ -95,19 +95,32 @@ pub State is saved_state.Stored {
   // nothing is saved. `proved require` has `stet prove` show that no change can break one.
   fn rules(before: State, after: State, edit tx: saved_state.Tx) {
     // A new table won't compile until it's listed here. Give it a rule, or write `name: _`.
-    State { names, disputes: _, exchanges: _, marks, notes, reminders: _, wants_mail: _ } = after
+    State { names, disputes: _, exchanges: _, marks, notes, reminders: _, wants_mail } = after
 
     only_own_name = names.all_changes(before.names, (member_id, _, _) => member_id == tx.user_id)
-    tx.guard_rule(
+    kept_names = tx.keeps_rule(
       "only staff can set someone else's name",
       only_own_name or tx.role >= Role.staff.rank(),
     )
+    proved require kept_names
+
+    kept_mail_choices = tx.keeps_rule(
+      "only a member can turn their own mail on or off",
+      wants_mail.all_changes(before.wants_mail, (member_id, _, _) => member_id == tx.user_id),
+    )
+    proved require kept_mail_choices
 
     kept_marks = tx.keeps_rule(
       "a reader gives and takes back only their own marks",
       marks.all_changes(before.marks, (key, _, _) => key.2 == tx.user_id),
     )
     proved require kept_marks
+
+    kept_applause = tx.keeps_rule(
+      "only a reader marks a summary, and only one that's accepted",
+      exchange_rules.readers_mark_accepted_summaries(before, after, tx.user_id),
+    )
+    proved require kept_applause
 
     kept_notes = tx.keeps_rule(
       "only its owner can write, change or remove a note",

@@ -31,6 +31,11 @@ test "only staff can set someone else's name" {
   expect is_allowed("bo", Role.staff.rank(), current => current.names.put("ann", "Ann"))
 }
 
+test "not even an admin can turn off someone else's mail" {
+  expect is_allowed("ann", current => current.wants_mail.put("ann", false))
+  expect not is_allowed("bo", Role.admin.rank(), current => current.wants_mail.put("ann", false))
+}
+
 test "only its owner can write a note" {
   (anns, bos) = (Private("ann", Note { text: "Hm" }), Private("bo", Note { text: "Hm" }))
   expect is_allowed("ann", current => current.notes.put(("ann", "bees"), anns))
@@ -44,9 +49,13 @@ test "only its owner can write a note" {
   )
 }
 
-test "a reader gives only their own marks" {
-  expect is_allowed("di", current => current.marks.put(("bees", 1, "di"), Moment.epoch()))
-  expect not is_allowed("bo", current => current.marks.put(("bees", 1, "di"), Moment.epoch()))
+test "only its owner can remove a note" {
+  var before = State {}
+  before.notes.put(("ann", "bees"), Private("ann", Note { text: "Hm" }))
+  var after = copy before
+  after.notes.remove(("ann", "bees"))
+  expect passes_rules(before, after, "ann")
+  expect not passes_rules(before, after, "bo", Role.admin.rank())
 }
 
 test "names that differ only in capitals or spacing are the same name" {
