@@ -1,7 +1,8 @@
 // These tests break each rule on purpose. The mutations never do, so nothing else would notice if
 // one were weakened.
 import ./dispute { Dispute, Ending, bees }
-import ./exchange { anns_exchange, returns }
+import ./exchange { Step, anns_exchange, returns }
+import ./roles { Role }
 import ./state { passes_rules, revised }
 
 const everyone: List<Text> = ["ann", "bo", "mo", "reader", ""]
@@ -126,4 +127,67 @@ test "only a reader marks a summary, and only one that's accepted" {
 test "the store applies these rules" {
   (before, after) = (after_acts([:summarized("So")]), after_acts([:summarized("So"), :accepted]))
   expect everyone.filter(user_id => passes_rules(before, revised(after), user_id)) == ["ann"]
+}
+
+// Everyone tries every step and a rebuttal, each in their own name, against all of `State.rules`.
+fn moves_allowed_after(acts: [Act]) -> List<Text> {
+  (exchange, before) = (anns_exchange(acts), after_acts(acts))
+  var allowed = List<Text>()
+  for user_id in everyone {
+    for (deed, exchanges) in moves_by(user_id, exchange) {
+      if passes_rules(before, revised(state_with(exchanges)), user_id, Role.admin.rank()) {
+        allowed.push("{user_id} {deed}")
+      }
+    }
+  }
+
+  allowed
+}
+
+fn moves_by(user_id: Str, exchange: Exchange) -> List<(Text, List<Exchange>)> {
+  [
+    ("summarizes", [with_step(exchange, user_id, :summarized("So"))]),
+    ("accepts", [with_step(exchange, user_id, :accepted)]),
+    ("returns", [with_step(exchange, user_id, :returned("No."))]),
+    ("rules fair", [with_step(exchange, user_id, :ruled_fair("Yes."))]),
+    ("rules unfair", [with_step(exchange, user_id, :ruled_unfair("No."))]),
+    ("rebuts", [exchange, Exchange { ..anns_exchange([]), speaker_id: user_id }]),
+  ]
+}
+
+fn with_step(take exchange: Exchange, author_id: Str, act: Act) -> Exchange {
+  exchange.steps.push(Step { author_id, at: Moment.epoch(), act })
+  exchange
+}
+
+test "at each stage, the store allows just the moves that the brief does" {
+  summary: List<Act> = [:summarized("So")]
+  for count in 0..3 {
+    expect moves_allowed_after(returns(count)) == ["bo summarizes"]
+    expect moves_allowed_after(returns(count) + summary) == ["ann accepts", "ann returns"]
+    expect moves_allowed_after(returns(count) + summary + [:accepted]) == ["bo rebuts"]
+  }
+
+  sent_back = returns(3, then: [:ruled_unfair("No.")])
+  expect moves_allowed_after(sent_back) == ["bo summarizes"]
+  for referred in [returns(3), sent_back + summary] {
+    expect moves_allowed_after(referred) == ["mo rules fair", "mo rules unfair"]
+    expect moves_allowed_after(referred + [:ruled_fair("Yes.")]) == ["bo rebuts"]
+  }
+}
+
+test "the store refuses a move that's in turn, if it's forged or rewords the point" {
+  (point, summary) = (anns_exchange([]), Act.summarized("So"))
+  tampered = each(
+    with_step(point, "ann", summary),
+    with_step(Exchange { ..point, point: "Wasps help." }, "bo", summary),
+  )
+  expect not passes_rules(state_with([point]), revised(state_with([tampered])), "bo")
+}
+
+test "the store refuses a summary once the dispute has ended" {
+  ended = Dispute { ..bees(), ending: Ending { outcome: :withdrawn, author_id: "ann" } }
+  before = state_with([anns_exchange([])], ended)
+  after = state_with([anns_exchange([:summarized("So")])], ended)
+  expect not passes_rules(before, after, "bo") and not passes_rules(before, revised(after), "bo")
 }
