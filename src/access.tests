@@ -2,14 +2,17 @@ import calls { Edit }
 import server/access_test { Customer }
 import server/scenarios { anonymous }
 import server/two_worlds
-import ../share/words { NoteText }
+import ../share/words { NoteText, Point }
 import ./account { joined, signed_in }
+import ./dispute { Outcome }
 import ./disputes { Proposal }
+import ./endings
 import ./main { play }
 import ./moves
 import ./notes
 import ./people { invited }
-import ./scenes { Trio }
+import ./scenes { Debate, Trio }
+import ./transcript
 
 // This fails if a user can see or change what's another's, or use what's only for staff. It finds
 // each export by itself. What the whole group is meant to share is listed here.
@@ -26,7 +29,9 @@ test "each route keeps users apart" with scenarios {
     :shared("/_calls/moderators/*"),
     :shared("/_calls/moves/*"),
     :shared("/_calls/records/all"),
-    :shared("/_calls/transcript/read"),
+    // Any member may read a dispute. If that were `:shared`, a leaver wouldn't be tried on it.
+    :grants_access("/_calls/disputes/start"),
+    :shared_reply("/_calls/transcript/read"),
     :shared_input("/_calls/notes/*", "dispute_id"),
   ])
 }
@@ -77,6 +82,8 @@ fn set_up_users(name: Str) -> Customer {
   expect signed_out.post("/_calls/sign_out", "").status() == 204
   ((clerk, clerk_id), (leaver, leaver_id)) =
     (invited("clerk-{name}", :staff), invited("left-{name}", :staff))
+  (disabled, disabled_id) = invited("off-{name}", :staff)
+  admin.send(Server.people.set_disabled(disabled_id, true))
   proposal = Proposal {
     question: "Bees?",
     position: "Yes",
@@ -84,15 +91,36 @@ fn set_up_users(name: Str) -> Customer {
     moderator_id: clerk_id,
   }
 
+  // These endings take an accepted summary, which the test can't reach by itself.
+  for outcome in [Outcome.persuaded, :still_differ] {
+    debate = Debate {
+      id: user.send(Server.disputes.start(proposal)),
+      ann: user,
+      bo: leaver,
+      mo: clerk,
+    }
+
+    leaver.send(Server.moves.take_side(debate.seen(), "No"))
+    user.send(Server.moves.open(debate.seen(), Point.of("A point of {name}") else never))
+    debate.agree_on("You like bees.")
+    leaver.send(Server.endings.end(debate.seen(), outcome))
+  }
+
   dispute_id = user.send(Server.disputes.start(proposal))
   note = NoteText.of("A private thought of {name}") else never
   _ = user.send(Server.notes.save(dispute_id, Edit.of("", note)))
+  _ = leaver.send(Server.transcript.read(dispute_id))
+  _ = leaver.send(Server.notes.save(dispute_id, Edit.of("", "Stings")))
 
   Customer {
     people: [user],
     staff: [copy admin, copy clerk],  // They may see every user's data.
     staff_only: ["/_calls/people/*"],
-    refused: [(signed_out, only_for_members), (clerk, only_for_admins)],
+    refused: [
+      (signed_out, only_for_members),
+      (disabled, only_for_members),
+      (clerk, only_for_admins),
+    ],
     leavers: [(leaver, admin.new_call(Server.people.set_disabled(leaver_id, true)))],
   }
 }
