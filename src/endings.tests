@@ -1,10 +1,10 @@
-import tasks
 import test_tabs { css }
 import server/scenarios { TestClient }
 import ./account { joined, signed_in }
 import ./main { play }
+import ./overview { Status }
 import ./people
-import ./scenes { Debate, Trio, refusal }
+import ./scenes { Debate, Trio, race, refusal }
 import ./transcript
 
 with scenarios
@@ -50,13 +50,17 @@ test "of a summary, a withdrawal and a closing that are sent at once, exactly on
   play(() => {
     debate = Trio().begin()
     seen = debate.seen()
-    tries = [
+    winner = race([
       (debate.bo, Server.moves.summarize(seen, "So")),
       (debate.ann, Server.endings.end(seen, :withdrawn)),
       (debate.mo, Server.endings.end(seen, :closed)),
+    ])
+    statuses: List<Status> = [
+      :waiting("ann", :check), :ended("ann", :withdrawn), :ended("mo", :closed),
     ]
-    replies = simulate(only: [], () => tasks.map_index(3, i => tries[i].0.post_call(tries[i].1)))
-    expect replies.count(reply => reply.status() == 200) == 1
+    shown = debate.transcript()
+    expect shown.overview.status == statuses[winner]
+    expect shown.exchanges[0].steps.size == if winner == 0 { 1 } else { 0 }
   })
 }
 

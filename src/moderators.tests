@@ -4,8 +4,9 @@ import ./account { signed_in }
 import ./endings
 import ./lists
 import ./main { play }
+import ./overview { Status }
 import ./people { invited }
-import ./scenes { Trio, refusal }
+import ./scenes { Trio, race, refusal }
 import ./transcript
 
 with scenarios
@@ -58,5 +59,22 @@ test "the new moderator is an active outsider, and the dispute is still under wa
     expect refusal(trio.mo, Server.moderators.hand_over(debate.seen(), "nobody")).contains("active")
     trio.ann.send(Server.endings.end(debate.seen(), :withdrawn))
     expect refusal(trio.mo, Server.moderators.hand_over(debate.seen(), di_id)).contains("has ended")
+  })
+}
+
+test "of a ruling and two handovers that are sent at once, exactly one counts" {
+  play(() => {
+    (debate, (_, di_id), (_, ed_id)) = (Trio().begin(), invited("di"), invited("ed"))
+    debate.return_summaries(3)
+    seen = debate.seen()
+    winner = race([
+      (debate.mo, Server.moves.rule(seen, :fair, "Close enough.")),
+      (debate.mo, Server.moderators.hand_over(seen, di_id)),
+      (signed_in("admin"), Server.moderators.hand_over(seen, ed_id)),
+    ])
+    statuses: List<Status> = [:waiting("bo", :rebut), :waiting("di", :rule), :waiting("ed", :rule)]
+    shown = debate.transcript()
+    expect shown.overview.status == statuses[winner]
+    expect shown.handovers.size == if winner == 0 { 0 } else { 1 }
   })
 }

@@ -1,12 +1,11 @@
 import calls { ExportCall }
-import tasks
 import server/scenarios { anonymous, kill, start }
 import ./account { signed_in }
 import ./disputes
 import ./main { play }
 import ./overview { Status }
 import ./people
-import ./scenes { Trio, refusal }
+import ./scenes { Trio, race, refusal }
 import ./transcript
 
 with scenarios
@@ -70,14 +69,14 @@ test "of an acceptance and two returns that are sent at once, exactly one counts
     debate = Trio().begin()
     debate.summarize("You like bees.")
     seen = debate.seen()
-    verdicts = [
-      Server.moves.accept(seen),
-      Server.moves.send_back(seen, "No."),
-      Server.moves.send_back(seen, "Not quite."),
-    ]
-    replies = simulate(only: [], () => tasks.map_index(3, i => debate.ann.post_call(verdicts[i])))
-    expect replies.count(reply => reply.status() == 200) == 1
-    expect debate.transcript().exchanges[0].steps.size == 2
+    winner = race([
+      (debate.ann, Server.moves.accept(seen)),
+      (debate.ann, Server.moves.send_back(seen, "No.")),
+      (debate.ann, Server.moves.send_back(seen, "Not quite.")),
+    ])
+    verdicts: List<Act> = [:accepted, :returned("No."), :returned("Not quite.")]
+    expect debate.transcript().exchanges[0].steps.map(step => step.act)
+      == [:summarized("You like bees."), verdicts[winner]]
   })
 }
 

@@ -1,7 +1,8 @@
 // What the scenes share. In each, Ann opens a dispute with Bo, and Mo moderates it.
 import calls { ExportCall, Seen }
+import tasks
 import test_tabs { BrowserTab }
-import server/scenarios { TestClient }
+import server/scenarios { TestClient, wait }
 import ../share/words { Question, Summary }
 import ./disputes { Proposal }
 import ./moves { Version }
@@ -75,4 +76,19 @@ pub fn Debate.return_summaries(self, count: Int) {
 pub fn refusal<T: Owned>(client: TestClient, call: ExportCall<T>) -> Text {
   _ = client.send(call) catch error { return error.message }
   ""
+}
+
+// Sends three calls together, expects one to work and the others to be refused, and returns which
+// one worked. A simulation tries few orders of a scene this long, so it's run for each order of
+// sending, both at one instant and just apart.
+pub fn race<T: Owned>(tries: [(TestClient, ExportCall<T>)]) -> Int {
+  order = each([0, 1, 2], [0, 2, 1], [1, 0, 2], [1, 2, 0], [2, 0, 1], [2, 1, 0])
+  gap = each(0ms, 2ms)
+  statuses = simulate(only: [], () => tasks.map_index(3, place => {
+    wait(gap * place)
+    (client, call) = tries[order[place]]
+    client.post_call(call).status()
+  }))
+  expect statuses.count(it => it == 200) == 1 and statuses.count(it => it is 400..=499) == 2
+  order[statuses.find(200) else never]
 }
