@@ -89,6 +89,7 @@ pub fn race<T: Owned>(tries: [(TestClient, ExportCall<T>)]) -> Int {
     (client, call) = tries[order[place]]
     client.post_call(call).status()
   }))
+
   expect statuses.count(it => it == 200) == 1 and statuses.count(it => it is 400..=499) == 2
   order[statuses.find(200) else never]
 }
