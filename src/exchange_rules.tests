@@ -3,7 +3,7 @@
 import ./dispute { Dispute, Ending, bees }
 import ./exchange { Step, anns_exchange, returns }
 import ./roles { Role }
-import ./state { passes_rules, revised }
+import ./state { broken_rule, passes_rules, revised }
 
 const everyone: List<Text> = ["ann", "bo", "mo", "reader", ""]
 
@@ -190,4 +190,10 @@ test "the store refuses a summary once the dispute has ended" {
   before = state_with([anns_exchange([])], ended)
   after = state_with([anns_exchange([:summarized("So")])], ended)
   expect not passes_rules(before, after, "bo") and not passes_rules(before, revised(after), "bo")
+}
+
+// The rule about turns refuses this too, so only the name shows that this one is applied.
+test "the store refuses a verdict that has no summary" {
+  expect broken_rule(after_acts([]), revised(after_acts([:accepted])), "ann")
+    == "nothing is accepted or returned unless a summary awaits a verdict"
 }

@@ -2,9 +2,14 @@
 // would notice if a rule were weakened or removed. The same works for a rule that you add.
 
 pub fn passes_rules(before: State, after: State, user_id: Str, role: Int = 0) -> Bool {
+  broken_rule(before, after, user_id, role) is none
+}
+
+// The name of the first rule that the change breaks.
+pub fn broken_rule(before: State, after: State, user_id: Str, role: Int = 0) -> Text? {
   var tx = saved_state.fake_tx(user_id, Moment.epoch(), role)
   saved_state.run_rules(before, after, edit tx)
-  tx.broken_rule is none
+  tx.broken_rule.map(rule => Text(rule.text()))
 }
 
 // Raises each dispute's revision. Without that, the rules would refuse any change to one, and a
