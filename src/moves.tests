@@ -1,5 +1,5 @@
 import calls { ExportCall }
-import server/scenarios { anonymous, kill, start }
+import server/scenarios { anonymous, kill, start, start_build }
 import ./account { signed_in }
 import ./disputes
 import ./main { play }
@@ -91,6 +91,20 @@ test "a return counts once, even if it's sent again after a crash or a disk fail
     kill()
     start([])
     expect debate.transcript().exchanges[0].return_count == 1
+  })
+}
+
+test "a new release starts on the history that it finds, and the dispute carries on" {
+  play(() => {
+    debate = Trio().begin()
+    debate.return_summaries(3)
+    debate.mo.send(Server.moves.rule(debate.seen(), :fair, "Close enough."))
+    debate.bo.send(Server.moves.rebut(debate.seen(), "They sting."))
+    before = debate.transcript()
+    kill()
+    start_build(1, [])
+    expect debate.transcript() == before
+    expect refusal(debate.ann, Server.moves.summarize(debate.seen(), "You fear stings.")) == ""
   })
 }
 
