@@ -4,6 +4,7 @@
 - **Who is the moderator?** An exchange has to wait on exactly one person, so each dispute names one: a third member, whom the opener proposes and the opponent sees before taking a side. They aren't asked first, but can hand the dispute over.
 - **What may a moderator rule?** That the latest summary is fair, which accepts it, or that it isn't. In that case it's written again and goes straight back to the moderator. The choice never returns to the speaker, even if they've changed their mind.
 - **How does a dispute end?** The brief doesn't say. See "Ending" below.
+- **May a side have the last word?** They can post a rebuttal and withdraw at once, which leaves a point that nobody can summarize or answer.
 - **Who is the group?** Everyone with an account on this server. Anyone who confirms an email address can join, and can then read every dispute. A closed group should turn that off in share/joining.stet.
 - **Should staff be able to take down abuse?** Today they can close the dispute and disable its author, but the words stay readable.
 
@@ -15,10 +16,12 @@ An *exchange* is one point and the attempts to summarize it. Its *speaker* made 
 3. No rebuttal is posted before the summary that it depends on is accepted. The listener posts it, so the roles swap.
 4. Only the listener writes a summary, and nobody accepts their own.
 5. The two sides and the moderator are three different people.
-6. Nobody's words are put in someone else's name, and nothing that has been posted is changed or removed.
-7. A dispute that has ended stays as it ended.
+6. Nobody's words are put in someone else's name, and nothing that has been posted is changed or removed. That includes handovers.
+7. A dispute is ended only by someone who may end it in that way, and stays as it ended.
 8. Neither side can replace the moderator, even if they're staff. Staff do keep their usual power over accounts, including a moderator's.
 9. Nobody else can read or change your notes, not even an admin.
+10. Every change to a dispute or its exchanges raises its revision. A move, an ending or a handover from a screen with another revision is refused, so nobody accepts a summary that they haven't seen.
+11. The view of accepted summaries has, for each accepted exchange and no other, the summary that the verdict was on and who gave it.
 
 | Who | May see | May do |
 |-|-|-|
@@ -34,11 +37,10 @@ An *exchange* is one point and the attempts to summarize it. Its *speaker* made 
 - Someone who is disabled, or hasn't accepted their invitation to the group, can't be named as an opponent or a moderator.
 - A member can have five unanswered invitations out at once, since each one sends mail.
 - **Turns.** A return needs a correction, and a ruling needs a reason. Returns are counted afresh for each point. A listener may send the same summary again.
-- A move made from a screen that's out of date is refused, so nobody accepts a summary that they haven't seen.
 - No turn has a deadline.
 - **Ending.** In place of a rebuttal, a side can say that they're persuaded or that they still differ. Either side can withdraw at any time. No ending carries a message, since that would be an answer which nobody has to summarize.
 - **Handing over.** Each change of moderator is shown in the dispute, with who made it.
-- **Marks and notes** can still be changed after a dispute has ended.
+- **Marks and notes** can still be changed after a dispute has ended. A reader who becomes its moderator keeps their marks, and can't take them back while they moderate it.
 - **Listeners.** The table has those who have had a side or given a ruling. An invitation counts once the other side is taken, and a summary that was ruled fair counts as accepted.
 - **Mail.** Someone whose turn has waited for ten minutes gets one email about it, unless they've turned that off.
 - **Names.** No two members have the same name, whatever its capitals or spacing. A new name shows on earlier posts too.

@@ -9,25 +9,42 @@ A place for a group's disagreements, where you may answer someone only after the
 To try it, join as three people, with the codes that it prints. An admin is optional, and comes from the settings below. Admins give out roles, and can demote or disable each other.
 
 ## What's proved
-No mutation or job can break these rules, which the store also checks at each save:
+**No mutation or job can break these rules,** which the store also checks at each save:
 - Only a point's speaker accepts or returns its summary, until the third return. After that only the moderator decides.
 - Only the listener writes a summary, and they never decide on it. There's no verdict without a summary.
 - Only the one person whom an exchange waits on adds to it, and nobody does once it's accepted or its dispute has ended.
 - A rebuttal comes from the last point's listener, and only after their summary was accepted.
 - A position, point, summary, verdict or ending is saved under its author's account, and is never changed or removed.
-- Only the moderator, or staff who have no side, can replace the moderator.
-- Nobody writes or removes another's notes or marks.
+- Only the invited opponent declines, before taking a side. Only someone who has a side withdraws, and only the one whose rebuttal is unlocked is persuaded or still differs.
+- Only the moderator, or staff who have no side, can close a dispute or replace its moderator.
+- Each change of moderator adds one handover, which names who made it and both moderators. No other is ever added, and none is changed or removed.
+- Every change to a dispute or its exchanges raises its revision, the number by which an outdated screen is known.
+- Only a reader marks a summary, and only one that's accepted.
+- Nobody writes or removes another's notes, marks or choice about mail, and only staff set another's name.
 
-It's also proved that a dispute waits on someone until it ends, and that the check of whose turn it is lets that person through. That their move is then saved as they typed it is only tested. The proofs take Stet's store on trust.
+**Moves.** A dispute waits on someone until it ends. A move is refused unless it's that person's, is what's awaited, and brings the current revision, and it's refused for nothing else. It's then saved as typed, and the turn passes to the right person for the right task. An ending goes through just when it's one that the person may choose, with the current revision, and is saved as chosen. A new dispute that goes through is saved as proposed, and waits on the opponent. A handover that goes through had the current revision, and goes to the person who was named.
 
-That the sides and the moderator are three different people is part of a dispute's type. The compiler checks that only one function can open saved notes, and that one is proved to open only the caller's own.
+**The saved history.** A dispute's points are numbered from 1 and come from each side in turn, and every one but the latest has an accepted summary. Every change is proved to keep that true. Rows that another release saved are checked when a new one starts.
+
+**What a reader is sent** for a dispute has its current revision, and each of its exchanges once, in order, with the saved words under their authors' names. Each accepted exchange, and no other, comes with the last summary before its verdict, who gave that verdict, and whether it was a ruling. The page's function that picks the summary to ask about picks the last one too.
+
+**Notes.** A member's notes make no difference to the answer or the refusal that anyone else gets when they read or save notes, read or list disputes, or read the listeners' table. The compiler checks that only one function can open saved notes, and that one is proved to open only the caller's own.
+
+That the sides and the moderator are three different people is part of a dispute's type.
+
+## Where the proofs stop
+- They take Stet's store and its sign-in on trust. A full disk can still refuse a valid move.
+- They say nothing of a call that panics, which saves nothing. That a valid move doesn't panic is only tested.
+- They end at a call's arguments and its result. That the page draws what it's sent, including the view of accepted summaries, and that it sends back what was typed with the revision that was on the screen, are only tested.
+- The proof about notes covers the calls in src/privacy.stet, and not how long they take.
 
 ## What's only tested
-Everything else. That includes all that the page shows, outdated screens, moves made at once, lost replies and restarts, who may end a dispute and how, the history of handovers, who may mark a summary, the listeners' figures, names and mail. So is that no reply tells a visitor about a dispute, or a member about another's notes or email address.
+Everything else. That includes moves made at once, lost replies and restarts, when a new dispute, a handover or a mark is let through, how statuses, handovers and marks are shown, the lists, the listeners' figures, that names are distinct, that staff can't rename someone who has joined, and mail. So is that someone who is disabled can use nothing, that no other call gives away a member's notes, and that no reply tells a visitor about a dispute or a member about another's email address.
 
 ## Finding your way
 - src/exchange.stet and src/dispute.stet are the heart of it: the stages, and whose turn it is.
 - src/state.stet has the tables, and applies src/exchange_rules.stet and src/dispute_rules.stet.
+- src/history.stet, src/move_spec.stet, src/transcript_spec.stet and src/privacy.stet say what's proved of the saved history, a move, what a reader is sent, and notes.
 - src/access.stet says who may see and do what, and src/routes.stet lists the files that the page calls.
 - site/src/app.stet lists the screens, and share/ has what both the page and the server use.
 
