@@ -121,20 +121,29 @@ fn add_point(
   point: Point,
   now: Moment,
 ) {
+  proved require task is :open | :rebut
+  claim succeeds == is_due(old db, seen.value, user.id, task)
+  claim if succeeds and history.is_sound(old db) { history.is_sound(db) }
+
   id = seen.value.dispute_id
   dispute = begin_move(db, user, seen, task)
   number = db.exchanges.count_under(id) + 1
   if task is :open and number != 1 { panic("exchanges are numbered from 1, with no gaps") }
   db.exchanges.insert((id, number), Exchange { speaker_id: user.id, point, made_at: now })
+  prove if history.is_sound(old db) { history.is_sound(db) }
   finish_move(edit db, id, dispute, now)
 }
 
 fn add_step(edit db: State, user: User, seen: Seen<Version>, act: Act, now: Moment) {
+  claim succeeds == is_due(old db, seen.value, user.id, task_of(act))
+  claim if succeeds and history.is_sound(old db) { history.is_sound(db) }
+
   id = seen.value.dispute_id
   dispute = begin_move(db, user, seen, task_of(act))
   var exchange = db.latest_exchange(id) else panic("these tasks only come up in an exchange")
   exchange.steps.push(Step { author_id: user.id, at: now, act })
   db.exchanges.put((id, db.exchanges.count_under(id)), exchange)
+  prove if history.is_sound(old db) { history.is_sound(db) }
   finish_move(edit db, id, dispute, now)
 }
 
