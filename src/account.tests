@@ -107,6 +107,15 @@ test "a member can change their name, but not to someone else's" with scenarios,
   })
 }
 
+test "a member can't pass as another by a character that doesn't show" with scenarios {
+  play(() => {
+    (ann, bo) = (joined("ann"), joined("bo"))
+    _ = ann.send(Server.account.rename(Edit.of("ann", "Ann Lee")))
+    disguise: UserName = each("Ann\u{a0}Lee", "Ann Lee\u{200b}", "\u{202e}eeL nnA")
+    expect bo.send(Server.account.rename(Edit.of("bo", disguise))) fails e and e.kind is :invalid
+  })
+}
+
 test "nobody joins or is invited under a name that's taken" with scenarios {
   play(() => {
     inviting = Server.people.invite("ADMIN", "cy@example.com", :member)
