@@ -1,5 +1,6 @@
 // Scenes get their users from `joined`, `signed_in` and `join_by_form`, and from people.tests.
 import test_tabs { BrowserTab, open_tab }
+import unicode
 import server/scenarios {
   Checkpoint, Reply, TestClient, anonymous, as_user, becomes_true, checkpoint, kill, last_as_reply,
   start,
@@ -139,4 +140,51 @@ test "the first admin is added even if a member already goes by Admin" with scen
     start(["ADMIN_EMAIL=owner@example.com", "ADMIN_PASSWORD=a-password"])
     expect signed_in("owner").send(Server.account.my_name()) == "Admin 2"
   })
+}
+
+// ## Names that read alike
+
+fn may_take(name: Str, beside: UserName = "Ann Lee") -> Bool {
+  var db = State {}
+  set_name(edit db, "ann", beside)
+  set_name(edit db, "bo", UserName.of(name) else return false) catch _ { return false }
+  true
+}
+
+fn chars_with(property: Str) -> List<Char> {
+  var found = List<Char>()
+  for range in (unicode.property_ranges(property) else never).chunks(2) {
+    for code in range[0]..=range[1] { found.push(Char.of(u32(code)) else never) }
+  }
+
+  found
+}
+
+test "no character that doesn't show makes a name, or makes a taken one new" {
+  for unseen in chars_with(each("White_Space", "Default_Ignorable_Code_Point", "Control")) {
+    for name in ["{unseen}", "{unseen}Ann Lee", "Ann {unseen}Lee", "Ann Lee{unseen}"] {
+      expect not may_take(name)
+    }
+  }
+}
+
+test "any kind of gap between a name's words counts as a space" {
+  for gap in chars_with("White_Space") + ['\u{2800}', '\u{3164}', '\u{ffa0}'] {
+    expect not may_take("Ann{gap}Lee") and may_take("Bo{gap}Lee")
+  }
+}
+
+test "no name can change the order in which its letters are shown" {
+  // The three marks only act as an unseen letter would.
+  for control in chars_with("Bidi_Control") {
+    expect may_take("{control}eeL nnA") == (control is '\u{61c}' | '\u{200e}' | '\u{200f}')
+  }
+}
+
+test "a name in any script can be taken, but only once" {
+  name: UserName = each("Ann Lée", "山田\u{3000}太郎", "علی\u{200c}رضا", "Bo ❤\u{fe0f}", "Анна")
+  expect may_take(name)
+  for form in [unicode.nfd(name), unicode.nfkc(name), unicode.upper(name)] {
+    expect not may_take(form, beside: name)
+  }
 }
