@@ -5,25 +5,29 @@ import server/backend { Password, Session, User }
 import ../share/joining { anyone_may_join }
 import ../share/words { UserName }
 import ./account_mail
+import ./names { is_legible, spelling_of }
 import ./roles { Role }
 import ./state { database, State }
 
 pub fn name_of(db: State, user_id: Str) -> Text { db.names.get(user_id) else "" }
 
-pub fn holder_of(db: State, name: Str) -> Text? {
-  db.names.find(it => it.spelling, state.spelling_of(name)).map(row => row.0)
+pub fn holders_of(db: State, name: Str) -> List<Text> {
+  db.names.all_with_key(it => it.spelling, spelling_of(name)).keys()
 }
 
 pub fn set_name(edit db: State, user_id: Str, name: UserName) {
-  if holder_of(db, name) is some(holder) and holder != user_id {
-    fail error.with_field(
-      error.bad_request("Someone in the group already goes by that name."),
-      "name",
-    )
+  if not is_legible(name) {
+    fail bad_name("That name has hidden characters. Type it afresh.")
+  }
+
+  if holders_of(db, name).any(holder => holder != user_id) {
+    fail bad_name("Someone in the group already goes by that name.")
   }
 
   db.names.put(user_id, name)
 }
+
+fn bad_name(why: error.Sentence) -> error.Error { error.with_field(error.bad_request(why), "name") }
 
 export query my_name(user: User, db: State) -> UserName {
   db.names.get(user.id) else panic("every account is made with a name")

@@ -30,7 +30,7 @@ pub fn add_first_admin() {
 
 fn free_admin_name(db: State) -> UserName {
   var name: UserName = "Admin", number = 1
-  while account.holder_of(db, name) is not none {
+  while not account.holders_of(db, name).is_empty() {
     number += 1
     name = UserName.of("Admin {number}") else panic("that's short enough")
   }

@@ -1,6 +1,5 @@
 // What the server saves, and the rules that it follows. Rows are held in memory, and each change is
 // synced to a log on disk before the reply is sent.
-import unicode
 import server/members
 import server/private_rows { Private }
 import server/saved_state
@@ -11,17 +10,16 @@ import ./dispute_rules
 import ./exchange { Exchange }
 import ./exchange_rules
 import ./history
+import ./names { spelling_of }
 import ./roles { Role }
 
 pub data NameIndexes { spelling: store.Index<Text> }
 
-// People choose an opponent and a moderator by name, so no two members may share one.
+// A rule keeps new names distinct. A unique index would keep the server from starting if two saved
+// names had the same spelling, as they may whenever `spelling_of` changes.
 pub NameIndexes is store.Indexes<Text, UserName> {
-  fn add_keys(edit self, _id: Text, name: UserName) { @spelling.add_unique(spelling_of(name)) }
+  fn add_keys(edit self, _id: Text, name: UserName) { @spelling.add(spelling_of(name)) }
 }
-
-// A page shows a run of spaces as one, so names are compared that way too.
-pub fn spelling_of(name: Str) -> Text { unicode.name_key(name.words().list().join(" ")) }
 
 // `open_for` finds the disputes that haven't ended, by each person who has a part in them.
 pub data DisputeIndexes { changed_at: store.Index<Moment>, open_for: store.Index<Text> }
@@ -103,6 +101,15 @@ pub State is saved_state.Stored {
       only_own_name or tx.role >= Role.staff.rank(),
     )
     proved require kept_names
+
+    tx.guard_rule(
+      "nobody takes a name that reads as someone else's",
+      names.all_new_values(
+        before.names,
+        name => name,
+        name => names.count_by(it => it.spelling, spelling_of(name)) == 1,
+      ),
+    )
 
     kept_mail_choices = tx.keeps_rule(
       "only a member can turn their own mail on or off",

@@ -67,3 +67,15 @@ test "names that differ only in capitals or spacing are the same name" {
   expect spelling_of(" bo  DIDDLEY ") == spelling_of("Bo Diddley")
   expect spelling_of("Ann E") != spelling_of("Anne")
 }
+
+test "two saved names that read alike can stay or be changed, but no third can join them" {
+  var before = State {}
+  before.names.put("ann", "Ann Lee")
+  before.names.put("bo", "Ann\u{a0}Lee")
+  expect passes_rules(before, before, "ann")
+
+  var renamed = copy before, joined = copy before
+  renamed.names.put("bo", "Bo")
+  joined.names.put("cy", "ann lee")
+  expect passes_rules(before, renamed, "bo") and not passes_rules(before, joined, "cy")
+}
