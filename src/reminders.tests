@@ -58,6 +58,20 @@ test "an email that's held up by an outage is dropped if the turn has passed" {
   })
 }
 
+test "after an outage, someone whose turn has come round again gets one email" {
+  play(() => {
+    debate = Trio().begin()
+    set_peer("smtp", :down)
+    wait(15m)
+    debate.return_summaries(1)
+    wait(15m)
+    since = checkpoint()
+    set_peer("smtp", :ok)
+    wait(1h)
+    expect mail_counts(since, ["ann", "bo"]) == [0, 1]
+  })
+}
+
 test "a handover tells the new moderator of a ruling that's due, and repeats no other email" {
   play(() => {
     (trio, (_, di_id)) = (Trio(), invited("di"))
