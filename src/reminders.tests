@@ -4,8 +4,9 @@ import ./account { signed_in }
 import ./endings
 import ./main { play }
 import ./moderators
+import ./moves
 import ./people { invited }
-import ./scenes { Trio }
+import ./scenes { Debate, Trio }
 
 with scenarios
 
@@ -85,5 +86,35 @@ test "a handover tells the new moderator of a ruling that's due, and repeats no 
 
     wait(15m)
     expect mail_counts(since, ["bo", "mo", "di"]) == [0, 0, 1]
+  })
+}
+
+// Nobody finds a summary fair, so the turn keeps coming back to the same people.
+fn pass_turn(debate: Debate) {
+  match debate.transcript().overview.status {
+    :waiting(_, :summarize) => debate.summarize("So")
+    :waiting(_, :check) => debate.ann.send(Server.moves.send_back(debate.seen(), "No."))
+    else => debate.mo.send(Server.moves.rule(debate.seen(), :unfair, "No."))
+  }
+}
+
+test "whenever the relay is down, no turn gets an early email or a second one" {
+  set_time_limit(5m)
+  play(() => {
+    debate = Trio().begin()
+    debate.return_summaries(each(0, 3))
+    var turn_began = checkpoint()
+    for _ in 0..3 {
+      pass_turn(debate)
+      turn_began = checkpoint()
+      (is_down, waited) = each((true, 11m), (true, 1s), (false, 11m), (false, 9m))
+      set_peer("smtp", if is_down { :down } else { :ok }, optional: waited < 10m)
+      wait(waited, jumps: 9)
+      expect turn_began.outgoing_calls("MAIL").size <= if waited < 10m { 0 } else { 1 }
+    }
+
+    set_peer("smtp", :ok)
+    wait(30m, jumps: 15)
+    expect turn_began.outgoing_calls("MAIL").size == 1
   })
 }
