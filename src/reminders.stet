@@ -39,10 +39,12 @@ pub fn queue_when_due() {
   jobs.when_due(database, db => db.reminders.times(it => it.due), queue)
 }
 
+// A dispute owns its jobs, so that this can drop one that's left from an earlier turn.
 fn queue(edit db: State, edit tx: Tx, dispute_id: Str) {
   db.reminders.remove(dispute_id)
+  Outbox {}.remove_for(edit tx, dispute_id)
   turn = db.turn_in(dispute_id) else return
-  Outbox {}.add(edit tx, turn.person_id, Reminder { dispute_id, person_id: turn.person_id })
+  Outbox {}.add(edit tx, dispute_id, Reminder { dispute_id, person_id: turn.person_id })
 }
 
 // Sends the queued mail until the server stops. account_mail logs what's wrong with the settings.
@@ -74,6 +76,7 @@ fn compose(db: State, site_url: Href, reminder: Reminder) -> (Text, Text)? {
   Reminder { dispute_id, person_id } = reminder
   (dispute, turn) = (try db.disputes.get(dispute_id), try db.turn_in(dispute_id))
   if turn.person_id != person_id or not wants_mail(db, person_id) { return none }
+  if db.reminders.has(dispute_id) { return none }  // A later turn has begun, and gets its own mail.
 
   dispute_link: Href = "{site_url}/disputes/{dispute_id}"
   account_link: Href = "{site_url}/account"
