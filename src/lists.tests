@@ -75,3 +75,13 @@ test "the second page starts where the first one ends, and a search starts over"
     expect tab.count(css("#listed li")) == 20
   })
 }
+
+test "a search that's longer than any question is refused" {
+  play(() => {
+    ann = Trio().invite().ann
+    for (length, status) in [(160, 200), (161, 400), (100_000, 400)] {
+      arguments: Text = "\{\"shelf\": \"under_way\", \"search\": \"{"é".repeat(length)}\"}"
+      expect ann.post("/_calls/lists/browse", arguments).status() == status
+    }
+  })
+}
