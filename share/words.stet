@@ -24,3 +24,6 @@ pub type Correction = Text
 
 pub type Reason = Text where fits(it, max_remark), "Give your reason in up to 1,000 characters."
 pub type NoteText = Text where it.char_count() <= max_point, "Keep your notes to 3,000 characters."
+
+// A search costs its length for each dispute, and nothing that it looks in is longer than this.
+pub type Search = Text where it.char_count() <= max_headline, "Search for up to 160 characters."

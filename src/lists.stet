@@ -1,6 +1,7 @@
 // The lists of disputes on the first screen.
 import text_search
 import server/backend { User }
+import ../share/words { Search }
 import ./access
 import ./overview { Overview, overview_of }
 import ./state { State }
@@ -38,13 +39,13 @@ export query browse(
     if not is_on_shelf { return none }
 
     overview = overview_of(db, user, id, dispute)
-    if mentions(overview, search.trim()) { some(overview) } else { none }
+    if mentions(overview, search) { some(overview) } else { none }
   })
 
   DisputePage { items: page.items, next: page.next }
 }
 
-fn mentions(overview: Overview, search: Str) -> Bool {
+fn mentions(overview: Overview, search: Search) -> Bool {
   Overview { question, opener, opponent, .. } = overview
-  [question, opener.name, opponent.name].any(text => text_search.contains(text, search))
+  [question, opener.name, opponent.name].any(text => text_search.contains(text, search.trim()))
 }
