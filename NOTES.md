@@ -44,4 +44,4 @@ An *exchange* is one point and the attempts to summarize it. Its *speaker* made 
 - **Listeners.** The table has those who have had a side or given a ruling. An invitation counts once the other side is taken, and a summary that was ruled fair counts as accepted.
 - **Mail.** Someone whose turn has waited for ten minutes gets one email about it, unless they've turned that off.
 - **Names.** No two members have the same name, whatever its capitals, spacing or characters that don't show. A name has to show something, and can't have a character that overrides the direction of writing. Names that an earlier release let in are kept. A new name shows on earlier posts too.
-- **Lengths,** in characters: a name 100, a question or a position 160, a point 3,000, a summary 1,500, a correction or a reason 1,000, and notes 3,000.
+- **Lengths,** in characters: a name 100, a question, a position or a search 160, a point 3,000, a summary 1,500, a correction or a reason 1,000, and notes 3,000.

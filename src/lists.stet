@@ -26,7 +26,7 @@ export query browse(
   user: User,
   db: State,
   shelf: Shelf,
-  search: Text,
+  search: Search,
   before: Text?,
 ) -> DisputePage {
   page = access.disputes_by_activity(db, user).page(before else "", page_size, (id, dispute) => {

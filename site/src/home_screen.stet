@@ -1,6 +1,7 @@
 // The first screen: what's waiting on this member, and then the whole group's disputes.
 import icons { Icon }
 import widgets/tabs
+import ../../share/words { Search, max_headline }
 import ../../src/lists { Shelf }
 import ../../src/overview { Overview }
 import ./dispute_card { DisputeCards }
@@ -10,7 +11,7 @@ import ./welcome { HowItWorks }
 
 view HomeScreen(
   edit shelf: Shelf = :under_way,
-  edit search: Text = "",
+  edit search: Search = "",
   edit before: Text? = none,
 ) at "/" in MemberLayout {
   live my_turns = await Server.lists.my_turns()
@@ -39,6 +40,7 @@ view HomeScreen(
         type="search"
         aria-label="Search"
         placeholder="Search by question or name"
+        maxlength={max_headline}
         value={edit @search}
         on.input={@before = none}
       />
