@@ -1,6 +1,7 @@
 import test_tabs { css }
 import server/scenarios
 import ./account { joined, signed_in }
+import ./endings
 import ./group
 import ./main { play }
 import ./moves
@@ -58,6 +59,18 @@ test "a member can have five unanswered invitations, whatever they've been sent"
     expect refusal(trio.ann, sixth).contains("five invitations")
     trio.bo.send(Server.moves.take_side(first.seen(), "No"))
     expect refusal(trio.ann, sixth) == ""
+  })
+}
+
+test "withdrawing invitations doesn't let a member send them without end" {
+  play(() => {
+    trio = Trio()
+    for _ in 0..20 {
+      trio.ann.send(Server.endings.end(trio.invite().seen(), :withdrawn))
+    }
+
+    expect refusal(trio.ann, Server.disputes.start(trio.proposal()))
+      == "You've started 20 disputes in the last day. Try again tomorrow."
   })
 }
 
