@@ -1,5 +1,5 @@
 import test_tabs { css }
-import server/scenarios
+import server/scenarios { kill, wait }
 import ./account { joined, signed_in }
 import ./endings
 import ./group
@@ -71,6 +71,42 @@ test "withdrawing invitations doesn't let a member send them without end" {
 
     expect refusal(trio.ann, Server.disputes.start(trio.proposal()))
       == "You've started 20 disputes in the last day. Try again tomorrow."
+  })
+}
+
+test "a member starts 20 disputes in any 24 hours, whatever becomes of them" {
+  play(() => {
+    (trio, fate) = (Trio(), each(0..4))
+    for number in 0..20 {
+      seen = trio.invite().seen()
+      (client, answer) = [
+        (trio.ann, Server.endings.end(seen, :withdrawn)),
+        (trio.bo, Server.endings.end(seen, :declined)),
+        (trio.mo, Server.endings.end(seen, :closed)),
+        (trio.bo, Server.moves.take_side(seen, "No")),
+      ][fate]
+      client.send(answer)
+      if number == 0 { wait(23h) }
+    }
+
+    kill()
+    scenarios.start([])
+    another = Server.disputes.start(trio.proposal())
+    wait(55m)
+    expect refusal(trio.ann, another).contains("20 disputes")
+
+    // Being invited, or named as the moderator, doesn't count.
+    for (client, moderator_id) in [(trio.bo, trio.mo_id), (trio.mo, trio.bo_id)] {
+      proposal = Proposal { ..trio.proposal(), opponent_id: trio.ann_id, moderator_id }
+      expect refusal(client, Server.disputes.start(proposal)) == ""
+    }
+
+    expect refusal(signed_in("admin"), another) == ""
+
+    // Only her first is then a day old.
+    wait(10m)
+    expect refusal(trio.ann, another) == ""
+    expect refusal(trio.ann, another).contains("20 disputes")
   })
 }
 
