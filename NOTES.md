@@ -35,7 +35,7 @@ An *exchange* is one point and the attempts to summarize it. Its *speaker* made 
 ## Other rules
 - **Starting.** The opener names the question, their position, an opponent and a moderator. The opponent states a position or declines, and then the opener makes the first point.
 - Someone who is disabled, or hasn't accepted their invitation to the group, can't be named as an opponent or a moderator.
-- A member can have five unanswered invitations out at once, since each one sends mail.
+- A member can have five unanswered invitations out at once, since each one sends mail. They can start 20 disputes in any 24 hours, counting those that have ended.
 - **Turns.** A return needs a correction, and a ruling needs a reason. Returns are counted afresh for each point. A listener may send the same summary again.
 - No turn has a deadline.
 - **Ending.** In place of a rebuttal, a side can say that they're persuaded or that they still differ. Either side can withdraw at any time. No ending carries a message, since that would be an answer which nobody has to summarize.

@@ -34,6 +34,12 @@ pub fn open_dispute_ids(db: State, user: User) -> List<Text> {
   db.disputes.all_with_key(it => it.open_for, user.id).keys()
 }
 
+// A dispute that was started since then has also changed since then, so older ones aren't read.
+pub fn count_started_since(db: State, user: User, since: Moment) -> Int {
+  recent = db.disputes.all_by(it => it.changed_at).after(since).values()
+  recent.count(it => it.opener_id == user.id and it.started_at > since)
+}
+
 // Each exchange comes with its key, which ends in its number.
 pub fn exchanges(db: State, _user: User, dispute_id: Str) -> List<((Text, Int), Exchange)> {
   claim every (key, exchange) in result {

@@ -10,8 +10,9 @@ import ./state { State }
 
 pub data Proposal { question: Question, position: Position, opponent_id: Text, moderator_id: Text }
 
-// Each invitation sends mail, so this keeps one member from pestering the rest.
+// Each invitation sends mail and stays for good, so these keep one member from pestering the rest.
 const max_unanswered = 5
+const max_per_day = 20
 
 // Returns the new dispute's id.
 export mutation start(user: User, edit db: State, edit tx: Tx, proposal: Proposal) -> Text {
@@ -32,6 +33,10 @@ export mutation start(user: User, edit db: State, edit tx: Tx, proposal: Proposa
 
   if moderator_id == user.id or moderator_id == opponent_id {
     fail calls.invalid("The moderator can't be one of the two sides.", field: "moderator_id")
+  }
+
+  if access.count_started_since(db, user, tx.now - 24h) >= max_per_day {
+    fail calls.invalid("You've started {max_per_day} disputes in the last day. Try again tomorrow.")
   }
 
   if unanswered_count(db, user) >= max_unanswered {

@@ -63,7 +63,7 @@ test "the second page starts where the first one ends, and a search starts over"
   play(() => {
     trio = Trio()
     _ = trio.invite("The oldest?")
-    wait(1s)
+    wait(25h)
     for _ in 0..20 { _ = trio.begin() }
 
     tab = trio.mo.open_tab("/")
