@@ -2,7 +2,9 @@ import test_tabs { css }
 import server/scenarios
 import ./account { joined }
 import ./main { play }
+import ./moderators
 import ./moves
+import ./people { invited }
 import ./scenes { Trio, refusal }
 
 with scenarios
@@ -42,5 +44,19 @@ test "only a reader can mark a summary, and only one that's accepted" with test_
       expect not debate.tab_of(client).is_visible("This helped me")
       expect refusal(client, Server.marks.set(debate.id, 1, true)).starts_with("Only readers")
     }
+  })
+}
+
+test "a reader who becomes the moderator can take a mark back, but not give one" with test_tabs {
+  play(() => {
+    (debate, (di, di_id)) = (Trio().begin(), invited("di"))
+    debate.agree_on("You like bees.")
+    di.send(Server.marks.set(debate.id, 1, true))
+    debate.mo.send(Server.moderators.hand_over(debate.seen(), di_id))
+
+    tab = debate.tab_of(di)
+    tab.click("This helped me")
+    expect tab.count(css(".helped")) == 0 and not tab.is_visible("This helped me")
+    expect refusal(di, Server.marks.set(debate.id, 1, true)).starts_with("Only readers")
   })
 }
