@@ -6,11 +6,7 @@ import unicode
 pub fn spelling_of(name: Str) -> Text {
   var shown = ""
   for char in name.chars {
-    if is_gap(char) {
-      shown.push(' ')
-    } else if not is_unseen(char) {
-      shown.push_char(char)
-    }
+    if is_gap(char) { shown.push(' ') } else if not is_unseen(char) { shown.push_char(char) }
   }
 
   unicode.name_key(unicode.words(unicode.nfkc(shown)).join(" "))
@@ -22,7 +18,9 @@ pub fn is_legible(name: Str) -> Bool {
 }
 
 // Braille's blank and Hangul's fillers are drawn as gaps, though they aren't spaces.
-fn is_gap(char: Char) -> Bool { char.is_space() or char is '\u{2800}' | '\u{3164}' | '\u{ffa0}' }
+fn is_gap(char: Char) -> Bool {
+  char.is_space() or char is '\u{2800}' | '\u{3164}' | '\u{ffa0}'
+}
 
 fn is_unseen(char: Char) -> Bool {
   unicode.is_default_ignorable(char) or unicode.category(char) is :control
