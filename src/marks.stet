@@ -3,6 +3,7 @@
 import calls
 import server/backend { Tx, User }
 import ./access
+import ./exchange_rules { is_accepted }
 import ./state { State }
 
 export mutation set(
@@ -13,6 +14,14 @@ export mutation set(
   number: Int,
   is_helpful: Bool,
 ) {
+  // The store's rules would hold if every call were refused, so this says which go through.
+  spec is_markable = (old db).exchanges.row((dispute_id, number)) is some(it) and is_accepted(it)
+  claim if is_markable and (old db).disputes.row(dispute_id) is some(dispute) {
+    succeeds == (not is_helpful or not dispute.has_part(user.id))
+  }
+
+  claim if succeeds { db.marks.has((dispute_id, number, user.id)) == is_helpful }
+
   if not access.is_reader(user, access.dispute(db, user, dispute_id)) {
     fail calls.forbidden("Only readers who have no part in a dispute can mark its summaries.")
   }
