@@ -40,7 +40,7 @@ An *exchange* is one point and the attempts to summarize it. Its *speaker* made 
 - No turn has a deadline.
 - **Ending.** In place of a rebuttal, a side can say that they're persuaded or that they still differ. Either side can withdraw at any time. No ending carries a message, since that would be an answer which nobody has to summarize.
 - **Handing over.** Each change of moderator is shown in the dispute, with who made it.
-- **Marks and notes** can still be changed after a dispute has ended. A reader who becomes its moderator keeps their marks, and can't take them back while they moderate it.
+- **Marks and notes** can still be changed after a dispute has ended. A reader who becomes its moderator keeps their marks, and can take them back, but can give no more while they moderate it.
 - **Listeners.** The table has those who have had a side or given a ruling. An invitation counts once the other side is taken, and a summary that was ruled fair counts as accepted.
 - **Mail.** Someone whose turn has waited for ten minutes gets one email about it, unless they've turned that off.
 - **Names.** No two members have the same name, whatever its capitals, spacing or characters that don't show. A name has to show something, and can't have a character that overrides the direction of writing. Names that an earlier release let in are kept. A new name shows on earlier posts too.

@@ -22,7 +22,8 @@ export mutation set(
 
   claim if succeeds { db.marks.has((dispute_id, number, user.id)) == is_helpful }
 
-  if not access.is_reader(user, access.dispute(db, user, dispute_id)) {
+  dispute = access.dispute(db, user, dispute_id)
+  if is_helpful and not access.is_reader(user, dispute) {
     fail calls.forbidden("Only readers who have no part in a dispute can mark its summaries.")
   }
 

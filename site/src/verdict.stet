@@ -23,7 +23,7 @@ view Helpfulness(tally: Marks) {
     if tally.count > 0 {
       <small class="muted helped">"Helped " {tally.count.with_noun("reader", "readers")}</small>
     }
-    if tally.may_mark {
+    if tally.may_mark or tally.is_mine {
       <button
         class="small ghost"
         aria-pressed={tally.is_mine}
