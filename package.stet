@@ -9,6 +9,8 @@ limits src/main.stet
   may edit ($DATA or data) including $MORE_DATA
   // No change is let off the proofs of `State.rules`.
   nobody may use saved_state.Tx.skip_proof
+  // Those rules trust who a change is made for, so no job may act in a member's name.
+  nobody may use saved_state.Tx.act_for
 
 // The sites that the page may load from or send to. It checks each address against this as it runs (stet doc NEEDS, Pages).
 limits site
