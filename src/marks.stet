@@ -17,7 +17,10 @@ export mutation set(
   // The store's rules would hold if every call were refused, so this says which go through.
   spec is_markable = (old db).exchanges.row((dispute_id, number)) is some(it) and is_accepted(it)
   claim if is_markable and (old db).disputes.row(dispute_id) is some(dispute) {
-    succeeds == (not is_helpful or not dispute.has_part(user.id))
+    is_reader = user.id != dispute.opener_id
+      and user.id != dispute.opponent_id
+      and user.id != dispute.moderator_id
+    succeeds == (is_reader or not is_helpful)
   }
 
   claim if succeeds { db.marks.has((dispute_id, number, user.id)) == is_helpful }
