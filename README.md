@@ -22,7 +22,9 @@ To try it, join as three people, with the codes that it prints. An admin is opti
 - Only a reader marks a summary, and only one that's accepted.
 - Nobody writes or removes another's notes, marks or choice about mail, and only staff set another's name.
 
-**Moves.** A dispute waits on someone until it ends. A move is refused unless it's that person's, is what's awaited, and brings the current revision, and it's refused for nothing else. It's then saved as typed, and the turn passes to the right person for the right task. An ending goes through just when it's one that the person may choose, with the current revision, and is saved as chosen. A new dispute that goes through is saved as proposed, and waits on the opponent. A handover that goes through had the current revision, and goes to the person who was named.
+**Moves.** A dispute waits on someone until it ends. A move is refused unless it's that person's, is what's awaited, and brings the current revision. Unless its text is blank or too long, it's refused for nothing else. It's then saved as typed, and the turn passes to the right person for the right task. An ending goes through just when it's one that the person may choose, with the current revision, and is saved as chosen. A new dispute that goes through is saved as proposed, and waits on the opponent. A handover that goes through had the current revision, and goes to the person who was named.
+
+**Marks.** A reader's mark on an accepted summary goes through, and so does taking one back, whatever part they now have. It's saved as asked.
 
 **The saved history.** A dispute's points are numbered from 1 and come from each side in turn, and every one but the latest has an accepted summary. Every change is proved to keep that true. Rows that another release saved are checked when a new one starts.
 
@@ -34,12 +36,13 @@ That the sides and the moderator are three different people is part of a dispute
 
 ## Where the proofs stop
 - They take Stet's store and its sign-in on trust. A full disk can still refuse a valid move.
+- They're about accounts, and one person may have several. The compiler checks that no job uses the store's way of acting as a member.
 - They say nothing of a call that panics, which saves nothing. That a valid move doesn't panic is only tested.
 - They end at a call's arguments and its result. That the page draws what it's sent, including the view of accepted summaries, and that it sends back what was typed with the revision that was on the screen, are only tested.
 - The proof about notes covers the calls in src/privacy.stet, and not how long they take.
 
 ## What's only tested
-Everything else. That includes moves made at once, lost replies and restarts, when a new dispute, a handover or a mark is let through, how statuses, handovers and marks are shown, the lists, the listeners' figures, that names are distinct, that staff can't rename someone who has joined, and mail. So is that someone who is disabled can use nothing, that no other call gives away a member's notes, and that no reply tells a visitor about a dispute or a member about another's email address.
+Everything else. That includes moves made at once, lost replies and restarts, when a new dispute or a handover is let through, how the question, the positions, whose turn it is, the count of returns, handovers and marks are shown, the lists, the listeners' figures, which names count as the same, that staff can't rename someone who has joined, and mail. So is that someone who is disabled can use nothing, that no other call gives away a member's notes, and that no reply tells a visitor about a dispute or a member about another's email address. That a new name is nobody else's is also checked at each save.
 
 ## Finding your way
 - src/exchange.stet and src/dispute.stet are the heart of it: the stages, and whose turn it is.
