@@ -1,15 +1,7 @@
 # Notes
 
 ## Open questions about the spec
-- **Who is the moderator?** An exchange has to wait on exactly one person, so each dispute names one: a third member, whom the opener proposes and the opponent sees before taking a side. They aren't asked first, but can hand the dispute over.
-- **What may a moderator rule?** That the latest summary is fair, which accepts it, or that it isn't. In that case it's written again and goes straight back to the moderator. The choice never returns to the speaker, even if they've changed their mind.
-- **How does a dispute end?** The brief doesn't say. See "Ending" below.
-- **May a side have the last word?** They can post a rebuttal and withdraw at once, which leaves a point that nobody can summarize or answer. They can also withdraw after their third return, and so avoid the ruling. The alternative is to let a side withdraw only on their own turn, and leave a silent opponent for the moderator to close.
-- **May staff use their power over accounts in their own dispute?** Today a side who is staff can disable its moderator or the other side, and it then waits on someone who can't sign in, without saying so. A side who is an admin can make a friend staff, who can then take over as moderator and rule. The alternative is to refuse those changes while the dispute is open, though a sole admin then couldn't disable an abusive opponent without withdrawing.
-- **How alike may two names be?** Look-alikes still count as different: a Cyrillic А for A, an I for an l, or a thin space inside a word. A name that someone gives up can be taken at once, and then shows on the taker's earlier posts. The alternative is to have staff approve names, or to show former ones.
-- **Should a dispute have a largest size?** There's no limit on its points, tries or handovers. Accounts that work together can add thousands, and each save in that dispute then holds up other saves for longer. Staff can close it, but can't shrink it. A limit would need a rule for a dispute that reaches it.
-- **Who is the group?** Everyone with an account on this server. Anyone who confirms an email address can join, and can then read every dispute. A closed group should turn that off in share/joining.stet.
-- **Should staff be able to take down abuse?** Today they can close the dispute and disable its author, but the words stay readable.
+None.
 
 ## Rules that must always hold
 An *exchange* is one point and the attempts to summarize it. Its *speaker* made the point, and its *listener* is the other side.
@@ -36,12 +28,15 @@ An *exchange* is one point and the attempts to summarize it. Its *speaker* made 
 | An admin | The same as staff | The same, and give out roles |
 
 ## Other rules
+- **The group** is everyone with an account. Anyone who confirms an email address can join.
 - **Starting.** The opener names the question, their position, an opponent and a moderator. The opponent states a position or declines, and then the opener makes the first point.
+- A dispute has one named moderator, whom the opponent sees before taking a side. They aren't asked first, but can hand the dispute over.
 - Someone who is disabled, or hasn't accepted their invitation to the group, can't be named as an opponent or a moderator.
 - A member can have five unanswered invitations out at once, since each one sends mail. They can start 20 disputes in any 24 hours, counting those that have ended.
 - **Turns.** A return needs a correction, and a ruling needs a reason. Any character but a space counts as one, even one that doesn't show. Returns are counted afresh for each point. A listener may send the same summary again.
 - No turn has a deadline.
-- **Ending.** In place of a rebuttal, a side can say that they're persuaded or that they still differ. Either side can withdraw at any time. No ending carries a message, since that would be an answer which nobody has to summarize.
+- **Rulings.** The moderator rules that the latest summary is fair, which accepts it, or that it isn't. In that case it's written again and goes straight back to the moderator. The choice never returns to the speaker, even if they've changed their mind.
+- **Ending.** In place of a rebuttal, a side can say that they're persuaded or that they still differ. Either side can withdraw at any time, even just after a rebuttal or ahead of a ruling. No ending carries a message, since that would be an answer which nobody has to summarize.
 - **Handing over.** Each change of moderator is shown in the dispute, with who made it.
 - **Marks and notes** can still be changed after a dispute has ended. A reader who becomes its moderator keeps their marks, and can take them back, but can give no more while they moderate it.
 - **Listeners.** The table has those who have had a side or given a ruling. An invitation counts once the other side is taken, and a summary that was ruled fair counts as accepted.

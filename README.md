@@ -1,12 +1,18 @@
 # Say It Back First
 
-A place for a group's disagreements, where you may answer someone only after they agree that you've summarized their point fairly. Two members take the sides, and a third rules if three summaries are returned. Everyone else reads along live, in full or as just the accepted summaries. Members also have private notes for an answer that's still locked, an email when it's their turn, and a table of who has listened well. NOTES.md has the rules and the open questions.
+A place for a group's disagreements, where you may answer someone only after they agree that you've summarized their point fairly. Two members take the sides, and a third rules if three summaries are returned. Everyone else reads along live, in full or as just the accepted summaries. Members also have private notes for an answer that's still locked, an email when it's their turn, and a table of who has listened well. NOTES.md has the rules.
 
     stet run --watch    # serves it at http://127.0.0.1:8081, with no settings, and prints its mail
     stet test           # runs the tests, which need Node 22.15 or later and Chromium
     stet prove          # proves the claims
 
 To try it, join as three people, with the codes that it prints. An admin is optional, and comes from the settings below. Admins give out roles, and can demote or disable each other.
+
+## Limits
+- An admin who has a side can make a friend staff, who can then take over as moderator and rule. A group has to trust its admins, and the handover is shown.
+- Look-alike letters, such as a Cyrillic А for A, make different names. A name that's given up is free at once.
+- A dispute has no largest size. Accounts that work together can add thousands of points, tries or handovers, and each save in that dispute then holds up other saves for longer.
+- For now, staff can't take words down. They can close the dispute and disable the author, but the words stay readable.
 
 ## What's proved
 **No mutation or job can break these rules,** which the store also checks at each save:
