@@ -115,6 +115,17 @@ table who_may_end(outcome: Outcome) -> Str {
   :closed                     => "Only the moderator, or staff who have no side, can close a dispute."
 }
 
+// One moderates an open dispute in which the other has a side. An invitation isn't a side yet.
+pub spec fn moderates_for(db: State, moderator_id: Str, side_id: Str) -> Bool {
+  any id: Text {
+    db.disputes.row(id) is some(dispute)
+      and dispute.ending is none
+      and dispute.moderator_id == moderator_id
+      and (dispute.opener_id == side_id
+        or (dispute.opponent_id == side_id and dispute.opponent_position is not none))
+  }
+}
+
 // Returns none if the row is someone else's.
 pub fn own<T>(user: User, stored: Private<T>) -> read T? {
   from stored

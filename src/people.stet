@@ -8,6 +8,7 @@ import server/backend { After, Staff, Tx }
 import server/members
 import server/password_reset
 import ../share/words { UserName }
+import ./access { moderates_for }
 import ./account
 import ./account_mail
 import ./roles
@@ -94,11 +95,16 @@ export mutation set_role(staff: Staff, edit _db: State, edit tx: Tx, id: Text, r
 // For someone who has left. They're signed out and can't sign in, and their rows stay.
 export mutation set_disabled(
   staff: Staff,
-  edit _db: State,
+  edit db: State,
   edit tx: Tx,
   id: Text,
   is_disabled: Bool,
 ) {
+  claim before members.disable(_, target_id) { not moderates_for(old db, target_id, staff.id) }
+
+  // Whose turn it is, and all that was posted, come from these two tables.
+  claim identical(db.disputes, old db.disputes) and identical(db.exchanges, old db.exchanges)
+
   if is_disabled {
     members.disable(edit tx, id, members.as_staff(staff), database)
   } else {
