@@ -13,10 +13,11 @@ An *exchange* is one point and the attempts to summarize it. Its *speaker* made 
 5. The two sides and the moderator are three different people.
 6. Nobody's words are put in someone else's name, and nothing that has been posted is changed or removed. That includes handovers.
 7. A dispute is ended only by someone who may end it in that way, and stays as it ended.
-8. Neither side can replace the moderator, even if they're staff. Staff do keep their usual power over accounts, including a moderator's.
+8. Neither side can replace the moderator, even if they're staff. Nobody disables the moderator of an open dispute in which they have a side. For that, the opener has a side from the start, and the opponent once they've taken it.
 9. Nobody else can read or change your notes, not even an admin.
 10. Every change to a dispute or its exchanges raises its revision. A move, an ending or a handover from a screen with another revision is refused, so nobody accepts a summary that they haven't seen.
 11. The view of accepted summaries has, for each accepted exchange and no other, the summary that the verdict was on and who gave it.
+12. Disabling or enabling an account never changes whose turn it is, or anything that was posted.
 
 | Who | May see | May do |
 |-|-|-|
@@ -24,7 +25,7 @@ An *exchange* is one point and the attempts to summarize it. Its *speaker* made 
 | A member | Every dispute in full, everyone's name and record, and their own notes | Start a dispute, keep notes, and mark an accepted summary as helpful in a dispute that they have no part in |
 | A side | The same | Take their turn, or withdraw |
 | A dispute's moderator | The same | Rule after the third return, hand over to someone else, or close the dispute |
-| Staff | Email addresses too | Invite and disable members. Replace the moderator of, or close, a dispute in which they have no side |
+| Staff | Email addresses too | Invite, enable and disable members, but not disable their own moderator. Replace the moderator of, or close, a dispute in which they have no side |
 | An admin | The same as staff | The same, and give out roles |
 
 ## Other rules
@@ -38,6 +39,7 @@ An *exchange* is one point and the attempts to summarize it. Its *speaker* made 
 - **Rulings.** The moderator rules that the latest summary is fair, which accepts it, or that it isn't. In that case it's written again and goes straight back to the moderator. The choice never returns to the speaker, even if they've changed their mind.
 - **Ending.** In place of a rebuttal, a side can say that they're persuaded or that they still differ. Either side can withdraw at any time, even just after a rebuttal or ahead of a ruling. No ending carries a message, since that would be an answer which nobody has to summarize.
 - **Handing over.** Each change of moderator is shown in the dispute, with who made it.
+- **Disabling.** A side who is staff can disable the other side, and can enable their moderator.
 - **Marks and notes** can still be changed after a dispute has ended. A reader who becomes its moderator keeps their marks, and can take them back, but can give no more while they moderate it.
 - **Listeners.** The table has those who have had a side or given a ruling. An invitation counts once the other side is taken, and a summary that was ruled fair counts as accepted.
 - **Mail.** Someone whose turn has waited for ten minutes gets one email about it, unless they've turned that off.

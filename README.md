@@ -32,6 +32,8 @@ To try it, join as three people, with the codes that it prints. An admin is opti
 
 **Marks.** A reader's mark on an accepted summary goes through, and so does taking one back, whatever part they now have. It's saved as asked.
 
+**Disabling.** Nobody disables the moderator of an open dispute in which they have a side, and that check refuses nobody else. Disabling or enabling someone changes no dispute and no exchange, and so no turn. The compiler checks that only one function does either.
+
 **The saved history.** A dispute's points are numbered from 1 and come from each side in turn, and every one but the latest has an accepted summary. Every change is proved to keep that true. Rows that another release saved are checked when a new one starts.
 
 **What a reader is sent** for a dispute has its current revision, and each of its exchanges once, in order, with the saved words under their authors' names. Each accepted exchange, and no other, comes with the last summary before its verdict, who gave that verdict, and whether it was a ruling. The page's function that picks the summary to ask about picks the last one too.

@@ -1,7 +1,7 @@
 // Who may see and do what. Queries and mutations get their rows from these functions, and don't
 // test the user themselves.
 import calls
-import server/backend { Tx, User }
+import server/backend { Staff, Tx, User }
 import server/members { Member }
 import server/private_rows { Private }
 import server/store
@@ -123,6 +123,17 @@ pub spec fn moderates_for(db: State, moderator_id: Str, side_id: Str) -> Bool {
       and dispute.moderator_id == moderator_id
       and (dispute.opener_id == side_id
         or (dispute.opponent_id == side_id and dispute.opponent_position is not none))
+  }
+}
+
+pub fn check_may_disable(db: State, staff: Staff, member_id: Str) {
+  claim fails == moderates_for(db, member_id, staff.id)
+
+  own_disputes = db.disputes.all_with_key(it => it.open_for, staff.id).values()
+  if own_disputes.any(it => it.moderator_id == member_id and it.has_taken_side(staff.id)) {
+    fail calls.forbidden(
+      "You can't disable the moderator of a dispute that you have a side in. Ask other staff, or withdraw first."
+    )
   }
 }
 

@@ -1,7 +1,8 @@
 // What disabling an account means for the disputes in which that person has a part.
 import calls { ExportCall }
+import tasks
 import test_tabs
-import server/scenarios
+import server/scenarios { wait }
 import ./account { signed_in }
 import ./endings
 import ./main { play }
@@ -58,5 +59,49 @@ test "an opponent is held back once he takes the side, from whoever then moderat
     debate.mo.send(Server.moderators.hand_over(debate.seen(), cy_id))
     expect refusal(trio.bo, disable(trio.mo_id)) == ""
     expect refusal(trio.bo, disable(cy_id)) == hands_off
+  })
+}
+
+test "an opener is held back from the start, and until the last of her disputes ends" {
+  play(() => {
+    trio = Trio()
+    signed_in("admin").send(Server.people.set_role(trio.ann_id, :staff))
+    for debate in [trio.begin(), trio.invite()] {
+      expect refusal(trio.ann, disable(trio.mo_id)) == hands_off
+      trio.mo.send(Server.endings.end(debate.seen(), :closed))
+    }
+
+    expect refusal(trio.ann, disable(trio.mo_id)) == ""
+  })
+}
+
+test "staff who have no side can disable a moderator, and a side can enable them" {
+  play(() => {
+    (trio, (sam, _)) = (Trio(), invited("sam", :staff))
+    signed_in("admin").send(Server.people.set_role(trio.ann_id, :staff))
+    _ = trio.begin()
+    sam.send(disable(trio.mo_id))
+    expect trio.mo.send(Server.account.my_name()) fails e and e.kind is :signed_out
+    trio.ann.send(enable(trio.mo_id))
+    expect signed_in("mo").send(Server.account.my_name()) == "mo"
+  })
+}
+
+test "of a handover to someone and a side's disabling them, sent at once, exactly one counts" {
+  handover_delay = each(0ms, 2ms, 4ms)
+  play(() => {
+    (trio, (_, cy_id)) = (Trio(), invited("cy"))
+    signed_in("admin").send(Server.people.set_role(trio.ann_id, :staff))
+    tries = [
+      (handover_delay, trio.mo, Server.moderators.hand_over(trio.begin().seen(), cy_id)),
+      (2ms, trio.ann, disable(cy_id)),
+    ]
+    statuses = simulate(only: [], () => tasks.map_index(2, i => {
+      (delay, client, call) = tries[i]
+      wait(delay)
+      client.post_call(call).status()
+    }))
+
+    expect statuses == [200, 403] or statuses == [400, 200]
   })
 }

@@ -29,6 +29,11 @@ pub fn Dispute.has_side(self, person_id: Str) -> Bool {
   person_id == @opener_id or person_id == @opponent_id
 }
 
+// Unlike `has_side`, this leaves out an opponent who has only been invited.
+pub fn Dispute.has_taken_side(self, person_id: Str) -> Bool {
+  person_id == @opener_id or (person_id == @opponent_id and @opponent_position is not none)
+}
+
 pub fn Dispute.has_part(self, person_id: Str) -> Bool {
   @has_side(person_id) or person_id == @moderator_id
 }

@@ -8,6 +8,7 @@ import server/backend { After, Staff, Tx }
 import server/members
 import server/password_reset
 import ../share/words { UserName }
+import ./access
 import ./access { moderates_for }
 import ./account
 import ./account_mail
@@ -106,6 +107,7 @@ export mutation set_disabled(
   claim identical(db.disputes, old db.disputes) and identical(db.exchanges, old db.exchanges)
 
   if is_disabled {
+    access.check_may_disable(db, staff, id)
     members.disable(edit tx, id, members.as_staff(staff), database)
   } else {
     members.enable(edit tx, id, members.as_staff(staff), database)
