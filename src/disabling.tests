@@ -1,9 +1,9 @@
 // What disabling an account means for the disputes in which that person has a part.
 import calls { ExportCall }
 import tasks
-import test_tabs
+import test_tabs { css }
 import server/scenarios { wait }
-import ./account { signed_in }
+import ./account { joined, signed_in }
 import ./endings
 import ./main { play }
 import ./moderators
@@ -103,5 +103,66 @@ test "of a handover to someone and a side's disabling them, sent at once, exactl
     }))
 
     expect statuses == [200, 403] or statuses == [400, 200]
+  })
+}
+
+// ## Waiting on someone who is disabled
+
+const name_another = "Staff who have no side can name another moderator."
+const close_or_withdraw = "The moderator can close this dispute, or the other side can withdraw."
+
+test "a dispute that waits on a disabled moderator says so, until it has another" with test_tabs {
+  play(() => {
+    (trio, (sam, _), (_, cy_id), rae) =
+      (Trio(), invited("sam", :staff), invited("cy"), joined("rae"))
+    debate = trio.begin()
+    debate.return_summaries(3)
+    (seen, list, tab) = (debate.seen(), rae.open_tab("/"), debate.tab_of(rae))
+    sam.send(disable(trio.mo_id))
+    wait(1s)
+    stalled = "Waiting for mo to rule on the summary · mo's account is disabled"
+    expect list.texts(css(".status")) == [stalled]
+    expect tab.texts(css(".status")) == [stalled] and tab.is_visible(name_another)
+    expect refusal(trio.ann, Server.moves.accept(seen))
+      == "You can't do that now. We're waiting for mo to rule on the summary. mo's account is disabled."
+
+    sam.send(Server.moderators.hand_over(seen, cy_id))
+    wait(1s)
+    for shown in [list, tab] {
+      expect shown.texts(css(".status")) == ["Waiting for cy to rule on the summary"]
+      expect not shown.screen().contains("disabled") and not shown.is_visible(name_another)
+    }
+  })
+}
+
+test "a side can disable the other, whose turn is still there when he's enabled" with test_tabs {
+  play(() => {
+    trio = Trio()
+    signed_in("admin").send(Server.people.set_role(trio.ann_id, :staff))
+    debate = trio.begin()
+    (before, seen, tab) = (debate.transcript(), debate.seen(), debate.tab_of(joined("rae")))
+    trio.ann.send(disable(trio.bo_id))
+    wait(1s)
+    expect tab.screen().contains("bo's account is disabled") and tab.is_visible(close_or_withdraw)
+
+    trio.ann.send(enable(trio.bo_id))
+    wait(1s)
+    expect not tab.screen().contains("disabled") and not tab.is_visible(close_or_withdraw)
+    expect debate.transcript() == before
+    signed_in("bo").send(Server.moves.summarize(seen, "You like bees."))
+  })
+}
+
+test "a disabled moderator is marked on another's turn, until the dispute ends" with test_tabs {
+  play(() => {
+    (trio, (sam, _), rae) = (Trio(), invited("sam", :staff), joined("rae"))
+    debate = trio.begin()
+    seen = debate.seen()
+    sam.send(disable(trio.mo_id))
+    expect debate.tab_of(rae).texts(css("#moderator .badge")) == ["Account disabled"]
+    expect rae.open_tab("/").texts(css(".status")) == ["Waiting for bo to say the point back"]
+
+    trio.ann.send(Server.endings.end(seen, :withdrawn))
+    expect not debate.tab_of(rae).screen().contains("disabled")
   })
 }
