@@ -2,14 +2,16 @@
 import calls { ExportCall }
 import tasks
 import test_tabs { css }
-import server/scenarios { wait }
+import server/scenarios { kill, start, wait }
+import ../share/turns { Task }
 import ./account { joined, signed_in }
 import ./endings
 import ./main { play }
 import ./moderators
 import ./moves
 import ./people { invited }
-import ./scenes { Trio, refusal }
+import ./scenes { Debate, Trio, refusal }
+import ./transcript
 
 with scenarios
 
@@ -164,5 +166,58 @@ test "a disabled moderator is marked on another's turn, until the dispute ends" 
 
     trio.ann.send(Server.endings.end(seen, :withdrawn))
     expect not debate.tab_of(rae).screen().contains("disabled")
+  })
+}
+
+// Returns a dispute that waits for this task, and the name of the person whose task it is.
+fn awaiting(trio: Trio, task: Task) -> (Debate, Text) {
+  debate = if task is :take_side | :open { trio.invite() } else { trio.begin() }
+  match task {
+    :take_side | :summarize => {}
+    :open => trio.bo.send(Server.moves.take_side(debate.seen(), "No"))
+    :check => debate.summarize("You like bees.")
+    :rule => debate.return_summaries(3)
+    :rebut => debate.agree_on("You like bees.")
+  }
+
+  (
+    debate,
+    match task {
+      :open | :check => "ann"
+      :rule => "mo"
+      else => "bo"
+    },
+  )
+}
+
+test "at every turn, the screens say just who is disabled, across restarts, and then go back"
+    with test_tabs {
+  set_time_limit(2m)
+  task = Task.all[each(0..Task.all.size)]
+  play(() => {
+    (trio, admin, rae) = (Trio(), signed_in("admin"), joined("rae"))
+    (debate, awaited) = awaiting(trio, task)
+    before = rae.send(Server.transcript.read(debate.id))
+    for (name, id) in [("ann", trio.ann_id), ("bo", trio.bo_id), ("mo", trio.mo_id)] {
+      admin.send(disable(id))
+      while_disabled = rae.send(Server.transcript.read(debate.id))
+      kill()
+      start([])
+      expect rae.send(Server.transcript.read(debate.id)) == while_disabled
+
+      var status: Text = "Waiting for {awaited} to {task.phrase}"
+      if name == awaited { status += " · {name}'s account is disabled" }
+      tab = rae.open_tab("/")
+      expect tab.texts(css(".status")) == [status]
+      tab.visit("/disputes/{debate.id}")
+      expect tab.texts(css(".status, #turn h2")) == [status, status]
+      expect tab.is_visible(name_another) == (name == awaited and name == "mo")
+      expect tab.is_visible(close_or_withdraw) == (name == awaited and name != "mo")
+      expect tab.is_visible("Account disabled") == (name == "mo")
+      tab.close()
+
+      admin.send(enable(id))
+      expect rae.send(Server.transcript.read(debate.id)) == before
+    }
   })
 }
