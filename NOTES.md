@@ -40,6 +40,8 @@ An *exchange* is one point and the attempts to summarize it. Its *speaker* made 
 - **Ending.** In place of a rebuttal, a side can say that they're persuaded or that they still differ. Either side can withdraw at any time, even just after a rebuttal or ahead of a ruling. No ending carries a message, since that would be an answer which nobody has to summarize.
 - **Handing over.** Each change of moderator is shown in the dispute, with who made it.
 - **Disabling.** A side who is staff can disable the other side, and can enable their moderator.
+- While a dispute waits on someone who is disabled, that's added wherever it says whom it waits for: on its screen, in the lists, and in the refusal of a move out of turn. Its screen also gives the way out. For a moderator, staff who have no side can name another. For a side or an invited opponent, the moderator can close the dispute, or the other side can withdraw.
+- While a dispute is open, its Moderator panel marks a disabled moderator, whoever's turn it is.
 - **Marks and notes** can still be changed after a dispute has ended. A reader who becomes its moderator keeps their marks, and can take them back, but can give no more while they moderate it.
 - **Listeners.** The table has those who have had a side or given a ruling. An invitation counts once the other side is taken, and a summary that was ruled fair counts as accepted.
 - **Mail.** Someone whose turn has waited for ten minutes gets one email about it, unless they've turned that off.

@@ -50,7 +50,7 @@ That the sides and the moderator are three different people is part of a dispute
 - The proof about notes covers the calls in src/privacy.stet, and not how long they take.
 
 ## What's only tested
-Everything else. That includes moves made at once, lost replies and restarts, when a new dispute or a handover is let through, how the question, the positions, whose turn it is, the count of returns, handovers and marks are shown, the lists, the listeners' figures, which names count as the same, that staff can't rename someone who has joined, and mail. So is that someone who is disabled can use nothing, that no other call gives away a member's notes, and that no reply tells a visitor about a dispute or a member about another's email address. That a new name is nobody else's is also checked at each save.
+Everything else. That includes moves made at once, lost replies and restarts, when a new dispute or a handover is let through, how the question, the positions, whose turn it is, who is disabled, the count of returns, handovers and marks are shown, the lists, the listeners' figures, which names count as the same, that staff can't rename someone who has joined, and mail. So is that someone who is disabled can use nothing, that no other call gives away a member's notes, and that no reply tells a visitor about a dispute or a member about another's email address. That a new name is nobody else's is also checked at each save.
 
 ## Finding your way
 - src/exchange.stet and src/dispute.stet are the heart of it: the stages, and whose turn it is.

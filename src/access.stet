@@ -67,7 +67,9 @@ pub fn dispute_to_move(db: State, user: User, id: Str, task: Task) -> Dispute {
   if turn == (Turn { person_id: user.id, task }) { return found }
 
   name: Text = if turn.person_id == user.id { "you" } else { account.name_of(db, turn.person_id) }
-  fail calls.forbidden("You can't do that now. We're waiting for {name} to {turn.task.phrase}.")
+  var why: Text = "You can't do that now. We're waiting for {name} to {turn.task.phrase}."
+  if db.disabled.has(turn.person_id) { why += " {name}'s account is disabled." }
+  fail calls.forbidden(why)
 }
 
 pub fn is_reader(user: User, found: Dispute) -> Bool { not found.has_part(user.id) }

@@ -2,7 +2,7 @@
 import calls { ExportCall }
 import tasks
 import test_tabs { css }
-import server/scenarios { kill, start, wait }
+import server/scenarios { kill, set_disk_fault, start, wait }
 import ../share/turns { Task }
 import ./account { joined, signed_in }
 import ./endings
@@ -219,5 +219,31 @@ test "at every turn, the screens say just who is disabled, across restarts, and 
       admin.send(enable(id))
       expect rae.send(Server.transcript.read(debate.id)) == before
     }
+  })
+}
+
+test "a server that starts on a full disk still says who is disabled" {
+  play(() => {
+    (trio, admin) = (Trio(), signed_in("admin"))
+    debate = trio.begin()
+    admin.send(disable(trio.bo_id))
+    kill()
+    set_disk_fault(:full)
+    start([])
+    expect debate.transcript().overview.status is :waiting("bo", :summarize, true)
+  })
+}
+
+test "a dispute agrees with the account after a disabling that met a failing disk" {
+  play(() => {
+    (trio, admin) = (Trio(), signed_in("admin"))
+    debate = trio.begin()
+    set_disk_fault(each(:full, :error))
+    _ = admin.post_call(disable(trio.bo_id))
+    set_disk_fault(:ok)
+    wait(1m)
+
+    is_disabled = admin.send(Server.people.list()).any(person => person.is_disabled)
+    expect debate.transcript().overview.status == :waiting("bo", :summarize, is_disabled)
   })
 }

@@ -56,7 +56,7 @@ test "of a summary, a withdrawal and a closing that are sent at once, exactly on
       (debate.mo, Server.endings.end(seen, :closed)),
     ])
     statuses: List<Status> = [
-      :waiting("ann", :check), :ended("ann", :withdrawn), :ended("mo", :closed),
+      :waiting("ann", :check, false), :ended("ann", :withdrawn), :ended("mo", :closed),
     ]
     shown = debate.transcript()
     expect shown.overview.status == statuses[winner]

@@ -72,7 +72,9 @@ test "of a ruling and two handovers that are sent at once, exactly one counts" {
       (debate.mo, Server.moderators.hand_over(seen, di_id)),
       (signed_in("admin"), Server.moderators.hand_over(seen, ed_id)),
     ])
-    statuses: List<Status> = [:waiting("bo", :rebut), :waiting("di", :rule), :waiting("ed", :rule)]
+    statuses: List<Status> = [
+      :waiting("bo", :rebut, false), :waiting("di", :rule, false), :waiting("ed", :rule, false),
+    ]
     shown = debate.transcript()
     expect shown.overview.status == statuses[winner]
     expect shown.handovers.size == if winner == 0 { 0 } else { 1 }

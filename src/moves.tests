@@ -183,7 +183,7 @@ test "at each step, everyone tries every move, and only the model's is allowed" 
     while given < verdicts.size {
       (seen, is_fair) = (debate.seen(), verdicts[given] == 'y')
       expect admin.send(Server.transcript.read(debate.id)).overview.status
-        == Status.waiting(model.awaited(), model.task)
+        == Status.waiting(model.awaited(), model.task, false)
 
       for (name, client) in people {
         for task in Task.all.filter(it => name != model.awaited() or it != model.task) {

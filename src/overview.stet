@@ -20,7 +20,7 @@ pub data Stance { name: Text, position: Text? }
 
 pub type Status =
   | my_turn(task: Task)
-  | waiting(name: Text, task: Task)
+  | waiting(name: Text, task: Task, is_disabled: Bool)
   | ended(name: Text, outcome: Outcome)
 
 pub fn overview_of(db: State, user: User, id: Str, dispute: Dispute) -> Overview {
@@ -44,7 +44,7 @@ fn status_of(db: State, user: User, id: Str, dispute: Dispute) -> Status {
 
   turn = db.turn_in(id) else panic("a dispute that hasn't ended waits on someone")
   if turn.person_id == user.id { return :my_turn(turn.task) }
-  :waiting(name_of(db, turn.person_id), turn.task)
+  :waiting(name_of(db, turn.person_id), turn.task, db.disabled.has(turn.person_id))
 }
 
 // Only the latest exchange can be without an accepted summary.

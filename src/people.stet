@@ -7,6 +7,7 @@
 import server/backend { After, Staff, Tx }
 import server/members
 import server/password_reset
+import server/rules
 import ../share/words { UserName }
 import ./access
 import ./access { moderates_for }
@@ -38,6 +39,14 @@ fn free_admin_name(db: State) -> UserName {
   }
 
   name
+}
+
+pub fn copy_disabled_accounts() {
+  database.change(rules.no_caller(), (db, tx) => {
+    for member in tx.members.list().items {
+      if member.disabled { db.disabled.put(member.id, ()) }
+    }
+  })
 }
 
 pub data Person {
@@ -86,6 +95,7 @@ Invitation is backend.Change {
 export mutation withdraw(staff: Staff, edit db: State, edit tx: Tx, id: Text) {
   members.withdraw_invitation(edit tx, id, members.as_staff(staff), database)
   db.names.remove(id)
+  db.disabled.remove(id)
 }
 
 export mutation set_role(staff: Staff, edit _db: State, edit tx: Tx, id: Text, role: Role) {
@@ -109,7 +119,9 @@ export mutation set_disabled(
   if is_disabled {
     access.check_may_disable(db, staff, id)
     members.disable(edit tx, id, members.as_staff(staff), database)
+    db.disabled.put(id, ())
   } else {
     members.enable(edit tx, id, members.as_staff(staff), database)
+    db.disabled.remove(id)
   }
 }

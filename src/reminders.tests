@@ -92,8 +92,8 @@ test "a handover tells the new moderator of a ruling that's due, and repeats no 
 // Nobody finds a summary fair, so the turn keeps coming back to the same people.
 fn pass_turn(debate: Debate) {
   match debate.transcript().overview.status {
-    :waiting(_, :summarize) => debate.summarize("So")
-    :waiting(_, :check) => debate.ann.send(Server.moves.send_back(debate.seen(), "No."))
+    :waiting(_, :summarize, _) => debate.summarize("So")
+    :waiting(_, :check, _) => debate.ann.send(Server.moves.send_back(debate.seen(), "No."))
     else => debate.mo.send(Server.moves.rule(debate.seen(), :unfair, "No."))
   }
 }

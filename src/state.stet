@@ -59,6 +59,10 @@ pub type State {
   // When to mail the person whose turn it is, by dispute id.
   pub reminders: store.Table<Text, Moment, store.InMemory, ReminderIndexes> = store.Table(),
   pub wants_mail: store.Table<Text, Bool> = store.Table(),  // by user id, for those who have chosen
+
+  // The ids of the disabled accounts. It's a copy, since a query that takes the State can't read
+  // the accounts themselves. Each start fills it afresh.
+  pub disabled: store.Table<Text, (), store.Unsaved> = store.Table(),
 }
 
 pub State is store.Tables
@@ -93,7 +97,8 @@ pub State is saved_state.Stored {
   // nothing is saved. `proved require` has `stet prove` show that no change can break one.
   fn rules(before: State, after: State, edit tx: saved_state.Tx) {
     // A new table won't compile until it's listed here. Give it a rule, or write `name: _`.
-    State { names, disputes: _, exchanges: _, marks, notes, reminders: _, wants_mail } = after
+    State { names, disputes: _, exchanges: _, marks, notes, reminders: _, wants_mail, disabled } =
+      after
 
     only_own_name = names.all_changes(before.names, (member_id, _, _) => member_id == tx.user_id)
     kept_names = tx.keeps_rule(
@@ -109,6 +114,13 @@ pub State is saved_state.Stored {
         name => name,
         name => names.count_by(it => it.spelling, spelling_of(name)) == 1,
       ),
+    )
+
+    tx.guard_rule(
+      "a change to the copy of who is disabled agrees with the account",
+      disabled.all_changes(before.disabled, (member_id, _, row) => {
+        (row is not none) == (tx.members.get(member_id)?.disabled == true)
+      }),
     )
 
     kept_mail_choices = tx.keeps_rule(

@@ -41,6 +41,10 @@ test "not even an admin can turn off someone else's mail" {
   expect not is_allowed("bo", Role.admin.rank(), current => current.wants_mail.put("ann", false))
 }
 
+test "not even an admin can show someone as disabled who isn't" {
+  expect not is_allowed("ann", Role.admin.rank(), current => current.disabled.put("bo", ()))
+}
+
 test "only its owner can write a note" {
   (anns, bos) = (Private("ann", Note { text: "Hm" }), Private("bo", Note { text: "Hm" }))
   expect is_allowed("ann", current => current.notes.put(("ann", "bees"), anns))

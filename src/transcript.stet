@@ -18,6 +18,7 @@ pub data Transcript {
   handovers: List<ShownHandover>,
   allowed_outcomes: List<Outcome>,
   may_hand_over: Bool,
+  is_moderator_disabled: Bool,  // false once the dispute has ended
 }
 
 pub type Side = opener | opponent
@@ -86,6 +87,7 @@ export query read(user: User, db: State, id: Text) -> Transcript {
     }),
     allowed_outcomes: access.outcomes_for(db, user, id),
     may_hand_over: access.oversees(user, dispute),
+    is_moderator_disabled: dispute.ending is none and db.disabled.has(dispute.moderator_id),
   }
 }
 

@@ -16,6 +16,7 @@ pub view ModeratorPanel(dispute: Transcript) {
     <div class="row">
       <Avatar name={dispute.overview.moderator}/>
       <strong class="voice">{dispute.overview.moderator}</strong>
+      if dispute.is_moderator_disabled { <span class="badge danger">"Account disabled"</span> }
       if dispute.may_hand_over {
         <button class="small end" on.click={@is_choosing = true}>"Hand over"</button>
       }

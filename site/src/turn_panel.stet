@@ -16,11 +16,12 @@ pub view TurnPanel(dispute: Transcript, is_folded: Bool, on.unfold) {
     <h2>
       match @status {
         :my_turn(_) => <Icon name={icons.pen_line}/>
-        :waiting(_, _) => <Icon name={icons.hourglass}/>
+        :waiting(_, _, _) => <Icon name={icons.hourglass}/>
         :ended(_, _) => <Icon name={icons.flag}/>
       }
       {status_text(@status)}
     </h2>
+    if @status is :waiting(_, task, is_disabled) and is_disabled { <p>{way_out(task)}</p> }
     if @status is :my_turn(task) {
       if is_folded {
         <button class="primary" on.click={on.unfold()}>"Take your turn"</button>
@@ -28,6 +29,12 @@ pub view TurnPanel(dispute: Transcript, is_folded: Bool, on.unfold) {
       <div class="stack" hidden={is_folded}><MyTurn dispute={dispute} task={task}/></div>
     }
   </section>
+}
+
+// What can be done if the person who has this task can't sign in.
+table way_out(task: Task) -> Str {
+  :rule => "Staff who have no side can name another moderator."
+  else  => "The moderator can close this dispute, or the other side can withdraw."
 }
 
 view MyTurn(dispute: Transcript, task: Task) {
