@@ -1,0 +1,75 @@
+// What a reader is told when a dispute ends on a point that has no accepted summary.
+import test_tabs { css }
+import server/scenarios { TestClient }
+import ./account { joined }
+import ./endings
+import ./main { play }
+import ./moves
+import ./scenes { Debate, Trio }
+
+with scenarios, test_tabs
+
+const not_said_back = "The dispute ended before this point was said back or answered."
+const not_ruled_on = "The dispute ended while waiting for the moderator's ruling."
+const not_accepted = "The dispute ended before a summary of this point was accepted."
+
+fn left_out(name: Str) -> Text {
+  "{name}'s last point isn't here, because no summary of it was accepted."
+}
+
+// What's said of that in "Everything said", and then in "Accepted summaries".
+fn remarks(debate: Debate, reader: TestClient) -> List<Text> {
+  tab = debate.tab_of(reader)
+  in_full = tab.texts(css(".cut-short"))
+  expect tab.texts(css("article:last-of-type .cut-short")) == in_full
+  tab.click("Accepted summaries")
+  in_summaries = tab.texts(css(".cut-short"))
+  tab.close()
+  in_full + in_summaries
+}
+
+test "a parting shot is shown as one, and its words stay out of the summaries" {
+  play(() => {
+    (debate, rae) = (Trio().begin(), joined("rae"))
+    debate.agree_on("You like bees.")
+    debate.bo.send(
+      Server.moves.rebut(debate.seen(), "Ann only wants this because she sells honey.")
+    )
+    debate.bo.send(Server.endings.end(debate.seen(), :withdrawn))
+    expect remarks(debate, rae) == [not_said_back, left_out("bo")]
+
+    tab = debate.tab_of(rae)
+    tab.click("Accepted summaries")
+    expect tab.texts(css(".summaries .words")) == ["You like bees."]
+    expect not tab.screen().contains("honey")
+  })
+}
+
+test "an ending ahead of a ruling is told apart from one after it" {
+  play(() => {
+    (trio, rae) = (Trio(), joined("rae"))
+    (first, second) = (trio.begin(), trio.begin())
+    first.return_summaries(3)
+    trio.ann.send(Server.endings.end(first.seen(), :withdrawn))
+    expect remarks(first, rae) == [not_ruled_on, left_out("ann")]
+
+    second.return_summaries(3)
+    trio.mo.send(Server.moves.rule(second.seen(), :unfair, "Try again."))
+    trio.mo.send(Server.endings.end(second.seen(), :closed))
+    expect remarks(second, rae) == [not_accepted, left_out("ann")]
+
+    summaries = rae.open_tab("/disputes/{second.id}?reading=summaries").screen()
+    expect not ["harvest", "Try", "Correction"].any(word => summaries.contains(word))
+  })
+}
+
+test "nothing is said if the last summary was accepted, there's no point, or it's still open" {
+  play(() => {
+    (trio, rae) = (Trio(), joined("rae"))
+    (persuaded, declined, open) = (trio.begin(), trio.invite(), trio.begin())
+    persuaded.agree_on("You like bees.")
+    trio.bo.send(Server.endings.end(persuaded.seen(), :persuaded))
+    trio.bo.send(Server.endings.end(declined.seen(), :declined))
+    for debate in [persuaded, declined, open] { expect remarks(debate, rae).is_empty() }
+  })
+}
