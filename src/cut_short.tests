@@ -2,6 +2,7 @@
 import test_tabs { css }
 import server/scenarios { TestClient }
 import ./account { joined }
+import ./dispute { Outcome }
 import ./endings
 import ./main { play }
 import ./moves
@@ -71,5 +72,49 @@ test "nothing is said if the last summary was accepted, there's no point, or it'
     trio.bo.send(Server.endings.end(persuaded.seen(), :persuaded))
     trio.bo.send(Server.endings.end(declined.seen(), :declined))
     for debate in [persuaded, declined, open] { expect remarks(debate, rae).is_empty() }
+  })
+}
+
+// Each letter is a step: a summary, a return, an acceptance, or a ruling that's fair or unfair.
+fn take_steps(debate: Debate, steps: Str) {
+  for step in steps.chars {
+    match step {
+      's' => debate.summarize("You like bees.")
+      'r' => debate.ann.send(Server.moves.send_back(debate.seen(), "No."))
+      'a' => debate.ann.send(Server.moves.accept(debate.seen()))
+      'f' => debate.mo.send(Server.moves.rule(debate.seen(), :fair, "Close enough."))
+      'u' => debate.mo.send(Server.moves.rule(debate.seen(), :unfair, "Try again."))
+      else => panic("there's no such step")
+    }
+  }
+}
+
+test "at every stage of an exchange, both views say how far it got, whoever ends the dispute" {
+  set_time_limit(2m)
+  (steps, remark) = each(
+    ("", not_said_back),
+    ("s", not_accepted),
+    ("sr", not_accepted),
+    ("srsrs", not_accepted),
+    ("srsrsr", not_ruled_on),
+    ("srsrsru", not_accepted),
+    ("srsrsrus", not_ruled_on),
+    ("sa", ""),
+    ("srsrsrf", ""),
+  )
+  expected: List<Text> = if remark == "" { [] } else { [remark, left_out("ann")] }
+  play(() => {
+    (trio, rae) = (Trio(), joined("rae"))
+    for (ender, outcome) in [
+      (trio.ann, Outcome.withdrawn),
+      (trio.bo, Outcome.withdrawn),
+      (trio.mo, Outcome.closed),
+    ] {
+      debate = trio.begin()
+      take_steps(debate, steps)
+      expect remarks(debate, rae).is_empty()
+      ender.send(Server.endings.end(debate.seen(), outcome))
+      expect remarks(debate, rae) == expected
+    }
   })
 }
