@@ -18,6 +18,7 @@ An *exchange* is one point and the attempts to summarize it. Its *speaker* made 
 10. Every change to a dispute or its exchanges raises its revision. A move, an ending or a handover from a screen with another revision is refused, so nobody accepts a summary that they haven't seen.
 11. The view of accepted summaries has, for each accepted exchange and no other, the summary that the verdict was on and who gave it.
 12. Disabling or enabling an account never changes whose turn it is, or anything that was posted.
+13. In both views, a reader can tell when a dispute ended on a point that had no accepted summary.
 
 | Who | May see | May do |
 |-|-|-|
@@ -38,6 +39,7 @@ An *exchange* is one point and the attempts to summarize it. Its *speaker* made 
 - No turn has a deadline.
 - **Rulings.** The moderator rules that the latest summary is fair, which accepts it, or that it isn't. In that case it's written again and goes straight back to the moderator. The choice never returns to the speaker, even if they've changed their mind.
 - **Ending.** In place of a rebuttal, a side can say that they're persuaded or that they still differ. Either side can withdraw at any time, even just after a rebuttal or ahead of a ruling. No ending carries a message, since that would be an answer which nobody has to summarize.
+- If a dispute has ended on a point that has no accepted summary, a line under that point says that it ended before any summary was written, or while waiting for a ruling, or else before one was accepted. The accepted summaries say whose point is missing, with none of its words or its summaries'.
 - **Handing over.** Each change of moderator is shown in the dispute, with who made it.
 - **Disabling.** A side who is staff can disable the other side, and can enable their moderator.
 - While a dispute waits on someone who is disabled, that's added wherever it says whom it waits for: on its screen, in the lists, and in the refusal of a move out of turn. Its screen also gives the way out. For a moderator, staff who have no side can name another. For a side or an invited opponent, the moderator can close the dispute, or the other side can withdraw.

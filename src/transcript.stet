@@ -33,7 +33,11 @@ pub data ShownExchange {
   steps: List<ShownStep>,
   return_count: Int,
   acceptance: Acceptance?,
+  cut_short: CutShort?,
 }
+
+// How far an exchange had got, if its dispute ended before a summary was accepted.
+pub type CutShort = before_summary | before_ruling | before_acceptance
 
 pub data ShownStep { author: Text, at: Moment, act: Act }
 pub data ShownHandover { author: Text, predecessor: Text, successor: Text, at: Moment }
@@ -115,6 +119,17 @@ fn shown(
     }),
     return_count: exchange.return_count(),
     acceptance: acceptance_of(db, exchange, marks),
+    cut_short: cut_short_of(dispute, exchange),
+  }
+}
+
+fn cut_short_of(dispute: Dispute, exchange: Exchange) -> CutShort? {
+  if dispute.ending is none { return none }
+  match exchange.stage() {
+    :awaiting_summary if exchange.steps.is_empty() => :before_summary
+    :awaiting_summary | :awaiting_speaker => :before_acceptance
+    :awaiting_moderator => :before_ruling
+    :accepted => none
   }
 }
 

@@ -3,7 +3,7 @@ import extra/diff_view
 import extra/prose_diff
 import widgets/relative_time { RelativeTime }
 import ../../share/turns { max_returns }
-import ../../src/transcript { Acceptance, ShownExchange, ShownStep, Side }
+import ../../src/transcript { Acceptance, CutShort, ShownExchange, ShownStep, Side }
 import ./verdict { Verdict }
 
 fn opposite(side: Side) -> Side {
@@ -49,7 +49,16 @@ pub view ExchangeCard(exchange: ShownExchange) {
       <Steps exchange={exchange}/>
       <ReturnMeter count={exchange.return_count}/>
     }
+    if exchange.cut_short is some(cut_short) {
+      <p class="alert cut-short">{explanation(cut_short)}</p>
+    }
   </article>
+}
+
+table explanation(cut_short: CutShort) -> Str {
+  :before_summary    => "The dispute ended before this point was said back or answered."
+  :before_ruling     => "The dispute ended while waiting for the moderator's ruling."
+  :before_acceptance => "The dispute ended before a summary of this point was accepted."
 }
 
 view Steps(exchange: ShownExchange) {

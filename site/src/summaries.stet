@@ -25,4 +25,9 @@ pub view Summaries(exchanges: [ShownExchange]) {
       }
     </ol>
   }
+  if exchanges.last() is some(last) and last.cut_short is not none {
+    <p class="alert cut-short">
+      "{last.speaker}'s last point isn't here, because no summary of it was accepted."
+    </p>
+  }
 }
