@@ -5,7 +5,8 @@ pub fn status_text(status: Status) -> Text {
   match status {
     :my_turn(task) => "Your turn to {task.phrase}"
     :waiting(name, task, false) => "Waiting for {name} to {task.phrase}"
-    :waiting(name, task, true) => "Waiting for {name} to {task.phrase} · {name}'s account is disabled"
+    :waiting(name, task, true) =>
+      "Waiting for {name} to {task.phrase} · {name}'s account is disabled"
     :ended(name, :declined) => "{name} declined"
     :ended(name, :persuaded) => "{name} was persuaded"
     :ended(name, :still_differ) => "{name} understands, and still differs"
