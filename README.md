@@ -36,7 +36,7 @@ To try it, join as three people, with the codes that it prints. An admin is opti
 
 **The saved history.** A dispute's points are numbered from 1 and come from each side in turn, and every one but the latest has an accepted summary. Every change is proved to keep that true. Rows that another release saved are checked when a new one starts.
 
-**What a reader is sent** for a dispute has its current revision, and each of its exchanges once, in order, with the saved words under their authors' names. Each accepted exchange, and no other, comes with the last summary before its verdict, who gave that verdict, and whether it was a ruling. The page's function that picks the summary to ask about picks the last one too.
+**What a reader is sent** for a dispute has its current revision, and each of its exchanges once, in order, with the saved words under their authors' names. Each accepted exchange, and no other, comes with the last summary before its verdict, who gave that verdict, and whether it was a ruling. A point is marked as cut short just when its dispute has ended and no summary of it was accepted. Which sentence it then gets is only tested. The page's function that picks the summary to ask about picks the last one too.
 
 **Notes.** A member's notes make no difference to the answer or the refusal that anyone else gets when they read or save notes, read or list disputes, or read the listeners' table. The compiler checks that only one function can open saved notes, and that one is proved to open only the caller's own.
 

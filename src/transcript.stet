@@ -9,7 +9,7 @@ import ./move_spec
 import ./moves { Version }
 import ./overview { Overview, overview_of }
 import ./state { State }
-import ./transcript_spec { shows_verdict, shows_words }
+import ./transcript_spec { shows_cut_short, shows_verdict, shows_words }
 
 pub data Transcript {
   version: Version,
@@ -69,6 +69,7 @@ export query read(user: User, db: State, id: Text) -> Transcript {
     every it in result.exchanges {
       db.exchanges.row((id, it.number)) is some(saved)
         and shows_words(db, found, saved, it)
+        and shows_cut_short(found, saved, it.cut_short)
         and if history.is_sound(db) { shows_verdict(db, saved, it.acceptance) }
     }
   }
@@ -103,6 +104,7 @@ fn shown(
   marks: Marks,
 ) -> ShownExchange {
   claim result.number == number and shows_words(db, dispute, exchange, result)
+  claim shows_cut_short(dispute, exchange, result.cut_short)
   claim if history.begins_with_summary(exchange) { shows_verdict(db, exchange, result.acceptance) }
 
   ShownExchange {

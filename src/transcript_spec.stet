@@ -3,7 +3,7 @@
 import ./dispute { Dispute }
 import ./exchange { Exchange, Step }
 import ./state { State }
-import ./transcript { Acceptance, ShownExchange }
+import ./transcript { Acceptance, CutShort, ShownExchange }
 
 // The point and each step are shown as they were saved, under the right names.
 pub spec fn shows_words(
@@ -34,6 +34,12 @@ pub spec fn shows_verdict(db: State, saved: Exchange, shown: Acceptance?) -> Boo
   is_last_summary(saved.steps, acceptance.summary)
     and acceptance.accepted_by == name(db, verdict.author_id)
     and acceptance.is_ruling == (verdict.act is :ruled_fair(_))
+}
+
+// A point is marked as cut short just if its dispute has ended, and no summary of it was accepted.
+pub spec fn shows_cut_short(dispute: Dispute, saved: Exchange, shown: CutShort?) -> Bool {
+  is_accepted = saved.steps.last()?.act is some(:accepted | :ruled_fair(_))
+  (shown is not none) == (dispute.ending is not none and not is_accepted)
 }
 
 spec fn is_last_summary(steps: [Step], text: Text) -> Bool {
