@@ -57,6 +57,7 @@ Everything else. That includes moves made at once, lost replies and restarts, wh
 - src/state.stet has the tables, and applies src/exchange_rules.stet and src/dispute_rules.stet.
 - src/history.stet, src/move_spec.stet, src/transcript_spec.stet and src/privacy.stet say what's proved of the saved history, a move, what a reader is sent, and notes.
 - src/access.stet says who may see and do what, and src/routes.stet lists the files that the page calls.
+- src/people.stet disables and enables accounts, and keeps the copy of who is disabled that the queries read.
 - site/src/app.stet lists the screens, and share/ has what both the page and the server use.
 
 The page uses Stet's look, tabs, dialog, toasts, combobox, relative times, avatars, icons, data_table and diff_view. Disputes are listed as cards and not in a data_table, since each is read as a question with two sides, and has no columns to compare. The staff's list of accounts is the starter's. The ways to end a dispute aren't in a menu, so that "I'm persuaded" is in plain sight.

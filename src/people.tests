@@ -68,3 +68,14 @@ test "not even an admin can rename or remove someone who has joined" with scenar
     expect ann.send(Server.account.my_name()) == "ann"
   })
 }
+
+test "an invitation can be deleted after it has been disabled" with scenarios {
+  play(() => {
+    admin = signed_in("admin")
+    admin.send(Server.people.invite("cy", "cy@example.com", :member))
+    cy_id = id_of(admin, "cy")
+    admin.send(Server.people.set_disabled(cy_id, true))
+    admin.send(Server.people.withdraw(cy_id))
+    expect admin.send(Server.people.list()).size == 1
+  })
+}
