@@ -3,6 +3,12 @@
 // After this many returned summaries of one point, the moderator decides in the speaker's place.
 pub const max_returns = 3
 
+pub type Side = opener | opponent
+
+pub fn Side.opposite(self) -> Side {
+  if self is :opener { :opponent } else { :opener }
+}
+
 // The phrase follows "waiting for Ann to".
 pub table Task | phrase: Str {
   take_side    | "take the other side"
@@ -11,4 +17,5 @@ pub table Task | phrase: Str {
   check        | "check the summary"
   rule         | "rule on the summary"
   rebut        | "answer the point"
+  answer_draft | "answer the draft"
 }

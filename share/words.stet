@@ -5,6 +5,7 @@ pub const max_headline = 160
 pub const max_point = 3_000
 pub const max_summary = 1_500
 pub const max_remark = 1_000
+pub const max_line = 300
 
 fn fits(text: Str, limit: Int) -> Bool {
   not unicode.trim(text).is_empty() and text.char_count() <= limit
@@ -23,6 +24,7 @@ pub type Correction = Text
   where fits(it, max_remark), "Say what the summary missed, in up to 1,000 characters."
 
 pub type Reason = Text where fits(it, max_remark), "Give your reason in up to 1,000 characters."
+pub type Line = Text where fits(it, max_line), "Write a line of up to 300 characters, or remove it."
 pub type NoteText = Text where it.char_count() <= max_point, "Keep your notes to 3,000 characters."
 
 // A search costs its length for each dispute, and nothing that it looks in is longer than this.

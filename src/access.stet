@@ -72,6 +72,25 @@ pub fn dispute_to_move(db: State, user: User, id: Str, task: Task) -> Dispute {
   fail calls.forbidden(why)
 }
 
+// Why neither side may propose an agreement just now. They take turns to summarize, so two accepted
+// summaries are one each.
+pub fn bar_to_proposing(db: State, id: Str) -> Text? {
+  if db.accepted_count(id) < 2 { return "You both have to be said back first." }
+  if db.latest_drafting(id) is some(drafting) and drafting.set_aside_by is not none {
+    return "Nobody can propose again until another summary is accepted."
+  }
+
+  none
+}
+
+// A proposal takes the turn to rebut too, and that check refuses everyone else.
+pub fn check_not_barred(db: State, user: User, id: Str) {
+  found = dispute(db, user, id)
+  if found.ending is none and found.has_side(user.id) and bar_to_proposing(db, id) is some(why) {
+    fail calls.forbidden(why)
+  }
+}
+
 pub fn is_reader(user: User, found: Dispute) -> Bool { not found.has_part(user.id) }
 
 // Staff can step in for a moderator who is away, but never in a dispute of their own.
@@ -100,6 +119,7 @@ pub fn outcomes_for(db: State, user: User, id: Str) -> List<Outcome> {
     :persuaded | :still_differ => own_task == :rebut
     :withdrawn => found.has_side(user.id) and own_task != :take_side
     :closed => oversees(user, found)
+    :agreed => false
   })
 }
 
@@ -115,6 +135,7 @@ table who_may_end(outcome: Outcome) -> Str {
   :persuaded or :still_differ => "You can only say that in place of your own rebuttal."
   :withdrawn                  => "Only someone who has taken a side can withdraw."
   :closed                     => "Only the moderator, or staff who have no side, can close a dispute."
+  :agreed                     => "An agreement takes a draft that both sides have signed."
 }
 
 // One moderates an open dispute in which the other has a side. An invitation isn't a side yet.

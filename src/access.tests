@@ -21,6 +21,7 @@ test "each route keeps users apart" with scenarios {
   access_test.run(play, set_up_users, [
     :shared("/_calls/account/join"),
     :shared("/_calls/reset/*"),
+    :shared("/_calls/agreements/*"),
     :shared("/_calls/disputes/*"),
     :shared("/_calls/endings/*"),
     :shared("/_calls/group/*"),

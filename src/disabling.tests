@@ -171,13 +171,19 @@ test "a disabled moderator is marked on another's turn, until the dispute ends" 
 
 // Returns a dispute that waits for this task, and the name of the person whose task it is.
 fn awaiting(trio: Trio, task: Task) -> (Debate, Text) {
-  debate = if task is :take_side | :open { trio.invite() } else { trio.begin() }
+  debate = match task {
+    :take_side | :open => trio.invite()
+    :answer_draft => trio.hear_both()
+    else => trio.begin()
+  }
+
   match task {
     :take_side | :summarize => {}
     :open => trio.bo.send(Server.moves.take_side(debate.seen(), "No"))
     :check => debate.summarize("You like bees.")
     :rule => debate.return_summaries(3)
     :rebut => debate.agree_on("You like bees.")
+    :answer_draft => debate.propose("Two hives")
   }
 
   (

@@ -1,6 +1,7 @@
 // A dispute: a question, its two sides and its moderator. This also says whose turn it is.
-import ../share/turns { Task }
+import ../share/turns { Side, Task }
 import ../share/words { Position, Question }
+import ./drafting { Drafting }
 import ./exchange { Exchange }
 
 pub data Dispute {
@@ -20,10 +21,22 @@ pub data Dispute {
 // A change of moderator.
 pub data Handover { author_id: Text, from_id: Text, to_id: Text, at: Moment }
 
-pub type Outcome = declined | persuaded | still_differ | withdrawn | closed
+pub type Outcome = declined | persuaded | still_differ | withdrawn | closed | agreed
+
+// An agreement's author is the side who signed it last.
 pub data Ending { outcome: Outcome, author_id: Text }
 
 pub data Turn { person_id: Text, task: Task }
+
+pub fn Dispute.id_of(self, side: Side) -> Text {
+  if side is :opener { @opener_id } else { @opponent_id }
+}
+
+pub fn Dispute.side_of(self, person_id: Str) -> Side {
+  require @has_side(person_id)
+
+  if person_id == @opener_id { :opener } else { :opponent }
+}
 
 pub fn Dispute.has_side(self, person_id: Str) -> Bool {
   person_id == @opener_id or person_id == @opponent_id
@@ -45,8 +58,8 @@ pub fn Dispute.listener_id(self, exchange: Exchange) -> Text {
   if exchange.speaker_id == @opener_id { @opponent_id } else { @opener_id }
 }
 
-// The one person whom the dispute waits on, given its latest exchange.
-pub fn Dispute.turn(self, latest: Exchange?) -> Turn? {
+// The one person whom the dispute waits on, given its latest exchange and any drafting after that.
+pub fn Dispute.turn(self, latest: Exchange?, drafting: Drafting?) -> Turn? {
   claim (result is none) == (@ending is not none)
 
   // Nobody is ever asked to judge a summary that they wrote, or to answer their own point.
@@ -54,7 +67,7 @@ pub fn Dispute.turn(self, latest: Exchange?) -> Turn? {
     match turn.task {
       :check | :rule => turn.person_id != @listener_id(current)
       :summarize | :rebut => turn.person_id != current.speaker_id
-      :take_side | :open => true
+      :take_side | :open | :answer_draft => true
     }
   }
 
@@ -66,6 +79,9 @@ pub fn Dispute.turn(self, latest: Exchange?) -> Turn? {
     :awaiting_summary => Turn { person_id: @listener_id(exchange), task: :summarize }
     :awaiting_speaker => Turn { person_id: exchange.speaker_id, task: :check }
     :awaiting_moderator => Turn { person_id: @moderator_id, task: :rule }
-    :accepted => Turn { person_id: @listener_id(exchange), task: :rebut }
+    :accepted => match drafting?.stage() {
+      some(:awaiting_side(side)) => Turn { person_id: @id_of(side), task: :answer_draft }
+      some(:over) | none => Turn { person_id: @listener_id(exchange), task: :rebut }
+    }
   }
 }

@@ -14,12 +14,12 @@ pub fn bees() -> Dispute {
   }
 }
 
-fn turn_after(acts: [Act]) -> Turn? { bees().turn(anns_exchange(acts)) }
+fn turn_after(acts: [Act]) -> Turn? { bees().turn(anns_exchange(acts), none) }
 
 test "the opponent takes a side, and then the opener makes a point" {
   invitation = Dispute { ..bees(), opponent_position: none }
-  expect invitation.turn(none) == Turn { person_id: "bo", task: :take_side }
-  expect bees().turn(none) == Turn { person_id: "ann", task: :open }
+  expect invitation.turn(none, none) == Turn { person_id: "bo", task: :take_side }
+  expect bees().turn(none, none) == Turn { person_id: "ann", task: :open }
 }
 
 test "each stage of an exchange waits on one person" {
@@ -31,10 +31,10 @@ test "each stage of an exchange waits on one person" {
 
 test "the opener listens to the opponent's point" {
   bos = Exchange { ..anns_exchange([]), speaker_id: "bo" }
-  expect bees().turn(bos) == Turn { person_id: "ann", task: :summarize }
+  expect bees().turn(bos, none) == Turn { person_id: "ann", task: :summarize }
 }
 
 test "a dispute that has ended waits on nobody" {
   ended = Dispute { ..bees(), ending: Ending { outcome: :withdrawn, author_id: "bo" } }
-  expect ended.turn(anns_exchange([])) is none
+  expect ended.turn(anns_exchange([]), none) is none
 }

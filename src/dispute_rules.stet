@@ -70,6 +70,7 @@ pub fn right_person_ends(before: State, after: State, user_id: Str, rank: Int) -
       }
       :withdrawn => is_a_side(dispute, user_id) and not is_only_invited
       :closed => is_in_charge(earlier, user_id, rank)
+      :agreed => after.latest_drafting(id)?.current.signers == :both
     }
   })
 }

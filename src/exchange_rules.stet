@@ -38,7 +38,7 @@ pub fn moves_in_turn(before: State, after: State, user_id: Str) -> Bool {
   after.exchanges.all_changes(before.exchanges, (key, was, _) => {
     exchange = was else return true
     dispute = before.disputes.get(key.0) else return false
-    not is_accepted(exchange) and dispute.turn(exchange)?.person_id == user_id
+    not is_accepted(exchange) and dispute.turn(exchange, none)?.person_id == user_id
   })
 }
 

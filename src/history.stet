@@ -1,6 +1,7 @@
 // What's true of all the saved exchanges. A new release audits the rows that it finds, and every
 // change is proved to keep them sound. The proofs about moves and summaries rest on that.
 import ./dispute { Dispute }
+import ./drafting { Drafting }
 import ./exchange { Exchange }
 import ./exchange_rules { is_accepted }
 import ./state { State }
@@ -24,6 +25,12 @@ pub spec fn latest(db: State, id: Text) -> Exchange? {
   number = exchange_count(db, id)
   if number > Int.max_value() { return none }  // A proof's numbers have no limit, but a key's do.
   db.exchanges.row((id, number))
+}
+
+pub spec fn latest_drafting(db: State, id: Text) -> Drafting? {
+  number = exchange_count(db, id)
+  if number > Int.max_value() { return none }
+  db.draftings.row((id, number))
 }
 
 pub spec fn exchange_count(db: State, id: Text) -> Int { db.exchanges.count_in(:under(id)) }

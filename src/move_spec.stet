@@ -4,7 +4,7 @@ import server/backend { User }
 import ../share/turns { Task }
 import ./dispute { Dispute, Outcome, Turn }
 import ./exchange { Act, Exchange, Step }
-import ./history { exchange_count, latest }
+import ./history { exchange_count, latest, latest_drafting }
 import ./moves { Version }
 import ./roles { Role }
 import ./state { State }
@@ -27,6 +27,7 @@ pub spec fn may_end(db: State, id: Text, user: User, outcome: Outcome) -> Bool {
     :persuaded | :still_differ => waits_on(db, id, user.id, :rebut)
     :withdrawn => has_side and not is_only_invited
     :closed => not has_side and (user.id == dispute.moderator_id or user.role >= Role.staff.rank())
+    :agreed => false
   }
 }
 
@@ -63,7 +64,7 @@ pub spec fn adds_step(before: State, after: State, id: Text, step: Step) -> Bool
 
 pub spec fn waits_on(db: State, id: Text, person_id: Text, task: Task) -> Bool {
   dispute = db.disputes.row(id) else return false
-  dispute.turn(latest(db, id)) == Turn { person_id, task }
+  dispute.turn(latest(db, id), latest_drafting(db, id)) == Turn { person_id, task }
 }
 
 spec fn other_side(dispute: Dispute, side_id: Text) -> Text {

@@ -154,13 +154,13 @@ table task_of(act: Act) -> Task {
 }
 
 // The turn is checked first, since that refusal says more about what has happened.
-fn begin_move(db: State, user: User, seen: Seen<Version>, task: Task) -> Dispute {
+pub fn begin_move(db: State, user: User, seen: Seen<Version>, task: Task) -> Dispute {
   dispute = access.dispute_to_move(db, user, seen.value.dispute_id, task)
   check_up_to_date(seen, dispute)
   dispute
 }
 
-fn finish_move(edit db: State, id: Str, take dispute: Dispute, now: Moment) {
+pub fn finish_move(edit db: State, id: Str, take dispute: Dispute, now: Moment) {
   save_dispute(edit db, id, dispute, now)
   reminders.schedule(edit db, id, now)
 }

@@ -1,6 +1,7 @@
 import calls { ExportCall }
 import server/scenarios { anonymous, kill, start, start_build }
 import ./account { signed_in }
+import ./agreements
 import ./disputes
 import ./main { play }
 import ./overview { Status }
@@ -169,6 +170,7 @@ fn move_for(task: Task, seen: Seen<Version>, is_fair: Bool) -> ExportCall<()> {
     :check => Server.moves.send_back(seen, "A correction")
     :rule => Server.moves.rule(seen, if is_fair { :fair } else { :unfair }, "A reason")
     :rebut => Server.moves.rebut(seen, "A rebuttal")
+    :answer_draft => Server.agreements.sign(seen)
   }
 }
 

@@ -21,7 +21,7 @@ pub data Stance { name: Text, position: Text? }
 pub type Status =
   | my_turn(task: Task)
   | waiting(name: Text, task: Task, is_disabled: Bool)
-  | ended(name: Text, outcome: Outcome)
+  | ended(name: Text, outcome: Outcome)  // An agreement is in both sides' names.
 
 pub fn overview_of(db: State, user: User, id: Str, dispute: Dispute) -> Overview {
   Overview {
@@ -34,22 +34,22 @@ pub fn overview_of(db: State, user: User, id: Str, dispute: Dispute) -> Overview
     },
     moderator: name_of(db, dispute.moderator_id),
     status: status_of(db, user, id, dispute),
-    accepted_count: accepted_count(db, id),
+    accepted_count: db.accepted_count(id),
     changed_at: dispute.changed_at,
   }
 }
 
 fn status_of(db: State, user: User, id: Str, dispute: Dispute) -> Status {
+  if dispute.ending?.outcome == :agreed {
+    return :ended(
+      "{name_of(db, dispute.opener_id)} and {name_of(db, dispute.opponent_id)}",
+      :agreed,
+    )
+  }
+
   if dispute.ending is some(ending) { return :ended(name_of(db, ending.author_id), ending.outcome) }
 
   turn = db.turn_in(id) else panic("a dispute that hasn't ended waits on someone")
   if turn.person_id == user.id { return :my_turn(turn.task) }
   :waiting(name_of(db, turn.person_id), turn.task, db.disabled.has(turn.person_id))
-}
-
-// Only the latest exchange can be without an accepted summary.
-fn accepted_count(db: State, id: Str) -> Int {
-  latest = db.latest_exchange(id) else return 0
-  count = db.exchanges.count_under(id)
-  if latest.stage() is :accepted { count } else { count - 1 }
 }

@@ -113,8 +113,9 @@ export mutation set_disabled(
 ) {
   claim before members.disable(_, target_id) { not moderates_for(old db, target_id, staff.id) }
 
-  // Whose turn it is, and all that was posted, come from these two tables.
+  // Whose turn it is, and all that was posted, come from these three tables.
   claim identical(db.disputes, old db.disputes) and identical(db.exchanges, old db.exchanges)
+  claim identical(db.draftings, old db.draftings)
 
   if is_disabled {
     access.check_may_disable(db, staff, id)

@@ -3,6 +3,7 @@ import server/backend
 import server/http
 import ./account
 import ./account_mail
+import ./agreements
 import ./disputes
 import ./endings
 import ./group
@@ -28,6 +29,7 @@ pub fn config() -> http.Config {
 // A file's add_routes serves its queries and mutations.
 pub fn add(edit router: backend.Router) {
   account.add_routes(edit router)
+  agreements.add_routes(edit router)
   disputes.add_routes(edit router)
   endings.add_routes(edit router)
   group.add_routes(edit router)

@@ -3,7 +3,9 @@ import calls { ExportCall, Seen }
 import tasks
 import test_tabs { BrowserTab }
 import server/scenarios { TestClient, wait }
-import ../share/words { Question, Summary }
+import ../share/terms { Terms }
+import ../share/words { Line, Question, Summary }
+import ./agreements
 import ./disputes { Proposal }
 import ./moves { Version }
 import ./people { invited }
@@ -46,6 +48,16 @@ pub fn Trio.begin(self) -> Debate {
   debate
 }
 
+// Each has accepted the other's summary, so Ann's rebuttal is unlocked.
+pub fn Trio.hear_both(self) -> Debate {
+  debate = @begin()
+  debate.agree_on("You like bees.")
+  @bo.send(Server.moves.rebut(debate.seen(), "They sting."))
+  @ann.send(Server.moves.summarize(debate.seen(), "You fear for the children."))
+  @bo.send(Server.moves.accept(debate.seen()))
+  debate
+}
+
 // A dispute on the scene's server, with the people in it.
 pub data Debate { id: Text, ann: TestClient, bo: TestClient, mo: TestClient }
 
@@ -70,6 +82,12 @@ pub fn Debate.return_summaries(self, count: Int) {
     @summarize("Try {attempt}")
     @ann.send(Server.moves.send_back(@seen(), "Correction {attempt}"))
   }
+}
+
+pub fn agreeing(line: Line) -> Terms { Terms { agreed: [line] } }
+
+pub fn Debate.propose(self, line: Line) {
+  @ann.send(Server.agreements.propose(@seen(), agreeing(line)))
 }
 
 // Returns what the person is told, or "" if the call worked.

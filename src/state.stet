@@ -7,6 +7,7 @@ import server/store
 import ../share/words { NoteText, UserName }
 import ./dispute { Dispute, Turn }
 import ./dispute_rules
+import ./drafting { Drafting }
 import ./exchange { Exchange }
 import ./exchange_rules
 import ./history
@@ -50,6 +51,9 @@ pub type State {
   // By dispute id, and then by number, which counts from 1.
   pub exchanges: store.Table<(Text, Int), Exchange> = store.Table(),
 
+  // By the key of the exchange whose rebuttal it takes the place of.
+  pub draftings: store.Table<(Text, Int), Drafting> = store.Table(),
+
   // When a reader found a summary helpful, by its exchange's key and then by their id.
   pub marks: store.Table<(Text, Int, Text), Moment> = store.Table(),
 
@@ -71,8 +75,19 @@ pub fn State.latest_exchange(self, dispute_id: Str) -> Exchange? {
   @exchanges.get((dispute_id, @exchanges.count_under(dispute_id)))
 }
 
+pub fn State.latest_drafting(self, dispute_id: Str) -> Drafting? {
+  @draftings.get((dispute_id, @exchanges.count_under(dispute_id)))
+}
+
+// Only the latest exchange can be without an accepted summary.
+pub fn State.accepted_count(self, dispute_id: Str) -> Int {
+  latest = @latest_exchange(dispute_id) else return 0
+  count = @exchanges.count_under(dispute_id)
+  if latest.stage() is :accepted { count } else { count - 1 }
+}
+
 pub fn State.turn_in(self, dispute_id: Str) -> Turn? {
-  (try @disputes.get(dispute_id)).turn(@latest_exchange(dispute_id))
+  (try @disputes.get(dispute_id)).turn(@latest_exchange(dispute_id), @latest_drafting(dispute_id))
 }
 
 pub const database = saved_state.Database<State>.new()
@@ -97,8 +112,17 @@ pub State is saved_state.Stored {
   // nothing is saved. `proved require` has `stet prove` show that no change can break one.
   fn rules(before: State, after: State, edit tx: saved_state.Tx) {
     // A new table won't compile until it's listed here. Give it a rule, or write `name: _`.
-    State { names, disputes: _, exchanges: _, marks, notes, reminders: _, wants_mail, disabled } =
-      after
+    State {
+      names,
+      disputes: _,
+      exchanges: _,
+      draftings: _,
+      marks,
+      notes,
+      reminders: _,
+      wants_mail,
+      disabled,
+    } = after
 
     only_own_name = names.all_changes(before.names, (member_id, _, _) => member_id == tx.user_id)
     kept_names = tx.keeps_rule(

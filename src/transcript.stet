@@ -1,5 +1,6 @@
 // Everything that has been said in one dispute.
 import server/backend { User }
+import ../share/turns { Side }
 import ./access
 import ./account { name_of }
 import ./dispute { Dispute, Outcome }
@@ -20,8 +21,6 @@ pub data Transcript {
   may_hand_over: Bool,
   is_moderator_disabled: Bool,  // false once the dispute has ended
 }
-
-pub type Side = opener | opponent
 
 pub data ShownExchange {
   key number: Int,

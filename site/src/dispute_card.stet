@@ -1,7 +1,7 @@
 // Disputes at a glance, each of which links to its screen.
 import widgets/relative_time { RelativeTime }
+import ../../share/turns { Side }
 import ../../src/overview { Overview, Stance }
-import ../../src/transcript { Side }
 import ./status { StatusLine }
 
 pub view DisputeCards(disputes: [Overview], ...ul) {

@@ -2,9 +2,10 @@
 import avatar { Avatar }
 import drafts
 import widgets/tabs
+import ../../share/turns { Side }
 import ../../src/notes
 import ../../src/overview { Overview, Stance }
-import ../../src/transcript { Side, Transcript }
+import ../../src/transcript { Transcript }
 import ./ending_buttons { EndingButtons }
 import ./exchange_card { ExchangeCard }
 import ./layout { MemberLayout }

@@ -34,6 +34,7 @@ table label(outcome: Outcome) -> Str {
   :still_differ => "I understand, and still differ"
   :withdrawn    => "Withdraw"
   :closed       => "Close the dispute"
+  :agreed       => panic("an agreement is never offered as an ending")
 }
 
 table consequence(outcome: Outcome) -> Str {
@@ -42,4 +43,5 @@ table consequence(outcome: Outcome) -> Str {
   :still_differ => "The group will see that you understand, and still differ."
   :withdrawn    => "The group will see that you withdrew."
   :closed       => "The group will see that you closed it."
+  :agreed       => panic("an agreement is never offered as an ending")
 }

@@ -3,12 +3,8 @@ import extra/diff_view
 import extra/prose_diff
 import widgets/relative_time { RelativeTime }
 import ../../share/turns { max_returns }
-import ../../src/transcript { Acceptance, CutShort, ShownExchange, ShownStep, Side }
+import ../../src/transcript { Acceptance, CutShort, ShownExchange, ShownStep }
 import ./verdict { Verdict }
-
-fn opposite(side: Side) -> Side {
-  if side is :opener { :opponent } else { :opener }
-}
 
 // This is the summary that the speaker or the moderator is asked about.
 pub fn latest_summary(steps: [ShownStep]) -> Text? {
@@ -37,7 +33,7 @@ pub view ExchangeCard(exchange: ShownExchange) {
           <Steps exchange={exchange}/>
         </details>
       }
-      <div class="accepted {opposite(exchange.side).name}">
+      <div class="accepted {exchange.side.opposite().name}">
         <p class="byline"><strong class="voice">{exchange.listener}</strong>" says it back"</p>
         <p class="words" dir="auto">{acceptance.summary.trim()}</p>
         <Verdict acceptance={acceptance}/>
@@ -65,7 +61,7 @@ view Steps(exchange: ShownExchange) {
   <ol class="steps">
     for i, step in exchange.steps key i {
       match step.act {
-        :summarized(summary) => <li class={opposite(exchange.side).name}>
+        :summarized(summary) => <li class={exchange.side.opposite().name}>
           <Remark step={step} deed="says it back" text={summary}/>
           if latest_summary(exchange.steps[..i]) is some(earlier) {
             <Changes earlier={earlier} later={summary}/>

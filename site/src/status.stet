@@ -12,6 +12,7 @@ pub fn status_text(status: Status) -> Text {
     :ended(name, :still_differ) => "{name} understands, and still differs"
     :ended(name, :withdrawn) => "{name} withdrew"
     :ended(name, :closed) => "Closed by {name}"
+    :ended(names, :agreed) => "{names} signed an agreement"
   }
 }
 

@@ -61,5 +61,6 @@ view MyTurn(dispute: Transcript, task: Task) {
       number={latest.number + 1}
       listener={latest.speaker}
     />
+    (:answer_draft, _) => {}
   }
 }
