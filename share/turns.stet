@@ -3,6 +3,9 @@
 // After this many returned summaries of one point, the moderator decides in the speaker's place.
 pub const max_returns = 3
 
+// The sides can send this many drafts in place of one rebuttal. Only the moderator can add another.
+pub const max_drafts = 3
+
 pub type Side = opener | opponent
 
 pub fn Side.opposite(self) -> Side {
@@ -18,4 +21,5 @@ pub table Task | phrase: Str {
   rule         | "rule on the summary"
   rebut        | "answer the point"
   answer_draft | "answer the draft"
+  write_draft  | "write a draft"
 }

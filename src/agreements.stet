@@ -2,6 +2,7 @@
 import calls { Seen }
 import server/backend { Tx, User }
 import ../share/terms { Terms }
+import ../share/turns { Task, max_drafts }
 import ./access
 import ./dispute { Dispute, Ending }
 import ./drafting { Draft, Drafting }
@@ -18,23 +19,75 @@ export mutation propose(
   id = seen.value.dispute_id
   access.check_not_barred(db, user, id)
   dispute = begin_move(db, user, seen, :rebut)
-  draft = Draft { author_id: user.id, at: tx.now, terms, signers: :only(dispute.side_of(user.id)) }
+  draft = signed_draft(dispute, user, terms, tx.now)
   save(edit db, id, dispute, Drafting { current: draft }, tx.now)
+}
+
+export mutation amend(user: User, edit db: State, edit tx: Tx, seen: Seen<Version>, terms: Terms) {
+  id = seen.value.dispute_id
+  dispute = begin_move(db, user, seen, :answer_draft)
+  drafting = under_way(db, id)
+  if drafting.draft_count() >= max_drafts {
+    fail calls.forbidden("Only the first two drafts can be amended.")
+  }
+
+  if terms.reads_as(drafting.current.terms) {
+    fail calls.invalid("You haven't changed the draft. Change it, or sign it as it is.")
+  }
+
+  draft = signed_draft(dispute, user, terms, tx.now)
+  save(edit db, id, dispute, drafting.followed_by(draft), tx.now)
+}
+
+export mutation ask_moderator(user: User, edit db: State, edit tx: Tx, seen: Seen<Version>) {
+  id = seen.value.dispute_id
+  dispute = begin_move(db, user, seen, :answer_draft)
+  drafting = under_way(db, id)
+  if drafting.draft_count() != max_drafts {
+    fail calls.forbidden("You can only ask the moderator in answer to the third draft.")
+  }
+
+  save(edit db, id, dispute, Drafting { ..drafting, asker: dispute.side_of(user.id) }, tx.now)
+}
+
+export mutation write_draft(
+  user: User,
+  edit db: State,
+  edit tx: Tx,
+  seen: Seen<Version>,
+  terms: Terms,
+) {
+  id = seen.value.dispute_id
+  dispute = begin_move(db, user, seen, :write_draft)
+  draft = Draft { author_id: user.id, at: tx.now, terms, signers: :nobody }
+  save(edit db, id, dispute, under_way(db, id).followed_by(draft), tx.now)
 }
 
 export mutation sign(user: User, edit db: State, edit tx: Tx, seen: Seen<Version>) {
   id = seen.value.dispute_id
   var dispute = begin_move(db, user, seen, :answer_draft)
   var drafting = under_way(db, id)
-  drafting.current.signers = :both
-  dispute.ending = Ending { outcome: :agreed, author_id: user.id }
+  if drafting.current.signers is :nobody {
+    drafting.current.signers = :only(dispute.side_of(user.id))
+  } else {
+    drafting.current.signers = :both
+    dispute.ending = Ending { outcome: :agreed, author_id: user.id }
+  }
+
   save(edit db, id, dispute, drafting, tx.now)
 }
 
+// A side does this in place of answering a draft, and the moderator in place of writing one.
 export mutation set_aside(user: User, edit db: State, edit tx: Tx, seen: Seen<Version>) {
   id = seen.value.dispute_id
-  dispute = begin_move(db, user, seen, :answer_draft)
+  task: Task = if db.turn_in(id)?.task == :write_draft { :write_draft } else { :answer_draft }
+  dispute = begin_move(db, user, seen, task)
   save(edit db, id, dispute, Drafting { ..under_way(db, id), set_aside_by: user.id }, tx.now)
+}
+
+// A side who sends a draft signs it by doing so.
+fn signed_draft(dispute: Dispute, user: User, terms: Terms, now: Moment) -> Draft {
+  Draft { author_id: user.id, at: now, terms, signers: :only(dispute.side_of(user.id)) }
 }
 
 fn under_way(db: State, id: Str) -> Drafting {

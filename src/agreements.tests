@@ -1,9 +1,13 @@
 import json
+import test_tabs
 import server/scenarios { checkpoint, kill, last_as_reply, start, wait }
+import ../share/terms { NextStep }
 import ../share/words { Line }
 import ./account { joined, signed_in }
 import ./endings
 import ./main { play }
+import ./moderators
+import ./people { invited }
 import ./records
 import ./scenes { Debate, Trio, agreeing, refusal }
 
@@ -74,6 +78,125 @@ test "setting aside gives the rebuttal back, and stops another proposal" {
     debate.ann.send(Server.endings.end(debate.seen(), each(:persuaded, :still_differ)))
   })
 }
+
+// ## Amending
+
+const unchanged = "You haven't changed the draft. Change it, or sign it as it is."
+const no_amending = "Only the first two drafts can be amended."
+const no_asking = "You can only ask the moderator in answer to the third draft."
+
+test "a screen that shows an earlier draft can't sign a later one" {
+  play(() => {
+    debate = Trio().hear_both()
+    Debate { ann, bo, .. } = debate
+    debate.propose("Two hives")
+    first = debate.seen()
+    expect refusal(bo, Server.agreements.amend(first, agreeing("Two hives"))) == unchanged
+    bo.send(Server.agreements.amend(first, agreeing("One hive")))
+    expect refusal(ann, Server.agreements.ask_moderator(debate.seen())) == no_asking
+    ann.send(Server.agreements.amend(debate.seen(), agreeing("One hive, behind a fence")))
+
+    expect refusal(bo, Server.agreements.sign(first)).contains("has moved on")
+    bo.send(Server.agreements.sign(debate.seen()))
+    expect debate.transcript().overview.status == :ended("ann and bo", :agreed)
+  })
+}
+
+test "another taker, order or heading is an amendment, and other spacing isn't" {
+  play(() => {
+    debate = Trio().hear_both()
+    first = Terms {
+      agreed: ["A hive", "A fence"],
+      next_steps: [NextStep { text: "Ask", taker: :opponent }],
+    }
+
+    debate.ann.send(Server.agreements.propose(debate.seen(), first))
+    respaced = Terms { ..first, agreed: [" A  hive", "A\u{a0}fence\n"] }
+    expect refusal(debate.bo, Server.agreements.amend(debate.seen(), respaced)) == unchanged
+
+    second = each(
+      Terms { ..first, next_steps: [NextStep { text: "Ask", taker: :both }] },
+      Terms { ..first, agreed: ["A fence", "A hive"] },
+      Terms { ..first, agreed: ["A hive"], differing: ["A fence"] },
+      Terms { ..first, differing: ["The cost"] },
+    )
+    debate.bo.send(Server.agreements.amend(debate.seen(), second))
+    debate.ann.send(Server.agreements.amend(debate.seen(), first))
+  })
+}
+
+test "the rebuttal stays with a proposer who sets aside, and later drafts are counted afresh" {
+  play(() => {
+    debate = Trio().hear_both()
+    Debate { ann, bo, .. } = debate
+    debate.propose("Two hives")
+    bo.send(Server.agreements.amend(debate.seen(), agreeing("One hive")))
+    ann.send(Server.agreements.set_aside(debate.seen()))
+    expect refusal(ann, Server.agreements.propose(debate.seen(), agreeing("Three"))) == not_again
+
+    ann.send(Server.moves.rebut(debate.seen(), "A hedge would help."))
+    debate.agree_on("You want a hedge.")
+    bo.send(Server.agreements.propose(debate.seen(), agreeing("A hedge")))
+    ann.send(Server.agreements.amend(debate.seen(), agreeing("A low hedge")))
+    bo.send(Server.agreements.amend(debate.seen(), agreeing("A tall hedge")))
+    ann.send(Server.agreements.sign(debate.seen()))
+    expect debate.transcript().overview.status == :ended("ann and bo", :agreed)
+  })
+}
+
+// ## The moderator's draft
+
+test "a new moderator writes the draft, which goes to the asker and then to the other side"
+    with test_tabs {
+  play(() => {
+    (trio, (sam, _), (cy, cy_id)) = (Trio(), invited("sam", :staff), invited("cy"))
+    Trio { ann, bo, .. } = trio
+    debate = Debate { ..trio.hear_both(), mo: cy }
+    debate.send_three_drafts()
+    expect refusal(bo, Server.agreements.amend(debate.seen(), agreeing("None"))) == no_amending
+    bo.send(Server.agreements.ask_moderator(debate.seen()))
+
+    sam.send(Server.people.set_disabled(trio.mo_id, true))
+    expect debate.tab_of(ann).is_visible("Staff who have no side can name another moderator.")
+    wait(15m)
+    since = checkpoint()
+    sam.send(Server.moderators.hand_over(debate.seen(), cy_id))
+    wait(15m)
+    expect last_as_reply(since.outgoing_calls("MAIL cy@example.com")).header("subject")
+      == "It's your turn to write a draft"
+
+    cy.send(Server.agreements.write_draft(debate.seen(), agreeing("One hive, for a year")))
+    for other in [ann, cy] {
+      expect refusal(other, Server.agreements.sign(debate.seen()))
+        == waiting_for("bo to answer the draft")
+    }
+
+    expect refusal(bo, Server.agreements.amend(debate.seen(), agreeing("None"))) == no_amending
+    expect refusal(bo, Server.agreements.ask_moderator(debate.seen())) == no_asking
+    bo.send(Server.agreements.sign(debate.seen()))
+    expect debate.transcript().overview.status == :waiting("ann", :answer_draft, false)
+    ann.send(Server.agreements.sign(debate.seen()))
+    expect debate.transcript().overview.status == :ended("ann and bo", :agreed)
+  })
+}
+
+test "the moderator can set the matter aside, and so can a side once the other has signed" {
+  play(() => {
+    trio = Trio()
+    (half_signed, unwritten) = (trio.hear_both(), trio.hear_both())
+    half_signed.ask_for_draft()
+    trio.mo.send(Server.agreements.write_draft(half_signed.seen(), agreeing("One hive")))
+    trio.bo.send(Server.agreements.sign(half_signed.seen()))
+    trio.ann.send(Server.agreements.set_aside(half_signed.seen()))
+    unwritten.ask_for_draft()
+    trio.mo.send(Server.agreements.set_aside(unwritten.seen()))
+    for debate in [half_signed, unwritten] {
+      expect debate.transcript().overview.status == :waiting("ann", :rebut, false)
+    }
+  })
+}
+
+// ## A draft's limits
 
 // Sends what no Terms could hold, and returns the reply's status.
 fn propose_json(debate: Debate, terms: Str) -> Int {

@@ -173,7 +173,7 @@ test "a disabled moderator is marked on another's turn, until the dispute ends" 
 fn awaiting(trio: Trio, task: Task) -> (Debate, Text) {
   debate = match task {
     :take_side | :open => trio.invite()
-    :answer_draft => trio.hear_both()
+    :answer_draft | :write_draft => trio.hear_both()
     else => trio.begin()
   }
 
@@ -184,13 +184,14 @@ fn awaiting(trio: Trio, task: Task) -> (Debate, Text) {
     :rule => debate.return_summaries(3)
     :rebut => debate.agree_on("You like bees.")
     :answer_draft => debate.propose("Two hives")
+    :write_draft => debate.ask_for_draft()
   }
 
   (
     debate,
     match task {
       :open | :check => "ann"
-      :rule => "mo"
+      :rule | :write_draft => "mo"
       else => "bo"
     },
   )

@@ -67,7 +67,7 @@ pub fn Dispute.turn(self, latest: Exchange?, drafting: Drafting?) -> Turn? {
     match turn.task {
       :check | :rule => turn.person_id != @listener_id(current)
       :summarize | :rebut => turn.person_id != current.speaker_id
-      :take_side | :open | :answer_draft => true
+      :take_side | :open | :answer_draft | :write_draft => true
     }
   }
 
@@ -81,6 +81,7 @@ pub fn Dispute.turn(self, latest: Exchange?, drafting: Drafting?) -> Turn? {
     :awaiting_moderator => Turn { person_id: @moderator_id, task: :rule }
     :accepted => match drafting?.stage() {
       some(:awaiting_side(side)) => Turn { person_id: @id_of(side), task: :answer_draft }
+      some(:awaiting_moderator) => Turn { person_id: @moderator_id, task: :write_draft }
       some(:over) | none => Turn { person_id: @listener_id(exchange), task: :rebut }
     }
   }

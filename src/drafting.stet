@@ -1,21 +1,37 @@
-// A drafting: the drafts of an agreement that take the place of one rebuttal.
+// A drafting: the drafts of an agreement that take the place of one rebuttal. Like an exchange's,
+// its stage is worked out and never saved.
 import ../share/terms { Terms }
-import ../share/turns { Side }
+import ../share/turns { Side, max_drafts }
 
 // There's no way to write down a moderator's signature.
-pub type Signers = only(Side) | both
+pub type Signers = nobody | only(Side) | both
 
 pub data Draft { author_id: Text, at: Moment, terms: Terms, signers: Signers }
 
-pub data Drafting { current: Draft, set_aside_by: Text? = none }
+pub data Drafting {
+  earlier: List<Draft> = [],
+  current: Draft,
+  asker: Side? = none,  // the side who asked the moderator
+  set_aside_by: Text? = none,
+} where current.signers is not :nobody or asker is not none
 
-pub type DraftingStage = awaiting_side(Side) | over
+pub type DraftingStage = awaiting_side(Side) | awaiting_moderator | over
+
+pub fn Drafting.draft_count(self) -> Int { @earlier.size + 1 }
 
 pub fn Drafting.stage(self) -> DraftingStage {
   if @set_aside_by is not none { return :over }
 
   match @current.signers {
-    :only(signer) => :awaiting_side(signer.opposite())
     :both => :over
+    _ if @asker is not none and @draft_count() == max_drafts => :awaiting_moderator
+    :only(signer) => :awaiting_side(signer.opposite())
+    :nobody => :awaiting_side(@asker else never)
   }
+}
+
+pub fn Drafting.followed_by(self, take draft: Draft) -> Drafting {
+  var earlier = copy @earlier
+  earlier.push(@current)
+  Drafting { ..self, earlier, current: draft }
 }

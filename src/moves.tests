@@ -6,7 +6,7 @@ import ./disputes
 import ./main { play }
 import ./overview { Status }
 import ./people
-import ./scenes { Trio, race, refusal }
+import ./scenes { Trio, agreeing, race, refusal }
 import ./transcript
 
 with scenarios
@@ -171,6 +171,7 @@ fn move_for(task: Task, seen: Seen<Version>, is_fair: Bool) -> ExportCall<()> {
     :rule => Server.moves.rule(seen, if is_fair { :fair } else { :unfair }, "A reason")
     :rebut => Server.moves.rebut(seen, "A rebuttal")
     :answer_draft => Server.agreements.sign(seen)
+    :write_draft => Server.agreements.write_draft(seen, agreeing("A line"))
   }
 }
 

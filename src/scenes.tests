@@ -90,6 +90,18 @@ pub fn Debate.propose(self, line: Line) {
   @ann.send(Server.agreements.propose(@seen(), agreeing(line)))
 }
 
+// Ann, Bo and Ann each send a draft.
+pub fn Debate.send_three_drafts(self) {
+  @propose("Two hives")
+  @bo.send(Server.agreements.amend(@seen(), agreeing("One hive")))
+  @ann.send(Server.agreements.amend(@seen(), agreeing("One hive, behind a fence")))
+}
+
+pub fn Debate.ask_for_draft(self) {
+  @send_three_drafts()
+  @bo.send(Server.agreements.ask_moderator(@seen()))
+}
+
 // Returns what the person is told, or "" if the call worked.
 pub fn refusal<T: Owned>(client: TestClient, call: ExportCall<T>) -> Text {
   _ = client.send(call) catch error { return error.message }

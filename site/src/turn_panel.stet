@@ -33,8 +33,8 @@ pub view TurnPanel(dispute: Transcript, is_folded: Bool, on.unfold) {
 
 // What can be done if the person who has this task can't sign in.
 table way_out(task: Task) -> Str {
-  :rule => "Staff who have no side can name another moderator."
-  else  => "The moderator can close this dispute, or the other side can withdraw."
+  :rule or :write_draft => "Staff who have no side can name another moderator."
+  else                  => "The moderator can close this dispute, or the other side can withdraw."
 }
 
 view MyTurn(dispute: Transcript, task: Task) {
@@ -61,6 +61,6 @@ view MyTurn(dispute: Transcript, task: Task) {
       number={latest.number + 1}
       listener={latest.speaker}
     />
-    (:answer_draft, _) => {}
+    (:answer_draft | :write_draft, _) => {}
   }
 }
