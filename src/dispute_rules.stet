@@ -1,7 +1,7 @@
 // How a dispute's own row may change. `State.rules` asks these about every change. They don't use
 // access.stet or the code that works out turns, so that a mistake there can't get past them.
 import ./dispute { Dispute, Handover }
-import ./exchange_rules { is_accepted }
+import ./exchange_rules { holds_up_rebuttal, is_accepted }
 import ./roles { Role }
 import ./state { State }
 
@@ -66,16 +66,18 @@ pub fn right_person_ends(before: State, after: State, user_id: Str, rank: Int) -
       :declined => is_only_invited
       :persuaded | :still_differ => {
         latest = after.latest_exchange(id) else return false
-        is_accepted(latest) and user_id == dispute.listener_id(latest)
+        is_accepted(latest)
+          and user_id == dispute.listener_id(latest)
+          and not holds_up_rebuttal(after.latest_drafting(id))
       }
       :withdrawn => is_a_side(dispute, user_id) and not is_only_invited
       :closed => is_in_charge(earlier, user_id, rank)
-      :agreed => after.latest_drafting(id)?.current.signers == :both
+      :agreed => is_a_side(dispute, user_id) and after.latest_drafting(id)?.current.signers == :both
     }
   })
 }
 
-// So two screens that have the same revision show the same dispute, down to its last summary.
+// So two screens that have the same revision show the same dispute, down to its last word.
 pub fn revisions_go_up(before: State, after: State) -> Bool {
   after.disputes.all_changes(
     before.disputes,
@@ -83,6 +85,10 @@ pub fn revisions_go_up(before: State, after: State) -> Bool {
   )
     and after.exchanges.all_changes(
       before.exchanges,
+      (key, _, _) => is_revised(before, after, key.0),
+    )
+    and after.draftings.all_changes(
+      before.draftings,
       (key, _, _) => is_revised(before, after, key.0),
     )
 }

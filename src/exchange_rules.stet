@@ -1,6 +1,7 @@
 // How an exchange may change. `State.rules` asks these about every change, whichever code made it.
 // Apart from `moves_in_turn`, they don't use the code that works out stages and turns, so that a
 // mistake there can't get past them.
+import ./drafting { Drafting }
 import ./exchange { Act, Exchange }
 import ./state { State }
 
@@ -53,7 +54,9 @@ pub fn rebuttals_follow_acceptance(before: State, after: State, user_id: Str) ->
     if number <= 1 { return number == 1 and user_id == dispute.opener_id }
 
     previous = before.exchanges.get((dispute_id, number - 1)) else return false
-    is_accepted(previous) and user_id == dispute.listener_id(previous)
+    is_accepted(previous)
+      and user_id == dispute.listener_id(previous)
+      and not holds_up_rebuttal(before.draftings.get((dispute_id, number - 1)))
   })
 }
 
@@ -85,4 +88,8 @@ fn last_act(exchange: Exchange?) -> Act? { (try exchange).steps.last()?.act }
 
 pub fn is_accepted(exchange: Exchange) -> Bool {
   last_act(exchange) is some(:accepted | :ruled_fair(_))
+}
+
+pub fn holds_up_rebuttal(drafting: Drafting?) -> Bool {
+  drafting is some(begun) and begun.set_aside_by is none
 }

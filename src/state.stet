@@ -8,6 +8,7 @@ import ../share/words { NoteText, UserName }
 import ./dispute { Dispute, Turn }
 import ./dispute_rules
 import ./drafting { Drafting }
+import ./drafting_rules
 import ./exchange { Exchange }
 import ./exchange_rules
 import ./history
@@ -205,7 +206,7 @@ pub State is saved_state.Stored {
     proved require kept_handovers
 
     kept_revisions = tx.keeps_rule(
-      "every change to a dispute or its exchanges raises its revision",
+      "every change to a dispute, its exchanges or its drafts raises its revision",
       dispute_rules.revisions_go_up(before, after),
     )
     proved require kept_revisions
@@ -235,7 +236,7 @@ pub State is saved_state.Stored {
     proved require kept_turns
 
     kept_rebuttals = tx.keeps_rule(
-      "a rebuttal comes from the listener, after their summary is accepted",
+      "a rebuttal comes from the listener, once their summary is accepted and any draft set aside",
       exchange_rules.rebuttals_follow_acceptance(before, after, tx.user_id),
     )
     proved require kept_rebuttals
@@ -245,6 +246,36 @@ pub State is saved_state.Stored {
       exchange_rules.words_are_kept(before, after, tx.user_id),
     )
     proved require kept_words
+
+    kept_proposals = tx.keeps_rule(
+      "a proposal takes the place of its author's rebuttal, once both sides have been said back",
+      drafting_rules.proposals_replace_rebuttals(before, after, tx.user_id),
+    )
+    proved require kept_proposals
+
+    kept_drafting_turns = tx.keeps_rule(
+      "only the person whom a drafting waits on can add to it",
+      drafting_rules.moves_in_turn(before, after, tx.user_id),
+    )
+    proved require kept_drafting_turns
+
+    kept_drafts = tx.keeps_rule(
+      "each side signs for themselves, and a draft is never changed or removed",
+      drafting_rules.drafts_are_kept(before, after, tx.user_id),
+    )
+    proved require kept_drafts
+
+    kept_draft_counts = tx.keeps_rule(
+      "the sides send up to three drafts, and the moderator a fourth if they're asked",
+      drafting_rules.moderator_writes_the_fourth(before, after),
+    )
+    proved require kept_draft_counts
+
+    kept_agreements = tx.keeps_rule(
+      "a draft that both sides have signed ends its dispute",
+      drafting_rules.second_signatures_end_disputes(before, after),
+    )
+    proved require kept_agreements
 
     if not tx.skips_proof {
       proved require if history.is_sound(before) { history.is_sound(after) }

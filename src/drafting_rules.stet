@@ -1,0 +1,85 @@
+// How a drafting may change. `State.rules` asks these about every change, whichever code made it.
+// Apart from `moves_in_turn`, they don't use the code that works out stages and turns, so that a
+// mistake there can't get past them.
+import ../share/turns { Side }
+import ./dispute { Dispute }
+import ./drafting { Draft, Drafting, Signers }
+import ./exchange_rules { is_accepted }
+import ./state { State }
+
+// The sides listen in turn, so from the second exchange on, each has had a summary accepted.
+pub fn proposals_replace_rebuttals(before: State, after: State, user_id: Str) -> Bool {
+  after.draftings.all_changes(before.draftings, (key, was, _) => {
+    if was is not none { return true }
+    dispute = before.disputes.get(key.0) else return false
+    exchange = before.exchanges.get(key) else return false
+    key.1 >= 2 and is_accepted(exchange) and user_id == dispute.listener_id(exchange)
+  })
+}
+
+// This counts the exchanges in `after`, so one change can't both draft and post a rebuttal.
+pub fn moves_in_turn(before: State, after: State, user_id: Str) -> Bool {
+  after.draftings.all_changes(before.draftings, (key, was, _) => {
+    key.1 == after.exchanges.count_under(key.0)
+      and was?.set_aside_by is none
+      and before.turn_in(key.0)?.person_id == user_id
+  })
+}
+
+// A change does one thing, as the user: it signs a draft, sends one, asks or sets aside.
+pub fn drafts_are_kept(before: State, after: State, user_id: Str) -> Bool {
+  after.draftings.all_changes(before.draftings, (key, was, now) => {
+    Drafting { earlier, current, asker, set_aside_by } = now else return false
+    dispute = before.disputes.get(key.0) else return false
+    side = side_taken_by(dispute, user_id)
+    is_sent = current.author_id == user_id and current.signers == with_signature(:nobody, side)
+    kept = was else return is_sent and earlier.is_empty() and asker is none and set_aside_by is none
+
+    var all_kept = copy kept.earlier
+    all_kept.push(kept.current)
+    signed = Draft { ..kept.current, signers: with_signature(kept.current.signers, side) }
+    drafts_differ = earlier != kept.earlier or current != kept.current
+    match (drafts_differ, asker != kept.asker, set_aside_by != kept.set_aside_by) {
+      (true, false, false) if earlier == kept.earlier => current == signed
+      (true, false, false) => is_sent and earlier == all_kept
+      (false, true, false) => kept.asker is none and asker == side
+      (false, false, true) => set_aside_by == user_id
+      else => false
+    }
+  })
+}
+
+pub fn moderator_writes_the_fourth(before: State, after: State) -> Bool {
+  after.draftings.all_changes(before.draftings, (key, was, now) => {
+    kept = was else return true
+    drafting = now else return true
+    dispute = before.disputes.get(key.0) else return false
+    count = drafting.earlier.size + 1
+    if drafting.asker != kept.asker and count != 3 { return false }
+    if drafting.earlier.size == kept.earlier.size { return true }
+
+    if drafting.current.author_id == dispute.moderator_id {
+      count == 4 and kept.asker is not none
+    } else {
+      count <= 3
+    }
+  })
+}
+
+// `right_person_ends` has the converse, and an ending is final, so there's only one such draft.
+pub fn second_signatures_end_disputes(before: State, after: State) -> Bool {
+  after.draftings.all_changes(before.draftings, (key, _, now) => {
+    now?.current.signers != :both or after.disputes.get(key.0)?.ending?.outcome == :agreed
+  })
+}
+
+fn side_taken_by(dispute: Dispute, user_id: Str) -> Side? {
+  if user_id == dispute.opener_id { return :opener }
+  if user_id == dispute.opponent_id { :opponent } else { none }
+}
+
+// Someone who has no side adds nothing, and nor does a side who has already signed.
+fn with_signature(signers: Signers, side: Side?) -> Signers {
+  signer = side else return signers
+  if signers is :nobody or signers == :only(signer) { :only(signer) } else { :both }
+}

@@ -1,0 +1,159 @@
+// These tests break each rule on purpose, and ask the store's rules who could do that.
+import ../share/terms { Terms }
+import ./dispute { Ending, Outcome, bees }
+import ./exchange { Exchange, anns_exchange }
+import ./roles { Role }
+import ./state { passes_rules, revised }
+
+const everyone: List<Text> = ["ann", "bo", "mo", "reader", ""]
+
+fn accepted(speaker_id: Str) -> Exchange {
+  Exchange { ..anns_exchange([:summarized("So"), :accepted]), speaker_id }
+}
+
+// The drafting follows the last of the exchanges.
+fn state_after(exchanges: [Exchange], drafting: Drafting?) -> State {
+  var made = State {}
+  made.disputes.insert("bees", bees())
+  for i, exchange in exchanges { made.exchanges.insert(("bees", i + 1), exchange) }
+  if drafting is some(saved) { made.draftings.insert(("bees", exchanges.size), saved) }
+  made
+}
+
+// Both sides have been said back, and the drafting takes the place of Ann's rebuttal.
+fn state_with(drafting: Drafting?) -> State {
+  state_after([accepted("ann"), accepted("bo")], drafting)
+}
+
+fn ended(original: State, outcome: Outcome, author_id: Str) -> State {
+  var state = copy original
+  state.disputes.put("bees", Dispute { ..bees(), ending: Ending { outcome, author_id } })
+  state
+}
+
+fn rebutted(original: State, speaker_id: Str) -> State {
+  var state = copy original
+  state.exchanges.insert(("bees", 3), Exchange { ..anns_exchange([]), speaker_id })
+  state
+}
+
+fn who_may(before: State, after: State) -> List<Text> {
+  everyone.filter(user_id => passes_rules(before, revised(after), user_id, Role.admin.rank()))
+}
+
+fn who_may_change(was: Drafting?, now: Drafting?) -> List<Text> {
+  who_may(state_with(was), state_with(now))
+}
+
+fn draft(author_id: Str, signers: Signers) -> Draft {
+  Draft { author_id, at: Moment.epoch(), terms: Terms { agreed: ["Two hives"] }, signers }
+}
+
+fn first() -> Drafting { Drafting { current: draft("ann", :only(:opener)) } }
+fn second() -> Drafting { first().followed_by(draft("bo", :only(:opponent))) }
+fn third() -> Drafting { second().followed_by(draft("ann", :only(:opener))) }
+fn asked() -> Drafting { Drafting { ..third(), asker: :opponent } }
+fn fourth() -> Drafting { asked().followed_by(draft("mo", :nobody)) }
+fn put_aside() -> Drafting { Drafting { ..first(), set_aside_by: "bo" } }
+
+fn signed(take drafting: Drafting, signers: Signers) -> Drafting {
+  drafting.current.signers = signers
+  drafting
+}
+
+fn reworded(take drafting: Drafting) -> Drafting {
+  drafting.current.terms = Terms { agreed: ["No hives"] }
+  drafting
+}
+
+test "a proposal comes from the side whose rebuttal is unlocked, once both are said back" {
+  bos = Drafting { current: draft("bo", :only(:opponent)) }
+  expect who_may_change(none, first()) == ["ann"]
+  expect who_may_change(none, bos).is_empty()
+
+  unheard = Exchange { ..anns_exchange([]), speaker_id: "bo" }
+  too_soon: List<(List<Exchange>, Drafting)> = [
+    ([accepted("ann")], bos),
+    ([accepted("ann"), unheard], first()),
+  ]
+  for (exchanges, proposal) in too_soon {
+    expect who_may(state_after(exchanges, none), state_after(exchanges, proposal)).is_empty()
+  }
+}
+
+test "a new draft is in its sender's name, and has no signature but theirs" {
+  expect who_may_change(first(), second()) == ["bo"]
+  expect who_may_change(asked(), fourth()) == ["mo"]
+  expect who_may_change(none, signed(first(), :only(:opponent))).is_empty()
+  expect who_may_change(first(), signed(second(), :only(:opener))).is_empty()
+  expect who_may_change(first(), first().followed_by(draft("ann", :only(:opponent)))).is_empty()
+  expect who_may_change(asked(), signed(fourth(), :only(:opponent))).is_empty()
+}
+
+// Each person signs the ending that they try.
+fn who_may_agree(was: Drafting?, now: Drafting?) -> List<Text> {
+  everyone.filter(id => who_may(state_with(was), ended(state_with(now), :agreed, id)).has(id))
+}
+
+test "an agreement takes each side's own signature, on the same words" {
+  half_signed = signed(fourth(), :only(:opponent))
+  expect who_may_agree(first(), signed(first(), :both)) == ["bo"]
+  expect who_may_change(fourth(), half_signed) == ["bo"]
+  expect who_may_agree(half_signed, signed(fourth(), :both)) == ["ann"]
+
+  expect who_may_agree(none, none).is_empty()
+  expect who_may_agree(first(), first()).is_empty()
+  expect who_may_agree(fourth(), signed(fourth(), :both)).is_empty()
+  expect who_may_agree(first(), signed(second(), :both)).is_empty()
+  expect who_may_agree(first(), reworded(signed(first(), :both))).is_empty()
+}
+
+test "the second signature ends the dispute, and the agreement never changes" {
+  agreement = signed(first(), :both)
+  expect who_may_change(first(), agreement).is_empty()
+  expect who_may(state_with(first()), ended(state_with(agreement), :withdrawn, "bo")).is_empty()
+
+  before = ended(state_with(agreement), :agreed, "bo")
+  tampered: Drafting? = each(none, reworded(agreement), agreement.followed_by(first().current))
+  expect who_may(before, ended(state_with(tampered), :agreed, "bo")).is_empty()
+}
+
+test "a draft isn't reworded or removed, and setting aside is final" {
+  expect who_may_change(first(), put_aside()) == ["bo"]
+  expect who_may_change(put_aside(), first()).is_empty()
+  expect who_may_change(put_aside(), put_aside().followed_by(first().current)).is_empty()
+  expect who_may_change(first(), none).is_empty()
+  expect who_may_change(first(), reworded(first())).is_empty()
+  expect who_may_change(first(), reworded(first()).followed_by(second().current)).is_empty()
+}
+
+test "nobody answers their own draft, or a draft in a dispute that has ended" {
+  expect who_may_change(first(), Drafting { ..first(), set_aside_by: "ann" }).is_empty()
+  expect who_may_change(fourth(), signed(fourth(), :only(:opener))).is_empty()
+
+  before = ended(state_with(first()), :withdrawn, "ann")
+  expect who_may(before, ended(state_with(second()), :withdrawn, "ann")).is_empty()
+}
+
+test "only the moderator writes a fourth draft, and only once the third's reader asks" {
+  expect who_may_change(third(), asked()) == ["bo"]
+  expect who_may_change(second(), Drafting { ..second(), asker: :opener }).is_empty()
+  expect who_may_change(third(), third().followed_by(second().current)).is_empty()
+  expect who_may_change(third(), fourth()).is_empty()
+}
+
+test "nobody rebuts, is persuaded or still differs until the drafting is set aside" {
+  (drafting, aside) = (state_with(first()), state_with(put_aside()))
+  expect who_may(drafting, rebutted(drafting, "ann")).is_empty()
+  expect who_may(state_with(none), rebutted(drafting, "ann")).is_empty()
+  expect who_may(aside, rebutted(aside, "ann")) == ["ann"]
+  expect who_may(aside, rebutted(aside, "bo")).is_empty()
+
+  outcome = each(Outcome.persuaded, :still_differ)
+  expect who_may(drafting, ended(drafting, outcome, "ann")).is_empty()
+  expect who_may(aside, ended(aside, outcome, "ann")) == ["ann"]
+}
+
+test "a draft has to raise the revision" {
+  expect not passes_rules(state_with(first()), state_with(second()), "bo")
+}
