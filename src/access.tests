@@ -42,26 +42,27 @@ test "each route keeps users apart" with scenarios {
 test "only staff can tell what a member's email address is" with scenarios {
   set_time_limit(5m)
   two_worlds.run(play, worlds => {
-    (admin, trio) = (signed_in("admin"), Trio())
+    (admin, trio, visitor) = (signed_in("admin"), Trio(), anonymous())
     _ = worlds.secretly_either(
       owner: admin,
-      outsiders: [trio.ann, anonymous()],
+      outsiders: [trio.ann, visitor],
       () => admin.post_call(Server.people.invite("Cy", "cyd@example.com", :member)),
       () => admin.post_call(Server.people.invite("Cy", "cyr@example.com", :member)),
     )
-    _ = trio.invite()
+    trio.invite().try_drafts([trio.ann, visitor])
   })
 }
 
 test "a visitor can't tell that anything has been said" with scenarios {
   set_time_limit(5m)
   two_worlds.run(play, worlds => {
-    debate = Trio().begin()
+    (debate, visitor) = (Trio().begin(), anonymous())
     _ = worlds.secretly(
       owner: debate.bo,
-      outsiders: [anonymous()],
+      outsiders: [visitor],
       () => debate.bo.post_call(Server.moves.summarize(debate.seen(), "You like bees.")),
     )
+    debate.try_drafts([visitor])
   })
 }
 

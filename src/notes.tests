@@ -1,5 +1,5 @@
 import test_tabs { css }
-import server/scenarios { anonymous, wait }
+import server/scenarios { TestClient, anonymous, wait }
 import server/two_worlds
 import ./account { signed_in }
 import ./main { play }
@@ -40,10 +40,12 @@ test "nobody else can tell that a member has notes, not even an admin" {
   set_time_limit(5m)
   two_worlds.run(play, worlds => {
     debate = Trio().begin()
+    outsiders: List<TestClient> = [debate.ann, debate.mo, signed_in("admin"), anonymous()]
     _ = worlds.secretly(
       owner: debate.bo,
-      outsiders: [debate.ann, debate.mo, signed_in("admin"), anonymous()],
+      outsiders: outsiders,
       () => debate.bo.post_call(Server.notes.save(debate.id, Edit.of("", "But they sting!"))),
     )
+    debate.try_drafts(outsiders)
   })
 }

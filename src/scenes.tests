@@ -102,6 +102,16 @@ pub fn Debate.ask_for_draft(self) {
   @bo.send(Server.agreements.ask_moderator(@seen()))
 }
 
+// two_worlds can't make up a draft, so its scenes have each outsider send some.
+pub fn Debate.try_drafts(self, outsiders: [TestClient]) {
+  (seen, terms) = (@seen(), agreeing("Two hives"))
+  for outsider in outsiders {
+    _ = outsider.post_call(Server.agreements.propose(seen, terms))
+    _ = outsider.post_call(Server.agreements.amend(seen, terms))
+    _ = outsider.post_call(Server.agreements.write_draft(seen, terms))
+  }
+}
+
 // Returns what the person is told, or "" if the call worked.
 pub fn refusal<T: Owned>(client: TestClient, call: ExportCall<T>) -> Text {
   _ = client.send(call) catch error { return error.message }
