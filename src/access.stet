@@ -8,6 +8,7 @@ import server/store
 import ../share/turns { Task }
 import ./account
 import ./dispute { Dispute, Outcome, Turn }
+import ./drafting { Drafting }
 import ./exchange { Exchange }
 import ./roles { Role }
 import ./state { State }
@@ -57,6 +58,11 @@ pub fn exchanges(db: State, _user: User, dispute_id: Str) -> List<((Text, Int), 
   db.exchanges.all().under(dispute_id).to_list()
 }
 
+// The drafting that follows the exchange with this number.
+pub fn drafting(db: State, _user: User, dispute_id: Str, number: Int) -> Drafting? {
+  db.draftings.get((dispute_id, number))
+}
+
 // Returns the dispute if it's waiting for this user to do this task.
 pub fn dispute_to_move(db: State, user: User, id: Str, task: Task) -> Dispute {
   // The rules would all hold if every move were refused, so this says exactly when one isn't.
@@ -76,7 +82,7 @@ pub fn dispute_to_move(db: State, user: User, id: Str, task: Task) -> Dispute {
 // summaries are one each.
 pub fn bar_to_proposing(db: State, id: Str) -> Text? {
   if db.accepted_count(id) < 2 { return "You both have to be said back first." }
-  if db.latest_drafting(id) is some(drafting) and drafting.set_aside_by is not none {
+  if db.latest_drafting(id)?.set_aside_by is not none {
     return "Nobody can propose again until another summary is accepted."
   }
 

@@ -177,6 +177,7 @@ test "a new moderator writes the draft, which goes to the asker and then to the 
     expect debate.transcript().overview.status == :waiting("ann", :answer_draft, false)
     ann.send(Server.agreements.sign(debate.seen()))
     expect debate.transcript().overview.status == :ended("ann and bo", :agreed)
+    expect debate.transcript().agreement == agreeing("One hive, for a year")
   })
 }
 
@@ -192,6 +193,7 @@ test "the moderator can set the matter aside, and so can a side once the other h
     trio.mo.send(Server.agreements.set_aside(unwritten.seen()))
     for debate in [half_signed, unwritten] {
       expect debate.transcript().overview.status == :waiting("ann", :rebut, false)
+      expect debate.transcript().agreement is none
     }
   })
 }
@@ -243,6 +245,7 @@ test "the longest draft gets one email, and can be signed after a restart" {
     kill()
     start([])
     debate.bo.send(Server.agreements.sign(debate.seen()))
+    expect debate.transcript().agreement == longest
     wait(15m)
     expect since.outgoing_calls("MAIL").size == 1
   })

@@ -19,6 +19,10 @@ pub type DraftingStage = awaiting_side(Side) | awaiting_moderator | over
 
 pub fn Drafting.draft_count(self) -> Int { @earlier.size + 1 }
 
+pub fn Drafting.draft_at(self, index: Int) -> read Draft {
+  if index == @earlier.size { @current } else { @earlier[index] }
+}
+
 pub fn Drafting.stage(self) -> DraftingStage {
   if @set_aside_by is not none { return :over }
 

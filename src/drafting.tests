@@ -114,6 +114,8 @@ test "at each step, only the model's moves are allowed, and no way out leaves an
         expect refusal(mover, call_for(:sign, debate.seen())) == "This dispute has ended."
         expect debate.transcript().overview.status == :ended(name, outcome)
       }
+
+      expect debate.transcript().agreement is none
     }
   })
 }

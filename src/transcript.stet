@@ -1,5 +1,6 @@
 // Everything that has been said in one dispute.
 import server/backend { User }
+import ../share/terms { Terms }
 import ../share/turns { Side }
 import ./access
 import ./account { name_of }
@@ -9,15 +10,18 @@ import ./history
 import ./move_spec
 import ./moves { Version }
 import ./overview { Overview, overview_of }
+import ./shown_drafts { ShownDraft, agreement_of, drafts_of }
 import ./state { State }
 import ./transcript_spec { shows_cut_short, shows_verdict, shows_words }
 
 pub data Transcript {
   version: Version,
   overview: Overview,
+  agreement: Terms?,
   exchanges: List<ShownExchange>,
   handovers: List<ShownHandover>,
   allowed_outcomes: List<Outcome>,
+  bar_to_proposing: Text?,
   may_hand_over: Bool,
   is_moderator_disabled: Bool,  // false once the dispute has ended
 }
@@ -33,6 +37,7 @@ pub data ShownExchange {
   return_count: Int,
   acceptance: Acceptance?,
   cut_short: CutShort?,
+  drafts: List<ShownDraft>,  // sent in place of its rebuttal
 }
 
 // How far an exchange had got, if its dispute ended before a summary was accepted.
@@ -76,12 +81,14 @@ export query read(user: User, db: State, id: Text) -> Transcript {
   dispute = access.dispute(db, user, id)
   exchanges = access.exchanges(db, user, id).map((((_, number), exchange)) => {
     marks = marks_of(db, user, id, number, may_mark: access.is_reader(user, dispute))
-    shown(db, dispute, number, exchange, marks)
+    drafts = drafts_of(db, dispute, access.drafting(db, user, id, number))
+    shown(db, dispute, number, exchange, marks, drafts)
   })
 
   Transcript {
     version: Version { dispute_id: id, revision: dispute.revision },
     overview: overview_of(db, user, id, dispute),
+    agreement: agreement_of(dispute, db.latest_drafting(id)),
     exchanges,
     handovers: dispute.handovers.map(handover => ShownHandover {
       author: name_of(db, handover.author_id),
@@ -90,6 +97,7 @@ export query read(user: User, db: State, id: Text) -> Transcript {
       at: handover.at,
     }),
     allowed_outcomes: access.outcomes_for(db, user, id),
+    bar_to_proposing: access.bar_to_proposing(db, id),
     may_hand_over: access.oversees(user, dispute),
     is_moderator_disabled: dispute.ending is none and db.disabled.has(dispute.moderator_id),
   }
@@ -101,6 +109,7 @@ fn shown(
   number: Int,
   exchange: Exchange,
   marks: Marks,
+  take drafts: List<ShownDraft>,
 ) -> ShownExchange {
   claim result.number == number and shows_words(db, dispute, exchange, result)
   claim shows_cut_short(dispute, exchange, result.cut_short)
@@ -121,6 +130,7 @@ fn shown(
     return_count: exchange.return_count(),
     acceptance: acceptance_of(db, exchange, marks),
     cut_short: cut_short_of(dispute, exchange),
+    drafts,
   }
 }
 

@@ -6,6 +6,7 @@ import ../../share/turns { Side }
 import ../../src/notes
 import ../../src/overview { Overview, Stance }
 import ../../src/transcript { Transcript }
+import ./draft_cards { AgreementCard, DraftCards }
 import ./ending_buttons { EndingButtons }
 import ./exchange_card { ExchangeCard }
 import ./layout { MemberLayout }
@@ -56,12 +57,18 @@ view Conversation(dispute: Transcript, edit reading: Reading) {
       view label(choice) { {choice.label} }
     </tabs.Tabs>
     <tabs.Panel id="reading" class="conversation">
+      if dispute.agreement is some(terms) {
+        <AgreementCard terms={terms} dispute={dispute.overview}/>
+      }
       if @reading is :summaries {
         <Summaries exchanges={dispute.exchanges}/>
       } else if dispute.exchanges.is_empty() {
         <p class="muted">"No point has been made."</p>
       } else {
-        for exchange in dispute.exchanges { <ExchangeCard exchange={exchange}/> }
+        for exchange in dispute.exchanges {
+          <ExchangeCard exchange={exchange}/>
+          <DraftCards drafts={exchange.drafts} dispute={dispute.overview}/>
+        }
       }
     </tabs.Panel>
     <TurnPanel

@@ -89,7 +89,7 @@ view Remark(step: ShownStep, deed: Str, text: Str) {
   <p class="words" dir="auto">{text.trim()}</p>
 }
 
-view Byline(name: Str, deed: Str, at: Moment) {
+pub view Byline(name: Str, deed: Str, at: Moment) {
   <p class="byline">
     <span><strong class="voice">{name}</strong>" {deed}"</span>
     " · "
