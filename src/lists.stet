@@ -6,7 +6,7 @@ import ./access
 import ./overview { Overview, overview_of }
 import ./state { State }
 
-pub type Shelf = under_way | ended | mine
+pub type Shelf = under_way | ended | agreed | mine
 
 // `next` is what to pass as `before` for the following page, if there is one.
 pub data DisputePage { items: List<Overview>, next: Text? }
@@ -33,6 +33,7 @@ export query browse(
     is_on_shelf = match shelf {
       :under_way => dispute.ending is none
       :ended => dispute.ending is not none
+      :agreed => dispute.ending?.outcome == :agreed
       :mine => dispute.has_part(user.id)
     }
 

@@ -1,6 +1,8 @@
 import test_tabs { css }
 import server/scenarios { wait }
 import ./account { joined }
+import ./agreements
+import ./endings
 import ./main { play }
 import ./moves
 import ./scenes { Trio }
@@ -56,6 +58,26 @@ test "a dispute is its moderator's too, but not a reader's" {
     expect tab.is_visible("You haven't had a part in a dispute yet.")
     tab.click("Ended")
     expect tab.is_visible("No dispute has ended yet.")
+  })
+}
+
+test "only a signed agreement is under Agreed, and it's under Ended too" {
+  play(() => {
+    trio = Trio()
+    (signed, withdrawn, waiting) = (trio.hear_both(), trio.hear_both(), trio.hear_both())
+    for debate in [signed, withdrawn, waiting] { debate.propose("Two hives") }
+    trio.ann.send(Server.endings.end(withdrawn.seen(), :withdrawn))
+    tab = trio.bo.open_tab("/")
+    tab.click("Agreed")
+    expect tab.is_visible("No dispute has ended in an agreement yet.")
+
+    trio.bo.send(Server.agreements.sign(signed.seen()))
+    wait(2s)
+    expect tab.texts(css("#listed .status, #listed .tally"))
+      == ["ann and bo signed an agreement", "2 summaries accepted"]
+    tab.click("Ended")
+    expect tab.texts(css("#listed .status")) == ["ann and bo signed an agreement", "ann withdrew"]
+    expect tab.texts(css("#my-turns .row")) == ["Your turn to answer the draft"]
   })
 }
 

@@ -50,7 +50,9 @@ pub view DraftChanges(earlier: Terms, later: Terms, dispute: Overview) {
 // Each line begins with its heading, so that a move to another heading shows as a change to it.
 fn paragraphs(terms: Terms, dispute: Overview) -> List<Paragraph> {
   sections_of(terms, dispute).flat_map(section => {
-    section.lines.map(line => Paragraph { spans: [Span { text: "{section.heading} · {line}" }] })
+    section.lines.map(line => Paragraph {
+      spans: [Span { text: "{section.heading.label} · {line}" }],
+    })
   })
 }
 

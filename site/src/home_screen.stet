@@ -92,11 +92,13 @@ view MyTurns(disputes: [Overview]) {
 table shelf_label(shelf: Shelf) -> Str {
   :under_way => "Under way"
   :ended     => "Ended"
+  :agreed    => "Agreed"
   :mine      => "Mine"
 }
 
 table when_empty(shelf: Shelf) -> Str {
   :under_way => "Nobody is disagreeing just now. Is there a question that you'd like to talk through?"
   :ended     => "No dispute has ended yet."
+  :agreed    => "No dispute has ended in an agreement yet."
   :mine      => "You haven't had a part in a dispute yet."
 }

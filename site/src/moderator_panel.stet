@@ -21,7 +21,9 @@ pub view ModeratorPanel(dispute: Transcript) {
         <button class="small end" on.click={@is_choosing = true}>"Hand over"</button>
       }
     </div>
-    <small class="muted">"Steps in to rule after three returned summaries."</small>
+    <small class="muted">
+      "Steps in to rule after three returned summaries, and can be asked to write a fourth draft of an agreement."
+    </small>
     for i, handover in dispute.handovers key i {
       <small class="muted">
         <span class="handover">

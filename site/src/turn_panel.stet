@@ -3,6 +3,7 @@ import calls
 import icons { Icon }
 import ../../share/turns { Task }
 import ../../src/transcript { Transcript }
+import ./drafting_forms { AnswerForm, ModeratorsDraftForm, RebuttalOrProposal, next_draft }
 import ./status { status_text }
 import ./turn_forms { CheckForm, PointForm, RulingForm, SideForm, SummaryForm }
 
@@ -56,11 +57,23 @@ view MyTurn(dispute: Transcript, task: Task) {
     (:summarize, some(latest)) => <SummaryForm seen={@seen} exchange={latest}/>
     (:check, some(latest)) => <CheckForm seen={@seen} exchange={latest}/>
     (:rule, some(latest)) => <RulingForm seen={@seen} exchange={latest}/>
-    (:rebut, some(latest)) => <PointForm
+    (:rebut, some(latest)) => <RebuttalOrProposal
       seen={@seen}
-      number={latest.number + 1}
-      listener={latest.speaker}
+      dispute={@overview}
+      exchange={latest}
+      bar={dispute.bar_to_proposing}
+      key={next_draft(latest)}
     />
-    (:answer_draft | :write_draft, _) => {}
+    (:answer_draft, some(latest)) => <AnswerForm
+      seen={@seen}
+      dispute={@overview}
+      exchange={latest}
+      key={next_draft(latest)}
+    />
+    (:write_draft, some(latest)) => <ModeratorsDraftForm
+      seen={@seen}
+      dispute={@overview}
+      exchange={latest}
+    />
   }
 }
