@@ -27,6 +27,10 @@ nav .badge { background: var(--primary); color: var(--primary-foreground); font-
 .brand { font-family: var(--font-heading); font-size: 1.2rem }
 .me { display: flex; gap: 0.5rem; align-items: center; color: inherit; text-decoration: none }
 
+@media print {
+  .shell:has(#record) > header, :root:has(#record) .toasts { display: none }
+}
+
 /* These are spaced by their grids' gaps. */
 :is(.card, .stack, .conversation, .heading) :is(h1, h2, h3, p, ol, blockquote) { margin-block: 0 }
 

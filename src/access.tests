@@ -8,6 +8,7 @@ import ./dispute { Outcome }
 import ./disputes { Proposal }
 import ./endings
 import ./main { play }
+import ./minutes
 import ./moves
 import ./notes
 import ./people { invited }
@@ -33,6 +34,7 @@ test "each route keeps users apart" with scenarios {
     // Any member may read a dispute. If that were `:shared`, a leaver wouldn't be tried on it.
     :grants_access("/_calls/disputes/start"),
     :shared_reply("/_calls/transcript/read"),
+    :shared_reply("/_calls/minutes/read"),
     :shared_input("/_calls/notes/*", "dispute_id"),
   ])
 }
@@ -106,6 +108,7 @@ fn set_up_users(name: Str) -> Customer {
     user.send(Server.moves.open(debate.seen(), Point.of("A point of {name}") else never))
     debate.agree_on("You like bees.")
     leaver.send(Server.endings.end(debate.seen(), outcome))
+    for reader in [user, leaver] { _ = reader.send(Server.minutes.read(debate.id)) }
   }
 
   dispute_id = user.send(Server.disputes.start(proposal))

@@ -4,6 +4,7 @@ import server/backend { User }
 import server/private_rows { Private }
 import ../share/words { NoteText }
 import ./lists { Shelf }
+import ./minutes
 import ./notes
 import ./records
 import ./state { Note, State }
@@ -74,6 +75,21 @@ pub fn reading_a_dispute_reveals_nothing(
   before = reply_of(() => transcript.read(user, db, id))
   plant(edit db, secret)
   after = reply_of(() => transcript.read(user, db, id))
+  proof_only(identical(before, after))
+}
+
+pub fn reading_a_record_reveals_nothing(
+  edit db: State,
+  secret: Secret,
+  user: User,
+  id: Text,
+) -> ProofOnly<Bool> fails nothing {
+  claim result
+
+  if user.id == secret.owner_id { return proof_only(true) }
+  before = reply_of(() => minutes.read(user, db, id))
+  plant(edit db, secret)
+  after = reply_of(() => minutes.read(user, db, id))
   proof_only(identical(before, after))
 }
 

@@ -9,6 +9,7 @@ import ./endings
 import ./group
 import ./lists
 import ./marks
+import ./minutes
 import ./moderators
 import ./moves
 import ./notes
@@ -35,6 +36,7 @@ pub fn add(edit router: backend.Router) {
   group.add_routes(edit router)
   lists.add_routes(edit router)
   marks.add_routes(edit router)
+  minutes.add_routes(edit router)
   moderators.add_routes(edit router)
   moves.add_routes(edit router)
   notes.add_routes(edit router)

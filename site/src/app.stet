@@ -6,6 +6,7 @@ import ./account_screen
 import ./dispute_screen
 import ./home_screen
 import ./layout { Layout }
+import ./minutes_screen
 import ./people_screen
 import ./records_screen
 import ./reset_screens

@@ -61,7 +61,10 @@ view Conversation(dispute: Transcript, edit reading: Reading) {
         <AgreementCard terms={terms} dispute={dispute.overview}/>
       }
       if @reading is :summaries {
-        <Summaries exchanges={dispute.exchanges}/>
+        <Summaries
+          exchanges={dispute.exchanges}
+          has_ended={dispute.overview.status is :ended(_, _)}
+        />
       } else if dispute.exchanges.is_empty() {
         <p class="muted">"No point has been made."</p>
       } else {
@@ -86,6 +89,9 @@ view Heading(overview: Overview) {
     <div class="row muted">
       <span role="status"><StatusLine status={overview.status}/></span>
       if overview.status is :my_turn(_) { <a href="#turn">"Go to your turn"</a> }
+      if overview.status is :ended(_, _) {
+        <a href="/disputes/{overview.id}/record">"Record for the minutes"</a>
+      }
       <span class="end wide-only">"Moderated by {overview.moderator}"</span>
     </div>
     <div class="stances">

@@ -3,11 +3,19 @@ import icons { Icon }
 import ../../src/transcript { ShownExchange }
 import ./verdict { Verdict }
 
-pub view Summaries(exchanges: [ShownExchange]) {
+pub const none_accepted = "No summary was accepted."
+
+pub fn missing_point_text(speaker: Str) -> Text {
+  "{speaker}'s last point isn't here, because no summary of it was accepted."
+}
+
+pub view Summaries(exchanges: [ShownExchange], has_ended: Bool) {
   if exchanges.all(exchange => exchange.acceptance is none) {
     <div class="empty">
       <Icon name={icons.ear}/>
-      <p>"No summary has been accepted yet."</p>
+      <p>
+        if has_ended { {none_accepted} } else { "No summary has been accepted yet." }
+      </p>
     </div>
   } else {
     <p class="muted">"Each side's case, in the words of the person who disagrees with it."</p>
@@ -26,8 +34,6 @@ pub view Summaries(exchanges: [ShownExchange]) {
     </ol>
   }
   if exchanges.last() is some(last) and last.cut_short is not none {
-    <p class="alert cut-short">
-      "{last.speaker}'s last point isn't here, because no summary of it was accepted."
-    </p>
+    <p class="alert cut-short">{missing_point_text(last.speaker)}</p>
   }
 }
