@@ -82,7 +82,7 @@ pub fn dispute_to_move(db: State, user: User, id: Str, task: Task) -> Dispute {
 // summaries are one each.
 pub fn bar_to_proposing(db: State, id: Str) -> Text? {
   if db.accepted_count(id) < 2 { return "You both have to be said back first." }
-  if db.latest_drafting(id)?.set_aside_by is not none {
+  if db.latest_drafting(id)?.stage() == :over {
     return "Nobody can propose again until another summary is accepted."
   }
 

@@ -6,6 +6,11 @@ import ../share/turns { Task, max_drafts }
 import ./access
 import ./dispute { Dispute, Ending }
 import ./drafting { Draft, Drafting }
+import ./drafting_spec {
+  drafts_sent, last_draft, returns_rebuttal, sends_draft, signs_draft, writes_draft,
+}
+import ./history { exchange_count, latest_drafting }
+import ./move_spec { is_due, waits_on }
 import ./moves { Version, begin_move, finish_move }
 import ./state { State }
 
@@ -16,6 +21,13 @@ export mutation propose(
   seen: Seen<Version>,
   terms: Terms,
 ) {
+  spec dispute_id = seen.value.dispute_id
+  claim succeeds
+    == (is_due(old db, seen.value, user.id, :rebut)
+      and exchange_count(old db, dispute_id) >= 2
+      and drafts_sent(old db, dispute_id) == 0)
+  claim if succeeds { sends_draft(old db, db, dispute_id, user.id, terms) }
+
   id = seen.value.dispute_id
   access.check_not_barred(db, user, id)
   dispute = begin_move(db, user, seen, :rebut)
@@ -24,6 +36,18 @@ export mutation propose(
 }
 
 export mutation amend(user: User, edit db: State, edit tx: Tx, seen: Seen<Version>, terms: Terms) {
+  spec dispute_id = seen.value.dispute_id
+  spec is_changed = last_draft(old db, dispute_id) is some(last) and not terms.reads_as(last.terms)
+  claim succeeds
+    == (is_due(old db, seen.value, user.id, :answer_draft)
+      and drafts_sent(old db, dispute_id) < 3
+      and is_changed)
+
+  // The store's rules let nobody ask the moderator before the third draft.
+  claim if succeeds and latest_drafting(old db, dispute_id)?.asker is none {
+    sends_draft(old db, db, dispute_id, user.id, terms)
+  }
+
   id = seen.value.dispute_id
   dispute = begin_move(db, user, seen, :answer_draft)
   drafting = under_way(db, id)
@@ -40,6 +64,14 @@ export mutation amend(user: User, edit db: State, edit tx: Tx, seen: Seen<Versio
 }
 
 export mutation ask_moderator(user: User, edit db: State, edit tx: Tx, seen: Seen<Version>) {
+  spec dispute_id = seen.value.dispute_id
+  claim succeeds
+    == (is_due(old db, seen.value, user.id, :answer_draft) and drafts_sent(old db, dispute_id) == 3)
+  claim if succeeds {
+    db.disputes.row(dispute_id) is some(saved)
+      and waits_on(db, dispute_id, saved.moderator_id, :write_draft)
+  }
+
   id = seen.value.dispute_id
   dispute = begin_move(db, user, seen, :answer_draft)
   drafting = under_way(db, id)
@@ -57,6 +89,9 @@ export mutation write_draft(
   seen: Seen<Version>,
   terms: Terms,
 ) {
+  claim succeeds == is_due(old db, seen.value, user.id, :write_draft)
+  claim if succeeds { writes_draft(old db, db, seen.value.dispute_id, terms) }
+
   id = seen.value.dispute_id
   dispute = begin_move(db, user, seen, :write_draft)
   draft = Draft { author_id: user.id, at: tx.now, terms, signers: :nobody }
@@ -64,6 +99,9 @@ export mutation write_draft(
 }
 
 export mutation sign(user: User, edit db: State, edit tx: Tx, seen: Seen<Version>) {
+  claim succeeds == is_due(old db, seen.value, user.id, :answer_draft)
+  claim if succeeds { signs_draft(old db, db, seen.value.dispute_id, user.id) }
+
   id = seen.value.dispute_id
   var dispute = begin_move(db, user, seen, :answer_draft)
   var drafting = under_way(db, id)
@@ -79,6 +117,11 @@ export mutation sign(user: User, edit db: State, edit tx: Tx, seen: Seen<Version
 
 // A side does this in place of answering a draft, and the moderator in place of writing one.
 export mutation set_aside(user: User, edit db: State, edit tx: Tx, seen: Seen<Version>) {
+  claim succeeds
+    == (is_due(old db, seen.value, user.id, :answer_draft)
+      or is_due(old db, seen.value, user.id, :write_draft))
+  claim if succeeds { returns_rebuttal(old db, db, seen.value.dispute_id) }
+
   id = seen.value.dispute_id
   task: Task = if db.turn_in(id)?.task == :write_draft { :write_draft } else { :answer_draft }
   dispute = begin_move(db, user, seen, task)

@@ -62,12 +62,15 @@ pub fn Dispute.listener_id(self, exchange: Exchange) -> Text {
 pub fn Dispute.turn(self, latest: Exchange?, drafting: Drafting?) -> Turn? {
   claim (result is none) == (@ending is not none)
 
-  // Nobody is ever asked to judge a summary that they wrote, or to answer their own point.
+  // Nobody is ever asked to judge a summary that they wrote, or to answer their own point, whatever
+  // came of a drafting. Only a side is ever asked to sign.
   claim if result is some(turn) and latest is some(current) {
     match turn.task {
       :check | :rule => turn.person_id != @listener_id(current)
       :summarize | :rebut => turn.person_id != current.speaker_id
-      :take_side | :open | :answer_draft | :write_draft => true
+      :answer_draft => @has_side(turn.person_id)
+      :write_draft => turn.person_id == @moderator_id
+      :take_side | :open => true
     }
   }
 

@@ -90,6 +90,7 @@ pub fn is_accepted(exchange: Exchange) -> Bool {
   last_act(exchange) is some(:accepted | :ruled_fair(_))
 }
 
+// A draft that both sides have signed has ended its dispute.
 pub fn holds_up_rebuttal(drafting: Drafting?) -> Bool {
-  drafting is some(begun) and begun.set_aside_by is none
+  drafting is some(begun) and begun.set_aside_by is none and begun.current.signers is not :both
 }

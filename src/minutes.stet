@@ -7,6 +7,7 @@ import ./access
 import ./overview { Overview }
 import ./state { State }
 import ./transcript { Acceptance }
+import ./transcript_spec { shows_agreement }
 
 pub data Minutes {
   overview: Overview,  // An ending is final, so `changed_at` is when it ended.
@@ -18,6 +19,9 @@ pub data Minutes {
 pub data AcceptedSummary { speaker: Text, listener: Text, acceptance: Acceptance }
 
 export query read(user: User, db: State, id: Text) -> Minutes {
+  claim succeeds == (db.disputes.row(id)?.ending is not none)
+  claim if succeeds { shows_agreement(db, id, result.agreement) }
+
   if access.dispute(db, user, id).ending is none {
     fail calls.not_found("This dispute is still open, so it has no record yet.")
   }

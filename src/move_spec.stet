@@ -67,6 +67,6 @@ pub spec fn waits_on(db: State, id: Text, person_id: Text, task: Task) -> Bool {
   dispute.turn(latest(db, id), latest_drafting(db, id)) == Turn { person_id, task }
 }
 
-spec fn other_side(dispute: Dispute, side_id: Text) -> Text {
+pub spec fn other_side(dispute: Dispute, side_id: Text) -> Text {
   if side_id == dispute.opener_id { dispute.opponent_id } else { dispute.opener_id }
 }

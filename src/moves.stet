@@ -141,6 +141,7 @@ fn add_step(edit db: State, user: User, seen: Seen<Version>, act: Act, now: Mome
   id = seen.value.dispute_id
   dispute = begin_move(db, user, seen, task_of(act))
   var exchange = db.latest_exchange(id) else panic("these tasks only come up in an exchange")
+  if db.latest_drafting(id) is not none { panic("a drafting only follows an accepted summary") }
   exchange.steps.push(Step { author_id: user.id, at: now, act })
   db.exchanges.put((id, db.exchanges.count_under(id)), exchange)
   prove if history.is_sound(old db) { history.is_sound(db) }

@@ -5,6 +5,7 @@ import ./account { name_of }
 import ./dispute { Dispute }
 import ./drafting { Drafting, Signers }
 import ./state { State }
+import ./transcript_spec { shows_drafts }
 
 pub data ShownDraft {
   key number: Int,  // from 1 in each drafting
@@ -20,32 +21,42 @@ pub data ShownDraft {
 pub type Fate = awaited | replaced(by: Text) | set_aside(by: Text) | agreed | cut_short
 
 pub fn drafts_of(db: State, dispute: Dispute, found: Drafting?) -> List<ShownDraft> {
+  claim shows_drafts(db, found, result)
+
   drafting = found else return []
-  List.filled_by(drafting.draft_count(), i => shown_draft(db, dispute, drafting, i))
-}
-
-fn shown_draft(db: State, dispute: Dispute, drafting: Drafting, index: Int) -> ShownDraft {
-  draft = drafting.draft_at(index)
-  asker = if index + 1 == max_drafts { drafting.asker } else { none }
-  ShownDraft {
-    number: index + 1,
-    author: name_of(db, draft.author_id),
-    side: if dispute.has_side(draft.author_id) { dispute.side_of(draft.author_id) } else { none },
-    at: draft.at,
-    terms: draft.terms,
-    signers: draft.signers,
-    asker: asker.map(side => name_of(db, dispute.id_of(side))),
-    fate: fate_of(db, dispute, drafting, index),
-  }
-}
-
-fn fate_of(db: State, dispute: Dispute, drafting: Drafting, index: Int) -> Fate {
-  if index < drafting.earlier.size {
-    return :replaced(name_of(db, drafting.draft_at(index + 1).author_id))
+  names = Names {
+    authors: drafting.earlier.map(draft => name_of(db, draft.author_id))
+      + [name_of(db, drafting.current.author_id)],
+    asker: drafting.asker.map(side => name_of(db, dispute.id_of(side))),
+    set_aside_by: drafting.set_aside_by.map(person_id => name_of(db, person_id)),
   }
 
+  shown_drafts(dispute, drafting, names)
+}
+
+// These are looked up first, since privacy.stet's proofs can't follow the State into `filled_by`.
+data Names { authors: List<Text>, asker: Text?, set_aside_by: Text? }
+
+fn shown_drafts(dispute: Dispute, drafting: Drafting, names: Names) -> List<ShownDraft> {
+  List.filled_by(drafting.draft_count(), index => {
+    draft = drafting.draft_at(index)
+    ShownDraft {
+      number: index + 1,
+      author: names.authors[index],
+      side: if dispute.has_side(draft.author_id) { dispute.side_of(draft.author_id) } else { none },
+      at: draft.at,
+      terms: draft.terms,
+      signers: draft.signers,
+      asker: if index + 1 == max_drafts { names.asker } else { none },
+      fate: fate_of(dispute, drafting, names, index),
+    }
+  })
+}
+
+fn fate_of(dispute: Dispute, drafting: Drafting, names: Names, index: Int) -> Fate {
+  if names.authors.get(index + 1) is some(next_author) { return :replaced(next_author) }
   if drafting.current.signers is :both { return :agreed }
-  if drafting.set_aside_by is some(person_id) { return :set_aside(name_of(db, person_id)) }
+  if names.set_aside_by is some(name) { return :set_aside(name) }
   if dispute.ending is none { :awaited } else { :cut_short }
 }
 

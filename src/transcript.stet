@@ -12,7 +12,9 @@ import ./moves { Version }
 import ./overview { Overview, overview_of }
 import ./shown_drafts { ShownDraft, agreement_of, drafts_of }
 import ./state { State }
-import ./transcript_spec { shows_cut_short, shows_verdict, shows_words }
+import ./transcript_spec {
+  shows_agreement, shows_cut_short, shows_drafts, shows_verdict, shows_words,
+}
 
 pub data Transcript {
   version: Version,
@@ -54,6 +56,8 @@ export query read(user: User, db: State, id: Text) -> Transcript {
     move_spec.is_current(db, result.version) and result.version.dispute_id == id
   }
 
+  claim if succeeds { shows_agreement(db, id, result.agreement) }
+
   // Each of the dispute's exchanges is shown once, in order, and nothing else is.
   claim if succeeds {
     every number: Int {
@@ -74,6 +78,7 @@ export query read(user: User, db: State, id: Text) -> Transcript {
       db.exchanges.row((id, it.number)) is some(saved)
         and shows_words(db, found, saved, it)
         and shows_cut_short(found, saved, it.cut_short)
+        and shows_drafts(db, db.draftings.row((id, it.number)), it.drafts)
         and if history.is_sound(db) { shows_verdict(db, saved, it.acceptance) }
     }
   }
@@ -112,7 +117,7 @@ fn shown(
   take drafts: List<ShownDraft>,
 ) -> ShownExchange {
   claim result.number == number and shows_words(db, dispute, exchange, result)
-  claim shows_cut_short(dispute, exchange, result.cut_short)
+  claim shows_cut_short(dispute, exchange, result.cut_short) and identical(result.drafts, drafts)
   claim if history.begins_with_summary(exchange) { shows_verdict(db, exchange, result.acceptance) }
 
   ShownExchange {

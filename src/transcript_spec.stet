@@ -1,7 +1,11 @@
-// What a reader has to be shown of an exchange. The claims in transcript.stet are written with
+// What a reader has to be shown of a dispute. The claims in transcript.stet are written with
 // these, which share no helper with the code that they judge.
+import ../share/terms { Terms }
 import ./dispute { Dispute }
+import ./drafting { Draft, Drafting }
 import ./exchange { Exchange, Step }
+import ./history { latest_drafting }
+import ./shown_drafts { ShownDraft }
 import ./state { State }
 import ./transcript { Acceptance, CutShort, ShownExchange }
 
@@ -40,6 +44,28 @@ pub spec fn shows_verdict(db: State, saved: Exchange, shown: Acceptance?) -> Boo
 pub spec fn shows_cut_short(dispute: Dispute, saved: Exchange, shown: CutShort?) -> Bool {
   is_accepted = saved.steps.last()?.act is some(:accepted | :ruled_fair(_))
   (shown is not none) == (dispute.ending is not none and not is_accepted)
+}
+
+// Each draft is shown once and in order, as it was saved, under its author's name.
+pub spec fn shows_drafts(db: State, saved: Drafting?, shown: [ShownDraft]) -> Bool {
+  drafting = saved else return shown.is_empty()
+  shown.size == drafting.earlier.size + 1
+    and shows_draft(db, drafting.current, shown[drafting.earlier.size])
+    and every i, draft in drafting.earlier { shows_draft(db, draft, shown[i]) }
+}
+
+spec fn shows_draft(db: State, saved: Draft, shown: ShownDraft) -> Bool {
+  identical(shown.terms, saved.terms)
+    and shown.signers == saved.signers
+    and shown.author == name(db, saved.author_id)
+}
+
+// There's an agreement just if the dispute ended in one. It's the last draft, word for word.
+pub spec fn shows_agreement(db: State, id: Text, shown: Terms?) -> Bool {
+  if db.disputes.row(id)?.ending?.outcome != :agreed { return shown is none }
+
+  draft = latest_drafting(db, id)?.current else return false
+  identical(shown, some(draft.terms))
 }
 
 spec fn is_last_summary(steps: [Step], text: Text) -> Bool {
