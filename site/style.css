@@ -28,7 +28,7 @@ nav .badge { background: var(--primary); color: var(--primary-foreground); font-
 .me { display: flex; gap: 0.5rem; align-items: center; color: inherit; text-decoration: none }
 
 @media print {
-  .shell:has(#record) > header, :root:has(#record) .toasts { display: none }
+  .shell > header:has(~ main #record), .toasts { display: none }
 }
 
 /* These are spaced by their grids' gaps. */
