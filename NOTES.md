@@ -44,8 +44,8 @@ An *exchange* is one point and the attempts to summarize it. Its *speaker* made 
 - **Ending.** In place of a rebuttal, a side can say that they're persuaded or that they still differ. Either side can withdraw at any time, even just after a rebuttal or ahead of a ruling. No ending carries a message, since that would be an answer which nobody has to summarize.
 - If a dispute has ended on a point that has no accepted summary, a line under that point says that it ended before any summary was written, or while waiting for a ruling, or else before one was accepted. The accepted summaries say whose point is missing, with none of its words or its summaries'.
 - **Proposing.** In place of a rebuttal, a side can propose an agreement, once each side has had a summary accepted or ruled fair. A side who tries sooner is told "You both have to be said back first.", whoever's turn it is. While they can't propose, the button is off, with the reason beside it.
-- A draft has one to ten lines, none blank. Each is under "We agree", "We still differ" or "Next steps", and keeps its order there. A next step is for one side or both. A heading with no lines isn't shown. A side who sends a draft signs it.
-- **Answering.** The other side signs the draft, amends it or sets it aside, with no message. The second signature ends the dispute.
+- A draft has one to ten lines, none blank, and a line may have line breaks in it. Each is under "We agree", "We still differ" or "Next steps", and keeps its order there. A next step is for one side or both. A heading with no lines isn't shown. A side who sends a draft signs it.
+- **Answering.** The other side signs the draft, amends it or sets it aside, with no message. They're asked to confirm a signature. The second signature ends the dispute.
 - An amendment is a new draft, which only its sender has signed, and its reader is shown what changed. It has to differ from the draft that it answers in more than spacing. Another order, heading or taker of a step is enough, and so is going back to an earlier draft.
 - Setting aside returns the turn to the side whose rebuttal was unlocked. Nobody can propose again until another summary is accepted, and drafts are then counted afresh.
 - **The moderator's draft.** The third draft can't be amended, but its reader can ask the moderator, who writes a draft or sets the matter aside. The moderator starts from a copy of the third, and needn't change it. Their draft has no signature. It goes to the side who asked and then to the other, and each can only sign it or set it aside.

@@ -1,6 +1,6 @@
 # Say It Back First
 
-A place for a group's disagreements, where you may answer someone only after they agree that you've summarized their point fairly. Two members take the sides, and a third rules if three summaries are returned. Everyone else reads along live, in full or as just the accepted summaries. Members also have private notes for an answer that's still locked, an email when it's their turn, and a table of who has listened well. NOTES.md has the rules.
+A place for a group's disagreements, where you may answer someone only after they agree that you've summarized their point fairly. Two members take the sides, and a third rules if three summaries are returned. The sides can end it by signing an agreement. Everyone else reads along live, in full or as just the accepted summaries, and can print or copy a record once it has ended. Members also have private notes for an answer that's still locked, an email when it's their turn, and a table of who has listened well. NOTES.md has the rules.
 
     stet run --watch    # serves it at http://127.0.0.1:8081, with no settings, and prints its mail
     stet test           # runs the tests, which need Node 22.15 or later and Chromium
@@ -12,6 +12,7 @@ To try it, join as three people, with the codes that it prints. An admin is opti
 - An admin who has a side can make a friend staff, who can then take over as moderator and rule. A group has to trust its admins, and the handover is shown.
 - Look-alike letters, such as a Cyrillic А for A, make different names. A name that's given up is free at once.
 - A dispute has no largest size. Accounts that work together can add thousands of points, tries or handovers, and each save in that dispute then holds up other saves for longer.
+- A release from before agreements can't open data that has a draft in it, so going back to one takes a backup.
 - For now, staff can't take words down. They can close the dispute and disable the author, but the words stay readable.
 
 ## What's proved
@@ -19,26 +20,34 @@ To try it, join as three people, with the codes that it prints. An admin is opti
 - Only a point's speaker accepts or returns its summary, until the third return. After that only the moderator decides.
 - Only the listener writes a summary, and they never decide on it. There's no verdict without a summary.
 - Only the one person whom an exchange waits on adds to it, and nobody does once it's accepted or its dispute has ended.
-- A rebuttal comes from the last point's listener, and only after their summary was accepted.
+- A rebuttal comes from the last point's listener, and only after their summary was accepted and any drafting was set aside.
 - A position, point, summary, verdict or ending is saved under its author's account, and is never changed or removed.
-- Only the invited opponent declines, before taking a side. Only someone who has a side withdraws, and only the one whose rebuttal is unlocked is persuaded or still differs.
+- Only the invited opponent declines, before taking a side. Only someone who has a side withdraws, and only the one whose rebuttal is unlocked is persuaded or still differs, and not during a drafting.
 - Only the moderator, or staff who have no side, can close a dispute or replace its moderator.
 - Each change of moderator adds one handover, which names who made it and both moderators. No other is ever added, and none is changed or removed.
-- Every change to a dispute or its exchanges raises its revision, the number by which an outdated screen is known.
+- A proposal comes from the side whose rebuttal is unlocked, after the second accepted summary or a later one, and there's only one for each. Only the person whom the drafting waits on adds to it, and nobody does once it's set aside.
+- A draft is saved under its author's account, with just their signature, or with none if they're the moderator. Only a side adds a signature, and only their own. No draft or signature is ever changed or removed.
+- The sides send up to three drafts. The moderator can only be asked at the third, and only then writes a fourth.
+- A dispute ends in an agreement just when both sides have signed its last draft.
+- Every change to a dispute, its exchanges or its drafts raises its revision, the number by which an outdated screen is known.
 - Only a reader marks a summary, and only one that's accepted.
 - Nobody writes or removes another's notes, marks or choice about mail, and only staff set another's name.
 
-**Moves.** A dispute waits on someone until it ends. A move is refused unless it's that person's, is what's awaited, and brings the current revision. Unless its text is blank or too long, it's refused for nothing else. It's then saved as typed, and the turn passes to the right person for the right task. An ending goes through just when it's one that the person may choose, with the current revision, and is saved as chosen. A new dispute that goes through is saved as proposed, and waits on the opponent. A handover that goes through had the current revision, and goes to the person who was named.
+**Moves.** A dispute waits on someone until it ends. A move is refused unless it's that person's, is what's awaited, and brings the current revision. Unless its text is blank or too long, it's refused for nothing else. It's then saved as typed, and the turn passes to the right person for the right task. An ending other than an agreement goes through just when it's one that the person may choose, with the current revision, and is saved as chosen. A new dispute that goes through is saved as proposed, and waits on the opponent. A handover that goes through had the current revision, and goes to the person who was named.
+
+**Drafting.** Proposing, amending, asking the moderator, writing their draft, signing and setting aside each go through just when it's that person's turn, the revision is current, and the rules above allow it. An amendment also has to differ from the draft, and what counts as different is only tested. A draft is saved as it was sent, and the turn passes to the right person. Setting aside gives the rebuttal back to the side who had it. A draft's limits are part of its type.
 
 **Marks.** A reader's mark on an accepted summary goes through, and so does taking one back, whatever part they now have. It's saved as asked.
 
-**Disabling.** Nobody disables the moderator of an open dispute in which they have a side, and that check refuses nobody else. Disabling or enabling someone changes no dispute and no exchange, and so no turn. The compiler checks that only one function does either.
+**Disabling.** Nobody disables the moderator of an open dispute in which they have a side, and that check refuses nobody else. Disabling or enabling someone changes no dispute, exchange or draft, and so no turn. The compiler checks that only one function does either.
 
 **The saved history.** A dispute's points are numbered from 1 and come from each side in turn, and every one but the latest has an accepted summary. Every change is proved to keep that true. Rows that another release saved are checked when a new one starts.
 
 **What a reader is sent** for a dispute has its current revision, and each of its exchanges once, in order, with the saved words under their authors' names. Each accepted exchange, and no other, comes with the last summary before its verdict, who gave that verdict, and whether it was a ruling. A point is marked as cut short just when its dispute has ended and no summary of it was accepted. Which sentence it then gets is only tested. The page's function that picks the summary to ask about picks the last one too.
 
-**Notes.** A member's notes make no difference to the answer or the refusal that anyone else gets when they read or save notes, read or list disputes, or read the listeners' table. The compiler checks that only one function can open saved notes, and that one is proved to open only the caller's own.
+Each draft comes once, in order, with the exchange that it followed, and has its saved words, author and signatures. What became of it is only tested. A member is sent a record just when the dispute has ended. The dispute and its record have an agreement just when it ended in one, and that's its last draft, word for word. The rest of a record is only tested.
+
+**Notes.** A member's notes make no difference to the answer or the refusal that anyone else gets when they read or save notes, read or list disputes, or read a record or the listeners' table. The compiler checks that only one function can open saved notes, and that one is proved to open only the caller's own.
 
 That the sides and the moderator are three different people is part of a dispute's type.
 
@@ -46,21 +55,22 @@ That the sides and the moderator are three different people is part of a dispute
 - They take Stet's store and its sign-in on trust. A full disk can still refuse a valid move.
 - They're about accounts, and one person may have several. The compiler checks that no job uses the store's way of acting as a member.
 - They say nothing of a call that panics, which saves nothing. That a valid move doesn't panic is only tested.
-- They end at a call's arguments and its result. That the page draws what it's sent, including the view of accepted summaries, and that it sends back what was typed with the revision that was on the screen, are only tested.
+- They end at a call's arguments and its result. That the page draws what it's sent, including the view of accepted summaries, what changed in a draft, and a record's printout and plain text, and that it sends back what was typed with the revision that was on the screen, are only tested.
 - The proof about notes covers the calls in src/privacy.stet, and not how long they take.
 
 ## What's only tested
 Everything else. That includes moves made at once, lost replies and restarts, when a new dispute or a handover is let through, how the question, the positions, whose turn it is, who is disabled, the count of returns, handovers and marks are shown, the lists, the listeners' figures, which names count as the same, that staff can't rename someone who has joined, and mail. So is that someone who is disabled can use nothing, that no other call gives away a member's notes, and that no reply tells a visitor about a dispute or a member about another's email address. That a new name is nobody else's is also checked at each save.
 
 ## Finding your way
-- src/exchange.stet and src/dispute.stet are the heart of it: the stages, and whose turn it is.
-- src/state.stet has the tables, and applies src/exchange_rules.stet and src/dispute_rules.stet.
-- src/history.stet, src/move_spec.stet, src/transcript_spec.stet and src/privacy.stet say what's proved of the saved history, a move, what a reader is sent, and notes.
+- src/exchange.stet, src/drafting.stet and src/dispute.stet are the heart of it: the stages, and whose turn it is.
+- src/state.stet has the tables, and applies src/exchange_rules.stet, src/drafting_rules.stet and src/dispute_rules.stet.
+- src/moves.stet and src/agreements.stet have the moves. src/minutes.stet is a dispute's record, and src/records.stet is the listeners' table.
+- src/history.stet, src/move_spec.stet, src/drafting_spec.stet, src/transcript_spec.stet and src/privacy.stet say what's proved of the saved history, a move, what a reader is sent, and notes.
 - src/access.stet says who may see and do what, and src/routes.stet lists the files that the page calls.
 - src/people.stet disables and enables accounts, and keeps the copy of who is disabled that the queries read.
 - site/src/app.stet lists the screens, and share/ has what both the page and the server use.
 
-The page uses Stet's look, tabs, dialog, toasts, combobox, relative times, avatars, icons, data_table and diff_view. Disputes are listed as cards and not in a data_table, since each is read as a question with two sides, and has no columns to compare. The staff's list of accounts is the starter's. The ways to end a dispute aren't in a menu, so that "I'm persuaded" is in plain sight.
+The page uses Stet's look, tabs, dialog, toasts, combobox, relative times, avatars, icons, data_table and diff_view. Disputes are listed as cards and not in a data_table, since each is read as a question with two sides, and has no columns to compare. The staff's list of accounts is the starter's. The ways to end a dispute aren't in a menu, so that "I'm persuaded" is in plain sight. A draft's lines aren't in a sortable, since they keep the order that they're written in, and each is a field in which a finger has to select text.
 
 ## Putting it online
 Stet's pages are experimental. Anyone who can reach the server can join and read every dispute, unless share/joining.stet says otherwise.
