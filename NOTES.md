@@ -1,17 +1,17 @@
 # Notes
 
 ## Open questions about the spec
-None.
+- **Should a typo be fixable in an accepted summary, or after a dispute has ended?** The ticket for fixes gives an author ten minutes, with no exceptions. But a fix there would put "Accepted by Ann" under words that Ann never saw (rule 11), or change an ended dispute (rule 7). So both are refused, and a slip that's accepted at once still goes into the minutes.
 
 ## Rules that must always hold
-An *exchange* is one point and the attempts to summarize it. Its *speaker* made the point, and its *listener* is the other side. A *drafting* is the drafts of an agreement that take the place of one rebuttal.
+An *exchange* is one point and the attempts to summarize it. Its *speaker* made the point, and its *listener* is the other side. A *drafting* is the drafts of an agreement that take the place of one rebuttal. A *fix* gives a point or a summary a new wording, and adds nothing to its exchange.
 
 1. Only the person who made a point can accept or return its summary, until the third return. From then on only the moderator can.
 2. Every exchange waits on exactly one person, and nobody else can add to it. It stops waiting when its summary is accepted or its dispute ends.
 3. No rebuttal is posted before the summary that it depends on is accepted. The listener posts it, so the roles swap.
 4. Only the listener writes a summary, and nobody accepts their own.
 5. The two sides and the moderator are three different people.
-6. Nobody's words are put in someone else's name, and nothing that has been posted is changed or removed. That includes handovers, drafts and signatures.
+6. Nobody's words are put in someone else's name, and nothing that has been posted is removed, or changed except by a fix. That includes handovers, drafts and signatures, which can't be fixed.
 7. A dispute is ended only by someone who may end it in that way, and stays as it ended.
 8. Neither side can replace the moderator, even if they're staff. Nobody disables the moderator of an open dispute in which they have a side. For that, the opener has a side from the start, and the opponent once they've taken it.
 9. Nobody else can read or change your notes, not even an admin.
@@ -22,12 +22,14 @@ An *exchange* is one point and the attempts to summarize it. Its *speaker* made 
 14. An agreement is exactly one draft, word for word, that both sides signed themselves. It never changes afterwards. A moderator never signs.
 15. An open dispute waits on exactly one person, and drafting never gives the rebuttal to the other side. Nobody rebuts, is persuaded or still differs until the drafting is set aside.
 16. The accepted summaries and the record show no draft but a signed agreement. A record has none of the points' words, and nobody's notes or email address.
+17. Only its author can fix a post, and every earlier wording stays readable.
+18. A fix never changes whose turn it is.
 
 | Who | May see | May do |
 |-|-|-|
 | A visitor | Nothing of the group | Join or sign in |
 | A member | Every dispute in full, the record of each that has ended, everyone's name and figures as a listener, and their own notes | Start a dispute, keep notes, and mark an accepted summary as helpful in a dispute that they have no part in |
-| A side | The same | Take their turn, or withdraw |
+| A side | The same | Take their turn, fix their own point or summary, or withdraw |
 | A dispute's moderator | The same | Rule after the third return, write a draft or set the matter aside when asked, hand over to someone else, or close the dispute |
 | Staff | Email addresses too | Invite, enable and disable members, but not disable their own moderator. Replace the moderator of, or close, a dispute in which they have no side |
 | An admin | The same as staff | The same, and give out roles |
@@ -41,6 +43,11 @@ An *exchange* is one point and the attempts to summarize it. Its *speaker* made 
 - **Turns.** A return needs a correction, and a ruling needs a reason. Any character but a space counts as one, even one that doesn't show. Returns are counted afresh for each point. A listener may send the same summary again.
 - No turn has a deadline.
 - **Rulings.** The moderator rules that the latest summary is fair, which accepts it, or that it isn't. In that case it's written again and goes straight back to the moderator. The choice never returns to the speaker, even if they've changed their mind.
+- **Fixing.** The author of a point or a summary can fix it any number of times, whoever's turn it is, until ten minutes after it was first posted. The new wording has the old one's limits, and has to differ from it, if only by a space. The post keeps its place and its time.
+- An accepted summary can't be fixed, and nor can anything in a dispute that has ended. A returned summary can be, and so can a point that has been said back or answered.
+- A fix uses no return, doesn't count among the listeners' figures, doesn't move its dispute in the lists, and neither sends nor puts off an email.
+- "Everything said" marks a fixed post "Fixed", and any member can open its earlier wordings there, oldest first. The accepted summaries and the record have just the latest wording.
+- A fix leaves what others are typing in their forms. Someone who is summarizing the fixed point can send as usual. Anyone else's next move is stopped once if the fix came while their screen was open, so that they can read it first.
 - **Ending.** In place of a rebuttal, a side can say that they're persuaded or that they still differ. Either side can withdraw at any time, even just after a rebuttal or ahead of a ruling. No ending carries a message, since that would be an answer which nobody has to summarize.
 - If a dispute has ended on a point that has no accepted summary, a line under that point says that it ended before any summary was written, or while waiting for a ruling, or else before one was accepted. The accepted summaries say whose point is missing, with none of its words or its summaries'.
 - **Proposing.** In place of a rebuttal, a side can propose an agreement, once each side has had a summary accepted or ruled fair. A side who tries sooner is told "You both have to be said back first.", whoever's turn it is. While they can't propose, the button is off, with the reason beside it.
