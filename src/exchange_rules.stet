@@ -8,6 +8,7 @@ import ./state { State }
 pub fn right_person_decides(before: State, after: State, user_id: Str) -> Bool {
   after.exchanges.all_changes(before.exchanges, (key, was, now) => {
     exchange = was else return true
+    if is_fix(was, now) { return true }
     dispute = before.disputes.get(key.0) else return false
     returns = exchange.steps.count(step => step.act is :returned(_))
     match last_act(now) {
@@ -21,6 +22,7 @@ pub fn right_person_decides(before: State, after: State, user_id: Str) -> Bool {
 pub fn listener_only_summarizes(before: State, after: State, user_id: Str) -> Bool {
   after.exchanges.all_changes(before.exchanges, (key, was, now) => {
     exchange = was else return true
+    if is_fix(was, now) { return true }
     dispute = before.disputes.get(key.0) else return false
     (last_act(now) is some(:summarized(_))) == (user_id == dispute.listener_id(exchange))
   })
@@ -29,6 +31,7 @@ pub fn listener_only_summarizes(before: State, after: State, user_id: Str) -> Bo
 // The moderator rules on the summary that has just been returned, or on a new one.
 pub fn verdicts_follow_summaries(before: State, after: State) -> Bool {
   after.exchanges.all_changes(before.exchanges, (_, was, now) => match last_act(now) {
+    _ if is_fix(was, now) => true
     some(:accepted | :returned(_)) => last_act(was) is some(:summarized(_))
     some(:ruled_fair(_) | :ruled_unfair(_)) => last_act(was) is some(:summarized(_) | :returned(_))
     some(:summarized(_)) | none => true
@@ -36,8 +39,9 @@ pub fn verdicts_follow_summaries(before: State, after: State) -> Bool {
 }
 
 pub fn moves_in_turn(before: State, after: State, user_id: Str) -> Bool {
-  after.exchanges.all_changes(before.exchanges, (key, was, _) => {
+  after.exchanges.all_changes(before.exchanges, (key, was, now) => {
     exchange = was else return true
+    if is_fix(was, now) { return true }
     dispute = before.disputes.get(key.0) else return false
     not is_accepted(exchange) and dispute.turn(exchange, none)?.person_id == user_id
   })
@@ -60,11 +64,12 @@ pub fn rebuttals_follow_acceptance(before: State, after: State, user_id: Str) ->
   })
 }
 
-// A change either posts the user's own point, or adds one step of theirs.
+// A change posts the user's own point, adds one step of theirs, or is a fix.
 pub fn words_are_kept(before: State, after: State, user_id: Str) -> Bool {
   after.exchanges.all_changes(before.exchanges, (_, was, now) => {
     exchange = now else return false
     earlier = was else return exchange.speaker_id == user_id and exchange.steps.is_empty()
+    if is_fix(was, now) { return true }
     step = exchange.steps.last() else return false
     var expected = copy earlier
     expected.steps.push(step)
@@ -82,6 +87,11 @@ pub fn readers_mark_accepted_summaries(before: State, after: State, user_id: Str
       and user_id != dispute.opponent_id
       and user_id != dispute.moderator_id
   })
+}
+
+// A change that leaves an exchange with as many steps as it had is judged by fix_rules.stet.
+pub fn is_fix(was: Exchange?, now: Exchange?) -> Bool {
+  was is some(earlier) and now is some(later) and later.steps.size == earlier.steps.size
 }
 
 fn last_act(exchange: Exchange?) -> Act? { (try exchange).steps.last()?.act }

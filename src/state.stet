@@ -11,6 +11,7 @@ import ./drafting { Drafting }
 import ./drafting_rules
 import ./exchange { Exchange }
 import ./exchange_rules
+import ./fix_rules
 import ./history
 import ./names { spelling_of }
 import ./roles { Role }
@@ -51,6 +52,10 @@ pub type State {
 
   // By dispute id, and then by number, which counts from 1.
   pub exchanges: store.Table<(Text, Int), Exchange> = store.Table(),
+
+  // What a post said before each fix. It's by its exchange's key, then by its place there, which is
+  // 0 for the point and n for the nth step, and then by the dispute's revision before the fix.
+  pub earlier_wordings: store.Table<(Text, Int, Int, Int), Text> = store.Table(),
 
   // By the key of the exchange whose rebuttal it takes the place of.
   pub draftings: store.Table<(Text, Int), Drafting> = store.Table(),
@@ -117,6 +122,7 @@ pub State is saved_state.Stored {
       names,
       disputes: _,
       exchanges: _,
+      earlier_wordings: _,
       draftings: _,
       marks,
       notes,
@@ -242,10 +248,28 @@ pub State is saved_state.Stored {
     proved require kept_rebuttals
 
     kept_words = tx.keeps_rule(
-      "what's posted is in its author's name, and is never changed or removed",
+      "what's posted is in its author's name, is never removed, and is only changed by a fix",
       exchange_rules.words_are_kept(before, after, tx.user_id),
     )
     proved require kept_words
+
+    kept_fixes = tx.keeps_rule(
+      "a fix only rewords a point or a summary, and only for its author, within ten minutes",
+      fix_rules.only_authors_fix(before, after, tx.user_id, tx.now),
+    )
+    proved require kept_fixes
+
+    kept_acceptances = tx.keeps_rule(
+      "an accepted summary is never reworded",
+      fix_rules.accepted_summaries_are_final(before, after),
+    )
+    proved require kept_acceptances
+
+    kept_wordings = tx.keeps_rule(
+      "each wording that a fix replaces is kept for good, and no other is made up",
+      fix_rules.earlier_wordings_are_kept(before, after),
+    )
+    proved require kept_wordings
 
     kept_proposals = tx.keeps_rule(
       "a proposal takes the place of its author's rebuttal, once both sides have been said back",

@@ -1,0 +1,112 @@
+// These tests break each rule on purpose, and ask the store's rules who could do that.
+import ./dispute { Dispute, Ending, bees }
+import ./exchange { Act, anns_exchange, returns }
+import ./roles { Role }
+import ./state { passes_rules, revised }
+
+const everyone: List<Text> = ["ann", "bo", "mo", "reader", ""]
+
+// Each kept wording comes with its post's place, and the revision that it's kept under.
+fn state_with(exchange: Exchange, kept: [(Int, Int, Text)] = []) -> State {
+  var made = State {}
+  made.disputes.insert("bees", bees())
+  made.exchanges.insert(("bees", 1), exchange)
+  for (place, revision, wording) in kept {
+    made.earlier_wordings.insert(("bees", 1, place, revision), wording)
+  }
+
+  made
+}
+
+fn who_may(before: State, after: State) -> List<Text> {
+  everyone.filter(user_id => passes_rules(before, revised(after), user_id, Role.admin.rank()))
+}
+
+fn with_point_fixed(was: Exchange) -> State {
+  state_with(Exchange { ..was, point: "Hives help." }, [(0, 1, "Bees help.")])
+}
+
+fn who_may_fix_point(was: Exchange) -> List<Text> {
+  who_may(state_with(was), with_point_fixed(was))
+}
+
+fn who_may_fix_summary(was: Exchange, index: Int) -> List<Text> {
+  :summarized(wording) = was.steps[index].act else panic("that step isn't a summary")
+  var now = copy was
+  now.steps[index].act = :summarized("Fixed")
+  who_may(state_with(was), state_with(now, [(index + 1, 1, Text(wording))]))
+}
+
+test "only its author can fix a post, whoever's turn it is" {
+  exchange = anns_exchange(
+    each(
+      returns(0, then: [:summarized("So")]),
+      returns(1),
+      returns(1, then: [:summarized("So"), :accepted]),
+      returns(3),
+    )
+  )
+  expect who_may_fix_point(exchange) == ["ann"] and who_may_fix_summary(exchange, 0) == ["bo"]
+}
+
+test "a post can't be fixed once it's ten minutes old" {
+  (age, is_in_time) = each((10m - 1ms, true), (10m, false))
+  var old_point = anns_exchange([:summarized("So")]), old_summary = copy old_point
+  old_point.made_at = Moment.epoch() - age
+  old_summary.steps[0].at = Moment.epoch() - age
+  expect who_may_fix_point(old_point).has("ann") == is_in_time
+  expect who_may_fix_summary(old_summary, 0).has("bo") == is_in_time
+  expect who_may_fix_summary(old_point, 0) == ["bo"]
+}
+
+test "nobody can fix a summary that was accepted or ruled fair" {
+  expect who_may_fix_summary(anns_exchange([:summarized("So"), :accepted]), 0).is_empty()
+  expect who_may_fix_summary(anns_exchange(returns(3, then: [:ruled_fair("Yes.")])), 4).is_empty()
+}
+
+test "a fix has to raise the revision, and can't be made once the dispute has ended" {
+  var before = state_with(anns_exchange([])), after = with_point_fixed(anns_exchange([]))
+  expect not passes_rules(before, after, "ann")
+
+  ended = Dispute { ..bees(), ending: Ending { outcome: :withdrawn, author_id: "ann" } }
+  before.disputes.put("bees", ended)
+  after.disputes.put("bees", ended)
+  expect who_may(before, after).is_empty() and not passes_rules(before, after, "ann")
+}
+
+test "a fix can't change a correction, a verdict, an author or a time" {
+  was = anns_exchange(returns(1))
+  var now = copy was
+  match each(0..6) {
+    0 => now.steps[1].act = each(Act.returned("Not at all."), :accepted)
+    1 => now.steps[1].author_id = "mo"
+    2 => now.steps[0].author_id = "mo"
+    3 => now.steps[0].at += 1m
+    4 => now.speaker_id = "bo"
+    else => now.made_at += 1m
+  }
+
+  expect who_may(state_with(was), state_with(now)).is_empty()
+}
+
+test "a fix has to keep the true earlier wording, in its place" {
+  was = anns_exchange([:summarized("So")])
+  kept: List<(Int, Int, Text)> = each(
+    [],
+    [(0, 1, "Wasps help.")],
+    [(0, 0, "Bees help.")],
+    [(1, 1, "Bees help.")],
+    [(0, 1, "Bees help."), (0, 2, "Bees help.")],
+    [(0, 1, "Bees help."), (1, 1, "So")],
+  )
+  after = state_with(Exchange { ..was, point: "Hives help." }, kept)
+  expect who_may(state_with(was), after).is_empty()
+  expect who_may(state_with(was), state_with(anns_exchange([:summarized("Fixed")]))).is_empty()
+}
+
+test "an earlier wording can't be made up, changed or removed" {
+  exchange = anns_exchange([])
+  (unfixed, fixed) = (state_with(exchange), state_with(exchange, [(0, 1, "Bess help.")]))
+  expect who_may(unfixed, fixed).is_empty() and who_may(fixed, unfixed).is_empty()
+  expect who_may(fixed, with_point_fixed(exchange)).is_empty()
+}
