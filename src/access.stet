@@ -9,11 +9,12 @@ import ../share/turns { Task }
 import ./account
 import ./dispute { Dispute, Outcome, Turn }
 import ./drafting { Drafting }
-import ./exchange { Exchange }
+import ./exchange { Exchange, PostId }
 import ./roles { Role }
 import ./state { State }
 
 const has_ended = "This dispute has ended."
+const time_to_fix = 10m
 
 // Every member may read every dispute. A visitor has no User to ask with.
 pub fn dispute(db: State, _user: User, id: Str) -> Dispute {
@@ -58,6 +59,11 @@ pub fn exchanges(db: State, _user: User, dispute_id: Str) -> List<((Text, Int), 
   db.exchanges.all().under(dispute_id).to_list()
 }
 
+pub fn earlier_wordings(db: State, user: User, id: PostId) -> List<Text> {
+  _ = dispute(db, user, id.dispute_id)
+  db.earlier_wordings.all().under((id.dispute_id, id.number, id.place)).values()
+}
+
 // The drafting that follows the exchange with this number.
 pub fn drafting(db: State, _user: User, dispute_id: Str, number: Int) -> Drafting? {
   db.draftings.get((dispute_id, number))
@@ -95,6 +101,41 @@ pub fn check_not_barred(db: State, user: User, id: Str) {
   if found.ending is none and found.has_side(user.id) and bar_to_proposing(db, id) is some(why) {
     fail calls.forbidden(why)
   }
+}
+
+pub type Leave = granted(time_left: Duration) | refused(why: Text)
+
+// Whether the user may fix the post in this place. The page offers its button by this too.
+pub fn leave_to_fix(
+  user: User,
+  found: Dispute,
+  exchange: Exchange,
+  place: Int,
+  now: Moment,
+) -> Leave {
+  (author_id, at) =
+    exchange.posting_at(place) else return :refused("Only a point or a summary can be fixed.")
+  if author_id != user.id { return :refused("Only its author can fix a post.") }
+  if now - at >= time_to_fix { return :refused("You can only fix a post for ten minutes.") }
+  if found.ending is not none { return :refused(has_ended) }
+
+  // It would otherwise be shown as accepted by someone who never saw it.
+  if exchange.is_accepted_at(place) {
+    return :refused("A summary can't be fixed once it's accepted.")
+  }
+
+  :granted(time_to_fix - (now - at))
+}
+
+pub fn exchange_to_fix(db: State, user: User, id: PostId, now: Moment) -> Exchange {
+  found = dispute(db, user, id.dispute_id)
+  exchange =
+    db.exchanges.get((id.dispute_id, id.number)) else fail calls.not_found("There's no such point.")
+  if leave_to_fix(user, found, exchange, id.place, now) is :refused(why) {
+    fail calls.forbidden(why)
+  }
+
+  exchange
 }
 
 pub fn is_reader(user: User, found: Dispute) -> Bool { not found.has_part(user.id) }

@@ -25,6 +25,8 @@ test "each route keeps users apart" with scenarios {
     :shared("/_calls/agreements/*"),
     :shared("/_calls/disputes/*"),
     :shared("/_calls/endings/*"),
+    :shared("/_calls/fixes/point"),
+    :shared("/_calls/fixes/summary"),
     :shared("/_calls/group/*"),
     :shared("/_calls/lists/*"),
     :shared("/_calls/marks/*"),
@@ -35,6 +37,8 @@ test "each route keeps users apart" with scenarios {
     :grants_access("/_calls/disputes/start"),
     :shared_reply("/_calls/transcript/read"),
     :shared_reply("/_calls/minutes/read"),
+    :shared_reply("/_calls/fixes/earlier_wordings"),
+    :shared_input("/_calls/fixes/earlier_wordings", "dispute_id"),
     :shared_input("/_calls/notes/*", "dispute_id"),
   ])
 }
@@ -106,7 +110,9 @@ fn set_up_users(name: Str) -> Customer {
 
     leaver.send(Server.moves.take_side(debate.seen(), "No"))
     user.send(Server.moves.open(debate.seen(), Point.of("A point of {name}") else never))
-    debate.agree_on("You like bees.")
+    debate.summarize("You like beers.")
+    _ = leaver.send(debate.summary_fix(1, "You like beers.", "You like bees."))
+    user.send(Server.moves.accept(debate.seen()))
     leaver.send(Server.endings.end(debate.seen(), outcome))
     for reader in [user, leaver] { _ = reader.send(Server.minutes.read(debate.id)) }
   }

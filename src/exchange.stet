@@ -13,6 +13,9 @@ pub type Act =
 pub data Step { author_id: Text, at: Moment, act: Act }
 pub data Exchange { speaker_id: Text, point: Point, made_at: Moment, steps: List<Step> = [] }
 
+// A post is a point or a summary. Its place is 0 for the point, and n for the exchange's nth step.
+pub data PostId { dispute_id: Text, number: Int, place: Int }
+
 pub type Stage = awaiting_summary | awaiting_speaker | awaiting_moderator | accepted
 
 // The moderator's rulings don't count as returns.
@@ -37,6 +40,23 @@ table stage_after(act: Act, is_referred: Bool) -> Stage {
 
 pub fn Exchange.summaries(self) -> List<Text> {
   @steps.filter_map(step => if step.act is :summarized(text) { some(Text(text)) } else { none })
+}
+
+pub fn Exchange.summary_at(self, place: Int) -> Summary? {
+  if place < 1 { return none }
+  if @steps.get(place - 1)?.act is some(:summarized(text)) { text } else { none }
+}
+
+// Who made the post in this place, and when.
+pub fn Exchange.posting_at(self, place: Int) -> (Text, Moment)? {
+  if place == 0 { return (@speaker_id, @made_at) }
+  if @summary_at(place) is none { return none }
+  (@steps[place - 1].author_id, @steps[place - 1].at)
+}
+
+pub fn Exchange.is_accepted_at(self, place: Int) -> Bool {
+  index = @steps.find_last_where(step => step.act is :summarized(_)) else return false
+  place == index + 1 and @stage() is :accepted
 }
 
 // A verdict is always on the latest summary.

@@ -6,6 +6,7 @@ import ./account_mail
 import ./agreements
 import ./disputes
 import ./endings
+import ./fixes
 import ./group
 import ./lists
 import ./marks
@@ -33,6 +34,7 @@ pub fn add(edit router: backend.Router) {
   agreements.add_routes(edit router)
   disputes.add_routes(edit router)
   endings.add_routes(edit router)
+  fixes.add_routes(edit router)
   group.add_routes(edit router)
   lists.add_routes(edit router)
   marks.add_routes(edit router)

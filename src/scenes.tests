@@ -1,12 +1,14 @@
 // What the scenes share. In each, Ann opens a dispute with Bo, and Mo moderates it.
-import calls { ExportCall, Seen }
+import calls { Edit, ExportCall, Seen }
 import tasks
 import test_tabs { BrowserTab }
-import server/scenarios { TestClient, wait }
+import server/scenarios { Call, TestClient, wait }
 import ../share/terms { Terms }
-import ../share/words { Line, Question, Summary }
+import ../share/words { Line, Point, Question, Summary }
 import ./agreements
 import ./disputes { Proposal }
+import ./exchange { PostId }
+import ./fixes
 import ./moves { Version }
 import ./people { invited }
 import ./transcript { Transcript }
@@ -84,6 +86,23 @@ pub fn Debate.return_summaries(self, count: Int) {
   }
 }
 
+// A post in the first exchange.
+pub fn Debate.post(self, place: Int) -> PostId { PostId { dispute_id: @id, number: 1, place } }
+
+// The call that fixes the first point, from a screen that's up to date.
+pub fn Debate.point_fix(self, wording: Point) -> ExportCall<Point> {
+  was = Point.of(@transcript().exchanges[0].point) else never
+  Server.fixes.point(@id, 1, Edit.of(was, wording))
+}
+
+pub fn Debate.summary_fix(self, place: Int, was: Summary, wording: Summary) -> ExportCall<Summary> {
+  Server.fixes.summary(@post(place), Edit.of(was, wording))
+}
+
+pub fn Debate.earlier_wordings(self, place: Int) -> List<Text> {
+  @mo.send(Server.fixes.earlier_wordings(@post(place)))
+}
+
 pub fn agreeing(line: Line) -> Terms { Terms { agreed: [line] } }
 
 pub fn Debate.propose(self, line: Line) {
@@ -122,12 +141,16 @@ pub fn refusal<T: Owned>(client: TestClient, call: ExportCall<T>) -> Text {
 // one worked. A simulation tries few orders of a scene this long, so it's run for each order of
 // sending, both at one instant and just apart.
 pub fn race<T: Owned>(tries: [(TestClient, ExportCall<T>)]) -> Int {
+  race_requests(tries.map(((client, call)) => client.new_call(call)))
+}
+
+// The same, for calls whose results have different types.
+pub fn race_requests(tries: [Call]) -> Int {
   order = each([0, 1, 2], [0, 2, 1], [1, 0, 2], [1, 2, 0], [2, 0, 1], [2, 1, 0])
   gap = each(0ms, 2ms)
   statuses = simulate(only: [], () => tasks.map_index(3, place => {
     wait(gap * place)
-    (client, call) = tries[order[place]]
-    client.post_call(call).status()
+    tries[order[place]].send().status()
   }))
 
   expect statuses.count(it => it == 200) == 1 and statuses.count(it => it is 400..=499) == 2

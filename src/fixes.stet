@@ -1,0 +1,60 @@
+// Fixing a typo in a point or a summary. A fix isn't a turn, so it takes no revision from the
+// screen, and what the other side does meanwhile doesn't get it refused as outdated.
+import calls { Edit }
+import server/backend { Tx, User }
+import ../share/words { Point, Summary }
+import ./access
+import ./exchange { Exchange, PostId }
+import ./state { State }
+
+export mutation point(
+  user: User,
+  edit db: State,
+  edit tx: Tx,
+  dispute_id: Text,
+  number: Int,
+  change: Edit<Point>,
+) -> Point {
+  id = PostId { dispute_id, number, place: 0 }
+  exchange = access.exchange_to_fix(db, user, id, tx.now)
+  wording = change.over(exchange.point)
+  check_changed(exchange.point, wording)
+  save(edit db, id, Exchange { ..exchange, point: wording }, earlier: exchange.point)
+  wording
+}
+
+export mutation summary(
+  user: User,
+  edit db: State,
+  edit tx: Tx,
+  id: PostId,
+  change: Edit<Summary>,
+) -> Summary {
+  var exchange = access.exchange_to_fix(db, user, id, tx.now)
+  earlier = exchange.summary_at(id.place) else fail calls.not_found("There's no such summary.")
+  wording = change.over(earlier)
+  check_changed(earlier, wording)
+  exchange.steps[id.place - 1].act = :summarized(wording)
+  save(edit db, id, exchange, earlier)
+  wording
+}
+
+// The oldest comes first.
+export query earlier_wordings(user: User, db: State, id: PostId) -> List<Text> {
+  access.earlier_wordings(db, user, id)
+}
+
+fn check_changed(earlier: Str, wording: Str) {
+  if wording == earlier { fail calls.invalid("You haven't changed anything.") }
+}
+
+// The revision goes up, so that nobody decides on words that they haven't seen. Unlike a move, this
+// leaves the reminder alone, and `changed_at`, by which the lists are ordered.
+fn save(edit db: State, id: PostId, take exchange: Exchange, earlier: Text) {
+  PostId { dispute_id, number, place } = id
+  var dispute = db.disputes.get(dispute_id) else panic("an exchange belongs to a dispute")
+  db.earlier_wordings.insert((dispute_id, number, place, dispute.revision), earlier)
+  db.exchanges.put((dispute_id, number), exchange)
+  dispute.revision += 1
+  db.disputes.put(dispute_id, dispute)
+}
