@@ -59,6 +59,10 @@ pub fn exchanges(db: State, _user: User, dispute_id: Str) -> List<((Text, Int), 
   db.exchanges.all().under(dispute_id).to_list()
 }
 
+pub fn fixed_places(db: State, _user: User, dispute_id: Str, number: Int) -> List<Int> {
+  db.earlier_wordings.all().under((dispute_id, number)).keys().map(key => key.2)
+}
+
 pub fn earlier_wordings(db: State, user: User, id: PostId) -> List<Text> {
   _ = dispute(db, user, id.dispute_id)
   db.earlier_wordings.all().under((id.dispute_id, id.number, id.place)).values()

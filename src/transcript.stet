@@ -36,6 +36,7 @@ pub data ShownExchange {
   point: Text,
   made_at: Moment,
   steps: List<ShownStep>,
+  fixed_places: List<Int>,  // a post's place, as in a PostId, for each fix
   return_count: Int,
   acceptance: Acceptance?,
   cut_short: CutShort?,
@@ -87,7 +88,7 @@ export query read(user: User, db: State, id: Text) -> Transcript {
   exchanges = access.exchanges(db, user, id).map((((_, number), exchange)) => {
     marks = marks_of(db, user, id, number, may_mark: access.is_reader(user, dispute))
     drafts = drafts_of(db, dispute, access.drafting(db, user, id, number))
-    shown(db, dispute, number, exchange, marks, drafts)
+    shown(db, dispute, number, exchange, marks, drafts, access.fixed_places(db, user, id, number))
   })
 
   Transcript {
@@ -115,6 +116,7 @@ fn shown(
   exchange: Exchange,
   marks: Marks,
   take drafts: List<ShownDraft>,
+  take fixed_places: List<Int>,
 ) -> ShownExchange {
   claim result.number == number and shows_words(db, dispute, exchange, result)
   claim shows_cut_short(dispute, exchange, result.cut_short) and identical(result.drafts, drafts)
@@ -132,6 +134,7 @@ fn shown(
       at: step.at,
       act: step.act,
     }),
+    fixed_places,
     return_count: exchange.return_count(),
     acceptance: acceptance_of(db, exchange, marks),
     cut_short: cut_short_of(dispute, exchange),

@@ -69,7 +69,7 @@ view Conversation(dispute: Transcript, edit reading: Reading) {
         <p class="muted">"No point has been made."</p>
       } else {
         for exchange in dispute.exchanges {
-          <ExchangeCard exchange={exchange}/>
+          <ExchangeCard dispute_id={dispute.overview.id} exchange={exchange}/>
           <DraftCards drafts={exchange.drafts} dispute={dispute.overview}/>
         }
       }

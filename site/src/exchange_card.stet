@@ -4,6 +4,7 @@ import extra/prose_diff
 import widgets/relative_time { RelativeTime }
 import ../../share/turns { max_returns }
 import ../../src/transcript { Acceptance, CutShort, ShownExchange, ShownStep }
+import ./post_words { PostWords }
 import ./verdict { Verdict }
 
 // This is the summary that the speaker or the moderator is asked about.
@@ -18,31 +19,38 @@ pub fn latest_summary(steps: [ShownStep]) -> Text? {
   none
 }
 
-pub view ExchangeCard(exchange: ShownExchange) {
+pub view ExchangeCard(dispute_id: Text, exchange: ShownExchange) {
   <article class="card exchange" aria-label="Point {exchange.number}">
     <div class="point {exchange.side.name}">
       verb = if exchange.number == 1 { "opens" } else { "answers" }
       <Byline name={exchange.speaker} deed={verb} at={exchange.made_at}/>
-      <p class="words" dir="auto">{exchange.point.trim()}</p>
+      <PostWords dispute_id={dispute_id} exchange={exchange} place={0} text={exchange.point}/>
     </div>
     if exchange.acceptance is some(acceptance) {
       // Once there's an accepted summary, the way there is folded up.
       if exchange.return_count > 0 {
         <details>
           <summary>{exchange.return_count.with_noun("return", "returns")} " along the way"</summary>
-          <Steps exchange={exchange}/>
+          <Steps dispute_id={dispute_id} exchange={exchange}/>
         </details>
       }
       <div class="accepted {exchange.side.opposite().name}">
         <p class="byline"><strong class="voice">{exchange.listener}</strong>" says it back"</p>
-        <p class="words" dir="auto">{acceptance.summary.trim()}</p>
+        index = exchange.steps.find_last_where(step => step.act is :summarized(_))
+          else panic("an acceptance has a summary")
+        <PostWords
+          dispute_id={dispute_id}
+          exchange={exchange}
+          place={index + 1}
+          text={acceptance.summary}
+        />
         <Verdict acceptance={acceptance}/>
         if exchange.steps.last() is some(last) and last.act is :ruled_fair(reason) {
           <q class="muted" dir="auto">{reason.trim()}</q>
         }
       </div>
     } else if not exchange.steps.is_empty() {
-      <Steps exchange={exchange}/>
+      <Steps dispute_id={dispute_id} exchange={exchange}/>
       <ReturnMeter count={exchange.return_count}/>
     }
     if exchange.cut_short is some(cut_short) {
@@ -57,12 +65,13 @@ table explanation(cut_short: CutShort) -> Str {
   :before_acceptance => "The dispute ended before a summary of this point was accepted."
 }
 
-view Steps(exchange: ShownExchange) {
+view Steps(dispute_id: Text, exchange: ShownExchange) {
   <ol class="steps">
     for i, step in exchange.steps key i {
       match step.act {
         :summarized(summary) => <li class={exchange.side.opposite().name}>
-          <Remark step={step} deed="says it back" text={summary}/>
+          <Byline name={step.author} deed="says it back" at={step.at}/>
+          <PostWords dispute_id={dispute_id} exchange={exchange} place={i + 1} text={summary}/>
           if latest_summary(exchange.steps[..i]) is some(earlier) {
             <Changes earlier={earlier} later={summary}/>
           }

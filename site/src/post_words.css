@@ -1,0 +1,2 @@
+.fixed ol { display: grid; gap: 0.5rem; margin-top: 0.5rem }
+.fixed li { font-size: 1rem }
