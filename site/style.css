@@ -22,7 +22,7 @@ textarea.words { min-height: 7.5rem; white-space: pre-wrap }
 .status { white-space: normal }
 h1 { font-size: clamp(1.6rem, 4vw, 2.2rem) }
 main { overflow-wrap: anywhere }
-form.card, #turn form, .cut-short { max-width: none }
+form.card, #turn form, .exchange form, .cut-short { max-width: none }
 nav .badge { background: var(--primary); color: var(--primary-foreground); font-weight: 600 }
 .brand { font-family: var(--font-heading); font-size: 1.2rem }
 .me { display: flex; gap: 0.5rem; align-items: center; color: inherit; text-decoration: none }

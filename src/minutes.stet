@@ -1,7 +1,7 @@
 // An ended dispute's record, for the group's minutes. It has no room for a point, or for any draft
 // but the agreement. (records.stet is the listeners' table.)
 import calls
-import server/backend { User }
+import server/backend { Now, User }
 import ../share/terms { Terms }
 import ./access
 import ./overview { Overview }
@@ -18,7 +18,7 @@ pub data Minutes {
 
 pub data AcceptedSummary { speaker: Text, listener: Text, acceptance: Acceptance }
 
-export query read(user: User, db: State, id: Text) -> Minutes {
+export query read(user: User, db: State, now: Now, id: Text) -> Minutes {
   claim succeeds == (db.disputes.row(id)?.ending is not none)
   claim if succeeds { shows_agreement(db, id, result.agreement) }
 
@@ -26,7 +26,7 @@ export query read(user: User, db: State, id: Text) -> Minutes {
     fail calls.not_found("This dispute is still open, so it has no record yet.")
   }
 
-  said = transcript.read(user, db, id)
+  said = transcript.read(user, db, now, id)
   Minutes {
     overview: said.overview,
     agreement: said.agreement,

@@ -1,6 +1,6 @@
 // Proves that a member's notes make no difference to these replies to others. Nothing calls this.
 import calls { CallError, Edit }
-import server/backend { User }
+import server/backend { Now, User }
 import server/private_rows { Private }
 import ../share/words { NoteText }
 import ./lists { Shelf }
@@ -67,14 +67,15 @@ pub fn reading_a_dispute_reveals_nothing(
   edit db: State,
   secret: Secret,
   user: User,
+  now: Now,
   id: Text,
 ) -> ProofOnly<Bool> fails nothing {
   claim result
 
   if user.id == secret.owner_id { return proof_only(true) }
-  before = reply_of(() => transcript.read(user, db, id))
+  before = reply_of(() => transcript.read(user, db, now, id))
   plant(edit db, secret)
-  after = reply_of(() => transcript.read(user, db, id))
+  after = reply_of(() => transcript.read(user, db, now, id))
   proof_only(identical(before, after))
 }
 
@@ -82,14 +83,15 @@ pub fn reading_a_record_reveals_nothing(
   edit db: State,
   secret: Secret,
   user: User,
+  now: Now,
   id: Text,
 ) -> ProofOnly<Bool> fails nothing {
   claim result
 
   if user.id == secret.owner_id { return proof_only(true) }
-  before = reply_of(() => minutes.read(user, db, id))
+  before = reply_of(() => minutes.read(user, db, now, id))
   plant(edit db, secret)
-  after = reply_of(() => minutes.read(user, db, id))
+  after = reply_of(() => minutes.read(user, db, now, id))
   proof_only(identical(before, after))
 }
 

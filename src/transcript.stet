@@ -1,5 +1,6 @@
 // Everything that has been said in one dispute.
-import server/backend { User }
+import time
+import server/backend { Now, User }
 import ../share/terms { Terms }
 import ../share/turns { Side }
 import ./access
@@ -37,6 +38,7 @@ pub data ShownExchange {
   made_at: Moment,
   steps: List<ShownStep>,
   fixed_places: List<Int>,  // a post's place, as in a PostId, for each fix
+  fixable: List<Fixable>,   // by this reader
   return_count: Int,
   acceptance: Acceptance?,
   cut_short: CutShort?,
@@ -47,11 +49,12 @@ pub data ShownExchange {
 pub type CutShort = before_summary | before_ruling | before_acceptance
 
 pub data ShownStep { author: Text, at: Moment, act: Act }
+pub data Fixable { place: Int, time_left: time.Milliseconds }
 pub data ShownHandover { author: Text, predecessor: Text, successor: Text, at: Moment }
 pub data Acceptance { summary: Text, accepted_by: Text, is_ruling: Bool, marks: Marks }
 pub data Marks { dispute_id: Text, number: Int, count: Int, is_mine: Bool, may_mark: Bool }
 
-export query read(user: User, db: State, id: Text) -> Transcript {
+export query read(user: User, db: State, now: Now, id: Text) -> Transcript {
   claim succeeds == (db.disputes.row(id) is not none)
   claim if succeeds {
     move_spec.is_current(db, result.version) and result.version.dispute_id == id
@@ -88,7 +91,9 @@ export query read(user: User, db: State, id: Text) -> Transcript {
   exchanges = access.exchanges(db, user, id).map((((_, number), exchange)) => {
     marks = marks_of(db, user, id, number, may_mark: access.is_reader(user, dispute))
     drafts = drafts_of(db, dispute, access.drafting(db, user, id, number))
-    shown(db, dispute, number, exchange, marks, drafts, access.fixed_places(db, user, id, number))
+    fixed_places = access.fixed_places(db, user, id, number)
+    fixable = fixable_in(user, dispute, exchange, now)
+    shown(db, dispute, number, exchange, marks, drafts, fixed_places, fixable)
   })
 
   Transcript {
@@ -117,6 +122,7 @@ fn shown(
   marks: Marks,
   take drafts: List<ShownDraft>,
   take fixed_places: List<Int>,
+  take fixable: List<Fixable>,
 ) -> ShownExchange {
   claim result.number == number and shows_words(db, dispute, exchange, result)
   claim shows_cut_short(dispute, exchange, result.cut_short) and identical(result.drafts, drafts)
@@ -135,11 +141,24 @@ fn shown(
       act: step.act,
     }),
     fixed_places,
+    fixable,
     return_count: exchange.return_count(),
     acceptance: acceptance_of(db, exchange, marks),
     cut_short: cut_short_of(dispute, exchange),
     drafts,
   }
+}
+
+// The page gets the time that's left and not a deadline, since a phone's clock may be wrong.
+fn fixable_in(user: User, dispute: Dispute, exchange: Exchange, now: Moment) -> List<Fixable> {
+  var fixable = List<Fixable>()
+  for place in 0..=exchange.steps.size {
+    if access.leave_to_fix(user, dispute, exchange, place, now) is :granted(time_left) {
+      fixable.push(Fixable { place, time_left })
+    }
+  }
+
+  fixable
 }
 
 fn cut_short_of(dispute: Dispute, exchange: Exchange) -> CutShort? {

@@ -20,7 +20,8 @@ pub fn latest_summary(steps: [ShownStep]) -> Text? {
 }
 
 pub view ExchangeCard(dispute_id: Text, exchange: ShownExchange) {
-  <article class="card exchange" aria-label="Point {exchange.number}">
+  // This gets the focus when a fix's form goes away.
+  <article class="card exchange" aria-label="Point {exchange.number}" tabindex="-1">
     <div class="point {exchange.side.name}">
       verb = if exchange.number == 1 { "opens" } else { "answers" }
       <Byline name={exchange.speaker} deed={verb} at={exchange.made_at}/>

@@ -54,7 +54,11 @@ view MyTurn(dispute: Transcript, task: Task) {
       number={1}
       listener={@overview.opponent.name}
     />
-    (:summarize, some(latest)) => <SummaryForm seen={@seen} exchange={latest}/>
+    // Unlike a verdict, a summary commits nobody to the fixed words, so its press isn't stopped.
+    (:summarize, some(latest)) => <SummaryForm
+      seen={if latest.fixed_places.has(0) { calls.Seen.of(dispute.version) } else { @seen }}
+      exchange={latest}
+    />
     (:check, some(latest)) => <CheckForm seen={@seen} exchange={latest}/>
     (:rule, some(latest)) => <RulingForm seen={@seen} exchange={latest}/>
     (:rebut, some(latest)) => <RebuttalOrProposal

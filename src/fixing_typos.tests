@@ -1,0 +1,247 @@
+// Fixing a typo through the page. fixes.tests calls the server directly.
+import test_tabs { BrowserTab, css }
+import server/scenarios { wait }
+import ./account { joined, signed_in }
+import ./main { play }
+import ./moves
+import ./scenes { Trio }
+
+with scenarios, test_tabs
+
+// The waits let everyone's screen catch up.
+fn save(tab: BrowserTab, field: Str, text: Str) {
+  tab.type(field, text)
+  tab.click("Save the fix")
+  wait(2s)
+}
+
+fn fix(tab: BrowserTab, field: Str, text: Str) {
+  tab.click("Fix a typo")
+  save(tab, field, text)
+}
+
+test "a point is fixed while the other side is summarizing it, and they finish and send" {
+  play(() => {
+    debate = Trio().invite()
+    debate.bo.send(Server.moves.take_side(debate.seen(), "No"))
+    debate.ann.send(Server.moves.open(debate.seen(), "Two hives cost $6000."))
+    (ann, bo) = (debate.tab_of(debate.ann), debate.tab_of(debate.bo))
+    rae = debate.tab_of(joined("rae"))
+    bo.type("Your summary", "You think")
+    wait(2m)
+
+    ann.click("Fix a typo")
+    expect ann.value("Fix your point") == "Two hives cost $6000."
+      and ann.is_focused("Fix your point")
+    save(ann, "Fix your point", "Two hives cost $600.")
+    for tab in [ann, bo, rae] {
+      expect tab.texts(css(".point > .words")) == ["Two hives cost $600."]
+        and tab.is_visible("Fixed")
+      tab.click("Fixed Earlier wordings")
+      expect tab.texts(css(".fixed li")) == ["Two hives cost $6000."]
+    }
+
+    expect rae.is_visible("Waiting for bo to say the point back")
+    expect bo.value("Your summary") == "You think"
+    bo.type("Your summary", "You think they're cheap.")
+    bo.click("Send summary")
+    expect bo.texts(css(".steps .words")) == ["You think they're cheap."]
+  })
+}
+
+test "only its author has a post's button, and only among everything said" {
+  play(() => {
+    debate = Trio().begin()
+    for other in [debate.bo, debate.mo, joined("rae"), signed_in("admin")] {
+      expect not debate.tab_of(other).is_visible("Fix a typo")
+    }
+
+    debate.return_summaries(1)
+    (ann, bo) = (debate.tab_of(debate.ann), debate.tab_of(debate.bo))
+    expect ann.count(css(".fix")) == 1 and ann.count(css(".point .fix")) == 1
+    expect bo.count(css(".fix")) == 1 and bo.count(css(".steps .opponent .fix")) == 1
+    ann.click("Accepted summaries")
+    expect not ann.is_visible("Fix a typo")
+  })
+}
+
+test "after ten minutes the button goes, and a form that was left open is refused" {
+  set_time_limit(2m)
+  play(() => {
+    debate = Trio().begin()
+    (laptop, phone) = (debate.tab_of(debate.ann), debate.tab_of(debate.ann))
+    wait(4m)
+    fix(laptop, "Fix your point", "Second")
+    wait(5m)
+    fix(laptop, "Fix your point", "Third")
+    phone.click("Fix a typo")
+    wait(50s)
+    expect laptop.is_visible("Fix a typo")
+    wait(10s)
+    expect not laptop.is_visible("Fix a typo")
+
+    wait(1m)
+    save(phone, "Fix your point", "Fourth")
+    expect phone.is_visible("You can only fix a post for ten minutes.")
+    expect phone.value("Fix your point") == "Fourth"
+    phone.click("Cancel")
+    expect phone.texts(css(".point > .words")) == ["Third"] and not phone.is_visible("Fix a typo")
+  })
+}
+
+test "the button goes on time even if nothing is saved then" {
+  play(() => {
+    debate = Trio().begin()
+    ann = debate.tab_of(debate.ann)
+    wait(5m)
+    debate.summarize("So")  // The reminder is now due later than the button goes.
+    wait(295s)
+    expect ann.is_visible("Fix a typo")
+    wait(10s)
+    expect not ann.is_visible("Fix a typo")
+  })
+}
+
+test "a point's fix has a point's limits, and has to change something" {
+  play(() => {
+    debate = Trio().begin()
+    ann = debate.tab_of(debate.ann)
+    ann.click("Fix a typo")
+    ann.click("Save the fix")
+    expect ann.is_visible("You haven't changed anything.")
+    for wording in ["   ", "é".repeat(3_001)] {
+      save(ann, "Fix your point", wording)
+      expect ann.is_visible("Make your point in up to 3,000 characters.")
+    }
+
+    expect not ann.is_visible("Fixed")
+    save(ann, "Fix your point", "é".repeat(3_000))
+    expect ann.is_visible("Fixed") and debate.transcript().exchanges[0].point == "é".repeat(3_000)
+  })
+}
+
+test "a summary's fix has a summary's limits, and has to change something" {
+  play(() => {
+    debate = Trio().begin()
+    debate.summarize("So")
+    bo = debate.tab_of(debate.bo)
+    fix(bo, "Fix your summary", "So")
+    expect bo.is_visible("You haven't changed anything.")
+    save(bo, "Fix your summary", "é".repeat(1_501))
+    expect bo.is_visible("Write a summary of up to 1,500 characters.")
+      and not bo.is_visible("Fixed")
+    save(bo, "Fix your summary", "é".repeat(1_500))
+    expect bo.texts(css(".steps > li > .words")) == ["é".repeat(1_500)]
+  })
+}
+
+test "a verdict is stopped once if the summary was fixed under it, and keeps what was typed" {
+  play(() => {
+    debate = Trio().begin()
+    debate.summarize("You want beers.")
+    (ann, bo) = (debate.tab_of(debate.ann), debate.tab_of(debate.bo))
+    is_returning = each(false, true)
+    if is_returning {
+      ann.click("Not quite")
+      ann.type("Your correction", "It's about fruit.")
+    }
+
+    fix(bo, "Fix your summary", "You want bees.")
+    expect ann.texts(css("#turn blockquote")) == ["You want bees."]
+    button = if is_returning { "Return summary" } else { "Yes, that's my point" }
+    ann.click(button)
+    expect ann.has_text(css("body"), "has changed since")
+    expect debate.transcript().exchanges[0].steps.size == 1
+
+    ann.click(button)
+    expect debate.transcript().exchanges[0].steps[1].act
+      == if is_returning { :returned("It's about fruit.") } else { :accepted }
+  })
+}
+
+test "a rebuttal that's being typed stays when the point is fixed" {
+  play(() => {
+    debate = Trio().begin()
+    debate.agree_on("You like bees.")
+    (ann, bo) = (debate.tab_of(debate.ann), debate.tab_of(debate.bo))
+    expect not bo.is_visible("Fix a typo")
+    bo.type("Your rebuttal", "They sti")
+    fix(ann, "Fix your point", "Bees would treble our harvest.")
+    expect bo.is_visible("Fixed") and bo.value("Your rebuttal") == "They sti"
+  })
+}
+
+test "a fix that's being typed outlasts the other side's move and a reload, but not Cancel" {
+  play(() => {
+    debate = Trio().begin()
+    ann = debate.tab_of(debate.ann)
+    ann.click("Fix a typo")
+    ann.type("Fix your point", "Half a fix")
+    debate.summarize("So")
+    wait(2s)
+    ann.reload()
+    expect ann.value("Fix your point") == "Half a fix"
+
+    ann.click("Cancel")
+    ann.click("Fix a typo")
+    expect ann.value("Fix your point") == "Bees would double our harvest."
+    ann.type("Fix your point", "A whole fix")
+    debate.ann.send(Server.moves.send_back(debate.seen(), "No."))
+    wait(2s)
+    ann.click("Save the fix")
+    expect ann.texts(css(".point > .words")) == ["A whole fix"]
+  })
+}
+
+test "a fix is saved once, whatever the network does" {
+  play(() => {
+    debate = Trio().begin()
+    ann = debate.tab_of(debate.ann)
+    ann.set_network(each(:lost_request(1), :lost_reply(1), :repeat(5s)))
+    fix(ann, "Fix your point", "Second")
+    wait(45s)
+    expect ann.texts(css(".point > .words")) == ["Second"] and ann.is_visible("Fix a typo")
+    expect debate.earlier_wordings(0) == ["Bees would double our harvest."]
+  })
+}
+
+test "the next try starts from a returned summary as it was fixed" {
+  play(() => {
+    debate = Trio().begin()
+    debate.return_summaries(1)
+    bo = debate.tab_of(debate.bo)
+    fix(bo, "Fix your summary", "Try one")
+    expect bo.value("Your summary") == "Try one"
+    bo.click("Send summary")
+    expect bo.is_visible("Waiting for ann to check the summary")
+  })
+}
+
+test "a fix that's overtaken by an acceptance isn't saved, and its text isn't lost" {
+  play(() => {
+    debate = Trio().begin()
+    debate.summarize("You want beers.")
+    bo = debate.tab_of(debate.bo)
+    bo.click("Fix a typo")
+    bo.type("Fix your summary", "You want bees.")
+    debate.ann.send(Server.moves.accept(debate.seen()))
+    wait(2s)
+    expect bo.texts(css(".accepted .words")) == ["You want beers."]
+    expect not bo.is_visible("Save the fix") and not bo.is_visible("Fix a typo")
+    expect bo.screen().contains("it hasn't been saved") and bo.screen().contains("You want bees.")
+  })
+}
+
+test "a fix fits a small phone" {
+  play(() => {
+    debate = Trio().begin()
+    debate.summarize("z".repeat(1_500))
+    bo = debate.tab_of(debate.bo)
+    bo.resize(320, 640)
+    fix(bo, "Fix your summary", "You like bees.")
+    bo.click("Fixed Earlier wordings")
+    bo.click("Fix a typo")
+    expect not bo.overflows_horizontally(css("html"))
+    expect bo.bounding_box("Fix your summary").width >= 200.0
+  })
+}
