@@ -47,5 +47,6 @@ test "nobody else can tell that a member has notes, not even an admin" {
       () => debate.bo.post_call(Server.notes.save(debate.id, Edit.of("", "But they sting!"))),
     )
     debate.try_drafts(outsiders)
+    debate.try_fixes(outsiders)
   })
 }

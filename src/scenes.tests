@@ -131,6 +131,14 @@ pub fn Debate.try_drafts(self, outsiders: [TestClient]) {
   }
 }
 
+// Nor can it make up a fix.
+pub fn Debate.try_fixes(self, outsiders: [TestClient]) {
+  for outsider in outsiders {
+    _ = outsider.post_call(@point_fix("Hives would help."))
+    _ = outsider.post_call(@summary_fix(1, "You like beers.", "You like bees."))
+  }
+}
+
 // Returns what the person is told, or "" if the call worked.
 pub fn refusal<T: Owned>(client: TestClient, call: ExportCall<T>) -> Text {
   _ = client.send(call) catch error { return error.message }
