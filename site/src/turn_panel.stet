@@ -43,6 +43,9 @@ view MyTurn(dispute: Transcript, task: Task) {
   live seen = @decision.seen
   live overview = dispute.overview
 
+  // allow(unchecked-edit): a summary decides nothing, so a fix to its point needn't stop it
+  live as_shown = calls.Seen.of(dispute.version)
+
   match (task, copy dispute.exchanges.last()) {
     (:take_side, _) => <SideForm
       seen={@seen}
@@ -54,9 +57,8 @@ view MyTurn(dispute: Transcript, task: Task) {
       number={1}
       listener={@overview.opponent.name}
     />
-    // Unlike a verdict, a summary commits nobody to the fixed words, so its press isn't stopped.
     (:summarize, some(latest)) => <SummaryForm
-      seen={if latest.fixed_places.has(0) { calls.Seen.of(dispute.version) } else { @seen }}
+      seen={if latest.fixed_places.has(0) { @as_shown } else { @seen }}
       exchange={latest}
     />
     (:check, some(latest)) => <CheckForm seen={@seen} exchange={latest}/>
