@@ -12,6 +12,7 @@ import ./drafting { Drafting }
 import ./exchange { Exchange, PostId }
 import ./roles { Role }
 import ./state { State }
+import ./transcript_spec { shows_fixes }
 
 const has_ended = "This dispute has ended."
 const time_to_fix = 10m
@@ -60,7 +61,14 @@ pub fn exchanges(db: State, _user: User, dispute_id: Str) -> List<((Text, Int), 
 }
 
 pub fn fixed_places(db: State, _user: User, dispute_id: Str, number: Int) -> List<Int> {
-  db.earlier_wordings.all().under((dispute_id, number)).keys().map(key => key.2)
+  claim shows_fixes(db, dispute_id, number, result)
+
+  keys = db.earlier_wordings.all().under((dispute_id, number)).keys()
+  prove every key in keys {
+    db.earlier_wordings.row((dispute_id, number, key.2, key.3)) is not none
+  }
+
+  keys.map(key => key.2)
 }
 
 pub fn earlier_wordings(db: State, user: User, id: PostId) -> List<Text> {

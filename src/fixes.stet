@@ -5,6 +5,7 @@ import server/backend { Tx, User }
 import ../share/words { Point, Summary }
 import ./access
 import ./exchange { Exchange, PostId }
+import ./fix_spec { keeps_turns, may_fix, saved_point, saved_summary, typed_over }
 import ./state { State }
 
 export mutation point(
@@ -15,6 +16,16 @@ export mutation point(
   number: Int,
   change: Edit<Point>,
 ) -> Point {
+  spec was = saved_point(old db, dispute_id, number)
+  spec typed = typed_over(was, change)
+  claim succeeds
+    == (may_fix(old db, PostId { dispute_id, number, place: 0 }, user.id, old tx.now)
+      and typed is not none
+      and typed != was)
+  claim if succeeds {
+    saved_point(db, dispute_id, number) == typed and keeps_turns(old db, db)
+  }
+
   id = PostId { dispute_id, number, place: 0 }
   exchange = access.exchange_to_fix(db, user, id, tx.now)
   wording = change.over(exchange.point)
@@ -30,6 +41,12 @@ export mutation summary(
   id: PostId,
   change: Edit<Summary>,
 ) -> Summary {
+  spec was = saved_summary(old db, id)
+  spec typed = typed_over(was, change)
+  claim succeeds
+    == (may_fix(old db, id, user.id, old tx.now) and typed is not none and typed != was)
+  claim if succeeds { saved_summary(db, id) == typed and keeps_turns(old db, db) }
+
   var exchange = access.exchange_to_fix(db, user, id, tx.now)
   earlier = exchange.summary_at(id.place) else fail calls.not_found("There's no such summary.")
   wording = change.over(earlier)
@@ -41,6 +58,15 @@ export mutation summary(
 
 // The oldest comes first.
 export query earlier_wordings(user: User, db: State, id: PostId) -> List<Text> {
+  claim succeeds == (db.disputes.row(id.dispute_id) is not none)
+  claim if succeeds {
+    every revision: Int {
+      if db.earlier_wordings.row((id.dispute_id, id.number, id.place, revision)) is some(kept) {
+        result.has(kept)
+      }
+    }
+  }
+
   access.earlier_wordings(db, user, id)
 }
 

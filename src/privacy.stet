@@ -3,6 +3,8 @@ import calls { CallError, Edit }
 import server/backend { Now, User }
 import server/private_rows { Private }
 import ../share/words { NoteText }
+import ./exchange { PostId }
+import ./fixes
 import ./lists { Shelf }
 import ./minutes
 import ./notes
@@ -92,6 +94,21 @@ pub fn reading_a_record_reveals_nothing(
   before = reply_of(() => minutes.read(user, db, now, id))
   plant(edit db, secret)
   after = reply_of(() => minutes.read(user, db, now, id))
+  proof_only(identical(before, after))
+}
+
+pub fn reading_earlier_wordings_reveals_nothing(
+  edit db: State,
+  secret: Secret,
+  user: User,
+  id: PostId,
+) -> ProofOnly<Bool> fails nothing {
+  claim result
+
+  if user.id == secret.owner_id { return proof_only(true) }
+  before = reply_of(() => fixes.earlier_wordings(user, db, id))
+  plant(edit db, secret)
+  after = reply_of(() => fixes.earlier_wordings(user, db, id))
   proof_only(identical(before, after))
 }
 

@@ -14,7 +14,7 @@ import ./overview { Overview, overview_of }
 import ./shown_drafts { ShownDraft, agreement_of, drafts_of }
 import ./state { State }
 import ./transcript_spec {
-  shows_agreement, shows_cut_short, shows_drafts, shows_verdict, shows_words,
+  shows_agreement, shows_cut_short, shows_drafts, shows_fixes, shows_verdict, shows_words,
 }
 
 pub data Transcript {
@@ -81,6 +81,7 @@ export query read(user: User, db: State, now: Now, id: Text) -> Transcript {
     every it in result.exchanges {
       db.exchanges.row((id, it.number)) is some(saved)
         and shows_words(db, found, saved, it)
+        and shows_fixes(db, id, it.number, it.fixed_places)
         and shows_cut_short(found, saved, it.cut_short)
         and shows_drafts(db, db.draftings.row((id, it.number)), it.drafts)
         and if history.is_sound(db) { shows_verdict(db, saved, it.acceptance) }
@@ -126,6 +127,7 @@ fn shown(
 ) -> ShownExchange {
   claim result.number == number and shows_words(db, dispute, exchange, result)
   claim shows_cut_short(dispute, exchange, result.cut_short) and identical(result.drafts, drafts)
+  claim identical(result.fixed_places, fixed_places)
   claim if history.begins_with_summary(exchange) { shows_verdict(db, exchange, result.acceptance) }
 
   ShownExchange {

@@ -28,6 +28,15 @@ pub spec fn shows_words(
     }
 }
 
+// A post is marked as fixed just if it has an earlier wording.
+pub spec fn shows_fixes(db: State, id: Text, number: Int, shown: [Int]) -> Bool {
+  every place: Int {
+    shown.has(place) == any revision: Int {
+      db.earlier_wordings.row((id, number, place, revision)) is not none
+    }
+  }
+}
+
 // There's an acceptance just if the last step accepted a summary. It has that summary, and says who
 // gave the verdict.
 pub spec fn shows_verdict(db: State, saved: Exchange, shown: Acceptance?) -> Bool {
