@@ -1,12 +1,14 @@
-import calls { ExportCall }
-import server/scenarios { anonymous, kill, start, start_build }
+import calls { Edit, ExportCall }
+import server/scenarios { TestClient, anonymous, kill, start, start_build }
 import ./account { signed_in }
 import ./agreements
 import ./disputes
+import ./exchange { PostId }
+import ./fixes
 import ./main { play }
 import ./overview { Status }
 import ./people
-import ./scenes { Trio, agreeing, race, refusal }
+import ./scenes { Debate, Trio, agreeing, race, refusal }
 import ./transcript
 
 with scenarios
@@ -175,6 +177,26 @@ fn move_for(task: Task, seen: Seen<Version>, is_fair: Bool) -> ExportCall<()> {
   }
 }
 
+// Everyone tries to fix the latest point and its latest summary. The model has no step for a fix,
+// so the test's next check shows that the turn stayed where it was.
+fn try_fixes(debate: Debate, model: Model, people: [(Str, TestClient)]) {
+  latest = debate.transcript().exchanges.last() else never
+  point = Point.of(latest.point) else never
+  point_fix =
+    Server.fixes.point(debate.id, latest.number, Edit.of(point, Point.of("{point}!") else never))
+  for (name, client) in people {
+    expect (refusal(client, point_fix) == "") == (name == model.speaker)
+  }
+
+  index = latest.steps.find_last_where(step => step.act is :summarized(_)) else return
+  :summarized(summary) = latest.steps[index].act else never
+  id = PostId { dispute_id: debate.id, number: latest.number, place: index + 1 }
+  summary_fix = Server.fixes.summary(id, Edit.of(summary, Summary.of("{summary}!") else never))
+  for (name, client) in people {
+    expect (refusal(client, summary_fix) == "") == (name == model.listener and model.task != :rebut)
+  }
+}
+
 // Each letter is a verdict: y finds the summary fair, and n doesn't.
 test "at each step, everyone tries every move, and only the model's is allowed" {
   set_time_limit(2m)
@@ -184,6 +206,7 @@ test "at each step, everyone tries every move, and only the model's is allowed" 
     people = [("ann", debate.ann), ("bo", debate.bo), ("mo", debate.mo), ("admin", admin)]
     var model = Model {}, given = 0
     while given < verdicts.size {
+      try_fixes(debate, model, people)
       (seen, is_fair) = (debate.seen(), verdicts[given] == 'y')
       expect admin.send(Server.transcript.read(debate.id)).overview.status
         == Status.waiting(model.awaited(), model.task, false)
