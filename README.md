@@ -1,6 +1,6 @@
 # Say It Back First
 
-A place for a group's disagreements, where you may answer someone only after they agree that you've summarized their point fairly. Two members take the sides, and a third rules if three summaries are returned. The sides can end it by signing an agreement. Everyone else reads along live, in full or as just the accepted summaries, and can print or copy a record once it has ended. Members also have private notes for an answer that's still locked, an email when it's their turn, and a table of who has listened well. NOTES.md has the rules.
+A place for a group's disagreements, where you may answer someone only after they agree that you've summarized their point fairly. Two members take the sides, and a third rules if three summaries are returned. The sides can end it by signing an agreement. Everyone else reads along live, in full or as just the accepted summaries, and can print or copy a record once it has ended. An author has ten minutes to fix a typo in a point or a summary. Members also have private notes for an answer that's still locked, an email when it's their turn, and a table of who has listened well. NOTES.md has the rules.
 
     stet run --watch    # serves it at http://127.0.0.1:8081, with no settings, and prints its mail
     stet test           # runs the tests, which need Node 22.15 or later and Chromium
@@ -11,8 +11,8 @@ To try it, join as three people, with the codes that it prints. An admin is opti
 ## Limits
 - An admin who has a side can make a friend staff, who can then take over as moderator and rule. A group has to trust its admins, and the handover is shown.
 - Look-alike letters, such as a Cyrillic А for A, make different names. A name that's given up is free at once.
-- A dispute has no largest size. Accounts that work together can add thousands of points, tries or handovers, and each save in that dispute then holds up other saves for longer.
-- A release from before agreements can't open data that has a draft in it, so going back to one takes a backup.
+- A dispute has no largest size. Accounts that work together can add thousands of points, tries or handovers, and each save in that dispute then holds up other saves for longer. Nor is there a limit to a post's fixes, and a reader who opens its earlier wordings is sent them all.
+- A release from before agreements can't open data that has a draft in it, nor one from before fixes data that has a fix, so going back takes a backup.
 - For now, staff can't take words down. They can close the dispute and disable the author, but the words stay readable.
 
 ## What's proved
@@ -21,7 +21,9 @@ To try it, join as three people, with the codes that it prints. An admin is opti
 - Only the listener writes a summary, and they never decide on it. There's no verdict without a summary.
 - Only the one person whom an exchange waits on adds to it, and nobody does once it's accepted or its dispute has ended.
 - A rebuttal comes from the last point's listener, and only after their summary was accepted and any drafting was set aside.
-- A position, point, summary, verdict or ending is saved under its author's account, and is never changed or removed.
+- A position, point, summary, verdict or ending is saved under its author's account, and is never removed, or changed except by a fix.
+- A fix changes only the wording of a point or a summary. Only its author makes one, within ten minutes of posting, and never to an accepted summary or in a dispute that has ended.
+- Each wording that a fix replaces is kept, and is never changed or removed. No earlier wording is made up.
 - Only the invited opponent declines, before taking a side. Only someone who has a side withdraws, and only the one whose rebuttal is unlocked is persuaded or still differs, and not during a drafting.
 - Only the moderator, or staff who have no side, can close a dispute or replace its moderator.
 - Each change of moderator adds one handover, which names who made it and both moderators. No other is ever added, and none is changed or removed.
@@ -37,6 +39,8 @@ To try it, join as three people, with the codes that it prints. An admin is opti
 
 **Drafting.** Proposing, amending, asking the moderator, writing their draft, signing and setting aside each go through just when it's that person's turn, the revision is current, and the rules above allow it. An amendment also has to differ from the draft, and what counts as different is only tested. A draft is saved as it was sent, and the turn passes to the right person. Setting aside gives the rebuttal back to the side who had it. A draft's limits are part of its type.
 
+**Fixes.** A fix goes through just when the rules above allow it, its wording is within the limits and differs from the saved one, and its form began from the saved one. It's saved as typed. Every dispute then waits on the same person for the same task, and no email is added to those that are due, or put off. That the lists keep their order is only tested, and so is each refusal's wording.
+
 **Marks.** A reader's mark on an accepted summary goes through, and so does taking one back, whatever part they now have. It's saved as asked.
 
 **Disabling.** Nobody disables the moderator of an open dispute in which they have a side, and that check refuses nobody else. Disabling or enabling someone changes no dispute, exchange or draft, and so no turn. The compiler checks that only one function does either.
@@ -45,9 +49,11 @@ To try it, join as three people, with the codes that it prints. An admin is opti
 
 **What a reader is sent** for a dispute has its current revision, and each of its exchanges once, in order, with the saved words under their authors' names. Each accepted exchange, and no other, comes with the last summary before its verdict, who gave that verdict, and whether it was a ruling. A point is marked as cut short just when its dispute has ended and no summary of it was accepted. Which sentence it then gets is only tested. The page's function that picks the summary to ask about picks the last one too.
 
+A post is marked as fixed just when it has an earlier wording, and a member who asks is sent every one. Their order, and who is offered the button and for how long, are only tested.
+
 Each draft comes once, in order, with the exchange that it followed, and has its saved words, author and signatures. What became of it is only tested. A member is sent a record just when the dispute has ended. The dispute and its record have an agreement just when it ended in one, and that's its last draft, word for word. The rest of a record is only tested.
 
-**Notes.** A member's notes make no difference to the answer or the refusal that anyone else gets when they read or save notes, read or list disputes, or read a record or the listeners' table. The compiler checks that only one function can open saved notes, and that one is proved to open only the caller's own.
+**Notes.** A member's notes make no difference to the answer or the refusal that anyone else gets when they read or save notes, read or list disputes, or read a record, a post's earlier wordings or the listeners' table. The compiler checks that only one function can open saved notes, and that one is proved to open only the caller's own.
 
 That the sides and the moderator are three different people is part of a dispute's type.
 
@@ -63,14 +69,14 @@ Everything else. That includes moves made at once, lost replies and restarts, wh
 
 ## Finding your way
 - src/exchange.stet, src/drafting.stet and src/dispute.stet are the heart of it: the stages, and whose turn it is.
-- src/state.stet has the tables, and applies src/exchange_rules.stet, src/drafting_rules.stet and src/dispute_rules.stet.
-- src/moves.stet and src/agreements.stet have the moves. src/minutes.stet is a dispute's record, and src/records.stet is the listeners' table.
-- src/history.stet, src/move_spec.stet, src/drafting_spec.stet, src/transcript_spec.stet and src/privacy.stet say what's proved of the saved history, a move, what a reader is sent, and notes.
+- src/state.stet has the tables, and applies src/exchange_rules.stet, src/fix_rules.stet, src/drafting_rules.stet and src/dispute_rules.stet.
+- src/moves.stet and src/agreements.stet have the moves, and src/fixes.stet the fixes. src/minutes.stet is a dispute's record, and src/records.stet is the listeners' table.
+- src/history.stet, src/move_spec.stet, src/drafting_spec.stet, src/fix_spec.stet, src/transcript_spec.stet and src/privacy.stet say what's proved of the saved history, a move, a fix, what a reader is sent, and notes.
 - src/access.stet says who may see and do what, and src/routes.stet lists the files that the page calls.
 - src/people.stet disables and enables accounts, and keeps the copy of who is disabled that the queries read.
 - site/src/app.stet lists the screens, and share/ has what both the page and the server use.
 
-The page uses Stet's look, tabs, dialog, toasts, combobox, relative times, avatars, icons, data_table and diff_view. Disputes are listed as cards and not in a data_table, since each is read as a question with two sides, and has no columns to compare. The staff's list of accounts is the starter's. The ways to end a dispute aren't in a menu, so that "I'm persuaded" is in plain sight. A draft's lines aren't in a sortable, since they keep the order that they're written in, and each is a field in which a finger has to select text.
+The page uses Stet's look, tabs, dialog, toasts, combobox, relative times, avatars, icons, data_table and diff_view. Disputes are listed as cards and not in a data_table, since each is read as a question with two sides, and has no columns to compare. The staff's list of accounts is the starter's. The ways to end a dispute aren't in a menu, so that "I'm persuaded" is in plain sight. A draft's lines aren't in a sortable, since they keep the order that they're written in, and each is a field in which a finger has to select text. A fix is typed in its post's place and not in a dialog, which a phone's keyboard would crowd. Earlier wordings are shown whole and not in a diff_view, so that each can be read as it was posted.
 
 ## Putting it online
 Stet's pages are experimental. Anyone who can reach the server can join and read every dispute, unless share/joining.stet says otherwise.
