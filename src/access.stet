@@ -115,16 +115,16 @@ pub fn check_not_barred(db: State, user: User, id: Str) {
   }
 }
 
-pub type Leave = granted(time_left: Duration) | refused(why: Text)
+pub type Permission = granted(time_left: Duration) | refused(why: Text)
 
 // Whether the user may fix the post in this place. The page offers its button by this too.
-pub fn leave_to_fix(
+pub fn permission_to_fix(
   user: User,
   found: Dispute,
   exchange: Exchange,
   place: Int,
   now: Moment,
-) -> Leave {
+) -> Permission {
   (author_id, at) =
     exchange.posting_at(place) else return :refused("Only a point or a summary can be fixed.")
   if author_id != user.id { return :refused("Only its author can fix a post.") }
@@ -143,7 +143,7 @@ pub fn exchange_to_fix(db: State, user: User, id: PostId, now: Moment) -> Exchan
   found = dispute(db, user, id.dispute_id)
   exchange =
     db.exchanges.get((id.dispute_id, id.number)) else fail calls.not_found("There's no such point.")
-  if leave_to_fix(user, found, exchange, id.place, now) is :refused(why) {
+  if permission_to_fix(user, found, exchange, id.place, now) is :refused(why) {
     fail calls.forbidden(why)
   }
 

@@ -155,7 +155,7 @@ fn shown(
 fn fixable_in(user: User, dispute: Dispute, exchange: Exchange, now: Moment) -> List<Fixable> {
   var fixable = List<Fixable>()
   for place in 0..=exchange.steps.size {
-    if access.leave_to_fix(user, dispute, exchange, place, now) is :granted(time_left) {
+    if access.permission_to_fix(user, dispute, exchange, place, now) is :granted(time_left) {
       fixable.push(Fixable { place, time_left })
     }
   }
