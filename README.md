@@ -39,7 +39,7 @@ To try it, join as three people, with the codes that it prints. An admin is opti
 
 **Drafting.** Proposing, amending, asking the moderator, writing their draft, signing and setting aside each go through just when it's that person's turn, the revision is current, and the rules above allow it. An amendment also has to differ from the draft, and what counts as different is only tested. A draft is saved as it was sent, and the turn passes to the right person. Setting aside gives the rebuttal back to the side who had it. A draft's limits are part of its type.
 
-**Fixes.** A fix goes through just when the rules above allow it, its wording is within the limits and differs from the saved one, and its form began from the saved one. It's saved as typed. Every dispute then waits on the same person for the same task, and no email is added to those that are due, or put off. That the lists keep their order is only tested, and so is each refusal's wording.
+**Fixes.** A fix goes through just when the rules above allow it, its wording is within the limits and differs from the saved one, and its form began from the saved one. It's saved as typed. Every dispute then waits on the same person for the same task, and its reminder is due when it was. That a fix sends no email itself and leaves the lists in their order is only tested, and so is each refusal's wording.
 
 **Marks.** A reader's mark on an accepted summary goes through, and so does taking one back, whatever part they now have. It's saved as asked.
 
