@@ -16,44 +16,48 @@ To try it, join as three people, with the codes that it prints. An admin is opti
 - For now, staff can't take words down. They can close the dispute and disable the author, but the words stay readable.
 
 ## What's proved
-**No mutation or job can break these rules,** which the store also checks at each save:
+An *exchange* is one point and the tries at summarizing it. A *drafting* is the drafts of an agreement that take the place of one rebuttal. A dispute's *revision* is the number by which an outdated screen is known.
+
+**No request or background job can break these rules,** which the store also checks at each save:
 - Only a point's speaker accepts or returns its summary, until the third return. After that only the moderator decides.
 - Only the listener writes a summary, and they never decide on it. There's no verdict without a summary.
-- Only the one person whom an exchange waits on adds to it, and nobody does once it's accepted or its dispute has ended.
+- Only the one person whom an exchange waits on adds to it, and nobody does once its summary is accepted or its dispute has ended.
 - A rebuttal comes from the last point's listener, and only after their summary was accepted and any drafting was set aside.
 - A position, point, summary, verdict or ending is saved under its author's account, and is never removed, or changed except by a fix.
-- A fix changes only the wording of a point or a summary. Only its author makes one, within ten minutes of posting, and never to an accepted summary or in a dispute that has ended.
+- A fix changes only the wording of a point or a summary. Only its author makes one, within ten minutes of posting, and never to an accepted summary or in a dispute that has ended. A point that has been answered can still be fixed, and so can a returned summary.
 - Each wording that a fix replaces is kept, and is never changed or removed. No earlier wording is made up.
-- Only the invited opponent declines, before taking a side. Only someone who has a side withdraws, and only the one whose rebuttal is unlocked is persuaded or still differs, and not during a drafting.
+- Only the invited opponent declines, before taking a side. Only someone who has a side withdraws. Only the side whose rebuttal is unlocked can say that they're persuaded or still differ, and not during a drafting.
 - Only the moderator, or staff who have no side, can close a dispute or replace its moderator.
 - Each change of moderator adds one handover, which names who made it and both moderators. No other is ever added, and none is changed or removed.
-- A proposal comes from the side whose rebuttal is unlocked, after the second accepted summary or a later one, and there's only one for each. Only the person whom the drafting waits on adds to it, and nobody does once it's set aside.
+- A proposal comes from the side whose rebuttal is unlocked, once each side has had a summary accepted. There's at most one for each rebuttal. Only the person whom the drafting waits on adds to it, and nobody does once it's set aside.
 - A draft is saved under its author's account, with just their signature, or with none if they're the moderator. Only a side adds a signature, and only their own. No draft or signature is ever changed or removed.
 - The sides send up to three drafts. The moderator can only be asked at the third, and only then writes a fourth.
 - A dispute ends in an agreement just when both sides have signed its last draft.
-- Every change to a dispute, its exchanges or its drafts raises its revision, the number by which an outdated screen is known.
+- Every change to a dispute, its exchanges or its drafts raises its revision.
 - Only a reader marks a summary, and only one that's accepted.
 - Nobody writes or removes another's notes, marks or choice about mail, and only staff set another's name.
 
-**Moves.** A dispute waits on someone until it ends. A move is refused unless it's that person's, is what's awaited, and brings the current revision. Unless its text is blank or too long, it's refused for nothing else. It's then saved as typed, and the turn passes to the right person for the right task. An ending other than an agreement goes through just when it's one that the person may choose, with the current revision, and is saved as chosen. A new dispute that goes through is saved as proposed, and waits on the opponent. A handover that goes through had the current revision, and goes to the person who was named.
+**Moves.** A dispute waits on someone until it ends. A move goes through just when that person makes it, it's the move that's awaited, it brings the current revision, and its text isn't blank or too long. It's saved as typed, and the turn passes to the right person for the right task.
+
+An ending other than an agreement goes through just when the person may choose it and brings the current revision. It's saved as chosen. A new dispute is saved as proposed, and waits on the opponent. A handover needs the current revision, and goes to the person who was named.
 
 **Drafting.** Proposing, amending, asking the moderator, writing their draft, signing and setting aside each go through just when it's that person's turn, the revision is current, and the rules above allow it. An amendment also has to differ from the draft, and what counts as different is only tested. A draft is saved as it was sent, and the turn passes to the right person. Setting aside gives the rebuttal back to the side who had it. A draft's limits are part of its type.
 
-**Fixes.** A fix goes through just when the rules above allow it, its wording is within the limits and differs from the saved one, and its form began from the saved one. It's saved as typed. Every dispute then waits on the same person for the same task, and its reminder is due when it was. That a fix sends no email itself and leaves the lists in their order is only tested, and so is each refusal's wording.
+**Fixes.** A fix goes through just when the rules above allow it, its wording is within the limits and differs from the saved one, and the author was editing the latest wording. It's saved as typed. It changes nobody's turn, and doesn't move an email that's due. It's only tested that a fix sends no email itself, that it leaves the lists in their order, and what each refusal says.
 
 **Marks.** A reader's mark on an accepted summary goes through, and so does taking one back, whatever part they now have. It's saved as asked.
 
-**Disabling.** Nobody disables the moderator of an open dispute in which they have a side, and that check refuses nobody else. Disabling or enabling someone changes no dispute, exchange or draft, and so no turn. The compiler checks that only one function does either.
+**Disabling.** Nobody disables the moderator of an open dispute in which they have a side, and that check refuses nobody else. An invited opponent can still do so before taking the side. Disabling or enabling someone changes no dispute, exchange or draft, and so no turn. The compiler checks that only one function does either.
 
 **The saved history.** A dispute's points are numbered from 1 and come from each side in turn, and every one but the latest has an accepted summary. Every change is proved to keep that true. Rows that another release saved are checked when a new one starts.
 
 **What a reader is sent** for a dispute has its current revision, and each of its exchanges once, in order, with the saved words under their authors' names. Each accepted exchange, and no other, comes with the last summary before its verdict, who gave that verdict, and whether it was a ruling. A point is marked as cut short just when its dispute has ended and no summary of it was accepted. Which sentence it then gets is only tested. The page's function that picks the summary to ask about picks the last one too.
 
-A post is marked as fixed just when it has an earlier wording, and a member who asks is sent every one. Their order, and who is offered the button and for how long, are only tested.
+A post is marked as fixed just when it has an earlier wording, and a member who asks is sent every one. It's only tested that they're in order, that no others come with them, and who is offered the button and for how long.
 
 Each draft comes once, in order, with the exchange that it followed, and has its saved words, author and signatures. What became of it is only tested. A member is sent a record just when the dispute has ended. The dispute and its record have an agreement just when it ended in one, and that's its last draft, word for word. The rest of a record is only tested.
 
-**Notes.** A member's notes make no difference to the answer or the refusal that anyone else gets when they read or save notes, read or list disputes, or read a record, a post's earlier wordings or the listeners' table. The compiler checks that only one function can open saved notes, and that one is proved to open only the caller's own.
+**Notes.** Nobody learns anything about another member's notes, even from a refusal, by reading or saving notes, reading or listing disputes, or reading a record, a post's earlier wordings or the listeners' table. The compiler checks that only one function can open saved notes, and that one is proved to open only the caller's own.
 
 That the sides and the moderator are three different people is part of a dispute's type.
 
@@ -62,6 +66,7 @@ That the sides and the moderator are three different people is part of a dispute
 - They're about accounts, and one person may have several. The compiler checks that no job uses the store's way of acting as a member.
 - They say nothing of a call that panics, which saves nothing. That a valid move doesn't panic is only tested.
 - They end at a call's arguments and its result. That the page draws what it's sent, including the view of accepted summaries, what changed in a draft, and a record's printout and plain text, and that it sends back what was typed with the revision that was on the screen, are only tested.
+- A current revision doesn't show that someone has read the latest wording, since an open screen updates itself. The page is meant to stop their next verdict once after a fix. That's only tested, and it fails if the fix arrives while they're saving something else (REVIEWS.md).
 - The proof about notes covers the calls in src/privacy.stet, and not how long they take.
 
 ## What's only tested
