@@ -4,9 +4,11 @@ import server/scenarios { wait }
 import ./account { joined, signed_in }
 import ./main { play }
 import ./moves
-import ./scenes { Trio }
+import ./scenes { Trio, refusal }
 
 with scenarios, test_tabs
+
+const has_had_a_reply = "You can't fix a post once it has had a reply."
 
 // The waits let everyone's screen catch up.
 fn save(tab: BrowserTab, field: Str, text: Str) {
@@ -46,6 +48,75 @@ test "a point is fixed while the other side is summarizing it, and they finish a
     bo.type("Your summary", "You think they're cheap.")
     bo.click("Send summary")
     expect bo.texts(css(".steps .words")) == ["You think they're cheap."]
+  })
+}
+
+test "a point can't be fixed once a summary of it has been sent, whatever follows" {
+  play(() => {
+    debate = Trio().begin()
+    (laptop, phone) = (debate.tab_of(debate.ann), debate.tab_of(debate.ann))
+    fix(laptop, "Fix your point", "Two hives cost $600.")
+    phone.click("Fix a typo")
+    for move in 0..4 {
+      match move {
+        0 => debate.summarize("You think they're dear.")
+        1 => debate.ann.send(Server.moves.send_back(debate.seen(), "No."))
+        2 => debate.agree_on("You think they're cheap.")
+        else => debate.bo.send(Server.moves.rebut(debate.seen(), "The fence costs more."))
+      }
+
+      wait(2s)
+      expect not laptop.is_visible("Fix a typo")
+      save(phone, "Fix your point", "Two hives and a fence cost $900.")
+      expect phone.is_visible(has_had_a_reply)
+    }
+
+    expect debate.earlier_wordings(0) == ["Bees would double our harvest."]
+    bo = debate.tab_of(debate.bo)
+    fix(bo, "Fix your point", "A fence costs more.")
+    bo.click("Fix a typo")
+    debate.ann.send(Server.moves.summarize(debate.seen(), "You'd need a fence."))
+    save(bo, "Fix your point", "A wall costs more.")
+    expect bo.is_visible(has_had_a_reply)
+    expect laptop.texts(css(".point > .words")) == ["Two hives cost $600.", "A fence costs more."]
+  })
+}
+
+test "a summary can't be fixed once it has been returned or ruled on" {
+  play(() => {
+    debate = Trio().begin()
+    bo = debate.tab_of(debate.bo)
+    for attempt in 1..=4 {
+      debate.summarize("You want hivs.")
+      wait(2s)
+      fix(bo, "Fix your summary", "You want hives.")
+      if attempt <= 3 {
+        debate.ann.send(Server.moves.send_back(debate.seen(), "No."))
+      } else {
+        debate.mo.send(Server.moves.rule(debate.seen(), :unfair, "Once more."))
+      }
+
+      wait(2s)
+      place = debate.transcript().exchanges[0].steps.size - 1
+      expect not bo.is_visible("Fix a typo")
+      expect refusal(debate.bo, debate.summary_fix(place, "You want hives.", "You want honey."))
+        == has_had_a_reply
+      if attempt == 3 {
+        debate.mo.send(Server.moves.rule(debate.seen(), :unfair, "Try again."))
+      }
+    }
+
+    expect bo.texts(css(".steps > .opponent > .words")) == List.filled(4, Text("You want hives."))
+  })
+}
+
+test "someone who starts a dispute is told what can be fixed" {
+  play(() => {
+    tab = Trio().ann.open_tab("/start")
+    expect tab.is_visible(
+      "The whole group can read a dispute, and nothing in it can be deleted. You can fix a point or a summary for ten minutes, until it has had a reply."
+    )
+    expect not tab.screen().contains("edited")
   })
 }
 
