@@ -2,7 +2,7 @@
 // They don't use the code that finds a post or says who may fix it, so that a mistake there can't
 // get past them.
 import ./exchange { Exchange, Step }
-import ./exchange_rules { is_accepted, is_fix }
+import ./exchange_rules { is_fix }
 import ./state { State }
 
 // The post keeps its author, its time and its kind, so nothing that a turn depends on changes.
@@ -30,11 +30,11 @@ fn is_fixed_summary(was: Step, now: Step, user_id: Str, time: Moment) -> Bool {
     and time - was.at < 10m
 }
 
-pub fn accepted_summaries_are_final(before: State, after: State) -> Bool {
+// Each step replies to what came before it, so only an exchange's last place has had no reply.
+pub fn posts_with_replies_are_final(before: State, after: State) -> Bool {
   after.exchanges.all_changes(before.exchanges, (_, was, now) => {
     earlier = was else return true
-    index = earlier.steps.find_last_where(step => step.act is :summarized(_)) else return true
-    not is_accepted(earlier) or wording_at(now, index + 1) == wording_at(was, index + 1)
+    every place in 0..earlier.steps.size { wording_at(now, place) == wording_at(was, place) }
   })
 }
 

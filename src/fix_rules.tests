@@ -37,26 +37,33 @@ fn who_may_fix_summary(was: Exchange, index: Int) -> List<Text> {
   who_may(state_with(was), state_with(now, [(index + 1, 1, Text(wording))]))
 }
 
-test "only its author can fix a post, whoever's turn it is" {
-  exchange = anns_exchange(
-    each(
-      returns(0, then: [:summarized("So")]),
-      returns(1),
-      returns(1, then: [:summarized("So"), :accepted]),
-      returns(3),
-    )
+test "only its author can fix a post, and only until it has had a reply" {
+  acts = each(
+    returns(3, then: [:ruled_unfair("No."), :summarized("So"), :ruled_fair("Yes.")]),
+    returns(1, then: [:summarized("So"), :accepted]),
   )
-  expect who_may_fix_point(exchange) == ["ann"] and who_may_fix_summary(exchange, 0) == ["bo"]
+  for count in 0..=acts.size {
+    exchange = anns_exchange(acts[..count])
+    expect who_may_fix_point(exchange).join(" ") == if count == 0 { "ann" } else { "" }
+    for index, act in acts[..count] {
+      if act is not :summarized(_) { continue }
+      expect who_may_fix_summary(exchange, index).join(" ")
+        == if index == count - 1 { "bo" } else { "" }
+    }
+  }
 }
 
 test "a post can't be fixed once it's ten minutes old" {
   (age, is_in_time) = each((10m - 1ms, true), (10m, false))
-  var old_point = anns_exchange([:summarized("So")]), old_summary = copy old_point
+  var old_point = anns_exchange([]), old_summary = anns_exchange([:summarized("So")])
   old_point.made_at = Moment.epoch() - age
   old_summary.steps[0].at = Moment.epoch() - age
   expect who_may_fix_point(old_point).has("ann") == is_in_time
   expect who_may_fix_summary(old_summary, 0).has("bo") == is_in_time
-  expect who_may_fix_summary(old_point, 0) == ["bo"]
+  expect who_may_fix_summary(
+    Exchange { ..old_point, steps: anns_exchange([:summarized("So")]).steps },
+    0,
+  ) == ["bo"]
 }
 
 test "nobody can fix a summary that was accepted or ruled fair" {
@@ -90,7 +97,7 @@ test "a fix can't change a correction, a verdict, an author or a time" {
 }
 
 test "a fix has to keep the true earlier wording, in its place" {
-  was = anns_exchange([:summarized("So")])
+  was = anns_exchange([])
   kept: List<(Int, Int, Text)> = each(
     [],
     [(0, 1, "Wasps help.")],
@@ -101,7 +108,9 @@ test "a fix has to keep the true earlier wording, in its place" {
   )
   after = state_with(Exchange { ..was, point: "Hives help." }, kept)
   expect who_may(state_with(was), after).is_empty()
-  expect who_may(state_with(was), state_with(anns_exchange([:summarized("Fixed")]))).is_empty()
+
+  summarized = state_with(anns_exchange([:summarized("So")]))
+  expect who_may(summarized, state_with(anns_exchange([:summarized("Fixed")]))).is_empty()
 }
 
 test "an earlier wording can't be made up, changed or removed" {

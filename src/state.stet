@@ -259,11 +259,11 @@ pub State is saved_state.Stored {
     )
     proved require kept_fixes
 
-    kept_acceptances = tx.keeps_rule(
-      "an accepted summary is never reworded",
-      fix_rules.accepted_summaries_are_final(before, after),
+    kept_replies = tx.keeps_rule(
+      "once a post has had a reply, its words never change",
+      fix_rules.posts_with_replies_are_final(before, after),
     )
-    proved require kept_acceptances
+    proved require kept_replies
 
     kept_wordings = tx.keeps_rule(
       "each wording that a fix replaces is kept for good, and no other is made up",
