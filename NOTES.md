@@ -1,7 +1,7 @@
 # Notes
 
 ## Open questions about the spec
-- **Should a typo be fixable in an accepted summary, or after a dispute has ended?** The ticket for fixes gives an author ten minutes, with no exceptions. But a fix there would put "Accepted by Ann" under words that Ann never saw (rule 11), or change an ended dispute (rule 7). So both are refused, and a slip that's accepted at once still goes into the minutes.
+None.
 
 ## Rules that must always hold
 An *exchange* is one point and the attempts to summarize it. Its *speaker* made the point, and its *listener* is the other side. A *drafting* is the drafts of an agreement that take the place of one rebuttal. A *fix* gives a point or a summary a new wording, and adds nothing to its exchange.
@@ -24,6 +24,7 @@ An *exchange* is one point and the attempts to summarize it. Its *speaker* made 
 16. The accepted summaries and the record show no draft but a signed agreement. A record has none of the points' words, and nobody's notes or email address.
 17. Only its author can fix a post, and every earlier wording stays readable.
 18. A fix never changes whose turn it is.
+19. Once a post has had a reply, its words never change.
 
 | Who | May see | May do |
 |-|-|-|
@@ -43,8 +44,8 @@ An *exchange* is one point and the attempts to summarize it. Its *speaker* made 
 - **Turns.** A return needs a correction, and a ruling needs a reason. Any character but a space counts as one, even one that doesn't show. Returns are counted afresh for each point. A listener may send the same summary again.
 - No turn has a deadline.
 - **Rulings.** The moderator rules that the latest summary is fair, which accepts it, or that it isn't. In that case it's written again and goes straight back to the moderator. The choice never returns to the speaker, even if they've changed their mind.
-- **Fixing.** The author of a point or a summary can fix it any number of times, whoever's turn it is, until ten minutes after it was first posted. The new wording has the old one's limits, and has to differ from it, if only by a space. The post keeps its place and its time.
-- An accepted summary can't be fixed, and nor can anything in a dispute that has ended. A returned summary can be, and so can a point that has been said back or answered.
+- **Fixing.** The author of a point or a summary can fix it any number of times, until it has had a reply or ten minutes have passed since it was first posted. The new wording has the old one's limits, and has to differ from it, if only by a space. The post keeps its place and its time.
+- A point has had a reply once a summary of it is sent, and a summary once it's accepted, returned or ruled on. The button then goes, and a fix is told "You can't fix a post once it has had a reply." Nothing in a dispute that has ended can be fixed either. A late fix, an ended dispute and an accepted summary each have their own refusal, which comes first. Fixes that an earlier release allowed after a reply stay.
 - A fix uses no return, doesn't count among the listeners' figures, doesn't move its dispute in the lists, and neither sends nor puts off an email.
 - "Everything said" marks a fixed post "Fixed", and any member can open its earlier wordings there, oldest first. The accepted summaries and the record have just the latest wording.
 - A fix leaves what others are typing in their forms. Someone who is summarizing the fixed point can send as usual. Anyone else's next move is stopped once if the fix came while their screen was open, so that they can read it first.

@@ -1,6 +1,6 @@
 # Say It Back First
 
-A place for a group's disagreements, where you may answer someone only after they agree that you've summarized their point fairly. Two members take the sides, and a third rules if three summaries are returned. The sides can end it by signing an agreement. Everyone else reads along live, in full or as just the accepted summaries, and can print or copy a record once it has ended. An author has ten minutes to fix a typo in a point or a summary. Members also have private notes for an answer that's still locked, an email when it's their turn, and a table of who has listened well. NOTES.md has the rules.
+A place for a group's disagreements, where you may answer someone only after they agree that you've summarized their point fairly. Two members take the sides, and a third rules if three summaries are returned. The sides can end it by signing an agreement. Everyone else reads along live, in full or as just the accepted summaries, and can print or copy a record once it has ended. An author has ten minutes to fix a typo in a point or a summary, until it has had a reply. Members also have private notes for an answer that's still locked, an email when it's their turn, and a table of who has listened well. NOTES.md has the rules.
 
     stet run --watch    # serves it at http://127.0.0.1:8081, with no settings, and prints its mail
     stet test           # runs the tests, which need Node 22.15 or later and Chromium
@@ -24,7 +24,8 @@ An *exchange* is one point and the tries at summarizing it. A *drafting* is the 
 - Only the one person whom an exchange waits on adds to it, and nobody does once its summary is accepted or its dispute has ended.
 - A rebuttal comes from the last point's listener, and only after their summary was accepted and any drafting was set aside.
 - A position, point, summary, verdict or ending is saved under its author's account, and is never removed, or changed except by a fix.
-- A fix changes only the wording of a point or a summary. Only its author makes one, within ten minutes of posting, and never to an accepted summary or in a dispute that has ended. A point that has been answered can still be fixed, and so can a returned summary.
+- A fix changes only the wording of a point or a summary. Only its author makes one, within ten minutes of posting, and never in a dispute that has ended.
+- A point's words never change once a summary of it is saved, nor a summary's once it's accepted, returned or ruled on.
 - Each wording that a fix replaces is kept, and is never changed or removed. No earlier wording is made up.
 - Only the invited opponent declines, before taking a side. Only someone who has a side withdraws. Only the side whose rebuttal is unlocked can say that they're persuaded or still differ, and not during a drafting.
 - Only the moderator, or staff who have no side, can close a dispute or replace its moderator.

@@ -130,10 +130,13 @@ pub fn permission_to_fix(
   if author_id != user.id { return :refused("Only its author can fix a post.") }
   if now - at >= time_to_fix { return :refused("You can only fix a post for ten minutes.") }
   if found.ending is not none { return :refused(has_ended) }
-
-  // It would otherwise be shown as accepted by someone who never saw it.
   if exchange.is_accepted_at(place) {
     return :refused("A summary can't be fixed once it's accepted.")
+  }
+
+  // The reply would otherwise stand under words that its author never saw.
+  if place < exchange.steps.size {
+    return :refused("You can't fix a post once it has had a reply.")
   }
 
   :granted(time_to_fix - (now - at))

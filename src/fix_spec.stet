@@ -26,17 +26,15 @@ pub spec fn may_fix(db: State, id: PostId, user_id: Text, now: Moment) -> Bool {
   exchange = db.exchanges.row((id.dispute_id, id.number)) else return false
   if dispute.ending is not none { return false }
   if id.place == 0 {
-    return exchange.speaker_id == user_id and now - exchange.made_at < 10m
+    return exchange.speaker_id == user_id
+      and now - exchange.made_at < 10m
+      and exchange.steps.is_empty()
   }
 
   if saved_summary(db, id) is none { return false }
 
-  steps = exchange.steps
-  is_accepted = steps.last()?.act is some(:accepted | :ruled_fair(_))
-    and every later in id.place..steps.size { steps[later].act is not :summarized(_) }
-  steps[id.place - 1].author_id == user_id
-    and now - steps[id.place - 1].at < 10m
-    and not is_accepted
+  step = exchange.steps[id.place - 1]
+  step.author_id == user_id and now - step.at < 10m and id.place == exchange.steps.size
 }
 
 // Every dispute waits on the same person for the same task, with the same email due.

@@ -12,7 +12,6 @@ with scenarios, test_tabs
 test "a reader sees a point's new wording, and can open the earlier ones, oldest first" {
   play(() => {
     debate = Trio().begin()
-    debate.summarize("You like bees.")
     rae = debate.tab_of(joined("rae"))
     posted_at = rae.attribute(css(".point time"), "datetime")
     expect posted_at is not none and not rae.screen().contains("Fixed")
@@ -27,6 +26,7 @@ test "a reader sees a point's new wording, and can open the earlier ones, oldest
     rae.click(css(".fixed summary"))
     wait(5m)
     _ = debate.ann.send(debate.point_fix("Two hives cost $600."))
+    debate.summarize("You like bees.")
     wait(2s)
     expect rae.texts(css(".point > .words")) == ["Two hives cost $600."]
     expect rae.texts(css(".fixed li"))

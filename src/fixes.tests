@@ -9,6 +9,7 @@ import ./scenes { Trio, race_requests, refusal }
 with scenarios
 
 const first_wording = "Bees would double our harvest."
+const has_had_a_reply = "You can't fix a post once it has had a reply."
 
 test "nobody but its author can fix a post" {
   play(() => {
@@ -70,17 +71,26 @@ test "a summary has ten minutes of its own" {
   })
 }
 
-test "a fix changes neither the turn nor the order of the lists, even during a drafting" {
+test "a fix changes neither the turn nor the order of the lists" {
   play(() => {
     trio = Trio()
-    debate = trio.hear_both()
-    each((), debate.propose("Two hives"), debate.ask_for_draft())
+    (pointed, summarized) = (trio.begin(), trio.begin())
+    summarized.summarize("You want beers.")
     _ = trio.invite("A pond?")
     before = trio.mo.send(Server.lists.browse(:under_way, "", none))
-    _ = trio.ann.send(debate.point_fix("Bees would treble our harvest."))
+    _ = trio.ann.send(pointed.point_fix("Bees would treble our harvest."))
+    _ = trio.bo.send(summarized.summary_fix(1, "You want beers.", "You want bees."))
     expect trio.mo.send(Server.lists.browse(:under_way, "", none)) == before
-    expect debate.transcript().exchanges.map(it => it.point)
-      == ["Bees would treble our harvest.", "They sting."]
+  })
+}
+
+test "no point can be fixed during a drafting" {
+  play(() => {
+    debate = Trio().hear_both()
+    each((), debate.propose("Two hives"), debate.ask_for_draft())
+    rebuttal_fix = Server.fixes.point(debate.id, 2, Edit.of("They sting.", "They swarm."))
+    expect refusal(debate.ann, debate.point_fix("Wasps.")) == has_had_a_reply
+    expect refusal(debate.bo, rebuttal_fix) == has_had_a_reply
   })
 }
 
@@ -94,7 +104,7 @@ test "a screen that shows a summary as it was before a fix can't accept it" {
   })
 }
 
-test "a summary can't be fixed once it's accepted or ruled fair, but a returned one can" {
+test "a summary that's accepted or ruled fair has its own refusal, and so does a late fix" {
   play(() => {
     trio = Trio()
     (accepted, ruled) = (trio.begin(), trio.begin())
@@ -108,9 +118,12 @@ test "a summary can't be fixed once it's accepted or ruled fair, but a returned 
       expect refusal(trio.bo, fix) == "A summary can't be fixed once it's accepted."
     }
 
-    _ = trio.bo.send(ruled.summary_fix(3, "Try 2", "Try two"))
+    returned_fix = ruled.summary_fix(3, "Try 2", "Try two")
+    expect refusal(trio.bo, returned_fix) == has_had_a_reply
     expect ruled.transcript().exchanges[0].acceptance?.summary == "Try 3"
-    expect ruled.earlier_wordings(3) == ["Try 2"] and ruled.earlier_wordings(5).is_empty()
+    expect ruled.earlier_wordings(3).is_empty() and ruled.earlier_wordings(5).is_empty()
+    wait(10m)
+    expect refusal(trio.bo, returned_fix) == "You can only fix a post for ten minutes."
   })
 }
 
@@ -128,6 +141,9 @@ test "nothing can be fixed once the dispute has ended" {
 test "a correction, a reason or a post that isn't there can't be fixed" {
   play(() => {
     debate = Trio().begin()
+    expect refusal(debate.ann, debate.summary_fix(0, first_wording, "So"))
+      == "There's no such summary."
+
     debate.return_summaries(3)
     debate.mo.send(Server.moves.rule(debate.seen(), :unfair, "No."))
     for place in [Int.min_value(), -1, 2, 7, 8, Int.max_value()] {
@@ -137,8 +153,6 @@ test "a correction, a reason or a post that isn't there can't be fixed" {
       }
     }
 
-    expect refusal(debate.ann, debate.summary_fix(0, first_wording, "So"))
-      == "There's no such summary."
     expect refusal(debate.ann, Server.fixes.point(debate.id, 2, Edit.of("A", "B")))
       == "There's no such point."
   })
@@ -158,6 +172,20 @@ test "of an acceptance and two fixes that are sent at once, exactly one counts" 
     expect exchange.steps[0].act == :summarized(wordings[winner])
     expect (exchange.acceptance is not none) == (winner == 0)
     expect debate.earlier_wordings(1).size == if winner == 0 { 0 } else { 1 }
+  })
+}
+
+test "of a summary and two fixes to its point that are sent at once, exactly one counts" {
+  play(() => {
+    debate = Trio().begin()
+    winner = race_requests([
+      debate.bo.new_call(Server.moves.summarize(debate.seen(), "So")),
+      debate.ann.new_call(debate.point_fix("Second")),
+      debate.ann.new_call(debate.point_fix("Third")),
+    ])
+    exchange = debate.transcript().exchanges[0]
+    expect exchange.point == [first_wording, "Second", "Third"][winner]
+    expect exchange.steps.size == if winner == 0 { 1 } else { 0 }
   })
 }
 

@@ -3,7 +3,9 @@ import test_tabs { BrowserTab, css }
 import server/scenarios { wait }
 import ./account { joined, signed_in }
 import ./main { play }
+import ./moderators
 import ./moves
+import ./people { invited }
 import ./scenes { Trio, refusal }
 
 with scenarios, test_tabs
@@ -127,12 +129,16 @@ test "only its author has a post's button, and only among everything said" {
       expect not debate.tab_of(other).is_visible("Fix a typo")
     }
 
-    debate.return_summaries(1)
     (ann, bo) = (debate.tab_of(debate.ann), debate.tab_of(debate.bo))
     expect ann.count(css(".fix")) == 1 and ann.count(css(".point .fix")) == 1
-    expect bo.count(css(".fix")) == 1 and bo.count(css(".steps .opponent .fix")) == 1
     ann.click("Accepted summaries")
     expect not ann.is_visible("Fix a typo")
+
+    debate.return_summaries(1)
+    debate.summarize("Try 2")
+    wait(2s)
+    expect bo.count(css(".fix")) == 1 and bo.count(css(".steps .opponent:last-child .fix")) == 1
+    expect debate.tab_of(debate.ann).count(css(".fix")) == 0
   })
 }
 
@@ -162,14 +168,19 @@ test "after ten minutes the button goes, and a form that was left open is refuse
 
 test "the button goes on time even if nothing is saved then" {
   play(() => {
-    debate = Trio().begin()
-    ann = debate.tab_of(debate.ann)
+    (debate, (_, cy_id)) = (Trio().begin(), invited("cy"))
+    debate.return_summaries(3)
+    debate.mo.send(Server.moves.rule(debate.seen(), :unfair, "Try again."))
+    debate.summarize("So")
+    bo = debate.tab_of(debate.bo)
     wait(5m)
-    debate.summarize("So")  // The reminder is now due later than the button goes.
+
+    // The reminder is now due later than the button goes.
+    debate.mo.send(Server.moderators.hand_over(debate.seen(), cy_id))
     wait(295s)
-    expect ann.is_visible("Fix a typo")
+    expect bo.is_visible("Fix a typo")
     wait(10s)
-    expect not ann.is_visible("Fix a typo")
+    expect not bo.is_visible("Fix a typo")
   })
 }
 
@@ -230,25 +241,14 @@ test "a verdict is stopped once if the summary was fixed under it, and keeps wha
   })
 }
 
-test "a rebuttal that's being typed stays when the point is fixed" {
+test "a fix that's being typed outlasts a handover and a reload, but not Cancel" {
   play(() => {
-    debate = Trio().begin()
-    debate.agree_on("You like bees.")
-    (ann, bo) = (debate.tab_of(debate.ann), debate.tab_of(debate.bo))
-    expect not bo.is_visible("Fix a typo")
-    bo.type("Your rebuttal", "They sti")
-    fix(ann, "Fix your point", "Bees would treble our harvest.")
-    expect bo.is_visible("Fixed") and bo.value("Your rebuttal") == "They sti"
-  })
-}
-
-test "a fix that's being typed outlasts the other side's move and a reload, but not Cancel" {
-  play(() => {
-    debate = Trio().begin()
+    (trio, (cy, cy_id)) = (Trio(), invited("cy"))
+    debate = trio.begin()
     ann = debate.tab_of(debate.ann)
     ann.click("Fix a typo")
     ann.type("Fix your point", "Half a fix")
-    debate.summarize("So")
+    debate.mo.send(Server.moderators.hand_over(debate.seen(), cy_id))
     wait(2s)
     ann.reload()
     expect ann.value("Fix your point") == "Half a fix"
@@ -257,7 +257,7 @@ test "a fix that's being typed outlasts the other side's move and a reload, but 
     ann.click("Fix a typo")
     expect ann.value("Fix your point") == "Bees would double our harvest."
     ann.type("Fix your point", "A whole fix")
-    debate.ann.send(Server.moves.send_back(debate.seen(), "No."))
+    cy.send(Server.moderators.hand_over(debate.seen(), trio.mo_id))
     wait(2s)
     ann.click("Save the fix")
     expect ann.texts(css(".point > .words")) == ["A whole fix"]
@@ -279,9 +279,11 @@ test "a fix is saved once, whatever the network does" {
 test "the next try starts from a returned summary as it was fixed" {
   play(() => {
     debate = Trio().begin()
-    debate.return_summaries(1)
+    debate.summarize("Try 1")
     bo = debate.tab_of(debate.bo)
     fix(bo, "Fix your summary", "Try one")
+    debate.ann.send(Server.moves.send_back(debate.seen(), "No."))
+    wait(2s)
     expect bo.value("Your summary") == "Try one"
     bo.click("Send summary")
     expect bo.is_visible("Waiting for ann to check the summary")

@@ -140,7 +140,10 @@ data Model {
   listener: Text = "bo",
   returns: Int = 0,
   task: Task = :summarize,
+  unanswered: Post? = :point,  // the post that has had no reply
 }
+
+type Post = point | summary
 
 fn Model.awaited(self) -> Text {
   match @task {
@@ -151,6 +154,7 @@ fn Model.awaited(self) -> Text {
 }
 
 fn Model.advance(edit self, is_fair: Bool) {
+  @unanswered = if @task is :summarize { :summary } else { none }
   match @task {
     :summarize => @task = if @returns == 3 { :rule } else { :check }
     :check | :rule if is_fair => @task = :rebut
@@ -177,23 +181,27 @@ fn move_for(task: Task, seen: Seen<Version>, is_fair: Bool) -> ExportCall<()> {
   }
 }
 
-// Everyone tries to fix the latest point and its latest summary. The model has no step for a fix,
-// so the test's next check shows that the turn stayed where it was.
+// Everyone tries to fix each post of the latest exchange. The model has no step for a fix, so the
+// test's next check shows that the turn stayed where it was.
 fn try_fixes(debate: Debate, model: Model, people: [(Str, TestClient)]) {
   latest = debate.transcript().exchanges.last() else never
   point = Point.of(latest.point) else never
   point_fix =
     Server.fixes.point(debate.id, latest.number, Edit.of(point, Point.of("{point}!") else never))
   for (name, client) in people {
-    expect (refusal(client, point_fix) == "") == (name == model.speaker)
+    expect (refusal(client, point_fix) == "")
+      == (name == model.speaker and model.unanswered == :point)
   }
 
-  index = latest.steps.find_last_where(step => step.act is :summarized(_)) else return
-  :summarized(summary) = latest.steps[index].act else never
-  id = PostId { dispute_id: debate.id, number: latest.number, place: index + 1 }
-  summary_fix = Server.fixes.summary(id, Edit.of(summary, Summary.of("{summary}!") else never))
-  for (name, client) in people {
-    expect (refusal(client, summary_fix) == "") == (name == model.listener and model.task != :rebut)
+  last_index = latest.steps.find_last_where(step => step.act is :summarized(_))
+  for index, step in latest.steps {
+    :summarized(summary) = step.act else continue
+    id = PostId { dispute_id: debate.id, number: latest.number, place: index + 1 }
+    summary_fix = Server.fixes.summary(id, Edit.of(summary, Summary.of("{summary}!") else never))
+    is_open = index == last_index and model.unanswered == :summary
+    for (name, client) in people {
+      expect (refusal(client, summary_fix) == "") == (name == model.listener and is_open)
+    }
   }
 }
 

@@ -52,7 +52,7 @@ view ProposalForm(others: [Candidate]) {
     <PersonPicker label="The other side" name="opponent_id" people={others}/>
     <PersonPicker label="A moderator you both trust" name="moderator_id" people={others}/>
     <p class="muted">
-      "The whole group can read a dispute, and nothing in it can be edited or deleted."
+      "The whole group can read a dispute, and nothing in it can be deleted. You can fix a point or a summary for ten minutes, until it has had a reply."
     </p>
     <button class="primary">"Send the invitation"</button>
   </form>
