@@ -25,6 +25,7 @@ An *exchange* is one point and the attempts to summarize it. Its *speaker* made 
 17. Only its author can fix a post, and every earlier wording stays readable.
 18. A fix never changes whose turn it is.
 19. Once a post has had a reply, its words never change.
+20. Nobody's verdict lands on a wording that took the place of the one they were judging, without a warning first.
 
 | Who | May see | May do |
 |-|-|-|
@@ -48,7 +49,8 @@ An *exchange* is one point and the attempts to summarize it. Its *speaker* made 
 - A point has had a reply once a summary of it is sent, and a summary once it's accepted, returned or ruled on. The button then goes, and a fix is told "You can't fix a post once it has had a reply." Nothing in a dispute that has ended can be fixed either. A late fix, an ended dispute and an accepted summary each have their own refusal, which comes first. Fixes that an earlier release allowed after a reply stay.
 - A fix uses no return, doesn't count among the listeners' figures, doesn't move its dispute in the lists, and neither sends nor puts off an email.
 - "Everything said" marks a fixed post "Fixed", and any member can open its earlier wordings there, oldest first. The accepted summaries and the record have just the latest wording.
-- A fix leaves what others are typing in their forms. Someone who is summarizing the fixed point can send as usual. Anyone else's next move is stopped once if the fix came while their screen was open, so that they can read it first.
+- A fix leaves what others are typing in their forms. Someone who is summarizing the fixed point can send as usual.
+- Once a tab has asked someone for a verdict, a fix to that summary stops their next verdict there once, whatever else the tab is doing, and even if they've reloaded it or been to another screen. So does any other change to the dispute, such as a handover. A fix from before their turn began doesn't stop them.
 - **Ending.** In place of a rebuttal, a side can say that they're persuaded or that they still differ. Either side can withdraw at any time, even just after a rebuttal or ahead of a ruling. No ending carries a message, since that would be an answer which nobody has to summarize.
 - If a dispute has ended on a point that has no accepted summary, a line under that point says that it ended before any summary was written, or while waiting for a ruling, or else before one was accepted. The accepted summaries say whose point is missing, with none of its words or its summaries'.
 - **Proposing.** In place of a rebuttal, a side can propose an agreement, once each side has had a summary accepted or ruled fair. A side who tries sooner is told "You both have to be said back first.", whoever's turn it is. While they can't propose, the button is off, with the reason beside it.

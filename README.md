@@ -67,7 +67,7 @@ That the sides and the moderator are three different people is part of a dispute
 - They're about accounts, and one person may have several. The compiler checks that no job uses the store's way of acting as a member.
 - They say nothing of a call that panics, which saves nothing. That a valid move doesn't panic is only tested.
 - They end at a call's arguments and its result. That the page draws what it's sent, including the view of accepted summaries, what changed in a draft, and a record's printout and plain text, and that it sends back what was typed with the revision that was on the screen, are only tested.
-- A current revision doesn't show that someone has read the latest wording, since an open screen updates itself. The page is meant to stop their next verdict once after a fix. That's only tested, and it fails if the fix arrives while they're saving something else (REVIEWS.md).
+- A current revision doesn't show that someone has read the latest wording, since an open screen updates itself. So a verdict brings the revision at which that tab first asked for it, or last warned of a change. That the page does this is only tested.
 - The proof about notes covers the calls in src/privacy.stet, and not how long they take.
 
 ## What's only tested

@@ -9,6 +9,7 @@ import ../../src/moves { Version }
 import ../../src/notes
 import ../../src/transcript { ShownExchange }
 import ./exchange_card { latest_summary }
+import ./judging { judging }
 import ./layout { Field }
 import ./writing_box { WritingBox }
 
@@ -88,14 +89,18 @@ pub view SummaryForm(seen: Seen<Version>, exchange: ShownExchange) {
   </form>
 }
 
-pub view CheckForm(seen: Seen<Version>, exchange: ShownExchange) {
+pub view CheckForm(version: Version, exchange: ShownExchange) {
+  live judge = judging(version, exchange)
   var is_returning = false
   var typed = ""
 
   <p>"Is this what you meant? Accepting it lets {exchange.listener} answer."</p>
   <SummaryInQuestion exchange={exchange}/>
   if @is_returning {
-    <form key={exchange.steps.size} on.submit={await Server.moves.send_back(seen, form)}>
+    <form
+      key={exchange.steps.size}
+      on.submit={await Server.moves.send_back(@judge.seen, form) catch e { fail @judge.warn(e) }}
+    >
       <WritingBox
         label="Your correction"
         name="correction"
@@ -117,7 +122,10 @@ pub view CheckForm(seen: Seen<Version>, exchange: ShownExchange) {
     </form>
   } else {
     <div class="row">
-      <button class="primary" on.click={await Server.moves.accept(seen)}>
+      <button
+        class="primary"
+        on.click={await Server.moves.accept(@judge.seen) catch e { fail @judge.warn(e) }}
+      >
         <Icon name={icons.check}/>"Yes, that's my point"
       </button>
       <button on.click={@is_returning = true}><Icon name={icons.undo_2}/>"Not quite"</button>
@@ -125,14 +133,18 @@ pub view CheckForm(seen: Seen<Version>, exchange: ShownExchange) {
   }
 }
 
-pub view RulingForm(seen: Seen<Version>, exchange: ShownExchange) {
+pub view RulingForm(version: Version, exchange: ShownExchange) {
+  live judge = judging(version, exchange)
   var typed = ""
 
   <p>
     "{exchange.speaker} has returned three summaries, so the choice is yours. Is this one fair to their point? You aren't ruling on who is right."
   </p>
   <SummaryInQuestion exchange={exchange}/>
-  <form key={exchange.steps.size} on.submit={await Server.moves.rule(seen, form)}>
+  <form
+    key={exchange.steps.size}
+    on.submit={await Server.moves.rule(@judge.seen, form) catch e { fail @judge.warn(e) }}
+  >
     <WritingBox
       label="Your reason"
       name="reason"

@@ -61,8 +61,8 @@ view MyTurn(dispute: Transcript, task: Task) {
       seen={if latest.fixed_places.has(0) { @as_shown } else { @seen }}
       exchange={latest}
     />
-    (:check, some(latest)) => <CheckForm seen={@seen} exchange={latest}/>
-    (:rule, some(latest)) => <RulingForm seen={@seen} exchange={latest}/>
+    (:check, some(latest)) => <CheckForm version={dispute.version} exchange={latest}/>
+    (:rule, some(latest)) => <RulingForm version={dispute.version} exchange={latest}/>
     (:rebut, some(latest)) => <RebuttalOrProposal
       seen={@seen}
       dispute={@overview}
