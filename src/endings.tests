@@ -1,5 +1,5 @@
-import test_tabs { css }
-import server/scenarios { TestClient }
+import test_tabs { BrowserTab, css }
+import server/scenarios { TestClient, wait }
 import ./account { joined, signed_in }
 import ./main { play }
 import ./overview { Status }
@@ -97,5 +97,38 @@ test "each other ending is shown with who chose it" with test_tabs {
       client.send(Server.endings.end(debate.seen(), outcome))
       expect debate.tab_of(trio.ann).texts(css("#turn")) == [shown]
     }
+  })
+}
+
+// ## On a screen that has been open for a while
+
+fn end_by(tab: BrowserTab, button: Str) {
+  tab.click(button)
+  tab.click("End it")
+}
+
+test "someone who has watched since their first rebuttal is persuaded at the first try"
+    with test_tabs {
+  play(() => {
+    debate = Trio().begin()
+    debate.agree_on("You like bees.")
+    bo = debate.tab_of(debate.bo)
+    bo.type("Your rebuttal", "They sting.")
+    bo.click("Post your rebuttal")
+    debate.ann.send(Server.moves.summarize(debate.seen(), "You fear for the children."))
+    wait(2s)
+    bo.click("Yes, that's my point")
+    debate.ann.send(Server.moves.rebut(debate.seen(), "A hedge would help."))
+    wait(2s)
+    bo.type("Your summary", "You want a hedge.")
+    bo.click("Send summary")
+    debate.ann.send(Server.moves.accept(debate.seen()))
+    wait(2s)
+    (button, shown) = each(
+      ("I'm persuaded", "bo was persuaded"),
+      ("I understand, and still differ", "bo understands, and still differs"),
+    )
+    end_by(bo, button)
+    expect bo.texts(css("#turn h2")) == [shown]
   })
 }
