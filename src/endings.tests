@@ -2,8 +2,9 @@ import test_tabs { BrowserTab, css }
 import server/scenarios { TestClient, wait }
 import ./account { joined, signed_in }
 import ./main { play }
+import ./moderators
 import ./overview { Status }
-import ./people
+import ./people { invited }
 import ./scenes { Debate, Trio, race, refusal }
 import ./transcript
 
@@ -130,5 +131,51 @@ test "someone who has watched since their first rebuttal is persuaded at the fir
     )
     end_by(bo, button)
     expect bo.texts(css("#turn h2")) == [shown]
+  })
+}
+
+// When the dispute changes, if someone is about to end it.
+type Timing = watched | unseen | while_asked | while_asked_and_saving
+
+test "an ending is refused just if the screen is behind, or it changes during the question"
+    with test_tabs {
+  set_time_limit(2m)
+  play(() => {
+    (trio, (_, cy_id)) = (Trio(), invited("cy"))
+    (outcome, button, client, name) = each(
+      (Outcome.declined, "Decline the invitation", trio.bo, "bo"),
+      (Outcome.persuaded, "I'm persuaded", trio.bo, "bo"),
+      (Outcome.still_differ, "I understand, and still differ", trio.bo, "bo"),
+      (Outcome.withdrawn, "Withdraw", trio.ann, "ann"),
+      (Outcome.closed, "Close the dispute", trio.mo, "mo"),
+    )
+    debate = if outcome is :declined { trio.invite() } else { trio.begin() }
+    if outcome is :persuaded | :still_differ { debate.agree_on("You like bees.") }
+    (tab, timing) = (debate.tab_of(client), each(Timing.all))
+    if timing is :unseen { tab.set_network(:offline) }
+    if timing is :while_asked_and_saving {
+      tab.type("Your notes", "Enough")
+      tab.set_network(:late_request(1s))
+      tab.click("Save notes")
+    }
+
+    if timing is not :watched { tab.click(button) }
+    if outcome is :withdrawn | :closed {
+      debate.summarize("So")
+    } else {
+      trio.mo.send(Server.moderators.hand_over(debate.seen(), cy_id))
+    }
+
+    wait(2s)
+    if timing is not :watched {
+      tab.click("End it")
+      tab.set_network(:ok)
+      wait(5s)
+      expect debate.transcript().overview.status is not :ended(_, _)
+      expect tab.has_text(css("#notices"), "try again")
+    }
+
+    end_by(tab, button)
+    expect debate.transcript().overview.status == :ended(name, outcome)
   })
 }
