@@ -52,6 +52,7 @@ An *exchange* is one point and the attempts to summarize it. Its *speaker* made 
 - A fix leaves what others are typing in their forms. Someone who is summarizing the fixed point can send as usual.
 - Once a tab has asked someone for a verdict, a fix to that summary stops their next verdict there once, whatever else the tab is doing, and even if they've reloaded it or been to another screen. So does any other change to the dispute, such as a handover. A fix from before their turn began doesn't stop them.
 - **Ending.** In place of a rebuttal, a side can say that they're persuaded or that they still differ. Either side can withdraw at any time, even just after a rebuttal or ahead of a ruling. No ending carries a message, since that would be an answer which nobody has to summarize.
+- Each of those, declining and closing works at the first try, unless the screen is outdated or the dispute changes while "End this dispute?" is open.
 - If a dispute has ended on a point that has no accepted summary, a line under that point says that it ended before any summary was written, or while waiting for a ruling, or else before one was accepted. The accepted summaries say whose point is missing, with none of its words or its summaries'.
 - **Proposing.** In place of a rebuttal, a side can propose an agreement, once each side has had a summary accepted or ruled fair. A side who tries sooner is told "You both have to be said back first.", whoever's turn it is. While they can't propose, the button is off, with the reason beside it.
 - A draft has one to ten lines, none blank, and a line may have line breaks in it. Each is under "We agree", "We still differ" or "Next steps", and keeps its order there. A next step is for one side or both. A heading with no lines isn't shown. A side who sends a draft signs it.

@@ -6,16 +6,16 @@ import ../../src/endings
 import ../../src/moves { Version }
 
 pub view EndingButtons(version: Version, outcomes: [Outcome]) {
-  live decision = calls.deciding_on(version)
-
   fn end(outcome: Outcome) {
+    // allow(unchecked-edit): the question is their chance to look, so only a later change counts
+    seen = calls.Seen.of(version)
     is_sure = await dialog.confirm(
       "End this dispute?",
       detail: "{consequence(outcome)} It stays readable, but can't be reopened.",
       accept: "End it",
       is_destructive: true,
     )
-    if is_sure { await Server.endings.end(@decision.seen, outcome) }
+    if is_sure { await Server.endings.end(seen, outcome) }
   }
 
   <div id="endings" class="stack">
