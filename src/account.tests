@@ -117,6 +117,45 @@ test "a member can't pass as another by a character that doesn't show" with scen
   })
 }
 
+test "nobody renames, joins or is invited as another with other signs, or with no letter"
+    with scenarios {
+  play(() => {
+    (_, bo, admin, since) = (joined("ann"), joined("bo"), signed_in("admin"), checkpoint())
+    _ = post_join("cy", none)
+    code = if anyone_may_join { mailed_code("cy", since) } else { "" }
+    (taken, no_letter) = ("already goes by that name", "at least one letter or digit")
+    names: List<(UserName, Str)> = [
+      ("ann\u{fffc}", taken),
+      ("ann\u{fff9}", taken),
+      ("a\u{200a}nn", taken),
+      ("A nn", taken),
+      ("ann.", taken),
+      ("\u{fffc}", no_letter),
+      ("\u{3164}", no_letter),
+      ("...", no_letter),
+    ]
+    for (name, why) in names {
+      expect bo.post_call(Server.account.rename(Edit.of("bo", name))).contains(why)
+      expect admin.post_call(Server.people.invite(name, "di@example.com", :member)).contains(why)
+      joining = Server.account.join(name, "cy@example.com", "a-password", code)
+      expect not anyone_may_join or anonymous().post_call(joining).contains(why)
+    }
+  })
+}
+
+test "another letter, digit or accent makes a name new, and a member can respell their own"
+    with scenarios {
+  play(() => {
+    (ann, bo) = (joined("ann"), joined("bo"))
+    names: List<UserName> = ["bo", "ann2", "Ánn", "Ann Lee", "李明"]
+    for i in 1..names.size {
+      expect bo.send(Server.account.rename(Edit.of(names[i - 1], names[i]))) == names[i]
+    }
+
+    expect ann.send(Server.account.rename(Edit.of("ann", "Ann."))) == "Ann."
+  })
+}
+
 test "nobody joins or is invited under a name that's taken" with scenarios {
   play(() => {
     inviting = Server.people.invite("ADMIN", "cy@example.com", :member)
