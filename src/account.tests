@@ -207,6 +207,52 @@ test "no character that doesn't show makes a name, or makes a taken one new" {
   }
 }
 
+// The large ranges of private and unassigned characters are tried at their ends.
+fn chars_in(category: Str) -> List<Char> {
+  var found = List<Char>()
+  for range in (unicode.category_ranges(category) else never).chunks(2) {
+    for code in range[0]..=range[1] {
+      if category is "Co" | "Cn" and range[0] < code < range[1] { continue }
+      found.push(Char.of(u32(code)) else never)
+    }
+  }
+
+  found
+}
+
+test "nothing but a letter or a digit makes a name, or makes a taken one new" {
+  set_time_limit(2m)
+  for char in chars_in(each("P", "S", "Z", "Cc", "Cf", "Co", "Cn")) {
+    // Some symbols are another way to write a letter, and the next test has those.
+    if unicode.nfkc("{char}").chars.any(it => unicode.is_letter(it) or unicode.is_digit(it)) {
+      continue
+    }
+
+    for name in ["{char}", "{char}A{char}nnLee{char}"] { expect not may_take(name) }
+  }
+}
+
+test "a symbol that's another way to write a letter counts as that letter" {
+  expect not may_take("Ⓐnn Lee") and not may_take("山\u{2f65}", beside: "山田")
+}
+
+test "an accent counts wherever it's drawn on a letter, but isn't a name" {
+  for accent in chars_in("M") {
+    expect not may_take("{accent}") and not may_take("{accent}Ann Lee")
+  }
+
+  for between in ["", "\u{34f}", "\u{200a}", "\u{fffc}"] {
+    expect not may_take("A{between}\u{301}nn", beside: "Ánn")
+  }
+
+  expect may_take("किम", beside: "कम")
+}
+
+test "a letter or a mark that's drawn as a blank doesn't count" {
+  blank = each('\u{3164}', '\u{13441}', '\u{13442}', '\u{16fe4}')
+  expect not may_take("{blank}") and not may_take("Ann Lee{blank}")
+}
+
 test "any kind of gap between a name's words counts as a space" {
   for gap in chars_with("White_Space") + ['\u{2800}', '\u{3164}', '\u{ffa0}'] {
     expect not may_take("Ann{gap}Lee") and may_take("Bo{gap}Lee")
