@@ -71,5 +71,5 @@ An *exchange* is one point and the attempts to summarize it. Its *speaker* made 
 - **Marks and notes** can still be changed after a dispute has ended. A reader who becomes its moderator keeps their marks, and can take them back, but can give no more while they moderate it.
 - **Listeners.** The table has those who have had a side or given a ruling. An invitation counts once the other side is taken, and a summary that was ruled fair counts as accepted.
 - **Mail.** Someone whose turn has waited for ten minutes gets one email about it, unless they've turned that off.
-- **Names.** No two members have the same name, whatever its capitals, spacing or characters that don't show. A name has to show something, and can't have a character that overrides the direction of writing. Names that an earlier release let in are kept. A new name shows on earlier posts too.
+- **Names.** Names are compared by just their visible letters and digits, with accents, ignoring capitals. So "A nn" and "ann." are ann's, and "Ánn" isn't. A symbol that's another way to write letters, such as Ⓐ or ™, counts as those letters. Nobody can take another's name. A name needs at least one letter or digit, and can't have a character that overrides the direction of writing. Names that an earlier release let in are kept. A new name shows on earlier posts too.
 - **Lengths,** in characters: a name 100, a question, a position or a search 160, a point 3,000, a summary 1,500, a correction or a reason 1,000, a line of a draft 300, and notes 3,000.

@@ -5,7 +5,7 @@ import server/backend { Password, Session, User }
 import ../share/joining { anyone_may_join }
 import ../share/words { UserName }
 import ./account_mail
-import ./names { is_legible, spelling_of }
+import ./names { sets_direction, spelling_of }
 import ./roles { Role }
 import ./state { database, State }
 
@@ -15,10 +15,13 @@ pub fn holders_of(db: State, name: Str) -> List<Text> {
   db.names.all_with_key(it => it.spelling, spelling_of(name)).keys()
 }
 
+// These checks aren't part of UserName, since a name that was saved without them still has to load.
 pub fn set_name(edit db: State, user_id: Str, name: UserName) {
-  if not is_legible(name) {
+  if name.chars.any(sets_direction) {
     fail bad_name("That name has hidden characters. Type it afresh.")
   }
+
+  if spelling_of(name).is_empty() { fail bad_name("A name needs at least one letter or digit.") }
 
   if holders_of(db, name).any(holder => holder != user_id) {
     fail bad_name("Someone in the group already goes by that name.")

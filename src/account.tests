@@ -253,7 +253,7 @@ test "a letter or a mark that's drawn as a blank doesn't count" {
   expect not may_take("{blank}") and not may_take("Ann Lee{blank}")
 }
 
-test "any kind of gap between a name's words counts as a space" {
+test "a name can have any kind of gap between its words, but that doesn't make it new" {
   for gap in chars_with("White_Space") + ['\u{2800}', '\u{3164}', '\u{ffa0}'] {
     expect not may_take("Ann{gap}Lee") and may_take("Bo{gap}Lee")
   }

@@ -2,29 +2,36 @@
 // name reads, and not how it was typed.
 import unicode
 
-// Two names are the same if they have the same spelling.
+// A name's visible letters and digits, with their accents and without capitals. Two names are the
+// same if they have the same spelling.
 pub fn spelling_of(name: Str) -> Text {
-  var shown = ""
-  for char in name.chars {
-    if is_gap(char) { shown.push(' ') } else if not is_unseen(char) { shown.push_char(char) }
+  var spelling = ""
+  for typed in name.chars {
+    // The plain form of a sign such as ´ is a space with an accent, which isn't a letter's.
+    plain = unicode.nfkc("{typed}")
+    if not unicode.is_word_char(typed) and not plain.chars.any(is_letter_or_digit) { continue }
+
+    for char in plain.chars {
+      is_accent = unicode.mark_category(char) is not none and not spelling.is_empty()
+      if (is_letter_or_digit(char) or is_accent) and not is_unseen(char) {
+        spelling.push_char(char)
+      }
+    }
   }
 
-  unicode.name_key(unicode.words(unicode.nfkc(shown)).join(" "))
+  unicode.name_key(spelling)
 }
 
-// This isn't part of UserName, since a name that was saved without it still has to load.
-pub fn is_legible(name: Str) -> Bool {
-  not spelling_of(name).is_empty() and not name.chars.any(sets_direction)
+fn is_letter_or_digit(char: Char) -> Bool {
+  unicode.is_word_char(char) and unicode.mark_category(char) is none
 }
 
-// Braille's blank and Hangul's fillers are drawn as gaps, though they aren't spaces.
-fn is_gap(char: Char) -> Bool {
-  char.is_space() or char is '\u{2800}' | '\u{3164}' | '\u{ffa0}'
-}
-
+// Unicode doesn't list Egyptian's blanks or Khitan's filler, which are drawn as gaps.
 fn is_unseen(char: Char) -> Bool {
-  unicode.is_default_ignorable(char) or unicode.category(char) is :control
+  unicode.is_default_ignorable(char) or char is '\u{13441}' | '\u{13442}' | '\u{16fe4}'
 }
 
 // With one of these, "ob" can be drawn as "bo".
-fn sets_direction(char: Char) -> Bool { char is '\u{202a}'..='\u{202e}' | '\u{2066}'..='\u{2069}' }
+pub fn sets_direction(char: Char) -> Bool {
+  char is '\u{202a}'..='\u{202e}' | '\u{2066}'..='\u{2069}'
+}

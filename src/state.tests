@@ -67,15 +67,15 @@ test "only its owner can remove a note" {
   expect not passes_rules(before, after, "bo", Role.admin.rank())
 }
 
-test "names that differ only in capitals or spacing are the same name" {
+test "names that differ only in capitals, spacing or signs are the same name" {
   expect spelling_of(" bo  DIDDLEY ") == spelling_of("Bo Diddley")
-  expect spelling_of("Ann E") != spelling_of("Anne")
+  expect spelling_of("Ann E.") == spelling_of("Anne") and spelling_of("Anné") != spelling_of("Anne")
 }
 
 test "two saved names that read alike can stay or be changed, but no third can join them" {
   var before = State {}
   before.names.put("ann", "Ann Lee")
-  before.names.put("bo", "Ann\u{a0}Lee")
+  before.names.put("bo", each("Ann\u{a0}Lee", "Ann-Lee"))
   expect passes_rules(before, before, "ann")
 
   var renamed = copy before, joined = copy before
