@@ -3,7 +3,7 @@ import calls { Edit }
 import test_tabs { BrowserTab, css }
 import server/scenarios { TestClient, kill, start, wait }
 import ../share/terms { NextStep, Terms }
-import ../share/words { UserName }
+import ../share/words { Line, UserName }
 import ./account { joined }
 import ./agreements
 import ./main { play }
@@ -77,4 +77,88 @@ test "a new name alone isn't an amendment, and the step that's signed has the ol
     bo.click("Sign it")
     expect_agreed_steps(debate, debate.ann, ["bo (now The committee): Pay $600 for the fence"])
   })
+}
+
+// ## Against a plain model
+
+type Name = ann | bo | cy | di
+type Event = rename_opener(Name) | rename_opponent(Name) | send_draft
+
+fn named(was: Name, now: Name) -> Text {
+  if was == now { was.name } else { "{was.name} (now {now.name})" }
+}
+
+// What `send_draft`'s steps have to read, given the sides' names then and now.
+fn steps_for(number: Int, was: (Name, Name), now: (Name, Name)) -> List<Text> {
+  (opener, opponent) = (named(was.0, now.0), named(was.1, now.1))
+  ["{opener}: Dig {number}", "{opponent}: Pay", "{opener} and {opponent}: Meet"]
+}
+
+fn send_draft(debate: Debate, number: Int) {
+  terms = Terms {
+    next_steps: [
+      NextStep { text: Line.of("Dig {number}") else never, taker: :opener },
+      NextStep { text: "Pay", taker: :opponent },
+      NextStep { text: "Meet", taker: :both },
+    ],
+  }
+
+  match number {
+    1 => debate.ann.send(Server.agreements.propose(debate.seen(), terms))
+    2 => debate.bo.send(Server.agreements.amend(debate.seen(), terms))
+    3 => debate.ann.send(Server.agreements.amend(debate.seen(), terms))
+    else => {
+      debate.bo.send(Server.agreements.ask_moderator(debate.seen()))
+      debate.mo.send(Server.agreements.write_draft(debate.seen(), terms))
+    }
+  }
+
+  wait(2s)
+}
+
+fn check_against_model(events: [Event]) {
+  debate = Trio().hear_both()
+  tabs = [debate.tab_of(debate.bo), debate.tab_of(debate.ann)]
+  var names: (Name, Name) = (:ann, :bo), sent = List<(Name, Name)>(), steps = List<Text>()
+  for event in events {
+    match event {
+      :rename_opener(name) => {
+        names.0 = name
+        rename(debate.ann, name.name)
+      }
+      :rename_opponent(name) => {
+        names.1 = name
+        rename(debate.bo, name.name)
+      }
+      :send_draft => {
+        sent.push(names)
+        send_draft(debate, sent.size)
+      }
+    }
+
+    if sent.is_empty() { continue }
+    steps.clear()
+    for i, was in sent { steps.extend(steps_for(i + 1, was, names)) }
+    for tab in tabs { expect tab.texts(css(".draft .terms li")) == steps }
+    expect tabs[Int(sent.size == 2)].texts(css("#turn .terms li")) == steps[steps.size - 3..]
+  }
+
+  if sent.size != 2 { debate.bo.send(Server.agreements.sign(debate.seen())) }
+  if sent.size % 2 == 0 { debate.ann.send(Server.agreements.sign(debate.seen())) }
+  expect_agreed_steps(debate, debate.mo, steps[steps.size - 3..])
+}
+
+test "every draft names its takers as they were when it was sent, whoever is renamed and when" {
+  set_time_limit(2m)
+  count = each(1..=4)
+  var events = List.filled(count, Event.send_draft)
+  events.insert(each(0..=count), each(Event.rename_opener(:cy), :rename_opponent(:di)))
+  play(() => check_against_model(events))
+}
+
+test "each of four drafts keeps its own names, even if the sides swap theirs" {
+  play(() => check_against_model([
+    :send_draft, :rename_opener(:cy), :send_draft, :rename_opponent(:ann), :send_draft,
+    :rename_opener(:bo), :send_draft, :rename_opponent(:di),
+  ]))
 }
