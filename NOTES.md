@@ -26,6 +26,7 @@ An *exchange* is one point and the attempts to summarize it. Its *speaker* made 
 18. A fix never changes whose turn it is.
 19. Once a post has had a reply, its words never change.
 20. Nobody's verdict lands on a wording that took the place of the one they were judging, without a warning first.
+21. No change of name alters whom a next step named when it was sent. Only drafts from before names were kept are left out.
 
 | Who | May see | May do |
 |-|-|-|
@@ -56,8 +57,9 @@ An *exchange* is one point and the attempts to summarize it. Its *speaker* made 
 - If a dispute has ended on a point that has no accepted summary, a line under that point says that it ended before any summary was written, or while waiting for a ruling, or else before one was accepted. The accepted summaries say whose point is missing, with none of its words or its summaries'.
 - **Proposing.** In place of a rebuttal, a side can propose an agreement, once each side has had a summary accepted or ruled fair. A side who tries sooner is told "You both have to be said back first.", whoever's turn it is. While they can't propose, the button is off, with the reason beside it.
 - A draft has one to ten lines, none blank, and a line may have line breaks in it. Each is under "We agree", "We still differ" or "Next steps", and keeps its order there. A next step is for one side or both. A heading with no lines isn't shown. A side who sends a draft signs it.
+- A next step keeps the name that each taker had when its draft was sent. If theirs is now different in any way, that follows, as in "bo (now The committee): Pay $600 for the fence", wherever the draft is shown, printed or copied. An amendment or a moderator's draft has the names of its own time, so a comparison with the last draft shows a new one. Drafts from before names were kept show the current ones.
 - **Answering.** The other side signs the draft, amends it or sets it aside, with no message. They're asked to confirm a signature. The second signature ends the dispute.
-- An amendment is a new draft, which only its sender has signed, and its reader is shown what changed. It has to differ from the draft that it answers in more than spacing. Another order, heading or taker of a step is enough, and so is going back to an earlier draft.
+- An amendment is a new draft, which only its sender has signed, and its reader is shown what changed. It has to differ from the draft that it answers in more than spacing. Another order, heading or taker of a step is enough, and so is going back to an earlier draft. A new name alone isn't.
 - Setting aside returns the turn to the side whose rebuttal was unlocked. Nobody can propose again until another summary is accepted, and drafts are then counted afresh.
 - **The moderator's draft.** The third draft can't be amended, but its reader can ask the moderator, who writes a draft or sets the matter aside. The moderator starts from a copy of the third, and needn't change it. Their draft has no signature. It goes to the side who asked and then to the other, and each can only sign it or set it aside.
 - A draft isn't a point, so it isn't summarized, marked or counted among the listeners' figures. Withdrawing or closing during a drafting leaves no agreement.
@@ -71,5 +73,5 @@ An *exchange* is one point and the attempts to summarize it. Its *speaker* made 
 - **Marks and notes** can still be changed after a dispute has ended. A reader who becomes its moderator keeps their marks, and can take them back, but can give no more while they moderate it.
 - **Listeners.** The table has those who have had a side or given a ruling. An invitation counts once the other side is taken, and a summary that was ruled fair counts as accepted.
 - **Mail.** Someone whose turn has waited for ten minutes gets one email about it, unless they've turned that off.
-- **Names.** Names are compared by just their visible letters and digits, with accents, ignoring capitals. So "A nn" and "ann." are ann's, and "Ánn" isn't. A symbol that's another way to write letters, such as Ⓐ or ™, counts as those letters. Nobody can take another's name. A name needs at least one letter or digit, and can't have a character that overrides the direction of writing. Names that an earlier release let in are kept. A new name shows on earlier posts too.
+- **Names.** Names are compared by just their visible letters and digits, with accents, ignoring capitals. So "A nn" and "ann." are ann's, and "Ánn" isn't. A symbol that's another way to write letters, such as Ⓐ or ™, counts as those letters. Nobody can take another's name. A name needs at least one letter or digit, and can't have a character that overrides the direction of writing. Names that an earlier release let in are kept. A new name shows on earlier posts and signatures too, and everywhere else but in a next step.
 - **Lengths,** in characters: a name 100, a question, a position or a search 160, a point 3,000, a summary 1,500, a correction or a reason 1,000, a line of a draft 300, and notes 3,000.

@@ -12,7 +12,8 @@ To try it, join as three people, with the codes that it prints. An admin is opti
 - An admin who has a side can make a friend staff, who can then take over as moderator and rule. A group has to trust its admins, and the handover is shown.
 - Look-alike letters, such as a Cyrillic А for A, make different names. A name that's given up is free at once.
 - A dispute has no largest size. Accounts that work together can add thousands of points, tries or handovers, and each save in that dispute then holds up other saves for longer. Nor is there a limit to a post's fixes, and a reader who opens its earlier wordings is sent them all.
-- A release from before agreements can't open data that has a draft in it, nor one from before fixes data that has a fix, so going back takes a backup.
+- Drafts that were sent before next steps kept their names show the sides' current names, so a new name still changes how those read, even in a signed agreement.
+- An earlier release can't open data that has something it didn't know of, such as a draft, a fix or a draft's names, so going back takes a backup.
 - For now, staff can't take words down. They can close the dispute and disable the author, but the words stay readable.
 
 ## What's proved
@@ -31,7 +32,7 @@ An *exchange* is one point and the tries at summarizing it. A *drafting* is the 
 - Only the moderator, or staff who have no side, can close a dispute or replace its moderator.
 - Each change of moderator adds one handover, which names who made it and both moderators. No other is ever added, and none is changed or removed.
 - A proposal comes from the side whose rebuttal is unlocked, once each side has had a summary accepted. There's at most one for each rebuttal. Only the person whom the drafting waits on adds to it, and nobody does once it's set aside.
-- A draft is saved under its author's account, with just their signature, or with none if they're the moderator. Only a side adds a signature, and only their own. No draft or signature is ever changed or removed.
+- A draft is saved under its author's account, with just their signature, or with none if they're the moderator. Only a side adds a signature, and only their own. A new draft is saved with the names that both sides have at that moment. No draft or signature is ever changed or removed, and nor are those names.
 - The sides send up to three drafts. The moderator can only be asked at the third, and only then writes a fourth.
 - A dispute ends in an agreement just when both sides have signed its last draft.
 - Every change to a dispute, its exchanges or its drafts raises its revision.
@@ -56,7 +57,7 @@ An ending other than an agreement goes through just when the person may choose i
 
 A post is marked as fixed just when it has an earlier wording, and a member who asks is sent every one. It's only tested that they're in order, that no others come with them, and who is offered the button and for how long.
 
-Each draft comes once, in order, with the exchange that it followed, and has its saved words, author and signatures. What became of it is only tested. A member is sent a record just when the dispute has ended. The dispute and its record have an agreement just when it ended in one, and that's its last draft, word for word. The rest of a record is only tested.
+Each draft comes once, in order, with the exchange that it followed, and has its saved words, names, author and signatures. What became of it is only tested. A member is sent a record just when the dispute has ended. The dispute and its record have an agreement just when it ended in one, and that's its last draft, word for word and with its saved names. The rest of a record is only tested.
 
 **Notes.** Nobody learns anything about another member's notes, even from a refusal, by reading or saving notes, reading or listing disputes, or reading a record, a post's earlier wordings or the listeners' table. The compiler checks that only one function can open saved notes, and that one is proved to open only the caller's own.
 
@@ -66,7 +67,7 @@ That the sides and the moderator are three different people is part of a dispute
 - They take Stet's store and its sign-in on trust. A full disk can still refuse a valid move.
 - They're about accounts, and one person may have several. The compiler checks that no job uses the store's way of acting as a member.
 - They say nothing of a call that panics, which saves nothing. That a valid move doesn't panic is only tested.
-- They end at a call's arguments and its result. That the page draws what it's sent, including the view of accepted summaries, what changed in a draft, and a record's printout and plain text, and that it sends back what was typed with the revision that was on the screen, are only tested.
+- They end at a call's arguments and its result. That the page draws what it's sent, including the view of accepted summaries, the names in a next step, what changed in a draft, and a record's printout and plain text, and that it sends back what was typed with the revision that was on the screen, are only tested.
 - A current revision doesn't show that someone has read the latest wording, since an open screen updates itself. So a verdict brings the revision at which that tab first asked for it, or last warned of a change. That the page does this is only tested.
 - The proof about notes covers the calls in src/privacy.stet, and not how long they take.
 

@@ -4,8 +4,9 @@ import server/backend { Tx, User }
 import ../share/terms { Terms }
 import ../share/turns { Task, max_drafts }
 import ./access
+import ./account { name_of }
 import ./dispute { Dispute, Ending }
-import ./drafting { Draft, Drafting }
+import ./drafting { Draft, Drafting, SideNames }
 import ./drafting_spec {
   drafts_sent, last_draft, returns_rebuttal, sends_draft, signs_draft, writes_draft,
 }
@@ -31,7 +32,7 @@ export mutation propose(
   id = seen.value.dispute_id
   access.check_not_barred(db, user, id)
   dispute = begin_move(db, user, seen, :rebut)
-  draft = signed_draft(dispute, user, terms, tx.now)
+  draft = new_draft(db, dispute, user, terms, tx.now)
   save(edit db, id, dispute, Drafting { current: draft }, tx.now)
 }
 
@@ -59,7 +60,7 @@ export mutation amend(user: User, edit db: State, edit tx: Tx, seen: Seen<Versio
     fail calls.invalid("You haven't changed the draft. Change it, or sign it as it is.")
   }
 
-  draft = signed_draft(dispute, user, terms, tx.now)
+  draft = new_draft(db, dispute, user, terms, tx.now)
   save(edit db, id, dispute, drafting.followed_by(draft), tx.now)
 }
 
@@ -94,7 +95,7 @@ export mutation write_draft(
 
   id = seen.value.dispute_id
   dispute = begin_move(db, user, seen, :write_draft)
-  draft = Draft { author_id: user.id, at: tx.now, terms, signers: :nobody }
+  draft = new_draft(db, dispute, user, terms, tx.now)
   save(edit db, id, dispute, under_way(db, id).followed_by(draft), tx.now)
 }
 
@@ -129,8 +130,17 @@ export mutation set_aside(user: User, edit db: State, edit tx: Tx, seen: Seen<Ve
 }
 
 // A side who sends a draft signs it by doing so.
-fn signed_draft(dispute: Dispute, user: User, terms: Terms, now: Moment) -> Draft {
-  Draft { author_id: user.id, at: now, terms, signers: :only(dispute.side_of(user.id)) }
+fn new_draft(db: State, dispute: Dispute, user: User, terms: Terms, now: Moment) -> Draft {
+  Draft {
+    author_id: user.id,
+    at: now,
+    terms,
+    signers: if dispute.has_side(user.id) { :only(dispute.side_of(user.id)) } else { :nobody },
+    names: SideNames {
+      opener: name_of(db, dispute.opener_id),
+      opponent: name_of(db, dispute.opponent_id),
+    },
+  }
 }
 
 fn under_way(db: State, id: Str) -> Drafting {

@@ -6,7 +6,17 @@ import ../share/turns { Side, max_drafts }
 // There's no way to write down a moderator's signature.
 pub type Signers = nobody | only(Side) | both
 
-pub data Draft { author_id: Text, at: Moment, terms: Terms, signers: Signers }
+pub data SideNames { opener: Text, opponent: Text }
+
+pub data Draft {
+  author_id: Text,
+  at: Moment,
+  terms: Terms,
+  signers: Signers,
+
+  // As they were when it was sent, since its next steps go by them. Earlier releases kept none.
+  names: SideNames? = none,
+}
 
 pub data Drafting {
   earlier: List<Draft> = [],

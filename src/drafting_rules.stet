@@ -49,6 +49,19 @@ pub fn drafts_are_kept(before: State, after: State, user_id: Str) -> Bool {
   })
 }
 
+// `drafts_are_kept` then keeps them, with the rest of the draft.
+pub fn new_drafts_have_current_names(before: State, after: State) -> Bool {
+  after.draftings.all_changes(before.draftings, (key, was, now) => {
+    drafting = now else return true
+    if was?.earlier.size == drafting.earlier.size { return true }
+
+    dispute = before.disputes.get(key.0) else return false
+    names = drafting.current.names else return false
+    names.opener == (before.names.get(dispute.opener_id) else "")
+      and names.opponent == (before.names.get(dispute.opponent_id) else "")
+  })
+}
+
 pub fn moderator_writes_the_fourth(before: State, after: State) -> Bool {
   after.draftings.all_changes(before.draftings, (key, was, now) => {
     kept = was else return true

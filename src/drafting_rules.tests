@@ -1,6 +1,7 @@
 // These tests break each rule on purpose, and ask the store's rules who could do that.
 import ../share/terms { Terms }
 import ./dispute { Ending, Outcome, bees }
+import ./drafting { SideNames }
 import ./exchange { Exchange, anns_exchange }
 import ./roles { Role }
 import ./state { passes_rules, revised }
@@ -14,6 +15,8 @@ fn accepted(speaker_id: Str) -> Exchange {
 // The drafting follows the last of the exchanges.
 fn state_after(exchanges: [Exchange], drafting: Drafting?) -> State {
   var made = State {}
+  made.names.insert("ann", "Ann")
+  made.names.insert("bo", "Bo")
   made.disputes.insert("bees", bees())
   for i, exchange in exchanges { made.exchanges.insert(("bees", i + 1), exchange) }
   if drafting is some(saved) { made.draftings.insert(("bees", exchanges.size), saved) }
@@ -46,7 +49,8 @@ fn who_may_change(was: Drafting?, now: Drafting?) -> List<Text> {
 }
 
 fn draft(author_id: Str, signers: Signers) -> Draft {
-  Draft { author_id, at: Moment.epoch(), terms: Terms { agreed: ["Two hives"] }, signers }
+  names = SideNames { opener: "Ann", opponent: "Bo" }
+  Draft { author_id, at: Moment.epoch(), terms: Terms { agreed: ["Two hives"] }, signers, names }
 }
 
 fn first() -> Drafting { Drafting { current: draft("ann", :only(:opener)) } }
@@ -88,6 +92,28 @@ test "a new draft is in its sender's name, and has no signature but theirs" {
   expect who_may_change(first(), signed(second(), :only(:opener))).is_empty()
   expect who_may_change(first(), first().followed_by(draft("ann", :only(:opponent)))).is_empty()
   expect who_may_change(asked(), signed(fourth(), :only(:opponent))).is_empty()
+}
+
+fn with_names(take drafting: Drafting, names: SideNames?) -> Drafting {
+  drafting.current.names = names
+  drafting
+}
+
+test "a draft is sent with the sides' own names, and can be answered but not renamed afterwards" {
+  other: SideNames? = each(
+    none,
+    SideNames { opener: "Ann", opponent: "The committee" },
+    SideNames { opener: "The committee", opponent: "Bo" },
+  )
+  expect who_may_change(none, with_names(first(), other)).is_empty()
+  expect who_may_change(first(), with_names(second(), other)).is_empty()
+  expect who_may_change(asked(), with_names(fourth(), other)).is_empty()
+
+  earlier = with_names(first(), other)
+  expect who_may_agree(earlier, signed(earlier, :both)) == ["bo"]
+  expect who_may_change(earlier, earlier.followed_by(second().current)) == ["bo"]
+  expect who_may_agree(earlier, signed(first(), :both)).is_empty()
+  expect who_may_change(earlier, second()).is_empty()
 }
 
 // Each person signs the ending that they try.

@@ -79,6 +79,19 @@ test "a new name alone isn't an amendment, and the step that's signed has the ol
   })
 }
 
+test "the reader of an amendment is shown that its step now has another name" {
+  play(() => {
+    debate = Trio().hear_both()
+    next_steps = [NextStep { text: "Pay", taker: :opponent }]
+    debate.ann.send(Server.agreements.propose(debate.seen(), Terms { next_steps }))
+    rename(debate.bo, "cy")
+    debate.bo.send(Server.agreements.amend(debate.seen(), Terms { agreed: ["Bees"], next_steps }))
+    ann = debate.tab_of(debate.ann)
+    expect ann.texts(css("#turn .terms li")) == ["Bees", "cy: Pay"]
+    expect ann.texts(css("#turn del")).join("").contains("bo (now")
+  })
+}
+
 // ## Against a plain model
 
 type Name = ann | bo | cy | di

@@ -3,7 +3,7 @@ import ../share/terms { Terms }
 import ../share/turns { Side, max_drafts }
 import ./account { name_of }
 import ./dispute { Dispute }
-import ./drafting { Drafting, Signers }
+import ./drafting { Draft, Drafting, SideNames, Signers }
 import ./state { State }
 import ./transcript_spec { shows_drafts }
 
@@ -13,6 +13,7 @@ pub data ShownDraft {
   side: Side?,  // the author's, or none for a moderator
   at: Moment,
   terms: Terms,
+  names: SideNames?,  // when it was sent, if they were kept
   signers: Signers,
   asker: Text?,  // who answered it by asking the moderator
   fate: Fate,
@@ -46,6 +47,7 @@ fn shown_drafts(dispute: Dispute, drafting: Drafting, names: Names) -> List<Show
       side: if dispute.has_side(draft.author_id) { dispute.side_of(draft.author_id) } else { none },
       at: draft.at,
       terms: draft.terms,
+      names: draft.names,
       signers: draft.signers,
       asker: if index + 1 == max_drafts { names.asker } else { none },
       fate: fate_of(dispute, drafting, names, index),
@@ -60,9 +62,9 @@ fn fate_of(dispute: Dispute, drafting: Drafting, names: Names, index: Int) -> Fa
   if dispute.ending is none { :awaited } else { :cut_short }
 }
 
-pub fn agreement_of(dispute: Dispute, latest: Drafting?) -> Terms? {
+pub fn agreement_of(dispute: Dispute, latest: Drafting?) -> Draft? {
   if dispute.ending?.outcome != :agreed { return none }
 
   drafting = latest else panic("an agreement is its dispute's last draft")
-  drafting.current.terms
+  drafting.current
 }

@@ -289,6 +289,12 @@ pub State is saved_state.Stored {
     )
     proved require kept_drafts
 
+    kept_draft_names = tx.keeps_rule(
+      "a draft is saved with the names that the sides have when it's sent",
+      drafting_rules.new_drafts_have_current_names(before, after),
+    )
+    proved require kept_draft_names
+
     kept_draft_counts = tx.keeps_rule(
       "the sides send up to three drafts, and the moderator a fourth if they're asked",
       drafting_rules.moderator_writes_the_fourth(before, after),

@@ -6,6 +6,7 @@ import ../share/turns { Side }
 import ./access
 import ./account { name_of }
 import ./dispute { Dispute, Outcome }
+import ./drafting { SideNames }
 import ./exchange { Act, Exchange }
 import ./history
 import ./move_spec
@@ -21,6 +22,7 @@ pub data Transcript {
   version: Version,
   overview: Overview,
   agreement: Terms?,
+  agreement_names: SideNames?,  // when its draft was sent, if they were kept
   exchanges: List<ShownExchange>,
   handovers: List<ShownHandover>,
   allowed_outcomes: List<Outcome>,
@@ -60,7 +62,9 @@ export query read(user: User, db: State, now: Now, id: Text) -> Transcript {
     move_spec.is_current(db, result.version) and result.version.dispute_id == id
   }
 
-  claim if succeeds { shows_agreement(db, id, result.agreement) }
+  claim if succeeds {
+    shows_agreement(db, id, result.agreement, result.agreement_names)
+  }
 
   // Each of the dispute's exchanges is shown once, in order, and nothing else is.
   claim if succeeds {
@@ -97,10 +101,12 @@ export query read(user: User, db: State, now: Now, id: Text) -> Transcript {
     shown(db, dispute, number, exchange, marks, drafts, fixed_places, fixable)
   })
 
+  agreed = agreement_of(dispute, db.latest_drafting(id))
   Transcript {
     version: Version { dispute_id: id, revision: dispute.revision },
     overview: overview_of(db, user, id, dispute),
-    agreement: agreement_of(dispute, db.latest_drafting(id)),
+    agreement: agreed?.terms,
+    agreement_names: agreed?.names,
     exchanges,
     handovers: dispute.handovers.map(handover => ShownHandover {
       author: name_of(db, handover.author_id),

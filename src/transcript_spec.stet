@@ -2,7 +2,7 @@
 // these, which share no helper with the code that they judge.
 import ../share/terms { Terms }
 import ./dispute { Dispute }
-import ./drafting { Draft, Drafting }
+import ./drafting { Draft, Drafting, SideNames }
 import ./exchange { Exchange, Step }
 import ./history { latest_drafting }
 import ./shown_drafts { ShownDraft }
@@ -65,16 +65,18 @@ pub spec fn shows_drafts(db: State, saved: Drafting?, shown: [ShownDraft]) -> Bo
 
 spec fn shows_draft(db: State, saved: Draft, shown: ShownDraft) -> Bool {
   identical(shown.terms, saved.terms)
+    and shown.names == saved.names
     and shown.signers == saved.signers
     and shown.author == name(db, saved.author_id)
 }
 
-// There's an agreement just if the dispute ended in one. It's the last draft, word for word.
-pub spec fn shows_agreement(db: State, id: Text, shown: Terms?) -> Bool {
+// There's an agreement just if the dispute ended in one. It's the last draft, word for word,
+// with the names that were saved in it.
+pub spec fn shows_agreement(db: State, id: Text, shown: Terms?, names: SideNames?) -> Bool {
   if db.disputes.row(id)?.ending?.outcome != :agreed { return shown is none }
 
   draft = latest_drafting(db, id)?.current else return false
-  identical(shown, some(draft.terms))
+  identical(shown, some(draft.terms)) and names == draft.names
 }
 
 spec fn is_last_summary(steps: [Step], text: Text) -> Bool {

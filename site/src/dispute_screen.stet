@@ -58,7 +58,7 @@ view Conversation(dispute: Transcript, edit reading: Reading) {
     </tabs.Tabs>
     <tabs.Panel id="reading" class="conversation">
       if dispute.agreement is some(terms) {
-        <AgreementCard terms={terms} dispute={dispute.overview}/>
+        <AgreementCard terms={terms} names={dispute.agreement_names} dispute={dispute.overview}/>
       }
       if @reading is :summaries {
         <Summaries

@@ -3,16 +3,16 @@ import icons { Icon }
 import extra/diff_view
 import extra/prose_diff { Paragraph, Span }
 import ../../share/terms { Terms }
-import ../../src/drafting { Signers }
+import ../../src/drafting { SideNames, Signers }
 import ../../src/overview { Overview }
 import ../../src/shown_drafts { ShownDraft }
 import ./exchange_card { Byline }
 import ./terms_list { TermsList, sections_of }
 
-pub view AgreementCard(terms: Terms, dispute: Overview) {
+pub view AgreementCard(terms: Terms, names: SideNames?, dispute: Overview) {
   <article id="agreement" class="card stack" aria-label="The agreement">
     <h2><Icon name={icons.handshake}/>"The agreement"</h2>
-    <TermsList terms={terms} dispute={dispute}/>
+    <TermsList terms={terms} names={names} dispute={dispute}/>
     <p class="signatures success">{signatures(:both, dispute)}</p>
   </article>
 }
@@ -24,11 +24,11 @@ pub view DraftCards(drafts: [ShownDraft], dispute: Overview) {
       aria-label="Draft {draft.number}"
     >
       <Byline name={draft.author} deed={deed(draft)} at={draft.at}/>
-      <TermsList terms={draft.terms} dispute={dispute}/>
+      <TermsList terms={draft.terms} names={draft.names} dispute={dispute}/>
       if i > 0 {
         <details class="changes">
           <summary>"Compare with the last draft"</summary>
-          <DraftChanges earlier={drafts[i - 1].terms} later={draft.terms} dispute={dispute}/>
+          <DraftChanges earlier={drafts[i - 1]} later={draft} dispute={dispute}/>
         </details>
       }
       <div>
@@ -39,7 +39,7 @@ pub view DraftCards(drafts: [ShownDraft], dispute: Overview) {
   }
 }
 
-pub view DraftChanges(earlier: Terms, later: Terms, dispute: Overview) {
+pub view DraftChanges(earlier: ShownDraft, later: ShownDraft, dispute: Overview) {
   <diff_view.Prose
     before={paragraphs(earlier, dispute)}
     after={paragraphs(later, dispute)}
@@ -48,8 +48,8 @@ pub view DraftChanges(earlier: Terms, later: Terms, dispute: Overview) {
 }
 
 // Each line begins with its heading, so that a move to another heading shows as a change to it.
-fn paragraphs(terms: Terms, dispute: Overview) -> List<Paragraph> {
-  sections_of(terms, dispute).flat_map(section => {
+fn paragraphs(draft: ShownDraft, dispute: Overview) -> List<Paragraph> {
+  sections_of(draft.terms, draft.names, dispute).flat_map(section => {
     section.lines.map(line => Paragraph {
       spans: [Span { text: "{section.heading.label} · {line}" }],
     })

@@ -78,14 +78,10 @@ pub view AnswerForm(seen: Seen<Version>, dispute: Overview, exchange: ShownExcha
       "The other side has signed this draft. If you sign it too, the dispute ends, and can't be reopened."
     }
   </p>
-  <TermsList terms={draft.terms} dispute={dispute}/>
+  <TermsList terms={draft.terms} names={draft.names} dispute={dispute}/>
   if draft.number > 1 {
     <h3>"What changed since the last draft"</h3>
-    <DraftChanges
-      earlier={exchange.drafts[draft.number - 2].terms}
-      later={draft.terms}
-      dispute={dispute}
-    />
+    <DraftChanges earlier={exchange.drafts[draft.number - 2]} later={draft} dispute={dispute}/>
   }
   <div class="row">
     <button class="primary" on.click={await sign()}>

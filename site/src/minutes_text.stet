@@ -30,7 +30,7 @@ pub fn parts_of(minutes: Minutes, date: Str) -> List<(Kind, Text)> {
 
   if minutes.agreement is some(terms) {
     parts.push((:heading, "The agreement"))
-    for section in sections_of(terms, dispute) {
+    for section in sections_of(terms, minutes.agreement_names, dispute) {
       parts.push((:subheading, section.heading.label))
       for line in section.lines { parts.push((:line, line)) }
     }

@@ -127,7 +127,7 @@ view Rows(edit rows: Draft<List<Row>>, heading: Heading, dispute: Overview) {
             <select aria-label="Who takes step {number}" value={edit @rows[i].taker} required>
               <option value="">"Who takes this step?"</option>
               for taker in Taker.all {
-                <option value={taker.name}>{taker_name(taker, dispute)}</option>
+                <option value={taker.name}>{taker_name(taker, names: none, dispute)}</option>
               }
             </select>
           }

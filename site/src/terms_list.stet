@@ -1,5 +1,6 @@
 // The lines of a draft or an agreement, under their headings.
 import ../../share/terms { Taker, Terms }
+import ../../src/drafting { SideNames }
 import ../../src/overview { Overview }
 
 pub table Heading | label: Str {
@@ -10,10 +11,12 @@ pub table Heading | label: Str {
 
 pub data Section { key heading: Heading, lines: List<Text> }
 
-// A heading that has no lines is left out.
-pub fn sections_of(terms: Terms, dispute: Overview) -> List<Section> {
-  steps =
-    terms.next_steps.map(step => Text("{taker_name(step.taker, dispute)}: {step.text.trim()}"))
+// `names` are the sides' when the draft was sent. A heading that has no lines is left out.
+pub fn sections_of(terms: Terms, names: SideNames?, dispute: Overview) -> List<Section> {
+  steps = terms.next_steps.map(step => {
+    Text("{taker_name(step.taker, names, dispute)}: {step.text.trim()}")
+  })
+
   [
     Section { heading: :agreed, lines: terms.agreed.map(line => Text(line.trim())) },
     Section { heading: :differing, lines: terms.differing.map(line => Text(line.trim())) },
@@ -21,17 +24,23 @@ pub fn sections_of(terms: Terms, dispute: Overview) -> List<Section> {
   ].filter(section => not section.lines.is_empty())
 }
 
-pub fn taker_name(taker: Taker, dispute: Overview) -> Text {
+pub fn taker_name(taker: Taker, names: SideNames?, dispute: Overview) -> Text {
+  opener = then_and_now(names?.opener, dispute.opener.name)
+  opponent = then_and_now(names?.opponent, dispute.opponent.name)
   match taker {
-    :opener => dispute.opener.name
-    :opponent => dispute.opponent.name
-    :both => "{dispute.opener.name} and {dispute.opponent.name}"
+    :opener => opener
+    :opponent => opponent
+    :both => "{opener} and {opponent}"
   }
 }
 
-pub view TermsList(terms: Terms, dispute: Overview) {
+fn then_and_now(earlier: Str?, current: Str) -> Text {
+  if earlier is some(name) and name != current { "{name} (now {current})" } else { current }
+}
+
+pub view TermsList(terms: Terms, names: SideNames?, dispute: Overview) {
   <div class="terms">
-    for section in sections_of(terms, dispute) {
+    for section in sections_of(terms, names, dispute) {
       <div>
         <h3>{section.heading.label}</h3>
         <ul>
