@@ -9,8 +9,16 @@ A place for a group's disagreements, where you may answer someone only after the
 To try it, join as three people, with the codes that it prints. An admin is optional, and comes from the settings below. Admins give out roles, and can demote or disable each other.
 
 ## Limits
-- An admin who has a side can make a friend staff, who can then take over as moderator and rule. A group has to trust its admins, and the handover is shown.
-- Look-alike letters, such as a Cyrillic А for A, make different names. A name that's given up is free at once.
+- An admin who has a side can make a friend staff, or invite a second address of their own as staff. That account can then take over as moderator and rule. A group has to trust its admins. The handover is shown on the dispute's screen, but not in its record.
+- An invited opponent who is staff can disable the moderator before taking the side, and a side who is staff can disable the other side.
+- Disabling an admin doesn't end the invitations that they sent, and People doesn't say who sent one. They can come back through one to a second address, as an admin, so look over the open invitations when you disable someone.
+- Look-alike letters, such as a Cyrillic А for A, make different names, so one member can still look like another. Names that an earlier release let in are kept, even if they read as another's or show nothing.
+- A name that's given up is free at once, and a new name shows on earlier posts and signatures. So a member can take a name that another has just dropped, and two sides can swap theirs.
+- Outside names, characters that don't show count as words. One is enough for a correction or an amendment, and one that overrides the direction of writing can have "$009" drawn as "$900".
+- A slip in a summary can't be fixed once it's accepted, however soon that is, so it goes into the record. Posts that an earlier release let someone fix after a reply stay as they were fixed, and nothing says that the fix came after it.
+- The email about a turn begins with the dispute's question, and doesn't say who wrote that. So anyone who joins can have the site mail their words, or a link, to a member.
+- Someone who is disabled when that email falls due never gets it, even once they're enabled again.
+- Someone whose invitation to the group has expired can't join with that address until staff invite them again.
 - A dispute has no largest size. Accounts that work together can add thousands of points, tries or handovers, and each save in that dispute then holds up other saves for longer. Nor is there a limit to a post's fixes, and a reader who opens its earlier wordings is sent them all.
 - Drafts that were sent before next steps kept their names show the sides' current names, so a new name still changes how those read, even in a signed agreement.
 - An earlier release can't open data that has something it didn't know of, such as a draft, a fix or a draft's names, so going back takes a backup.
@@ -72,7 +80,7 @@ That the sides and the moderator are three different people is part of a dispute
 - The proof about notes covers the calls in src/privacy.stet, and not how long they take.
 
 ## What's only tested
-Everything else. That includes moves made at once, lost replies and restarts, when a new dispute or a handover is let through, how the question, the positions, whose turn it is, who is disabled, the count of returns, handovers and marks are shown, the lists, the listeners' figures, which names count as the same, that staff can't rename someone who has joined, and mail. So is that someone who is disabled can use nothing, that no other call gives away a member's notes, and that no reply tells a visitor about a dispute or a member about another's email address. That a new name is nobody else's is also checked at each save.
+Everything else. That includes moves made at once, lost replies and restarts, when a new dispute or a handover is let through, how the question, the positions, whose turn it is, who is disabled, the count of returns, handovers and marks are shown, the lists, the listeners' figures, which names count as the same, that a name needs a letter or a digit, that an ending works at the first try, that staff can't rename someone who has joined, and mail. So is that someone who is disabled can use nothing, that no other call gives away a member's notes, and that no reply tells a visitor about a dispute or a member about another's email address. That a new name is nobody else's is also checked at each save.
 
 ## Finding your way
 - src/exchange.stet, src/drafting.stet and src/dispute.stet are the heart of it: the stages, and whose turn it is.
@@ -81,6 +89,7 @@ Everything else. That includes moves made at once, lost replies and restarts, wh
 - src/history.stet, src/move_spec.stet, src/drafting_spec.stet, src/fix_spec.stet, src/transcript_spec.stet and src/privacy.stet say what's proved of the saved history, a move, a fix, what a reader is sent, and notes.
 - src/access.stet says who may see and do what, and src/routes.stet lists the files that the page calls.
 - src/people.stet disables and enables accounts, and keeps the copy of who is disabled that the queries read.
+- site/src/judging.stet stops a verdict on a summary that has changed.
 - site/src/app.stet lists the screens, and share/ has what both the page and the server use.
 
 The page uses Stet's look, tabs, dialog, toasts, combobox, relative times, avatars, icons, data_table and diff_view. Disputes are listed as cards and not in a data_table, since each is read as a question with two sides, and has no columns to compare. The staff's list of accounts is the starter's. The ways to end a dispute aren't in a menu, so that "I'm persuaded" is in plain sight. A draft's lines aren't in a sortable, since they keep the order that they're written in, and each is a field in which a finger has to select text. A fix is typed in its post's place and not in a dialog, which a phone's keyboard would crowd. Earlier wordings are shown whole and not in a diff_view, so that each can be read as it was posted.
