@@ -1,5 +1,5 @@
 // Fixing a typo in a point or a summary. A fix isn't a turn, so it takes no revision from the
-// screen. A reply that's saved first gets it refused, and nothing else makes it outdated.
+// screen, and a handover meanwhile doesn't get it refused as outdated.
 import calls { Edit }
 import server/backend { Tx, User }
 import ../share/words { Point, Summary }
