@@ -49,6 +49,7 @@ export mutation summary(
 
   var exchange = access.exchange_to_fix(db, user, id, tx.now)
   earlier = exchange.summary_at(id.place) else fail calls.not_found("There's no such summary.")
+  prove id.place == exchange.steps.size  // Only the last step has had no reply.
   wording = change.over(earlier)
   check_changed(earlier, wording)
   exchange.steps[id.place - 1].act = :summarized(wording)
