@@ -7,7 +7,7 @@ import ./exchange { Act }
 import ./main { play }
 import ./moves
 import ./notes
-import ./scenes { Debate, Trio }
+import ./scenes { Debate, Trio, catch_up }
 
 with scenarios, test_tabs
 
@@ -27,7 +27,7 @@ test "a summary that's fixed while its speaker is saving notes isn't accepted at
     ann.set_network(:late_request(1s))
     ann.click("Save notes")
     _ = debate.bo.send(debate.summary_fix(1, "You like bees.", "You hate children."))
-    wait(2s)
+    catch_up()
     ann.click(accept)
     expect debate.transcript().exchanges[0].acceptance is none and is_warned(ann)
     expect debate.ann.send(Server.notes.mine(debate.id)) == "Nearly there"
@@ -77,7 +77,7 @@ fn Hearing.expect_stop(self) {
   @tab.click(@verdict.button)
   expect @verdicts().is_empty() and is_warned(@tab)
   if @verdict.field is some(field) { expect @tab.value(field) == "Because." }
-  wait(2s)
+  catch_up()
 }
 
 fn Hearing.expect_verdict(self) {
@@ -125,7 +125,7 @@ test "a fix stops one verdict, wherever the judge's attention is" {
     }
 
     hearing.fix()
-    wait(2s)
+    catch_up()
     match diversion {
       :hidden => tab.show()
       :among_summaries => tab.click("Take your turn")
@@ -138,7 +138,7 @@ test "a fix stops one verdict, wherever the judge's attention is" {
       else => {}
     }
 
-    wait(2s)
+    catch_up()
     hearing.expect_stop()
     expect tab.texts(css("#turn blockquote")) == ["You hate children."]
     hearing.expect_verdict()
@@ -151,11 +151,11 @@ test "a warning covers the fixes before it, and none that follows" {
     if each(false, true) { hearing.tab.set_network(:offline) }
     hearing.fix()
     hearing.fix("You hate children.", "You like bees.")
-    wait(2s)
+    catch_up()
     hearing.tab.set_network(:ok)
     hearing.expect_stop()
     hearing.fix()
-    wait(2s)
+    catch_up()
     hearing.expect_stop()
     hearing.expect_verdict()
   })
@@ -177,7 +177,7 @@ test "a double click doesn't get past the warning" {
   play(() => {
     hearing = Hearing(each(Verdict.all))
     hearing.fix()
-    wait(2s)
+    catch_up()
     hearing.tab.double_click(hearing.verdict.button)
     expect hearing.verdicts().is_empty() and is_warned(hearing.tab)
   })
@@ -205,7 +205,7 @@ test "a moderator is asked about a third summary as it was fixed before its retu
     mo = debate.tab_of(debate.mo)
     _ = debate.bo.send(debate.summary_fix(5, "You want hivs.", "You want hives."))
     debate.ann.send(Server.moves.send_back(debate.seen(), "No."))
-    wait(2s)
+    catch_up()
     expect mo.texts(css("#turn blockquote")) == ["You want hives."]
     mo.type("Your reason", "That has it.")
     mo.click("Rule it fair")

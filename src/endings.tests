@@ -5,7 +5,7 @@ import ./main { play }
 import ./moderators
 import ./overview { Status }
 import ./people { invited }
-import ./scenes { Debate, Trio, race, refusal }
+import ./scenes { Debate, Trio, catch_up, race, refusal }
 import ./transcript
 
 with scenarios
@@ -117,14 +117,14 @@ test "someone who has watched since their first rebuttal is persuaded at the fir
     bo.type("Your rebuttal", "They sting.")
     bo.click("Post your rebuttal")
     debate.ann.send(Server.moves.summarize(debate.seen(), "You fear for the children."))
-    wait(2s)
+    catch_up()
     bo.click("Yes, that's my point")
     debate.ann.send(Server.moves.rebut(debate.seen(), "A hedge would help."))
-    wait(2s)
+    catch_up()
     bo.type("Your summary", "You want a hedge.")
     bo.click("Send summary")
     debate.ann.send(Server.moves.accept(debate.seen()))
-    wait(2s)
+    catch_up()
     (button, shown) = each(
       ("I'm persuaded", "bo was persuaded"),
       ("I understand, and still differ", "bo understands, and still differs"),
@@ -166,7 +166,7 @@ test "an ending is refused just if the screen is behind, or it changes during th
       trio.mo.send(Server.moderators.hand_over(debate.seen(), cy_id))
     }
 
-    wait(2s)
+    catch_up()
     if timing is not :watched {
       tab.click("End it")
       tab.set_network(:ok)

@@ -5,7 +5,7 @@ import ./account { joined }
 import ./endings
 import ./main { play }
 import ./moves
-import ./scenes { Trio }
+import ./scenes { Trio, catch_up }
 
 with scenarios, test_tabs
 
@@ -18,7 +18,7 @@ test "a reader sees a point's new wording, and can open the earlier ones, oldest
 
     wait(4m)
     _ = debate.ann.send(debate.point_fix("Two hives cost $6000."))
-    wait(2s)
+    catch_up()
     expect rae.texts(css(".point > .words")) == ["Two hives cost $6000."]
     expect rae.texts(css(".point .badge")) == ["Fixed"] and rae.count(css(".fixed")) == 1
     expect not rae.screen().contains("harvest")
@@ -27,7 +27,7 @@ test "a reader sees a point's new wording, and can open the earlier ones, oldest
     wait(5m)
     _ = debate.ann.send(debate.point_fix("Two hives cost $600."))
     debate.summarize("You like bees.")
-    wait(2s)
+    catch_up()
     expect rae.texts(css(".point > .words")) == ["Two hives cost $600."]
     expect rae.texts(css(".fixed li"))
       == ["Bees would double our harvest.", "Two hives cost $6000."]

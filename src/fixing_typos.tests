@@ -6,18 +6,13 @@ import ./main { play }
 import ./moderators
 import ./moves
 import ./people { invited }
-import ./scenes { Trio, refusal }
+import ./scenes { Trio, catch_up, refusal, write }
 
 with scenarios, test_tabs
 
 const has_had_a_reply = "You can't fix a post once it has had a reply."
 
-// The waits let everyone's screen catch up.
-fn save(tab: BrowserTab, field: Str, text: Str) {
-  tab.type(field, text)
-  tab.click("Save the fix")
-  wait(2s)
-}
+fn save(tab: BrowserTab, field: Str, text: Str) { write(tab, field, text, "Save the fix") }
 
 fn fix(tab: BrowserTab, field: Str, text: Str) {
   tab.click("Fix a typo")
@@ -67,7 +62,7 @@ test "a point can't be fixed once a summary of it has been sent, whatever follow
         else => debate.bo.send(Server.moves.rebut(debate.seen(), "The fence costs more."))
       }
 
-      wait(2s)
+      catch_up()
       expect not laptop.is_visible("Fix a typo")
       save(phone, "Fix your point", "Two hives and a fence cost $900.")
       expect phone.is_visible(has_had_a_reply)
@@ -90,7 +85,7 @@ test "a summary can't be fixed once it has been returned or ruled on" {
     bo = debate.tab_of(debate.bo)
     for attempt in 1..=4 {
       debate.summarize("You want hivs.")
-      wait(2s)
+      catch_up()
       fix(bo, "Fix your summary", "You want hives.")
       if attempt <= 3 {
         debate.ann.send(Server.moves.send_back(debate.seen(), "No."))
@@ -98,7 +93,7 @@ test "a summary can't be fixed once it has been returned or ruled on" {
         debate.mo.send(Server.moves.rule(debate.seen(), :unfair, "Once more."))
       }
 
-      wait(2s)
+      catch_up()
       place = debate.transcript().exchanges[0].steps.size - 1
       expect not bo.is_visible("Fix a typo")
       expect refusal(debate.bo, debate.summary_fix(place, "You want hives.", "You want honey."))
@@ -136,7 +131,7 @@ test "only its author has a post's button, and only among everything said" {
 
     debate.return_summaries(1)
     debate.summarize("Try 2")
-    wait(2s)
+    catch_up()
     expect bo.count(css(".fix")) == 1 and bo.count(css(".steps .opponent:last-child .fix")) == 1
     expect debate.tab_of(debate.ann).count(css(".fix")) == 0
   })
@@ -249,7 +244,7 @@ test "a fix that's being typed outlasts a handover and a reload, but not Cancel"
     ann.click("Fix a typo")
     ann.type("Fix your point", "Half a fix")
     debate.mo.send(Server.moderators.hand_over(debate.seen(), cy_id))
-    wait(2s)
+    catch_up()
     ann.reload()
     expect ann.value("Fix your point") == "Half a fix"
 
@@ -258,7 +253,7 @@ test "a fix that's being typed outlasts a handover and a reload, but not Cancel"
     expect ann.value("Fix your point") == "Bees would double our harvest."
     ann.type("Fix your point", "A whole fix")
     cy.send(Server.moderators.hand_over(debate.seen(), trio.mo_id))
-    wait(2s)
+    catch_up()
     ann.click("Save the fix")
     expect ann.texts(css(".point > .words")) == ["A whole fix"]
   })
@@ -283,7 +278,7 @@ test "the next try starts from a returned summary as it was fixed" {
     bo = debate.tab_of(debate.bo)
     fix(bo, "Fix your summary", "Try one")
     debate.ann.send(Server.moves.send_back(debate.seen(), "No."))
-    wait(2s)
+    catch_up()
     expect bo.value("Your summary") == "Try one"
     bo.click("Send summary")
     expect bo.is_visible("Waiting for ann to check the summary")
@@ -298,7 +293,7 @@ test "a fix that's overtaken by an acceptance isn't saved, and its text isn't lo
     bo.click("Fix a typo")
     bo.type("Fix your summary", "You want bees.")
     debate.ann.send(Server.moves.accept(debate.seen()))
-    wait(2s)
+    catch_up()
     expect bo.texts(css(".accepted .words")) == ["You want beers."]
     expect not bo.is_visible("Save the fix") and not bo.is_visible("Fix a typo")
     expect bo.screen().contains("it hasn't been saved") and bo.screen().contains("You want bees.")

@@ -5,7 +5,7 @@ import ./agreements
 import ./endings
 import ./main { play }
 import ./moves
-import ./scenes { Trio }
+import ./scenes { Trio, catch_up }
 
 with scenarios, test_tabs
 
@@ -72,7 +72,7 @@ test "only a signed agreement is under Agreed, and it's under Ended too" {
     expect tab.is_visible("No dispute has ended in an agreement yet.")
 
     trio.bo.send(Server.agreements.sign(signed.seen()))
-    wait(2s)
+    catch_up()
     expect tab.texts(css("#listed .status, #listed .tally"))
       == ["ann and bo signed an agreement", "2 summaries accepted"]
     tab.click("Ended")

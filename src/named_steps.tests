@@ -7,14 +7,13 @@ import ../share/words { Line, UserName }
 import ./account { joined }
 import ./agreements
 import ./main { play }
-import ./scenes { Debate, Trio }
+import ./scenes { Debate, Trio, catch_up }
 
 with scenarios, test_tabs
 
-// The wait lets everyone's screen catch up.
 fn rename(client: TestClient, name: UserName) {
   _ = client.send(Server.account.rename(Edit.of(client.send(Server.account.my_name()), name)))
-  wait(2s)
+  catch_up()
 }
 
 // Both views, the record and its copy have just these steps in the agreement.
@@ -126,7 +125,7 @@ fn send_draft(debate: Debate, number: Int) {
     }
   }
 
-  wait(2s)
+  catch_up()
 }
 
 fn check_against_model(events: [Event]) {

@@ -3,7 +3,7 @@ import server/scenarios { TestClient, anonymous, wait }
 import server/two_worlds
 import ./account { signed_in }
 import ./main { play }
-import ./scenes { Trio, refusal }
+import ./scenes { Trio, catch_up, refusal }
 
 with scenarios
 
@@ -16,7 +16,7 @@ test "a thought that's held while listening becomes the rebuttal" with test_tabs
     expect debate.tab_of(debate.ann).value("Your notes") == ""
 
     debate.agree_on("You like bees.")
-    wait(2s)
+    catch_up()
     tab.click("Start from my notes")
     tab.click("Post your rebuttal")
     expect debate.transcript().exchanges[1].point == "But they sting!"

@@ -139,6 +139,19 @@ pub fn Debate.try_fixes(self, outsiders: [TestClient]) {
   }
 }
 
+// Gives every open screen time to show the latest change, and to store what has been typed in it.
+pub fn catch_up() { wait(2s) }
+
+pub fn press(tab: BrowserTab, button: Str) {
+  tab.click(button)
+  catch_up()
+}
+
+pub fn write(tab: BrowserTab, field: Str, text: Str, button: Str) {
+  tab.type(field, text)
+  press(tab, button)
+}
+
 // Returns what the person is told, or "" if the call worked.
 pub fn refusal<T: Owned>(client: TestClient, call: ExportCall<T>) -> Text {
   _ = client.send(call) catch error { return error.message }

@@ -8,12 +8,12 @@ import ./main { play }
 import ./moderators
 import ./moves
 import ./people { invited }
-import ./scenes { Trio, agreeing, refusal }
+import ./scenes { Trio, agreeing, catch_up, refusal }
 
 with scenarios, test_tabs
 
 fn fates(tab: BrowserTab) -> List<Text> {
-  wait(2s)
+  catch_up()
   tab.texts(css(".draft .signatures, .draft .fate")).chunks(2).map(pair => pair.join(". "))
 }
 

@@ -3,17 +3,10 @@ import test_tabs { BrowserTab, css }
 import server/scenarios { kill, start, wait }
 import ./account { joined }
 import ./main { play }
-import ./scenes { Trio }
+import ./scenes { Trio, catch_up, press, write }
 import ./moves
 
 with scenarios, test_tabs
-
-// The waits let everyone's screen catch up.
-fn write(tab: BrowserTab, field: Str, text: Str, button: Str) {
-  tab.type(field, text)
-  tab.click(button)
-  wait(2s)
-}
 
 test "two people go from an invitation to a rebuttal, each on their own screen" {
   play(() => {
@@ -29,8 +22,7 @@ test "two people go from an invitation to a rebuttal, each on their own screen" 
     expect bo.value("Your summary") == "You like honey." and not bo.is_visible("Post your rebuttal")
     write(bo, "Your summary", "You want fruit.", "Send summary")
     expect ann.texts(css("#turn blockquote")) == ["You want fruit."]
-    ann.click("Yes, that's my point")
-    wait(2s)
+    press(ann, "Yes, that's my point")
 
     write(bo, "Your rebuttal", "They sting.", "Post your rebuttal")
     expect ann.texts(css("#turn h2")) == ["Your turn to say the point back"]
@@ -50,7 +42,7 @@ test "after the third return, the moderator asks for another try and then rules 
 
     write(mo, "Your reason", "Mention the harvest.", "Ask for another try")
     debate.summarize("Try 4")
-    wait(2s)
+    catch_up()
     expect ann.texts(css("#turn")) == ["Waiting for mo to rule on the summary"]
     write(mo, "Your reason", "That has it.", "Rule it fair")
     expect ann.texts(css(".accepted p")) == ["bo says it back", "Try 4", "Ruled fair by mo"]
@@ -78,7 +70,7 @@ test "a summary that's blank or too long is explained, and a draft outlasts a re
     expect debate.transcript().exchanges[0].steps.is_empty()
 
     bo.type("Your summary", "Half a thought")
-    wait(2s)
+    catch_up()
     bo.reload()
     expect bo.value("Your summary") == "Half a thought"
   })
@@ -116,7 +108,7 @@ test "a press is stopped once if another summary has slipped in under it" {
     debate.ann.send(Server.moves.send_back(debate.seen(), "Sent from my phone."))
     debate.summarize("You want stings.")
     laptop.show()
-    wait(2s)
+    catch_up()
     laptop.click("Yes, that's my point")
     expect laptop.has_text(css("body"), "has changed since")
     expect debate.transcript().exchanges[0].acceptance is none

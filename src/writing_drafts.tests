@@ -4,17 +4,11 @@ import server/scenarios { wait }
 import ../share/terms { NextStep, Terms }
 import ./agreements
 import ./main { play }
-import ./scenes { Debate, Trio, agreeing }
+import ./scenes { Debate, Trio, agreeing, catch_up, press }
 
 with scenarios, test_tabs
 
 const first_line = "Line 1 under We agree"
-
-// The wait lets everyone's screen catch up.
-fn press(tab: BrowserTab, button: Str) {
-  tab.click(button)
-  wait(2s)
-}
 
 fn sign(tab: BrowserTab) {
   tab.click("Sign")
@@ -146,7 +140,7 @@ test "a half-written draft outlasts a reload, and canceling it brings back the r
     ann.type("Your rebuttal", "A hedge would")
     ann.click("Propose an agreement")
     ann.type(first_line, "Half a thought")
-    wait(2s)
+    catch_up()
     ann.reload()
     ann.click("Propose an agreement")
     expect ann.value(first_line) == "Half a thought"
@@ -167,7 +161,7 @@ test "a signature is stopped if another draft has slipped in under it" {
     debate.bo.send(Server.agreements.amend(debate.seen(), agreeing("One hive")))
     debate.ann.send(Server.agreements.amend(debate.seen(), agreeing("Nine hives")))
     laptop.show()
-    wait(2s)
+    catch_up()
     expect not laptop.is_visible("Sign it")  // The question goes with its draft.
     sign(laptop)
     expect laptop.has_text(css("body"), "has changed since")
@@ -181,7 +175,7 @@ test "a draft is sent once, whatever the network does" {
     ann = debate.tab_of(debate.ann)
     ann.click("Propose an agreement")
     ann.type(first_line, "Two hives")
-    wait(2s)
+    catch_up()
     ann.set_network(each(:lost_request(1), :lost_reply(1), :repeat(5s)))
     ann.click("Sign and send")
     wait(45s)
