@@ -1,3 +1,4 @@
+// Which fixes the server allows. fix_form.tests and reading_fixed_posts.tests use the page.
 import server/scenarios { anonymous, checkpoint, kill, start, wait }
 import ./account { joined, signed_in }
 import ./endings

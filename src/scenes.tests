@@ -1,7 +1,7 @@
 // What the scenes share. In each, Ann opens a dispute with Bo, and Mo moderates it.
 import calls { Edit, ExportCall, Seen }
 import tasks
-import test_tabs { BrowserTab }
+import test_tabs { BrowserTab, css }
 import server/scenarios { Call, TestClient, wait }
 import ../share/terms { Terms }
 import ../share/words { Line, Point, Question, Summary }
@@ -150,6 +150,10 @@ pub fn press(tab: BrowserTab, button: Str) {
 pub fn write(tab: BrowserTab, field: Str, text: Str, button: Str) {
   tab.type(field, text)
   press(tab, button)
+}
+
+pub fn is_stopped(tab: BrowserTab) -> Bool {
+  tab.has_text(css("body"), "That wasn't saved, because this has changed since you opened it.")
 }
 
 // Returns what the person is told, or "" if the call worked.

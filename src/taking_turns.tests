@@ -3,7 +3,7 @@ import test_tabs { BrowserTab, css }
 import server/scenarios { kill, start, wait }
 import ./account { joined }
 import ./main { play }
-import ./scenes { Trio, catch_up, press, write }
+import ./scenes { Trio, catch_up, is_stopped, press, write }
 import ./moves
 
 with scenarios, test_tabs
@@ -110,7 +110,7 @@ test "a press is stopped once if another summary has slipped in under it" {
     laptop.show()
     catch_up()
     laptop.click("Yes, that's my point")
-    expect laptop.has_text(css("body"), "has changed since")
+    expect is_stopped(laptop)
     expect debate.transcript().exchanges[0].acceptance is none
   })
 }

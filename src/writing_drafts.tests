@@ -4,7 +4,7 @@ import server/scenarios { wait }
 import ../share/terms { NextStep, Terms }
 import ./agreements
 import ./main { play }
-import ./scenes { Debate, Trio, agreeing, catch_up, press }
+import ./scenes { Debate, Trio, agreeing, catch_up, is_stopped, press }
 
 with scenarios, test_tabs
 
@@ -164,7 +164,7 @@ test "a signature is stopped if another draft has slipped in under it" {
     catch_up()
     expect not laptop.is_visible("Sign it")  // The question goes with its draft.
     sign(laptop)
-    expect laptop.has_text(css("body"), "has changed since")
+    expect is_stopped(laptop)
     expect debate.transcript().agreement is none
   })
 }

@@ -1,4 +1,4 @@
-// How a fixed post reads. fixes.tests calls the server directly.
+// What readers are shown of a post that has been fixed.
 import test_tabs { css }
 import server/scenarios { wait }
 import ./account { joined }

@@ -1,4 +1,4 @@
-// A summary that's fixed while it's on its judge's screen.
+// A verdict is stopped once if the summary is fixed while it's on its judge's screen.
 import test_server { NetworkMode }
 import test_tabs { BrowserTab, css }
 import server/scenarios { TestClient, wait }
@@ -7,16 +7,11 @@ import ./exchange { Act }
 import ./main { play }
 import ./moves
 import ./notes
-import ./scenes { Debate, Trio, catch_up }
+import ./scenes { Debate, Trio, catch_up, is_stopped }
 
 with scenarios, test_tabs
 
 const accept = "Yes, that's my point"
-
-// The second is the server's warning, to a screen that hadn't had the fix.
-fn is_warned(tab: BrowserTab) -> Bool {
-  ["has changed since", "has moved on since"].any(words => tab.has_text(css("body"), words))
-}
 
 test "a summary that's fixed while its speaker is saving notes isn't accepted at the first press" {
   play(() => {
@@ -29,7 +24,7 @@ test "a summary that's fixed while its speaker is saving notes isn't accepted at
     _ = debate.bo.send(debate.summary_fix(1, "You like bees.", "You hate children."))
     catch_up()
     ann.click(accept)
-    expect debate.transcript().exchanges[0].acceptance is none and is_warned(ann)
+    expect debate.transcript().exchanges[0].acceptance is none and is_stopped(ann)
     expect debate.ann.send(Server.notes.mine(debate.id)) == "Nearly there"
 
     ann.click(accept)
@@ -75,7 +70,7 @@ fn Hearing.verdicts(self) -> List<Act> {
 
 fn Hearing.expect_stop(self) {
   @tab.click(@verdict.button)
-  expect @verdicts().is_empty() and is_warned(@tab)
+  expect @verdicts().is_empty() and is_stopped(@tab)
   if @verdict.field is some(field) { expect @tab.value(field) == "Because." }
   catch_up()
 }
@@ -168,7 +163,7 @@ test "a fix that overtakes a verdict stops just that one" {
     hearing.tab.click(hearing.verdict.button)
     hearing.fix()
     wait(5s)
-    expect hearing.verdicts().is_empty() and is_warned(hearing.tab)
+    expect hearing.verdicts().is_empty() and is_stopped(hearing.tab)
     hearing.expect_verdict()
   })
 }
@@ -178,8 +173,9 @@ test "a double click doesn't get past the warning" {
     hearing = Hearing(each(Verdict.all))
     hearing.fix()
     catch_up()
+    expect hearing.tab.texts(css("#turn blockquote")) == ["You hate children."]
     hearing.tab.double_click(hearing.verdict.button)
-    expect hearing.verdicts().is_empty() and is_warned(hearing.tab)
+    expect hearing.verdicts().is_empty() and is_stopped(hearing.tab)
   })
 }
 

@@ -1,4 +1,4 @@
-// Fixing a typo through the page. fixes.tests calls the server directly.
+// The button and the form with which an author fixes a post. fixes.tests calls the server directly.
 import test_tabs { BrowserTab, css }
 import server/scenarios { wait }
 import ./account { joined, signed_in }
@@ -209,30 +209,6 @@ test "a summary's fix has a summary's limits, and has to change something" {
       and not bo.is_visible("Fixed")
     save(bo, "Fix your summary", "é".repeat(1_500))
     expect bo.texts(css(".steps > li > .words")) == ["é".repeat(1_500)]
-  })
-}
-
-test "a verdict is stopped once if the summary was fixed under it, and keeps what was typed" {
-  play(() => {
-    debate = Trio().begin()
-    debate.summarize("You want beers.")
-    (ann, bo) = (debate.tab_of(debate.ann), debate.tab_of(debate.bo))
-    is_returning = each(false, true)
-    if is_returning {
-      ann.click("Not quite")
-      ann.type("Your correction", "It's about fruit.")
-    }
-
-    fix(bo, "Fix your summary", "You want bees.")
-    expect ann.texts(css("#turn blockquote")) == ["You want bees."]
-    button = if is_returning { "Return summary" } else { "Yes, that's my point" }
-    ann.click(button)
-    expect ann.has_text(css("body"), "has changed since")
-    expect debate.transcript().exchanges[0].steps.size == 1
-
-    ann.click(button)
-    expect debate.transcript().exchanges[0].steps[1].act
-      == if is_returning { :returned("It's about fruit.") } else { :accepted }
   })
 }
 
