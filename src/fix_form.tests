@@ -235,6 +235,34 @@ test "a fix that's being typed outlasts a handover and a reload, but not Cancel"
   })
 }
 
+test "the summary of a rebuttal is fixed twice, across a reload and Cancel, and is marked once" {
+  play(() => {
+    debate = Trio().begin()
+    debate.agree_on("You like bees.")
+    debate.bo.send(Server.moves.rebut(debate.seen(), "They sting."))
+    debate.ann.send(Server.moves.summarize(debate.seen(), "You fear stngs."))
+    ann = debate.tab_of(debate.ann)
+    ann.click("Fix a typo")
+    ann.type("Fix your summary", "You fear sti")
+    catch_up()
+    ann.reload()
+    expect ann.value("Fix your summary") == "You fear sti"
+
+    ann.click("Cancel")
+    ann.click("Fix a typo")
+    expect ann.value("Fix your summary") == "You fear stngs."
+    save(ann, "Fix your summary", "You fear stigs.")
+    fix(ann, "Fix your summary", "You fear stings.")
+    debate.bo.send(Server.moves.accept(debate.seen()))
+
+    rae = debate.tab_of(joined("rae"))
+    expect rae.texts(css(".accepted > .words")) == ["You like bees.", "You fear stings."]
+    expect rae.texts(css(".fixed .badge")) == ["Fixed"]
+    rae.click("Fixed Earlier wordings")
+    expect rae.texts(css(".fixed li")) == ["You fear stngs.", "You fear stigs."]
+  })
+}
+
 test "a fix is saved once, whatever the network does" {
   play(() => {
     debate = Trio().begin()

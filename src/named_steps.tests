@@ -7,6 +7,7 @@ import ../share/words { Line, UserName }
 import ./account { joined }
 import ./agreements
 import ./main { play }
+import ./moves
 import ./scenes { Debate, Trio, catch_up }
 
 with scenarios, test_tabs
@@ -88,6 +89,31 @@ test "the reader of an amendment is shown that its step now has another name" {
     ann = debate.tab_of(debate.ann)
     expect ann.texts(css("#turn .terms li")) == ["Bees", "cy: Pay"]
     expect ann.texts(css("#turn del")).join("").contains("bo (now")
+  })
+}
+
+test "an amendment offers the sides' current names, while the draft that's signed keeps its own" {
+  play(() => {
+    debate = Trio().hear_both()
+    debate.ann.send(Server.moves.rebut(debate.seen(), "A hedge would help."))
+    debate.agree_on("You want a hedge.")
+    next_steps = [NextStep { text: "Plant a hedge", taker: :opener }]
+    debate.bo.send(Server.agreements.propose(debate.seen(), Terms { next_steps }))
+    rename(debate.ann, "Ann Lee")
+
+    ann = debate.tab_of(debate.ann)
+    ann.click("Amend")
+    expect ann.texts(css("#turn option"))
+      == ["Who takes this step?", "Ann Lee", "bo", "Ann Lee and bo"]
+    for button in ["Cancel", "Sign", "Sign it"] { ann.click(button) }
+    expect ann.texts(css("#agreement .signatures")) == ["Signed by Ann Lee and bo"]
+    expect_agreed_steps(debate, debate.ann, ["ann (now Ann Lee): Plant a hedge"])
+
+    ann.click("Record for the minutes")
+    ann.click("Copy as text")
+    copied = ann.copied() else panic("nothing was copied")
+    expect copied.lines().filter(line => line.starts_with("  "))
+      == ["  You like bees.", "  You fear for the children.", "  You want a hedge."]
   })
 }
 
