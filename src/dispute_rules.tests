@@ -1,21 +1,17 @@
 // These tests break each rule on purpose, and ask the store's rules who could do that.
-import ./dispute { Ending, Outcome, bees }
+import ./dispute { Outcome, bees }
 import ./exchange { Exchange, anns_exchange, returns }
-import ./state { passes_rules, revised }
-
-const everyone: List<Text> = ["ann", "bo", "mo", "reader"]
-
-fn state_with(dispute: Dispute?, exchanges: [Exchange] = []) -> State {
-  var made = State {}
-  if dispute is some(saved) { made.disputes.insert("bees", saved) }
-  for i, exchange in exchanges { made.exchanges.insert(("bees", i + 1), exchange) }
-  made
+import ./rule_trials {
+  ended, everyone, nobody, passes_rules, revised, state_with, who_may, who_may_sign,
 }
 
 fn who_may_change(was: Dispute?, now: Dispute?, role: Role = :member) -> List<Text> {
-  (before, after) = (state_with(was), revised(state_with(now)))
-  everyone.filter(user_id => passes_rules(before, after, user_id, role.rank()))
+  who_may(state_with(was), state_with(now), role)
 }
+
+// These rules know staff by their rank alone. So they'd let in a change that has that rank and no
+// user, though the store never gives a job any rank.
+const outsiders: List<Text> = ["mo", "reader", nobody]
 
 test "each side states their own position" {
   invitation = Dispute { ..bees(), opponent_position: none }
@@ -37,9 +33,9 @@ test "not even an admin can reword or remove a dispute, or replace a side" {
 }
 
 test "an ending is in its author's name, and is final" {
-  ended = Dispute { ..bees(), ending: Ending { outcome: :withdrawn, author_id: "bo" } }
-  expect who_may_change(bees(), ended, :admin) == ["bo"]
-  expect who_may_change(ended, bees(), :admin).is_empty()
+  (open, withdrawn) = (state_with(bees()), ended(state_with(bees()), :withdrawn, "bo"))
+  expect who_may(open, withdrawn) == ["bo"]
+  expect who_may(withdrawn, open).is_empty()
 }
 
 // ## Handing over
@@ -52,16 +48,15 @@ fn moderated_by_di(handovers: List<Handover>) -> Dispute {
   Dispute { ..bees(), moderator_id: "di", handovers }
 }
 
-// Each person signs the handover that they try.
 fn who_may_hand_over(role: Role) -> List<Text> {
-  everyone.filter(user_id => {
-    who_may_change(bees(), moderated_by_di([handover(user_id, "mo", "di")]), role).has(user_id)
-  })
+  who_may_sign(state_with(bees()), role, id => state_with(moderated_by_di([
+    handover(id, "mo", "di"),
+  ])))
 }
 
 test "neither side can replace the moderator, even if they're staff" {
   expect who_may_hand_over(:member) == ["mo"]
-  expect who_may_hand_over(each(:staff, :admin)) == ["mo", "reader"]
+  expect who_may_hand_over(each(:staff, :admin)) == outsiders
 }
 
 test "a change of moderator takes one true handover, in its author's name" {
@@ -92,11 +87,6 @@ test "not even an admin can make up, reword or erase a handover" {
 
 // ## Who may end a dispute
 
-fn ended_by(author_id: Str, outcome: Outcome, dispute: Dispute) -> Dispute {
-  Dispute { ..dispute, ending: Ending { outcome, author_id } }
-}
-
-// Each person signs the ending that they try.
 fn who_may_end(
   outcome: Outcome,
   dispute: Dispute,
@@ -104,17 +94,15 @@ fn who_may_end(
   role: Role,
 ) -> List<Text> {
   before = state_with(dispute, exchanges)
-  everyone.filter(user_id => {
-    after = revised(state_with(ended_by(user_id, outcome, dispute), exchanges))
-    passes_rules(before, after, user_id, role.rank())
-  })
+  who_may_sign(before, role, id => ended(before, outcome, id))
 }
 
 test "an invitation is declined by its opponent, or withdrawn by its opener" {
   (invitation, role) = (Dispute { ..bees(), opponent_position: none }, each(Role.member, :admin))
   expect who_may_end(:declined, invitation, [], role) == ["bo"]
   expect who_may_end(:withdrawn, invitation, [], role) == ["ann"]
-  expect who_may_change(invitation, ended_by("bo", :declined, bees()), role).is_empty()
+  expect who_may(state_with(invitation), ended(state_with(bees()), :declined, "bo"), role)
+    .is_empty()
 }
 
 test "once both have a side, either can withdraw and neither can decline" {
@@ -141,18 +129,18 @@ test "only someone whose rebuttal is unlocked can be persuaded, or still differ"
 test "an ending in place of a rebuttal can't come with one" {
   accepted = anns_exchange([:summarized("So"), :accepted])
   last_word = Exchange { ..anns_exchange([]), speaker_id: "bo" }
-  after = revised(state_with(ended_by("bo", :still_differ, bees()), [accepted, last_word]))
+  after = revised(ended(state_with(bees(), [accepted, last_word]), :still_differ, "bo"))
   expect not passes_rules(state_with(bees(), [accepted]), after, "bo")
 }
 
 test "neither side can close a dispute, even if they're staff" {
   expect who_may_end(:closed, bees(), [], :member) == ["mo"]
-  expect who_may_end(:closed, bees(), [], each(:staff, :admin)) == ["mo", "reader"]
+  expect who_may_end(:closed, bees(), [], each(:staff, :admin)) == outsiders
 }
 
 test "a dispute can't begin as one that has ended" {
   invitation = Dispute { ..bees(), opponent_position: none }
-  expect who_may_change(none, ended_by("ann", :withdrawn, invitation)).is_empty()
+  expect who_may(State {}, ended(state_with(invitation), :withdrawn, "ann"), :member).is_empty()
 }
 
 // ## Revisions
@@ -171,5 +159,5 @@ test "a position, a point, a summary or an ending has to raise the revision" {
   expect needs_revision("bo", state_with(Dispute { ..bees(), opponent_position: none }), has_sides)
   expect needs_revision("ann", has_sides, has_point)
   expect needs_revision("bo", has_point, state_with(bees(), [anns_exchange([:summarized("So")])]))
-  expect needs_revision("mo", has_sides, state_with(ended_by("mo", :closed, bees())))
+  expect needs_revision("mo", has_sides, ended(has_sides, :closed, "mo"))
 }

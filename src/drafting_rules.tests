@@ -1,12 +1,9 @@
 // These tests break each rule on purpose, and ask the store's rules who could do that.
 import ../share/terms { Terms }
-import ./dispute { Ending, Outcome, bees }
+import ./dispute { Outcome, bees }
 import ./drafting { SideNames }
 import ./exchange { Exchange, anns_exchange }
-import ./roles { Role }
-import ./state { passes_rules, revised }
-
-const everyone: List<Text> = ["ann", "bo", "mo", "reader", ""]
+import ./rule_trials { ended, passes_rules, state_with, who_may, who_may_sign }
 
 fn accepted(speaker_id: Str) -> Exchange {
   Exchange { ..anns_exchange([:summarized("So"), :accepted]), speaker_id }
@@ -14,24 +11,16 @@ fn accepted(speaker_id: Str) -> Exchange {
 
 // The drafting follows the last of the exchanges.
 fn state_after(exchanges: [Exchange], drafting: Drafting?) -> State {
-  var made = State {}
+  var made = state_with(bees(), exchanges)
   made.names.insert("ann", "Ann")
   made.names.insert("bo", "Bo")
-  made.disputes.insert("bees", bees())
-  for i, exchange in exchanges { made.exchanges.insert(("bees", i + 1), exchange) }
   if drafting is some(saved) { made.draftings.insert(("bees", exchanges.size), saved) }
   made
 }
 
 // Both sides have been said back, and the drafting takes the place of Ann's rebuttal.
-fn state_with(drafting: Drafting?) -> State {
+fn with_drafting(drafting: Drafting?) -> State {
   state_after([accepted("ann"), accepted("bo")], drafting)
-}
-
-fn ended(original: State, outcome: Outcome, author_id: Str) -> State {
-  var state = copy original
-  state.disputes.put("bees", Dispute { ..bees(), ending: Ending { outcome, author_id } })
-  state
 }
 
 fn rebutted(original: State, speaker_id: Str) -> State {
@@ -40,12 +29,8 @@ fn rebutted(original: State, speaker_id: Str) -> State {
   state
 }
 
-fn who_may(before: State, after: State) -> List<Text> {
-  everyone.filter(user_id => passes_rules(before, revised(after), user_id, Role.admin.rank()))
-}
-
 fn who_may_change(was: Drafting?, now: Drafting?) -> List<Text> {
-  who_may(state_with(was), state_with(now))
+  who_may(with_drafting(was), with_drafting(now))
 }
 
 fn draft(author_id: Str, signers: Signers) -> Draft {
@@ -116,9 +101,8 @@ test "a draft is sent with the sides' own names, and can be answered but not ren
   expect who_may_change(earlier, second()).is_empty()
 }
 
-// Each person signs the ending that they try.
 fn who_may_agree(was: Drafting?, now: Drafting?) -> List<Text> {
-  everyone.filter(id => who_may(state_with(was), ended(state_with(now), :agreed, id)).has(id))
+  who_may_sign(with_drafting(was), :admin, id => ended(with_drafting(now), :agreed, id))
 }
 
 test "an agreement takes each side's own signature, on the same words" {
@@ -137,11 +121,12 @@ test "an agreement takes each side's own signature, on the same words" {
 test "the second signature ends the dispute, and the agreement never changes" {
   agreement = signed(first(), :both)
   expect who_may_change(first(), agreement).is_empty()
-  expect who_may(state_with(first()), ended(state_with(agreement), :withdrawn, "bo")).is_empty()
+  expect who_may(with_drafting(first()), ended(with_drafting(agreement), :withdrawn, "bo"))
+    .is_empty()
 
-  before = ended(state_with(agreement), :agreed, "bo")
+  before = ended(with_drafting(agreement), :agreed, "bo")
   tampered: Drafting? = each(none, reworded(agreement), agreement.followed_by(first().current))
-  expect who_may(before, ended(state_with(tampered), :agreed, "bo")).is_empty()
+  expect who_may(before, ended(with_drafting(tampered), :agreed, "bo")).is_empty()
 }
 
 test "a draft isn't reworded or removed, and setting aside is final" {
@@ -157,8 +142,8 @@ test "nobody answers their own draft, or a draft in a dispute that has ended" {
   expect who_may_change(first(), Drafting { ..first(), set_aside_by: "ann" }).is_empty()
   expect who_may_change(fourth(), signed(fourth(), :only(:opener))).is_empty()
 
-  before = ended(state_with(first()), :withdrawn, "ann")
-  expect who_may(before, ended(state_with(second()), :withdrawn, "ann")).is_empty()
+  before = ended(with_drafting(first()), :withdrawn, "ann")
+  expect who_may(before, ended(with_drafting(second()), :withdrawn, "ann")).is_empty()
 }
 
 test "only the moderator writes a fourth draft, and only once the third's reader asks" {
@@ -169,9 +154,9 @@ test "only the moderator writes a fourth draft, and only once the third's reader
 }
 
 test "nobody rebuts, is persuaded or still differs until the drafting is set aside" {
-  (drafting, aside) = (state_with(first()), state_with(put_aside()))
+  (drafting, aside) = (with_drafting(first()), with_drafting(put_aside()))
   expect who_may(drafting, rebutted(drafting, "ann")).is_empty()
-  expect who_may(state_with(none), rebutted(drafting, "ann")).is_empty()
+  expect who_may(with_drafting(none), rebutted(drafting, "ann")).is_empty()
   expect who_may(aside, rebutted(aside, "ann")) == ["ann"]
   expect who_may(aside, rebutted(aside, "bo")).is_empty()
 
@@ -181,5 +166,5 @@ test "nobody rebuts, is persuaded or still differs until the drafting is set asi
 }
 
 test "a draft has to raise the revision" {
-  expect not passes_rules(state_with(first()), state_with(second()), "bo")
+  expect not passes_rules(with_drafting(first()), with_drafting(second()), "bo")
 }

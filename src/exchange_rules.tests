@@ -1,45 +1,34 @@
 // These tests break each rule on purpose. The mutations never do, so nothing else would notice if
 // one were weakened.
-import ./dispute { Dispute, Ending, bees }
+import ./dispute { Dispute, bees }
 import ./exchange { Step, anns_exchange, returns }
 import ./roles { Role }
-import ./state { broken_rule, passes_rules, revised }
-
-const everyone: List<Text> = ["ann", "bo", "mo", "reader", ""]
-
-fn state_with(exchanges: [Exchange], dispute: Dispute = bees()) -> State {
-  var made = State {}
-  made.disputes.insert("bees", dispute)
-  for i, exchange in exchanges { made.exchanges.insert(("bees", i + 1), exchange) }
-  made
+import ./rule_trials {
+  broken_rule, ended, everyone, nobody, passes_rules, revised, state_with, who_may, who_passes,
 }
 
-fn after_acts(acts: [Act]) -> State { state_with([anns_exchange(acts)]) }
+fn after_acts(acts: [Act]) -> State { state_with(bees(), [anns_exchange(acts)]) }
 
-fn who_may(rule: fn(State, State, Str) -> Bool, before: State, after: State) -> List<Text> {
-  everyone.filter(user_id => rule(before, after, user_id))
-}
-
-fn who_may_add(rule: fn(State, State, Str) -> Bool, acts: List<Act>, act: Act) -> List<Text> {
-  who_may(rule, after_acts(acts), after_acts(acts + [act]))
+fn who_passes_step(rule: fn(State, State, Str) -> Bool, acts: List<Act>, act: Act) -> List<Text> {
+  who_passes(rule, after_acts(acts), after_acts(acts + [act]))
 }
 
 test "only the speaker decides before the third return" {
   acts = returns(each(0..3), then: [:summarized("So")])
-  expect who_may_add(right_person_decides, acts, each(:accepted, :returned("No."))) == ["ann"]
-  expect who_may_add(right_person_decides, acts, :ruled_fair("Yes.")).is_empty()
+  expect who_passes_step(right_person_decides, acts, each(:accepted, :returned("No."))) == ["ann"]
+  expect who_passes_step(right_person_decides, acts, :ruled_fair("Yes.")).is_empty()
 }
 
 test "only the moderator decides after the third return" {
   acts = each(returns(3), returns(3, then: [:ruled_unfair("No."), :summarized("So")]))
   ruling: Act = each(:ruled_fair("Yes."), :ruled_unfair("No."))
-  expect who_may_add(right_person_decides, acts, ruling) == ["mo"]
-  expect who_may_add(right_person_decides, acts, :accepted).is_empty()
+  expect who_passes_step(right_person_decides, acts, ruling) == ["mo"]
+  expect who_passes_step(right_person_decides, acts, :accepted).is_empty()
 }
 
 test "only the listener summarizes, and they can't accept" {
-  expect who_may_add(listener_only_summarizes, [], :summarized("So")) == ["bo"]
-  expect not who_may_add(listener_only_summarizes, [:summarized("So")], :accepted).has("bo")
+  expect who_passes_step(listener_only_summarizes, [], :summarized("So")) == ["bo"]
+  expect not who_passes_step(listener_only_summarizes, [:summarized("So")], :accepted).has("bo")
 }
 
 test "a verdict needs a summary that awaits one" {
@@ -54,49 +43,49 @@ test "a verdict needs a summary that awaits one" {
 }
 
 test "one person can add to an exchange, until it's accepted or the dispute ends" {
-  expect who_may_add(moves_in_turn, [:summarized("So")], :summarized("Again")) == ["ann"]
-  expect who_may_add(moves_in_turn, [:summarized("So"), :accepted], :returned("No.")).is_empty()
+  expect who_passes_step(moves_in_turn, [:summarized("So")], :summarized("Again")) == ["ann"]
+  expect who_passes_step(moves_in_turn, [:summarized("So"), :accepted], :returned("No.")).is_empty()
 
-  ended = Dispute { ..bees(), ending: Ending { outcome: :withdrawn, author_id: "ann" } }
-  before = state_with([anns_exchange([])], ended)
-  after = state_with([anns_exchange([:summarized("So")])], ended)
-  expect who_may(moves_in_turn, before, after).is_empty()
+  before = ended(after_acts([]), :withdrawn, "ann")
+  after = ended(after_acts([:summarized("So")]), :withdrawn, "ann")
+  expect who_passes(moves_in_turn, before, after).is_empty()
 }
 
-fn who_may_rebut(acts: [Act]) -> List<Text> {
-  after = state_with([anns_exchange(acts), Exchange { ..anns_exchange([]), speaker_id: "bo" }])
-  who_may(rebuttals_follow_acceptance, after_acts(acts), after)
+fn who_passes_rebuttal(acts: [Act]) -> List<Text> {
+  after =
+    state_with(bees(), [anns_exchange(acts), Exchange { ..anns_exchange([]), speaker_id: "bo" }])
+  who_passes(rebuttals_follow_acceptance, after_acts(acts), after)
 }
 
 test "a rebuttal takes an accepted summary, and comes from the listener" {
-  expect who_may_rebut(returns(each(0..=3))).is_empty()
-  expect who_may_rebut([:summarized("So")]).is_empty()
-  expect who_may_rebut(returns(3, then: [:ruled_unfair("No.")])).is_empty()
-  expect who_may_rebut([:summarized("So"), :accepted]) == ["bo"]
-  expect who_may_rebut(returns(3, then: [:ruled_fair("Yes.")])) == ["bo"]
+  expect who_passes_rebuttal(returns(each(0..=3))).is_empty()
+  expect who_passes_rebuttal([:summarized("So")]).is_empty()
+  expect who_passes_rebuttal(returns(3, then: [:ruled_unfair("No.")])).is_empty()
+  expect who_passes_rebuttal([:summarized("So"), :accepted]) == ["bo"]
+  expect who_passes_rebuttal(returns(3, then: [:ruled_fair("Yes.")])) == ["bo"]
 }
 
 test "the first point is the opener's, once the other side is taken" {
-  expect who_may(rebuttals_follow_acceptance, state_with([]), after_acts([])) == ["ann"]
+  expect who_passes(rebuttals_follow_acceptance, state_with(bees()), after_acts([])) == ["ann"]
 
-  invitation = state_with([], Dispute { ..bees(), opponent_position: none })
-  expect who_may(rebuttals_follow_acceptance, invitation, after_acts([])).is_empty()
+  invitation = state_with(Dispute { ..bees(), opponent_position: none })
+  expect who_passes(rebuttals_follow_acceptance, invitation, after_acts([])).is_empty()
 }
 
 test "words can't be forged, changed or removed" {
-  expect who_may(words_are_kept, state_with([]), after_acts([])) == ["ann"]
-  expect who_may_add(words_are_kept, [], :summarized("So")) == ["bo"]
+  expect who_passes(words_are_kept, state_with(bees()), after_acts([])) == ["ann"]
+  expect who_passes_step(words_are_kept, [], :summarized("So")) == ["bo"]
 
   accepted = anns_exchange([:summarized("So"), :accepted])
-  expect who_may(words_are_kept, state_with([]), state_with([accepted])).is_empty()
+  expect who_passes(words_are_kept, state_with(bees()), state_with(bees(), [accepted])).is_empty()
 
   tampered = each(
-    state_with([]),
+    state_with(bees()),
     after_acts([]),
     after_acts([:summarized("Something else"), :accepted]),
-    state_with([Exchange { ..accepted, point: "Something else" }]),
+    state_with(bees(), [Exchange { ..accepted, point: "Something else" }]),
   )
-  expect who_may(words_are_kept, after_acts([:summarized("So")]), tampered).is_empty()
+  expect who_passes(words_are_kept, after_acts([:summarized("So")]), tampered).is_empty()
 }
 
 fn with_mark(unmarked: State, number: Int, marker_id: Str) -> State {
@@ -106,8 +95,7 @@ fn with_mark(unmarked: State, number: Int, marker_id: Str) -> State {
 }
 
 fn who_may_mark(before: State, number: Int) -> List<Text> {
-  members: List<Text> = ["ann", "bo", "mo", "reader"]
-  members.filter(user_id => passes_rules(before, with_mark(before, number, user_id), user_id))
+  everyone.filter(user_id => passes_rules(before, with_mark(before, number, user_id), user_id))
 }
 
 test "a reader gives and takes back only their own marks" {
@@ -119,14 +107,16 @@ test "a reader gives and takes back only their own marks" {
 
 test "only a reader marks a summary, and only one that's accepted" {
   accepted = after_acts([:summarized("So"), :accepted])
-  expect who_may_mark(accepted, 1) == ["reader"]
+
+  // To this rule, a reader is anyone who has no part in the dispute.
+  expect who_may_mark(accepted, 1) == ["reader", nobody]
   expect who_may_mark(accepted, 2).is_empty()
   expect who_may_mark(after_acts([:summarized("So")]), 1).is_empty()
 }
 
 test "the store applies these rules" {
   (before, after) = (after_acts([:summarized("So")]), after_acts([:summarized("So"), :accepted]))
-  expect everyone.filter(user_id => passes_rules(before, revised(after), user_id)) == ["ann"]
+  expect who_may(before, after, :member) == ["ann"]
 }
 
 // Everyone tries every step and a rebuttal, each in their own name, against all of `State.rules`.
@@ -135,7 +125,7 @@ fn moves_allowed_after(acts: [Act]) -> List<Text> {
   var allowed = List<Text>()
   for user_id in everyone {
     for (deed, exchanges) in moves_by(user_id, exchange) {
-      if passes_rules(before, revised(state_with(exchanges)), user_id, Role.admin.rank()) {
+      if passes_rules(before, revised(state_with(bees(), exchanges)), user_id, Role.admin.rank()) {
         allowed.push("{user_id} {deed}")
       }
     }
@@ -182,13 +172,16 @@ test "the store refuses a move that's in turn, if it's forged or rewords the poi
     with_step(point, "ann", summary),
     with_step(Exchange { ..point, point: "Wasps help." }, "bo", summary),
   )
-  expect not passes_rules(state_with([point]), revised(state_with([tampered])), "bo")
+  expect not passes_rules(
+    state_with(bees(), [point]),
+    revised(state_with(bees(), [tampered])),
+    "bo",
+  )
 }
 
 test "the store refuses a summary once the dispute has ended" {
-  ended = Dispute { ..bees(), ending: Ending { outcome: :withdrawn, author_id: "ann" } }
-  before = state_with([anns_exchange([])], ended)
-  after = state_with([anns_exchange([:summarized("So")])], ended)
+  before = ended(after_acts([]), :withdrawn, "ann")
+  after = ended(after_acts([:summarized("So")]), :withdrawn, "ann")
   expect not passes_rules(before, after, "bo") and not passes_rules(before, revised(after), "bo")
 }
 

@@ -1,16 +1,11 @@
 // These tests break each rule on purpose, and ask the store's rules who could do that.
-import ./dispute { Dispute, Ending, bees }
+import ./dispute { bees }
 import ./exchange { Act, anns_exchange, returns }
-import ./roles { Role }
-import ./state { passes_rules, revised }
-
-const everyone: List<Text> = ["ann", "bo", "mo", "reader", ""]
+import ./rule_trials { ended, passes_rules, state_with, who_may }
 
 // Each kept wording comes with its post's place, and the revision that it's kept under.
-fn state_with(exchange: Exchange, kept: [(Int, Int, Text)] = []) -> State {
-  var made = State {}
-  made.disputes.insert("bees", bees())
-  made.exchanges.insert(("bees", 1), exchange)
+fn with_exchange(exchange: Exchange, kept: [(Int, Int, Text)] = []) -> State {
+  var made = state_with(bees(), [exchange])
   for (place, revision, wording) in kept {
     made.earlier_wordings.insert(("bees", 1, place, revision), wording)
   }
@@ -18,23 +13,19 @@ fn state_with(exchange: Exchange, kept: [(Int, Int, Text)] = []) -> State {
   made
 }
 
-fn who_may(before: State, after: State) -> List<Text> {
-  everyone.filter(user_id => passes_rules(before, revised(after), user_id, Role.admin.rank()))
-}
-
 fn with_point_fixed(was: Exchange) -> State {
-  state_with(Exchange { ..was, point: "Hives help." }, [(0, 1, "Bees help.")])
+  with_exchange(Exchange { ..was, point: "Hives help." }, [(0, 1, "Bees help.")])
 }
 
 fn who_may_fix_point(was: Exchange) -> List<Text> {
-  who_may(state_with(was), with_point_fixed(was))
+  who_may(with_exchange(was), with_point_fixed(was))
 }
 
 fn who_may_fix_summary(was: Exchange, index: Int) -> List<Text> {
   :summarized(wording) = was.steps[index].act else panic("that step isn't a summary")
   var now = copy was
   now.steps[index].act = :summarized("Fixed")
-  who_may(state_with(was), state_with(now, [(index + 1, 1, Text(wording))]))
+  who_may(with_exchange(was), with_exchange(now, [(index + 1, 1, Text(wording))]))
 }
 
 test "only its author can fix a post, and only until it has had a reply" {
@@ -72,12 +63,10 @@ test "nobody can fix a summary that was accepted or ruled fair" {
 }
 
 test "a fix has to raise the revision, and can't be made once the dispute has ended" {
-  var before = state_with(anns_exchange([])), after = with_point_fixed(anns_exchange([]))
-  expect not passes_rules(before, after, "ann")
+  (unfixed, fixed) = (with_exchange(anns_exchange([])), with_point_fixed(anns_exchange([])))
+  expect not passes_rules(unfixed, fixed, "ann")
 
-  ended = Dispute { ..bees(), ending: Ending { outcome: :withdrawn, author_id: "ann" } }
-  before.disputes.put("bees", ended)
-  after.disputes.put("bees", ended)
+  (before, after) = (ended(unfixed, :withdrawn, "ann"), ended(fixed, :withdrawn, "ann"))
   expect who_may(before, after).is_empty() and not passes_rules(before, after, "ann")
 }
 
@@ -93,7 +82,7 @@ test "a fix can't change a correction, a verdict, an author or a time" {
     else => now.made_at += 1m
   }
 
-  expect who_may(state_with(was), state_with(now)).is_empty()
+  expect who_may(with_exchange(was), with_exchange(now)).is_empty()
 }
 
 test "a fix has to keep the true earlier wording, in its place" {
@@ -106,16 +95,16 @@ test "a fix has to keep the true earlier wording, in its place" {
     [(0, 1, "Bees help."), (0, 2, "Bees help.")],
     [(0, 1, "Bees help."), (1, 1, "So")],
   )
-  after = state_with(Exchange { ..was, point: "Hives help." }, kept)
-  expect who_may(state_with(was), after).is_empty()
+  after = with_exchange(Exchange { ..was, point: "Hives help." }, kept)
+  expect who_may(with_exchange(was), after).is_empty()
 
-  summarized = state_with(anns_exchange([:summarized("So")]))
-  expect who_may(summarized, state_with(anns_exchange([:summarized("Fixed")]))).is_empty()
+  summarized = with_exchange(anns_exchange([:summarized("So")]))
+  expect who_may(summarized, with_exchange(anns_exchange([:summarized("Fixed")]))).is_empty()
 }
 
 test "an earlier wording can't be made up, changed or removed" {
   exchange = anns_exchange([])
-  (unfixed, fixed) = (state_with(exchange), state_with(exchange, [(0, 1, "Bess help.")]))
+  (unfixed, fixed) = (with_exchange(exchange), with_exchange(exchange, [(0, 1, "Bess help.")]))
   expect who_may(unfixed, fixed).is_empty() and who_may(fixed, unfixed).is_empty()
   expect who_may(fixed, with_point_fixed(exchange)).is_empty()
 }

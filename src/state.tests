@@ -1,27 +1,6 @@
 // These tests break each rule in `State.rules` on purpose. The mutations never do, so nothing else
 // would notice if a rule were weakened or removed. The same works for a rule that you add.
-
-pub fn passes_rules(before: State, after: State, user_id: Str, role: Int = 0) -> Bool {
-  broken_rule(before, after, user_id, role) is none
-}
-
-// The name of the first rule that the change breaks.
-pub fn broken_rule(before: State, after: State, user_id: Str, role: Int = 0) -> Text? {
-  var tx = saved_state.fake_tx(user_id, Moment.epoch(), role)
-  saved_state.run_rules(before, after, edit tx)
-  tx.broken_rule.map(rule => Text(rule.text()))
-}
-
-// Raises each dispute's revision. Without that, the rules would refuse any change to one, and a
-// test of some other rule would pass for the wrong reason.
-pub fn revised(original: State) -> State {
-  var state = copy original
-  for id in state.disputes.all().keys() {
-    _ = state.disputes.update(id, dispute => { dispute.revision += 1 })
-  }
-
-  state
-}
+import ./rule_trials { passes_rules }
 
 // Returns whether the rules let `user_id` make this edit to an empty State.
 fn is_allowed(user_id: Str, role: Int = 0, make_edit: fn(edit State)) -> Bool {
