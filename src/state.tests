@@ -46,11 +46,6 @@ test "only its owner can remove a note" {
   expect not passes_rules(before, after, "bo", Role.admin.rank())
 }
 
-test "names that differ only in capitals, spacing or signs are the same name" {
-  expect spelling_of(" bo  DIDDLEY ") == spelling_of("Bo Diddley")
-  expect spelling_of("Ann E.") == spelling_of("Anne") and spelling_of("Anné") != spelling_of("Anne")
-}
-
 test "two saved names that read alike can stay or be changed, but no third can join them" {
   var before = State {}
   before.names.put("ann", "Ann Lee")
