@@ -85,7 +85,7 @@ Everything else. That includes moves made at once, lost replies and restarts, wh
 ## Finding your way
 - src/exchange.stet, src/drafting.stet and src/dispute.stet are the heart of it: the stages, and whose turn it is.
 - src/state.stet has the tables, and applies src/exchange_rules.stet, src/fix_rules.stet, src/drafting_rules.stet and src/dispute_rules.stet.
-- src/moves.stet and src/agreements.stet have the moves, and src/fixes.stet the fixes. src/minutes.stet is a dispute's record, and src/records.stet is the listeners' table.
+- src/moves.stet and src/agreements.stet have the moves, and src/fixes.stet the fixes. src/minutes.stet is a dispute's record, and src/listeners.stet is the listeners' table.
 - src/history.stet, src/move_spec.stet, src/drafting_spec.stet, src/fix_spec.stet, src/transcript_spec.stet and src/privacy.stet say what's proved of the saved history, a move, a fix, what a reader is sent, and notes.
 - src/access.stet says who may see and do what, and src/routes.stet lists the files that the page calls.
 - src/people.stet disables and enables accounts, and keeps the copy of who is disabled that the queries read.

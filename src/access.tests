@@ -5,7 +5,7 @@ import server/two_worlds
 import ../share/words { NoteText, Point }
 import ./account { joined, signed_in }
 import ./dispute { Outcome }
-import ./disputes { Proposal }
+import ./disputes { NewDispute }
 import ./endings
 import ./main { play }
 import ./minutes
@@ -28,11 +28,11 @@ test "each route keeps users apart" with scenarios {
     :shared("/_calls/fixes/point"),
     :shared("/_calls/fixes/summary"),
     :shared("/_calls/group/*"),
+    :shared("/_calls/listeners/all"),
     :shared("/_calls/lists/*"),
     :shared("/_calls/marks/*"),
     :shared("/_calls/moderators/*"),
     :shared("/_calls/moves/*"),
-    :shared("/_calls/records/all"),
     // Any member may read a dispute. If that were `:shared`, a leaver wouldn't be tried on it.
     :grants_access("/_calls/disputes/start"),
     :shared_reply("/_calls/transcript/read"),
@@ -92,7 +92,7 @@ fn set_up_users(name: Str) -> Customer {
     (invited("clerk-{name}", :staff), invited("left-{name}", :staff))
   (disabled, disabled_id) = invited("off-{name}", :staff)
   admin.send(Server.people.set_disabled(disabled_id, true))
-  proposal = Proposal {
+  new_dispute = NewDispute {
     question: "Bees?",
     position: "Yes",
     opponent_id: leaver_id,
@@ -102,7 +102,7 @@ fn set_up_users(name: Str) -> Customer {
   // These endings take an accepted summary, which the test can't reach by itself.
   for outcome in [Outcome.persuaded, :still_differ] {
     debate = Debate {
-      id: user.send(Server.disputes.start(proposal)),
+      id: user.send(Server.disputes.start(new_dispute)),
       ann: user,
       bo: leaver,
       mo: clerk,
@@ -117,7 +117,7 @@ fn set_up_users(name: Str) -> Customer {
     for reader in [user, leaver] { _ = reader.send(Server.minutes.read(debate.id)) }
   }
 
-  dispute_id = user.send(Server.disputes.start(proposal))
+  dispute_id = user.send(Server.disputes.start(new_dispute))
   note = NoteText.of("A private thought of {name}") else never
   _ = user.send(Server.notes.save(dispute_id, Edit.of("", note)))
   _ = leaver.send(Server.transcript.read(dispute_id))

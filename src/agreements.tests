@@ -5,10 +5,10 @@ import ../share/terms { NextStep }
 import ../share/words { Line }
 import ./account { joined, signed_in }
 import ./endings
+import ./listeners
 import ./main { play }
 import ./moderators
 import ./people { invited }
-import ./records
 import ./scenes { Debate, Trio, agreeing, refusal }
 
 with scenarios
@@ -48,7 +48,7 @@ test "only the other side's signature makes an agreement, and the listeners' tab
   play(() => {
     (debate, admin) = (Trio().hear_both(), signed_in("admin"))
     Debate { ann, bo, mo, .. } = debate
-    listeners = mo.send(Server.records.all())
+    figures = mo.send(Server.listeners.all())
     debate.propose("Two hives")
     (seen, not_now) = (debate.seen(), waiting_for("bo to answer the draft"))
     for other in [ann, mo, admin] {
@@ -63,7 +63,7 @@ test "only the other side's signature makes an agreement, and the listeners' tab
 
     bo.send(Server.agreements.sign(seen))
     expect debate.transcript().overview.status == :ended("ann and bo", :agreed)
-    expect mo.send(Server.records.all()) == listeners
+    expect mo.send(Server.listeners.all()) == figures
   })
 }
 

@@ -8,23 +8,28 @@ import ./move_spec { waits_on }
 import ./reminders
 import ./state { State }
 
-pub data Proposal { question: Question, position: Position, opponent_id: Text, moderator_id: Text }
+pub data NewDispute {
+  question: Question,
+  position: Position,
+  opponent_id: Text,
+  moderator_id: Text,
+}
 
 // Each invitation sends mail and stays for good, so these keep one member from pestering the rest.
 const max_unanswered = 5
 const max_per_day = 20
 
 // Returns the new dispute's id.
-export mutation start(user: User, edit db: State, edit tx: Tx, proposal: Proposal) -> Text {
+export mutation start(user: User, edit db: State, edit tx: Tx, new_dispute: NewDispute) -> Text {
   claim if succeeds {
     db.disputes.row(result) is some(saved)
-      and saved.question == proposal.question
-      and saved.opener_position == proposal.position
-      and saved.moderator_id == proposal.moderator_id
-      and waits_on(db, result, proposal.opponent_id, :take_side)
+      and saved.question == new_dispute.question
+      and saved.opener_position == new_dispute.position
+      and saved.moderator_id == new_dispute.moderator_id
+      and waits_on(db, result, new_dispute.opponent_id, :take_side)
   }
 
-  Proposal { question, position, opponent_id, moderator_id } = proposal
+  NewDispute { question, position, opponent_id, moderator_id } = new_dispute
   access.check_available(tx, opponent_id, "opponent_id")
   access.check_available(tx, moderator_id, "moderator_id")
   if opponent_id == user.id {

@@ -13,12 +13,12 @@ with scenarios
 test "a dispute takes three different people" {
   play(() => {
     trio = Trio()
-    start = Server.disputes.start(trio.proposal())
+    start = Server.disputes.start(trio.new_dispute())
     expect refusal(trio.ann, start) == ""
     expect refusal(trio.bo, start) == "Choose someone else for the other side."
     expect refusal(trio.mo, start) == "The moderator can't be one of the two sides."
 
-    twice = Server.disputes.start(Proposal { ..trio.proposal(), moderator_id: trio.bo_id })
+    twice = Server.disputes.start(NewDispute { ..trio.new_dispute(), moderator_id: trio.bo_id })
     expect refusal(trio.ann, twice) == "The moderator can't be one of the two sides."
   })
 }
@@ -33,11 +33,11 @@ test "someone who is unknown, disabled or only invited can't be given a part" {
     expect trio.ann.send(Server.group.candidates()).map(it => it.name)
       == ["Admin", "ann", "bo", "mo"]
     for id in ["nobody", disabled_id, people.id_of(admin, "ed")] {
-      for proposal in [
-        Proposal { ..trio.proposal(), opponent_id: id },
-        Proposal { ..trio.proposal(), moderator_id: id },
+      for new_dispute in [
+        NewDispute { ..trio.new_dispute(), opponent_id: id },
+        NewDispute { ..trio.new_dispute(), moderator_id: id },
       ] {
-        expect refusal(trio.ann, Server.disputes.start(proposal))
+        expect refusal(trio.ann, Server.disputes.start(new_dispute))
           == "That person isn't an active member of the group."
       }
     }
@@ -47,15 +47,15 @@ test "someone who is unknown, disabled or only invited can't be given a part" {
 test "a member can have five unanswered invitations, whatever they've been sent" {
   play(() => {
     trio = Trio()
-    _ = trio.bo.send(Server.disputes.start(Proposal {
-      ..trio.proposal(),
+    _ = trio.bo.send(Server.disputes.start(NewDispute {
+      ..trio.new_dispute(),
       opponent_id: trio.ann_id,
     }))
 
     first = trio.invite()
     for _ in 0..4 { _ = trio.invite() }
 
-    sixth = Server.disputes.start(trio.proposal())
+    sixth = Server.disputes.start(trio.new_dispute())
     expect refusal(trio.ann, sixth).contains("five invitations")
     trio.bo.send(Server.moves.take_side(first.seen(), "No"))
     expect refusal(trio.ann, sixth) == ""
@@ -69,7 +69,7 @@ test "withdrawing invitations doesn't let a member send them without end" {
       trio.ann.send(Server.endings.end(trio.invite().seen(), :withdrawn))
     }
 
-    expect refusal(trio.ann, Server.disputes.start(trio.proposal()))
+    expect refusal(trio.ann, Server.disputes.start(trio.new_dispute()))
       == "You've started 20 disputes in the last day. Try again tomorrow."
   })
 }
@@ -91,14 +91,14 @@ test "a member starts 20 disputes in any 24 hours, whatever becomes of them" {
 
     kill()
     scenarios.start([])
-    another = Server.disputes.start(trio.proposal())
+    another = Server.disputes.start(trio.new_dispute())
     wait(55m)
     expect refusal(trio.ann, another).contains("20 disputes")
 
     // Being invited, or named as the moderator, doesn't count.
     for (client, moderator_id) in [(trio.bo, trio.mo_id), (trio.mo, trio.bo_id)] {
-      proposal = Proposal { ..trio.proposal(), opponent_id: trio.ann_id, moderator_id }
-      expect refusal(client, Server.disputes.start(proposal)) == ""
+      new_dispute = NewDispute { ..trio.new_dispute(), opponent_id: trio.ann_id, moderator_id }
+      expect refusal(client, Server.disputes.start(new_dispute)) == ""
     }
 
     expect refusal(signed_in("admin"), another) == ""

@@ -8,7 +8,7 @@ import ./state { State }
 pub fn right_person_decides(before: State, after: State, user_id: Str) -> Bool {
   after.exchanges.all_changes(before.exchanges, (key, was, now) => {
     exchange = was else return true
-    if is_fix(was, now) { return true }
+    if keeps_step_count(was, now) { return true }
     dispute = before.disputes.get(key.0) else return false
     returns = exchange.steps.count(step => step.act is :returned(_))
     match last_act(now) {
@@ -22,7 +22,7 @@ pub fn right_person_decides(before: State, after: State, user_id: Str) -> Bool {
 pub fn listener_only_summarizes(before: State, after: State, user_id: Str) -> Bool {
   after.exchanges.all_changes(before.exchanges, (key, was, now) => {
     exchange = was else return true
-    if is_fix(was, now) { return true }
+    if keeps_step_count(was, now) { return true }
     dispute = before.disputes.get(key.0) else return false
     (last_act(now) is some(:summarized(_))) == (user_id == dispute.listener_id(exchange))
   })
@@ -31,7 +31,7 @@ pub fn listener_only_summarizes(before: State, after: State, user_id: Str) -> Bo
 // The moderator rules on the summary that has just been returned, or on a new one.
 pub fn verdicts_follow_summaries(before: State, after: State) -> Bool {
   after.exchanges.all_changes(before.exchanges, (_, was, now) => match last_act(now) {
-    _ if is_fix(was, now) => true
+    _ if keeps_step_count(was, now) => true
     some(:accepted | :returned(_)) => last_act(was) is some(:summarized(_))
     some(:ruled_fair(_) | :ruled_unfair(_)) => last_act(was) is some(:summarized(_) | :returned(_))
     some(:summarized(_)) | none => true
@@ -41,7 +41,7 @@ pub fn verdicts_follow_summaries(before: State, after: State) -> Bool {
 pub fn moves_in_turn(before: State, after: State, user_id: Str) -> Bool {
   after.exchanges.all_changes(before.exchanges, (key, was, now) => {
     exchange = was else return true
-    if is_fix(was, now) { return true }
+    if keeps_step_count(was, now) { return true }
     dispute = before.disputes.get(key.0) else return false
     not is_accepted(exchange) and dispute.turn(exchange, none)?.person_id == user_id
   })
@@ -64,12 +64,12 @@ pub fn rebuttals_follow_acceptance(before: State, after: State, user_id: Str) ->
   })
 }
 
-// A change posts the user's own point, adds one step of theirs, or is a fix.
+// A change posts the user's own point, adds one step of theirs, or is left to fix_rules.stet.
 pub fn words_are_kept(before: State, after: State, user_id: Str) -> Bool {
   after.exchanges.all_changes(before.exchanges, (_, was, now) => {
     exchange = now else return false
     earlier = was else return exchange.speaker_id == user_id and exchange.steps.is_empty()
-    if is_fix(was, now) { return true }
+    if keeps_step_count(was, now) { return true }
     step = exchange.steps.last() else return false
     var expected = copy earlier
     expected.steps.push(step)
@@ -89,8 +89,8 @@ pub fn readers_mark_accepted_summaries(before: State, after: State, user_id: Str
   })
 }
 
-// A change that leaves an exchange with as many steps as it had is judged by fix_rules.stet.
-pub fn is_fix(was: Exchange?, now: Exchange?) -> Bool {
+// Such a change can only be a fix, so these rules leave it to those in fix_rules.stet.
+pub fn keeps_step_count(was: Exchange?, now: Exchange?) -> Bool {
   was is some(earlier) and now is some(later) and later.steps.size == earlier.steps.size
 }
 

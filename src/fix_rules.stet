@@ -2,14 +2,14 @@
 // They don't use the code that finds a post or says who may fix it, so that a mistake there can't
 // get past them.
 import ./exchange { Exchange, Step }
-import ./exchange_rules { is_fix }
+import ./exchange_rules { keeps_step_count }
 import ./state { State }
 
 // The post keeps its author, its time and its kind, so nothing that a turn depends on changes.
 pub fn only_authors_fix(before: State, after: State, user_id: Str, time: Moment) -> Bool {
   after.exchanges.all_changes(before.exchanges, (_, was, now) => {
     (some(earlier), some(exchange)) = (was, now) else return true
-    if not is_fix(was, now) { return true }
+    if not keeps_step_count(was, now) { return true }
 
     exchange.speaker_id == earlier.speaker_id
       and exchange.made_at == earlier.made_at

@@ -1,5 +1,5 @@
 // An ended dispute's record, for the group's minutes. It has no room for a point, or for any draft
-// but the agreement. (records.stet is the listeners' table.)
+// but the agreement.
 import calls
 import server/backend { Now, User }
 import ../share/terms { Terms }

@@ -17,7 +17,7 @@ test "a rebuttal is locked until the speaker accepts the summary, and then the r
   play(() => {
     trio = Trio()
     Trio { ann, bo, .. } = trio
-    id = ann.send(Server.disputes.start(trio.proposal()))
+    id = ann.send(Server.disputes.start(trio.new_dispute()))
     bo.send(Server.moves.take_side(at(id, 1), "No"))
     ann.send(Server.moves.open(at(id, 2), "Bees help."))
     expect refusal(bo, Server.moves.rebut(at(id, 3), "They sting."))

@@ -5,10 +5,10 @@ import server/private_rows { Private }
 import ../share/words { NoteText }
 import ./exchange { PostId }
 import ./fixes
+import ./listeners
 import ./lists { Shelf }
 import ./minutes
 import ./notes
-import ./records
 import ./state { Note, State }
 import ./transcript
 
@@ -148,8 +148,8 @@ pub fn listing_listeners_reveals_nothing(
   claim result
 
   if user.id == secret.owner_id { return proof_only(true) }
-  before = reply_of(() => records.all(user, db))
+  before = reply_of(() => listeners.all(user, db))
   plant(edit db, secret)
-  after = reply_of(() => records.all(user, db))
+  after = reply_of(() => listeners.all(user, db))
   proof_only(identical(before, after))
 }

@@ -8,6 +8,7 @@ import ./disputes
 import ./endings
 import ./fixes
 import ./group
+import ./listeners
 import ./lists
 import ./marks
 import ./minutes
@@ -15,7 +16,6 @@ import ./moderators
 import ./moves
 import ./notes
 import ./people
-import ./records
 import ./reminders
 import ./reset
 import ./state { database }
@@ -36,6 +36,7 @@ pub fn add(edit router: backend.Router) {
   endings.add_routes(edit router)
   fixes.add_routes(edit router)
   group.add_routes(edit router)
+  listeners.add_routes(edit router)
   lists.add_routes(edit router)
   marks.add_routes(edit router)
   minutes.add_routes(edit router)
@@ -43,7 +44,6 @@ pub fn add(edit router: backend.Router) {
   moves.add_routes(edit router)
   notes.add_routes(edit router)
   people.add_routes(edit router)
-  records.add_routes(edit router)
   reminders.add_routes(edit router)
   reset.add_routes(edit router)
   transcript.add_routes(edit router)

@@ -6,7 +6,7 @@ import server/scenarios { Call, TestClient, wait }
 import ../share/terms { Terms }
 import ../share/words { Line, Point, Question, Summary }
 import ./agreements
-import ./disputes { Proposal }
+import ./disputes { NewDispute }
 import ./exchange { PostId }
 import ./fixes
 import ./moves { Version }
@@ -27,8 +27,8 @@ pub fn Trio.new() -> Trio {
   Trio { ann, bo, mo, ann_id, bo_id, mo_id }
 }
 
-pub fn Trio.proposal(self) -> Proposal {
-  Proposal {
+pub fn Trio.new_dispute(self) -> NewDispute {
+  NewDispute {
     question: "Should we keep bees?",
     position: "Yes, two hives",
     opponent_id: @bo_id,
@@ -38,7 +38,7 @@ pub fn Trio.proposal(self) -> Proposal {
 
 // Ann invites Bo to a dispute.
 pub fn Trio.invite(self, question: Question = "Should we keep bees?") -> Debate {
-  id = @ann.send(Server.disputes.start(Proposal { ..@proposal(), question }))
+  id = @ann.send(Server.disputes.start(NewDispute { ..@new_dispute(), question }))
   Debate { id, ann: @ann, bo: @bo, mo: @mo }
 }
 

@@ -25,40 +25,41 @@ pub fn drafts_of(db: State, dispute: Dispute, found: Drafting?) -> List<ShownDra
   claim shows_drafts(db, found, result)
 
   drafting = found else return []
-  names = Names {
+  people = Participants {
     authors: drafting.earlier.map(draft => name_of(db, draft.author_id))
       + [name_of(db, drafting.current.author_id)],
     asker: drafting.asker.map(side => name_of(db, dispute.id_of(side))),
     set_aside_by: drafting.set_aside_by.map(person_id => name_of(db, person_id)),
   }
 
-  shown_drafts(dispute, drafting, names)
+  shown_drafts(dispute, drafting, people)
 }
 
-// These are looked up first, since privacy.stet's proofs can't follow the State into `filled_by`.
-data Names { authors: List<Text>, asker: Text?, set_aside_by: Text? }
+// Their names are looked up first, since privacy.stet's proofs can't follow the State into
+// `filled_by`.
+data Participants { authors: List<Text>, asker: Text?, set_aside_by: Text? }
 
-fn shown_drafts(dispute: Dispute, drafting: Drafting, names: Names) -> List<ShownDraft> {
+fn shown_drafts(dispute: Dispute, drafting: Drafting, people: Participants) -> List<ShownDraft> {
   List.filled_by(drafting.draft_count(), index => {
     draft = drafting.draft_at(index)
     ShownDraft {
       number: index + 1,
-      author: names.authors[index],
+      author: people.authors[index],
       side: if dispute.has_side(draft.author_id) { dispute.side_of(draft.author_id) } else { none },
       at: draft.at,
       terms: draft.terms,
       names: draft.names,
       signers: draft.signers,
-      asker: if index + 1 == max_drafts { names.asker } else { none },
-      fate: fate_of(dispute, drafting, names, index),
+      asker: if index + 1 == max_drafts { people.asker } else { none },
+      fate: fate_of(dispute, drafting, people, index),
     }
   })
 }
 
-fn fate_of(dispute: Dispute, drafting: Drafting, names: Names, index: Int) -> Fate {
-  if names.authors.get(index + 1) is some(next_author) { return :replaced(next_author) }
+fn fate_of(dispute: Dispute, drafting: Drafting, people: Participants, index: Int) -> Fate {
+  if people.authors.get(index + 1) is some(next_author) { return :replaced(next_author) }
   if drafting.current.signers is :both { return :agreed }
-  if names.set_aside_by is some(name) { return :set_aside(name) }
+  if people.set_aside_by is some(name) { return :set_aside(name) }
   if dispute.ending is none { :awaited } else { :cut_short }
 }
 

@@ -63,7 +63,7 @@ test "the summaries leave out points, corrections, and what's returned or undeci
     expect tab.texts(css("[role=tabpanel] .words")) == ["Try 3", "You fear for the children."]
     expect tab.texts(css(".summaries h2"))
       == ["ann's point, as bo put it", "bo's point, as ann put it"]
-    expect tab.texts(css(".verdict")) == ["Ruled fair by mo", "Accepted by bo"]
+    expect tab.texts(css(".acceptance")) == ["Ruled fair by mo", "Accepted by bo"]
   })
 }
 

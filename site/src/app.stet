@@ -6,9 +6,9 @@ import ./account_screen
 import ./dispute_screen
 import ./home_screen
 import ./layout { Layout }
+import ./listeners_screen
 import ./minutes_screen
 import ./people_screen
-import ./records_screen
 import ./reset_screens
 import ./start_screen
 import ./welcome { Welcome }

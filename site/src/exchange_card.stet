@@ -4,8 +4,8 @@ import extra/prose_diff
 import widgets/relative_time { RelativeTime }
 import ../../share/turns { max_returns }
 import ../../src/transcript { Acceptance, CutShort, ShownExchange, ShownStep }
+import ./acceptance_line { AcceptanceLine }
 import ./post_words { PostWords }
-import ./verdict { Verdict }
 
 // This is the summary that the speaker or the moderator is asked about.
 pub fn latest_summary(steps: [ShownStep]) -> Text? {
@@ -45,7 +45,7 @@ pub view ExchangeCard(dispute_id: Text, exchange: ShownExchange) {
           place={index + 1}
           text={acceptance.summary}
         />
-        <Verdict acceptance={acceptance}/>
+        <AcceptanceLine acceptance={acceptance}/>
         if exchange.steps.last() is some(last) and last.act is :ruled_fair(reason) {
           <q class="muted" dir="auto">{reason.trim()}</q>
         }

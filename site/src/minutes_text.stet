@@ -2,10 +2,10 @@
 import unicode
 import ../../src/minutes { Minutes }
 import ../../src/overview { Stance }
+import ./acceptance_line { acceptance_text }
 import ./status { status_text }
 import ./summaries { missing_point_text, none_accepted }
 import ./terms_list { sections_of }
-import ./verdict { verdict_text }
 
 // In plain text, a part's line begins with its lead.
 pub table Kind | lead: Str {
@@ -41,7 +41,7 @@ pub fn parts_of(minutes: Minutes, date: Str) -> List<(Kind, Text)> {
   for accepted in minutes.summaries {
     parts.push((:subheading, "{accepted.speaker}'s point, as {accepted.listener} put it"))
     parts.push((:summary, accepted.acceptance.summary))
-    parts.push((:fact, verdict_text(accepted.acceptance)))
+    parts.push((:fact, acceptance_text(accepted.acceptance)))
   }
 
   if minutes.cut_short_speaker is some(speaker) {

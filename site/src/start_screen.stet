@@ -20,12 +20,12 @@ view StartScreen() at "/start" in MemberLayout {
         "A dispute takes three members: two sides and a moderator. Come back when the group has grown."
       </p>
     } else {
-      <ProposalForm others={@others}/>
+      <NewDisputeForm others={@others}/>
     }
   </main>
 }
 
-view ProposalForm(others: [Candidate]) {
+view NewDisputeForm(others: [Candidate]) {
   // allow(unchecked-edit): This only adds a dispute, and its fields start blank.
   <form
     class="card"

@@ -1,7 +1,7 @@
 // The whole dispute as just its accepted summaries.
 import icons { Icon }
 import ../../src/transcript { ShownExchange }
-import ./verdict { Verdict }
+import ./acceptance_line { AcceptanceLine }
 
 pub const none_accepted = "No summary was accepted."
 
@@ -28,7 +28,7 @@ pub view Summaries(exchanges: [ShownExchange], has_ended: Bool) {
             ", as {exchange.listener} put it"
           </h2>
           <p class="words" dir="auto">{acceptance.summary.trim()}</p>
-          <Verdict acceptance={acceptance}/>
+          <AcceptanceLine acceptance={acceptance}/>
         </li>
       }
     </ol>

@@ -1,11 +1,11 @@
 // The group's table of who has listened, and how well.
 import icons { Icon }
 import extra/data_table
-import ../../src/records
+import ../../src/listeners
 import ./layout { MemberLayout }
 
-view RecordsScreen() at "/listeners" in MemberLayout {
-  live everyone = await Server.records.all()
+view ListenersScreen() at "/listeners" in MemberLayout {
+  live everyone = await Server.listeners.all()
   live columns = [
     data_table.column("name", "Member"),
     data_table.column("disputes", "Disputes", numeric: true),
@@ -14,7 +14,7 @@ view RecordsScreen() at "/listeners" in MemberLayout {
     data_table.column("marks", "Marked helpful", numeric: true),
     data_table.column("rulings", "Rulings given", numeric: true),
   ]
-  live table = data_table.table(@everyone, record => record.name, @columns, default_sort: "name")
+  live table = data_table.table(@everyone, it => it.name, @columns, default_sort: "name")
 
   <title>"Listeners"</title>
   <main class="flow">

@@ -3,19 +3,19 @@ import icons { Icon }
 import ../../src/marks
 import ../../src/transcript { Acceptance, Marks }
 
-pub fn verdict_text(acceptance: Acceptance) -> Text {
+pub fn acceptance_text(acceptance: Acceptance) -> Text {
   "{if acceptance.is_ruling { "Ruled fair" } else { "Accepted" }} by {acceptance.accepted_by}"
 }
 
-pub view Verdict(acceptance: Acceptance) {
+pub view AcceptanceLine(acceptance: Acceptance) {
   <div class="row">
     if acceptance.is_ruling {
-      <p class="verdict moderator voice">
-        <Icon name={icons.scale}/>{verdict_text(acceptance)}
+      <p class="acceptance moderator voice">
+        <Icon name={icons.scale}/>{acceptance_text(acceptance)}
       </p>
     } else {
-      <p class="verdict success">
-        <Icon name={icons.check}/>{verdict_text(acceptance)}
+      <p class="acceptance success">
+        <Icon name={icons.check}/>{acceptance_text(acceptance)}
       </p>
     }
     <Helpfulness tally={acceptance.marks}/>
