@@ -12,7 +12,7 @@ import ./drafting_spec {
 }
 import ./history { exchange_count, latest_drafting }
 import ./move_spec { is_due, waits_on }
-import ./moves { Version, begin_move, finish_move }
+import ./revisions { Version, begin_move, finish_move }
 import ./state { State }
 
 export mutation propose(

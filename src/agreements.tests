@@ -10,6 +10,7 @@ import ./main { play }
 import ./moderators
 import ./people { invited }
 import ./scenes { Debate, Trio, agreeing, refusal }
+import ./moves
 
 with scenarios
 

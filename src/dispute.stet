@@ -14,8 +14,8 @@ pub data Dispute {
   handovers: List<Handover> = [],
   ending: Ending? = none,
   started_at: Moment,
-  changed_at: Moment,
-  revision: Int = 1,  // This goes up with each move, so that an outdated screen can be recognized.
+  changed_at: Moment,  // by anything but a fix
+  revision: Int = 1,   // Each move, fix, handover or ending raises this (revisions.stet).
 } where opener_id != opponent_id, moderator_id != opener_id, moderator_id != opponent_id
 
 // A change of moderator.

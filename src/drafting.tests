@@ -8,8 +8,9 @@ import ./agreements
 import ./dispute { Outcome }
 import ./endings
 import ./main { play }
-import ./moves { Version }
+import ./moves
 import ./overview { Status }
+import ./revisions { Version }
 import ./scenes { Debate, Trio, agreeing, race, refusal }
 import ./transcript
 

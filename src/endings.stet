@@ -4,7 +4,7 @@ import server/backend { Tx, User }
 import ./access
 import ./dispute { Ending, Outcome }
 import ./move_spec { is_current, may_end }
-import ./moves { Version, check_up_to_date, save_dispute }
+import ./revisions { Version, check_up_to_date, save_as_latest }
 import ./state { State }
 
 export mutation end(
@@ -25,5 +25,5 @@ export mutation end(
   var dispute = access.dispute_to_end(db, user, id, outcome)
   check_up_to_date(seen, dispute)
   dispute.ending = Ending { outcome, author_id: user.id }
-  save_dispute(edit db, id, dispute, tx.now)
+  save_as_latest(edit db, id, dispute, tx.now)
 }

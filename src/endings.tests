@@ -7,6 +7,7 @@ import ./overview { Status }
 import ./people { invited }
 import ./scenes { Debate, Trio, catch_up, race, refusal }
 import ./transcript
+import ./moves
 
 with scenarios
 

@@ -6,6 +6,7 @@ import ../share/words { Point, Summary }
 import ./access
 import ./exchange { Exchange, PostId }
 import ./fix_spec { keeps_turns, may_fix, saved_point, saved_summary, typed_over }
+import ./revisions { save_revised }
 import ./state { State }
 
 export mutation point(
@@ -79,9 +80,8 @@ fn check_changed(earlier: Str, wording: Str) {
 // leaves the reminder alone, and `changed_at`, by which the lists are ordered.
 fn save(edit db: State, id: PostId, take exchange: Exchange, earlier: Text) {
   PostId { dispute_id, number, place } = id
-  var dispute = db.disputes.get(dispute_id) else panic("an exchange belongs to a dispute")
+  dispute = db.disputes.get(dispute_id) else panic("an exchange belongs to a dispute")
   db.earlier_wordings.insert((dispute_id, number, place, dispute.revision), earlier)
   db.exchanges.put((dispute_id, number), exchange)
-  dispute.revision += 1
-  db.disputes.put(dispute_id, dispute)
+  save_revised(edit db, dispute_id, dispute)
 }

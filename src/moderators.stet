@@ -4,8 +4,8 @@ import server/backend { Tx, User }
 import ./access
 import ./dispute { Handover }
 import ./move_spec { is_current }
-import ./moves { Version, check_up_to_date, save_dispute }
 import ./reminders
+import ./revisions { Version, check_up_to_date, save_as_latest }
 import ./state { State }
 
 export mutation hand_over(
@@ -35,6 +35,6 @@ export mutation hand_over(
   })
 
   dispute.moderator_id = to_id
-  save_dispute(edit db, id, dispute, tx.now)
+  save_as_latest(edit db, id, dispute, tx.now)
   if db.turn_in(id)?.person_id == to_id { reminders.schedule(edit db, id, tx.now) }
 }

@@ -8,6 +8,7 @@ import ./overview { Status }
 import ./people { invited }
 import ./scenes { Trio, race, refusal }
 import ./transcript
+import ./moves
 
 with scenarios
 

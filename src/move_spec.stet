@@ -5,7 +5,7 @@ import ../share/turns { Task }
 import ./dispute { Dispute, Outcome, Turn }
 import ./exchange { Act, Exchange, Step }
 import ./history { exchange_count, latest, latest_drafting }
-import ./moves { Version }
+import ./revisions { Version }
 import ./roles { Role }
 import ./state { State }
 

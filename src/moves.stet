@@ -3,17 +3,11 @@ import calls { Seen }
 import server/backend { Tx, User }
 import ../share/turns { Task }
 import ../share/words { Correction, Point, Position, Reason, Summary }
-import ./access
-import ./dispute { Dispute }
 import ./exchange { Act, Exchange, Step }
 import ./history
 import ./move_spec { adds_point, adds_step, is_due, waits_on }
-import ./reminders
+import ./revisions { Version, begin_move, finish_move }
 import ./state { State }
-
-// How far a dispute had got when the person saw it. Every move brings this back, so that nobody
-// accepts one summary while looking at another.
-pub data Version { dispute_id: Text, revision: Int }
 
 export mutation take_side(
   user: User,
@@ -152,29 +146,4 @@ table task_of(act: Act) -> Task {
   :summarized(_)                     => :summarize
   :accepted or :returned(_)          => :check
   :ruled_fair(_) or :ruled_unfair(_) => :rule
-}
-
-// The turn is checked first, since that refusal says more about what has happened.
-pub fn begin_move(db: State, user: User, seen: Seen<Version>, task: Task) -> Dispute {
-  dispute = access.dispute_to_move(db, user, seen.value.dispute_id, task)
-  check_up_to_date(seen, dispute)
-  dispute
-}
-
-pub fn finish_move(edit db: State, id: Str, take dispute: Dispute, now: Moment) {
-  save_dispute(edit db, id, dispute, now)
-  reminders.schedule(edit db, id, now)
-}
-
-pub fn check_up_to_date(seen: Seen<Version>, dispute: Dispute) {
-  seen.check_unchanged(
-    Version { dispute_id: seen.value.dispute_id, revision: dispute.revision },
-    message: "This dispute has moved on since you saw it. Read what's new, and try again.",
-  )
-}
-
-pub fn save_dispute(edit db: State, id: Str, take dispute: Dispute, now: Moment) {
-  dispute.revision += 1
-  dispute.changed_at = now
-  db.disputes.put(id, dispute)
 }

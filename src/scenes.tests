@@ -9,8 +9,9 @@ import ./agreements
 import ./disputes { NewDispute }
 import ./exchange { PostId }
 import ./fixes
-import ./moves { Version }
+import ./moves
 import ./people { invited }
+import ./revisions { Version }
 import ./transcript { Transcript }
 
 pub data Trio {

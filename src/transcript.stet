@@ -10,8 +10,8 @@ import ./drafting { SideNames }
 import ./exchange { Act, Exchange }
 import ./history
 import ./move_spec
-import ./moves { Version }
 import ./overview { Overview, overview_of }
+import ./revisions { Version }
 import ./shown_drafts { ShownDraft, agreement_of, drafts_of }
 import ./state { State }
 import ./transcript_spec {

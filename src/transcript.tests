@@ -3,6 +3,7 @@ import server/scenarios { becomes_true }
 import ./account { joined }
 import ./main { play }
 import ./scenes { Trio }
+import ./moves
 
 with scenarios, test_tabs
 

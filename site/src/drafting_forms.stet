@@ -4,8 +4,8 @@ import icons { Icon }
 import widgets/dialog
 import ../../share/turns { max_drafts }
 import ../../src/agreements
-import ../../src/moves { Version }
 import ../../src/overview { Overview }
+import ../../src/revisions { Version }
 import ../../src/transcript { ShownExchange }
 import ./draft_cards { DraftChanges }
 import ./terms_form { TermsForm }

@@ -3,7 +3,7 @@ import calls
 import widgets/dialog
 import ../../src/dispute { Outcome }
 import ../../src/endings
-import ../../src/moves { Version }
+import ../../src/revisions { Version }
 
 pub view EndingButtons(version: Version, outcomes: [Outcome]) {
   fn end(outcome: Outcome) {

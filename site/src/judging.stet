@@ -1,6 +1,6 @@
 // Keeps a verdict from landing on words that took the place of those that were being judged.
 import calls { CallError, Seen }
-import ../../src/moves { Version }
+import ../../src/revisions { Version }
 import ../../src/transcript { ShownExchange }
 
 const has_changed =

@@ -6,8 +6,8 @@ import icons { Icon }
 import ../../share/terms { NextStep, Taker, Terms, max_lines }
 import ../../share/words { Line, max_line }
 import ../../src/agreements
-import ../../src/moves { Version }
 import ../../src/overview { Overview }
+import ../../src/revisions { Version }
 import ./terms_list { Heading, taker_name }
 import ./writing_box { WritingBox }
 

@@ -5,8 +5,9 @@ import editing { Draft }
 import icons { Icon }
 import ../../share/turns { max_returns }
 import ../../share/words { Point, Summary, max_point, max_remark, max_summary }
-import ../../src/moves { Version }
+import ../../src/moves
 import ../../src/notes
+import ../../src/revisions { Version }
 import ../../src/transcript { ShownExchange }
 import ./exchange_card { latest_summary }
 import ./judging { judging }
