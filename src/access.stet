@@ -1,5 +1,5 @@
-// Who may see and do what. Queries and mutations get their rows from these functions, and don't
-// test the user themselves.
+// Who may see and do what. Every decision about that is made here, so a query or a mutation asks
+// one of these functions before it reads or changes what's in a dispute.
 import calls
 import server/backend { Staff, Tx, User }
 import server/members { Member }
@@ -15,7 +15,8 @@ import ./state { State }
 import ./transcript_spec { shows_fixes }
 
 const has_ended = "This dispute has ended."
-const time_to_fix = 10m
+
+// ## Reading
 
 // Every member may read every dispute. A visitor has no User to ask with.
 pub fn dispute(db: State, _user: User, id: Str) -> Dispute {
@@ -81,6 +82,8 @@ pub fn drafting(db: State, _user: User, dispute_id: Str, number: Int) -> Draftin
   db.draftings.get((dispute_id, number))
 }
 
+// ## Taking a turn
+
 // Returns the dispute if it's waiting for this user to do this task.
 pub fn dispute_to_move(db: State, user: User, id: Str, task: Task) -> Dispute {
   // The rules would all hold if every move were refused, so this says exactly when one isn't.
@@ -114,6 +117,10 @@ pub fn check_not_barred(db: State, user: User, id: Str) {
     fail calls.forbidden(why)
   }
 }
+
+// ## Fixing a post
+
+const time_to_fix = 10m
 
 pub type Permission = granted(time_left: Duration) | refused(why: Text)
 
@@ -153,7 +160,42 @@ pub fn exchange_to_fix(db: State, user: User, id: PostId, now: Moment) -> Exchan
   exchange
 }
 
+// ## Marks
+
+pub fn mark_count(db: State, _user: User, dispute_id: Str, number: Int) -> Int {
+  db.marks.count_under((dispute_id, number))
+}
+
+pub fn has_marked(db: State, user: User, dispute_id: Str, number: Int) -> Bool {
+  db.marks.has((dispute_id, number, user.id))
+}
+
 pub fn is_reader(user: User, found: Dispute) -> Bool { not found.has_part(user.id) }
+
+// Someone who has been given a part since they marked a summary can still take that back.
+pub fn check_may_mark(db: State, user: User, dispute_id: Str, number: Int, is_helpful: Bool) {
+  found = dispute(db, user, dispute_id)
+  if is_helpful and not is_reader(user, found) {
+    fail calls.forbidden("Only readers who have no part in a dispute can mark its summaries.")
+  }
+
+  if db.exchanges.get((dispute_id, number))?.stage() != :accepted {
+    fail calls.invalid("Only an accepted summary can be marked.")
+  }
+}
+
+// ## Notes
+
+// Returns none if the row is someone else's.
+pub fn own<T>(user: User, stored: Private<T>) -> read T? {
+  from stored
+
+  claim if result is not none { stored.owner == user.id }
+
+  stored.read(private_rows.read_as(user.id))
+}
+
+// ## Handing over and ending
 
 // Staff can step in for a moderator who is away, but never in a dispute of their own.
 pub fn oversees(user: User, found: Dispute) -> Bool {
@@ -200,6 +242,8 @@ table who_may_end(outcome: Outcome) -> Str {
   :agreed                     => "An agreement takes a draft that both sides have signed."
 }
 
+// ## Accounts
+
 // One moderates an open dispute in which the other has a side. An invitation isn't a side yet.
 pub spec fn moderates_for(db: State, moderator_id: Str, side_id: Str) -> Bool {
   any id: Text {
@@ -220,15 +264,6 @@ pub fn check_may_disable(db: State, staff: Staff, member_id: Str) {
       "You can't disable the moderator of a dispute that you have a side in. Ask other staff, or withdraw first."
     )
   }
-}
-
-// Returns none if the row is someone else's.
-pub fn own<T>(user: User, stored: Private<T>) -> read T? {
-  from stored
-
-  claim if result is not none { stored.owner == user.id }
-
-  stored.read(private_rows.read_as(user.id))
 }
 
 pub fn is_active(member: Member) -> Bool { not member.disabled and not member.invited }

@@ -27,8 +27,9 @@ export query all(user: User, db: State) -> List<Figures> {
     if dispute.opponent_position is none { continue }
     figures_of(edit by_member, dispute.opener_id).disputes += 1
     figures_of(edit by_member, dispute.opponent_id).disputes += 1
-    for (key, exchange) in access.exchanges(db, user, id) {
-      count_exchange(edit by_member, dispute, exchange, marks: db.marks.count_under(key))
+    for ((_, number), exchange) in access.exchanges(db, user, id) {
+      marks = access.mark_count(db, user, id, number)
+      count_exchange(edit by_member, dispute, exchange, marks)
     }
   }
 

@@ -1,6 +1,5 @@
 // Readers mark the accepted summaries that helped them understand. Points can't be marked, so the
 // only applause is for listening.
-import calls
 import server/backend { Tx, User }
 import ./access
 import ./exchange_rules { is_accepted }
@@ -25,15 +24,7 @@ export mutation set(
 
   claim if succeeds { db.marks.has((dispute_id, number, user.id)) == is_helpful }
 
-  dispute = access.dispute(db, user, dispute_id)
-  if is_helpful and not access.is_reader(user, dispute) {
-    fail calls.forbidden("Only readers who have no part in a dispute can mark its summaries.")
-  }
-
-  if db.exchanges.get((dispute_id, number))?.stage() != :accepted {
-    fail calls.invalid("Only an accepted summary can be marked.")
-  }
-
+  access.check_may_mark(db, user, dispute_id, number, is_helpful)
   key: (Text, Int, Text) = (dispute_id, number, user.id)
   if is_helpful { db.marks.put(key, tx.now) } else { db.marks.remove(key) }
 }

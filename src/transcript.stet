@@ -194,8 +194,8 @@ fn marks_of(db: State, user: User, dispute_id: Str, number: Int, may_mark: Bool)
   Marks {
     dispute_id,
     number,
-    count: db.marks.count_under((dispute_id, number)),
-    is_mine: db.marks.has((dispute_id, number, user.id)),
+    count: access.mark_count(db, user, dispute_id, number),
+    is_mine: access.has_marked(db, user, dispute_id, number),
     may_mark,
   }
 }
