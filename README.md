@@ -61,7 +61,7 @@ An ending other than an agreement goes through just when the person may choose i
 
 **The saved history.** A dispute's points are numbered from 1 and come from each side in turn, and every one but the latest has an accepted summary. Every change is proved to keep that true. Rows that another release saved are checked when a new one starts.
 
-**What a reader is sent** for a dispute has its current revision, and each of its exchanges once, in order, with the saved words under their authors' names. Each accepted exchange, and no other, comes with the last summary before its verdict, who gave that verdict, and whether it was a ruling. A point is marked as cut short just when its dispute has ended and no summary of it was accepted. Which sentence it then gets is only tested. The page's function that picks the summary to ask about picks the last one too.
+**What a reader is sent** for a dispute has its current revision, and each of its exchanges once, in order, with the saved words under their authors' names. Each accepted exchange, and no other, comes with the last summary before its verdict, who gave that verdict, and whether it was a ruling. A point is marked as cut short just when its dispute has ended and no summary of it was accepted. Which sentence it then gets is only tested. The function with which the page picks the summary to ask about picks the last one too.
 
 A post is marked as fixed just when it has an earlier wording, and a member who asks is sent every one. It's only tested that they're in order, that no others come with them, and who is offered the button and for how long.
 

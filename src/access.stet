@@ -137,12 +137,12 @@ pub fn permission_to_fix(
   if author_id != user.id { return :refused("Only its author can fix a post.") }
   if now - at >= time_to_fix { return :refused("You can only fix a post for ten minutes.") }
   if found.ending is not none { return :refused(has_ended) }
-  if exchange.is_accepted_at(place) {
+  if exchange.accepted_summary()?.place == place {
     return :refused("A summary can't be fixed once it's accepted.")
   }
 
   // The reply would otherwise stand under words that its author never saw.
-  if place < exchange.steps.size {
+  if place != exchange.last_place() {
     return :refused("You can't fix a post once it has had a reply.")
   }
 

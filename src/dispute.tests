@@ -1,4 +1,5 @@
-import ./exchange { Act, anns_exchange, returns }
+import ../share/posts { Act }
+import ./exchange { anns_exchange, returns }
 
 // Ann against Bo, who has taken the other side, with Mo as the moderator.
 pub fn bees() -> Dispute {

@@ -38,7 +38,11 @@ test "the third return hands the choice to the moderator for good" {
 test "the accepted summary is the latest one, and there's none before a verdict" {
   expect anns_exchange(returns(each(0..=3))).accepted_summary() is none
   expect anns_exchange([:summarized("First")]).accepted_summary() is none
-  expect anns_exchange(returns(1, then: [:summarized("Again"), :accepted])).accepted_summary()
-    == "Again"
-  expect anns_exchange(returns(3, then: [:ruled_fair("Yes.")])).accepted_summary() == "Try 3"
+
+  (accepted, ruled) = (
+    anns_exchange(returns(1, then: [:summarized("Again"), :accepted])),
+    anns_exchange(returns(3, then: [:ruled_fair("Yes.")])),
+  )
+  expect accepted.accepted_summary() == Post { place: 3, text: "Again" }
+  expect ruled.accepted_summary() == Post { place: 5, text: "Try 3" }
 }

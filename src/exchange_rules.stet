@@ -1,8 +1,9 @@
 // How an exchange may change. `State.rules` asks these about every change, whichever code made it.
 // Apart from `moves_in_turn`, they don't use the code that works out stages and turns, so that a
 // mistake there can't get past them.
+import ../share/posts { Act }
 import ./drafting { Drafting }
-import ./exchange { Act, Exchange }
+import ./exchange { Exchange }
 import ./state { State }
 
 pub fn right_person_decides(before: State, after: State, user_id: Str) -> Bool {

@@ -1,6 +1,7 @@
 // These tests break each rule on purpose, and ask the store's rules who could do that.
+import ../share/posts { Act }
 import ./dispute { bees }
-import ./exchange { Act, anns_exchange, returns }
+import ./exchange { anns_exchange, returns }
 import ./rule_trials { ended, passes_rules, state_with, who_may }
 
 // Each kept wording comes with its post's place, and the revision that it's kept under.

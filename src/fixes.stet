@@ -2,6 +2,7 @@
 // screen, and a handover meanwhile doesn't get it refused as outdated.
 import calls { Edit }
 import server/backend { Tx, User }
+import ../share/posts { point_place }
 import ../share/words { Point, Summary }
 import ./access
 import ./exchange { Exchange, PostId }
@@ -27,7 +28,7 @@ export mutation point(
     saved_point(db, dispute_id, number) == typed and keeps_turns(old db, db)
   }
 
-  id = PostId { dispute_id, number, place: 0 }
+  id = PostId { dispute_id, number, place: point_place }
   exchange = access.exchange_to_fix(db, user, id, tx.now)
   wording = change.over(exchange.point)
   check_changed(exchange.point, wording)
@@ -53,7 +54,7 @@ export mutation summary(
   prove id.place == exchange.steps.size  // Only the last step has had no reply.
   wording = change.over(earlier)
   check_changed(earlier, wording)
-  exchange.steps[id.place - 1].act = :summarized(wording)
+  exchange.steps[exchange.steps.size - 1].act = :summarized(wording)
   save(edit db, id, exchange, earlier)
   wording
 }

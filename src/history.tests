@@ -1,6 +1,7 @@
 // No release has saved such rows, so these tests make them by hand.
+import ../share/posts { Act }
 import ./dispute { bees }
-import ./exchange { Act, anns_exchange }
+import ./exchange { anns_exchange }
 
 fn audit(rows: [(Int, Exchange)], dispute: Dispute? = bees()) -> Bool {
   var db = State {}

@@ -3,7 +3,7 @@
 import server/backend { User }
 import ../share/turns { Task }
 import ./dispute { Dispute, Outcome, Turn }
-import ./exchange { Act, Exchange, Step }
+import ./exchange { Exchange, Step }
 import ./history { exchange_count, latest, latest_drafting }
 import ./revisions { Version }
 import ./roles { Role }

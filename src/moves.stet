@@ -1,9 +1,10 @@
 // The moves that someone can make when it's their turn.
 import calls { Seen }
 import server/backend { Tx, User }
+import ../share/posts { Act }
 import ../share/turns { Task }
 import ../share/words { Correction, Point, Position, Reason, Summary }
-import ./exchange { Act, Exchange, Step }
+import ./exchange { Exchange, Step }
 import ./history
 import ./move_spec { adds_point, adds_step, is_due, waits_on }
 import ./revisions { Version, begin_move, finish_move }

@@ -53,8 +53,8 @@ pub type State {
   // By dispute id, and then by number, which counts from 1.
   pub exchanges: store.Table<(Text, Int), Exchange> = store.Table(),
 
-  // What a post said before each fix. It's by its exchange's key, then by its place there, which is
-  // 0 for the point and n for the nth step, and then by the dispute's revision before the fix.
+  // What a post said before each fix. It's by its exchange's key, then by its place there
+  // (share/posts.stet), and then by the dispute's revision before the fix.
   pub earlier_wordings: store.Table<(Text, Int, Int, Int), Text> = store.Table(),
 
   // By the key of the exchange whose rebuttal it takes the place of.

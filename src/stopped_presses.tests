@@ -2,7 +2,7 @@
 // endings.tests has the endings.
 import test_tabs { css }
 import server/scenarios
-import ./exchange { Act }
+import ../share/posts { Act }
 import ./main { play }
 import ./moderators
 import ./moves

@@ -2,8 +2,8 @@
 import test_server { NetworkMode }
 import test_tabs { BrowserTab, css }
 import server/scenarios { TestClient, wait }
+import ../share/posts { Act }
 import ../share/words { Summary }
-import ./exchange { Act }
 import ./main { play }
 import ./moves
 import ./notes

@@ -1,13 +1,14 @@
 // Everything that has been said in one dispute.
 import time
 import server/backend { Now, User }
+import ../share/posts { ShownStep }
 import ../share/terms { Terms }
 import ../share/turns { Side }
 import ./access
 import ./account { name_of }
 import ./dispute { Dispute, Outcome }
 import ./drafting { SideNames }
-import ./exchange { Act, Exchange }
+import ./exchange { Exchange }
 import ./history
 import ./move_spec
 import ./overview { Overview, overview_of }
@@ -50,7 +51,6 @@ pub data ShownExchange {
 // How far an exchange had got, if its dispute ended before a summary was accepted.
 pub type CutShort = before_summary | before_ruling | before_acceptance
 
-pub data ShownStep { author: Text, at: Moment, act: Act }
 pub data Fixable { place: Int, time_left: time.Milliseconds }
 pub data ShownHandover { author: Text, predecessor: Text, successor: Text, at: Moment }
 pub data Acceptance { summary: Text, accepted_by: Text, is_ruling: Bool, marks: Marks }
@@ -180,7 +180,7 @@ fn cut_short_of(dispute: Dispute, exchange: Exchange) -> CutShort? {
 }
 
 fn acceptance_of(db: State, exchange: Exchange, marks: Marks) -> Acceptance? {
-  summary = try exchange.accepted_summary()
+  summary = (try exchange.accepted_summary()).text
   verdict = try exchange.steps.last()
   Acceptance {
     summary,

@@ -2,22 +2,11 @@
 import extra/diff_view
 import extra/prose_diff
 import widgets/relative_time { RelativeTime }
+import ../../share/posts { Post, ShownStep, last_summary, place_of_step, point_place }
 import ../../share/turns { max_returns }
-import ../../src/transcript { Acceptance, CutShort, ShownExchange, ShownStep }
+import ../../src/transcript { Acceptance, CutShort, ShownExchange }
 import ./acceptance_line { AcceptanceLine }
 import ./post_words { PostWords }
-
-// This is the summary that the speaker or the moderator is asked about.
-pub fn latest_summary(steps: [ShownStep]) -> Text? {
-  spec last = steps.last_where(step => step.act is :summarized(_))
-  claim if last?.act is some(:summarized(text)) { result == text } else { result is none }
-
-  for step in reverse steps {
-    if step.act is :summarized(summary) { return summary }
-  }
-
-  none
-}
 
 pub view ExchangeCard(dispute_id: Text, exchange: ShownExchange) {
   // This gets the focus when a fix's form goes away.
@@ -25,7 +14,8 @@ pub view ExchangeCard(dispute_id: Text, exchange: ShownExchange) {
     <div class="point {exchange.side.name}">
       verb = if exchange.number == 1 { "opens" } else { "answers" }
       <Byline name={exchange.speaker} deed={verb} at={exchange.made_at}/>
-      <PostWords dispute_id={dispute_id} exchange={exchange} place={0} text={exchange.point}/>
+      point = Post { place: point_place, text: exchange.point }
+      <PostWords dispute_id={dispute_id} exchange={exchange} post={point}/>
     </div>
     if exchange.acceptance is some(acceptance) {
       // Once there's an accepted summary, the way there is folded up.
@@ -37,14 +27,8 @@ pub view ExchangeCard(dispute_id: Text, exchange: ShownExchange) {
       }
       <div class="accepted {exchange.side.opposite().name}">
         <p class="byline"><strong class="voice">{exchange.listener}</strong>" says it back"</p>
-        index = exchange.steps.find_last_where(step => step.act is :summarized(_))
-          else panic("an acceptance has a summary")
-        <PostWords
-          dispute_id={dispute_id}
-          exchange={exchange}
-          place={index + 1}
-          text={acceptance.summary}
-        />
+        summary = last_summary(exchange.steps) else panic("an acceptance has a summary")
+        <PostWords dispute_id={dispute_id} exchange={exchange} post={summary}/>
         <AcceptanceLine acceptance={acceptance}/>
         if exchange.steps.last() is some(last) and last.act is :ruled_fair(reason) {
           <q class="muted" dir="auto">{reason.trim()}</q>
@@ -72,9 +56,10 @@ view Steps(dispute_id: Text, exchange: ShownExchange) {
       match step.act {
         :summarized(summary) => <li class={exchange.side.opposite().name}>
           <Byline name={step.author} deed="says it back" at={step.at}/>
-          <PostWords dispute_id={dispute_id} exchange={exchange} place={i + 1} text={summary}/>
-          if latest_summary(exchange.steps[..i]) is some(earlier) {
-            <Changes earlier={earlier} later={summary}/>
+          post = Post { place: place_of_step(i), text: summary }
+          <PostWords dispute_id={dispute_id} exchange={exchange} post={post}/>
+          if last_summary(exchange.steps[..i]) is some(earlier) {
+            <Changes earlier={earlier.text} later={summary}/>
           }
         </li>
         :returned(correction) => <li class={exchange.side.name}>

@@ -1,6 +1,7 @@
 // The form in which an author fixes a typo. It's kept on the device until it has been saved.
 import drafts
 import editing { Draft }
+import ../../share/posts { point_place }
 import ../../share/words { Point, Summary, max_point, max_summary }
 import ../../src/exchange { PostId }
 import ../../src/fixes
@@ -9,7 +10,7 @@ import ./writing_box { WritingBox }
 pub fn draft_name(id: PostId) -> Text { "fix {id.number}.{id.place}" }
 
 pub view FixForm(id: PostId, text: Str, on.close) {
-  if id.place == 0 {
+  if id.place == point_place {
     <PointFix id={id} saved={Point.of(text) else never} on.close={on.close()}/>
   } else {
     <SummaryFix id={id} saved={Summary.of(text) else never} on.close={on.close()}/>

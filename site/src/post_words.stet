@@ -1,27 +1,28 @@
 // The words of a point or a summary, as "Everything said" shows them.
 import drafts
 import icons { Icon }
+import ../../share/posts { Post }
 import ../../src/exchange { PostId }
 import ../../src/fixes
 import ../../src/transcript { ShownExchange }
 import ./fix_form { FixForm, draft_name }
 
-pub view PostWords(dispute_id: Text, exchange: ShownExchange, place: Int, text: Str) {
-  live id = PostId { dispute_id, number: exchange.number, place }
-  live time_left = exchange.fixable.first_where(it => it.place == place)?.time_left
+pub view PostWords(dispute_id: Text, exchange: ShownExchange, post: Post) {
+  live id = PostId { dispute_id, number: exchange.number, place: post.place }
+  live time_left = exchange.fixable.first_where(it => it.place == post.place)?.time_left
 
   // An open form outlasts the button, so that a late fix is told why it's refused.
   var is_fixing = @time_left is not none and drafts.exists(draft_name(@id))
 
   if @is_fixing {
-    <FixForm id={@id} text={text} on.close={@is_fixing = false}/>
+    <FixForm id={@id} text={post.text} on.close={@is_fixing = false}/>
   } else {
-    <p class="words" dir="auto">{text.trim()}</p>
+    <p class="words" dir="auto">{post.text.trim()}</p>
     if @time_left is some(left) {
       <FixButton time_left={left} on.press={@is_fixing = true}/>
     }
   }
-  if exchange.fixed_places.has(place) { <Fixed id={@id}/> }
+  if exchange.fixed_places.has(post.place) { <Fixed id={@id}/> }
 }
 
 view FixButton(time_left: Duration, on.press) {

@@ -3,13 +3,13 @@ import calls { Seen }
 import drafts
 import editing { Draft }
 import icons { Icon }
+import ../../share/posts { last_summary }
 import ../../share/turns { max_returns }
 import ../../share/words { Point, Summary, max_point, max_remark, max_summary }
 import ../../src/moves
 import ../../src/notes
 import ../../src/revisions { Version }
 import ../../src/transcript { ShownExchange }
-import ./exchange_card { latest_summary }
 import ./judging { judging }
 import ./layout { Field }
 import ./writing_box { WritingBox }
@@ -64,7 +64,9 @@ pub view PointForm(seen: Seen<Version>, number: Int, listener: Str) {
 // After a return, this starts from the last try.
 pub view SummaryForm(seen: Seen<Version>, exchange: ShownExchange) {
   var draft = Draft<Summary>.blank().preset((edit start) => {
-    if Summary.of(latest_summary(exchange.steps) else "") is some(last_try) { start.set(last_try) }
+    if Summary.of(last_summary(exchange.steps)?.text else "") is some(last_try) {
+      start.set(last_try)
+    }
   })
 
   live attempt: Text = "summary {exchange.number}.{exchange.steps.size}"
@@ -162,7 +164,7 @@ pub view RulingForm(version: Version, exchange: ShownExchange) {
 }
 
 view SummaryInQuestion(exchange: ShownExchange) {
-  summary = latest_summary(exchange.steps) else return
+  summary = last_summary(exchange.steps)?.text else return
 
   <blockquote class="words" dir="auto">{summary.trim()}</blockquote>
 }

@@ -1,6 +1,7 @@
 // What comes next in a dispute: the reader's own turn, or whose it is.
 import calls
 import icons { Icon }
+import ../../share/posts { point_place }
 import ../../share/turns { Task }
 import ../../src/transcript { Transcript }
 import ./drafting_forms { AnswerForm, ModeratorsDraftForm, RebuttalOrProposal, next_draft }
@@ -58,7 +59,7 @@ view MyTurn(dispute: Transcript, task: Task) {
       listener={@overview.opponent.name}
     />
     (:summarize, some(latest)) => <SummaryForm
-      seen={if latest.fixed_places.has(0) { @as_shown } else { @seen }}
+      seen={if latest.fixed_places.has(point_place) { @as_shown } else { @seen }}
       exchange={latest}
     />
     (:check, some(latest)) => <CheckForm version={dispute.version} exchange={latest}/>
