@@ -61,7 +61,7 @@ pub fn exchanges(db: State, _user: User, dispute_id: Str) -> List<((Text, Int), 
   db.exchanges.all().under(dispute_id).to_list()
 }
 
-pub fn fixed_places(db: State, _user: User, dispute_id: Str, number: Int) -> List<Int> {
+pub fn fixed_places(db: State, _user: User, dispute_id: Str, number: Int) -> Set<Int> {
   claim shows_fixes(db, dispute_id, number, result)
 
   keys = db.earlier_wordings.all().under((dispute_id, number)).keys()
@@ -69,7 +69,7 @@ pub fn fixed_places(db: State, _user: User, dispute_id: Str, number: Int) -> Lis
     db.earlier_wordings.row((dispute_id, number, key.2, key.3)) is not none
   }
 
-  keys.map(key => key.2)
+  Set.of(keys.map(key => key.2))
 }
 
 pub fn earlier_wordings(db: State, user: User, id: PostId) -> List<Text> {

@@ -40,8 +40,8 @@ pub data ShownExchange {
   point: Text,
   made_at: Moment,
   steps: List<ShownStep>,
-  fixed_places: List<Int>,  // a post's place, as in a PostId, for each fix
-  fixable: List<Fixable>,   // by this reader
+  fixed_places: Set<Int>,
+  fixable: Fixable?,  // the last post, if this reader can still fix it
   return_count: Int,
   acceptance: Acceptance?,
   cut_short: CutShort?,
@@ -128,8 +128,8 @@ fn shown(
   exchange: Exchange,
   marks: Marks,
   take drafts: List<ShownDraft>,
-  take fixed_places: List<Int>,
-  take fixable: List<Fixable>,
+  take fixed_places: Set<Int>,
+  fixable: Fixable?,
 ) -> ShownExchange {
   claim result.number == number and shows_words(db, dispute, exchange, result)
   claim shows_cut_short(dispute, exchange, result.cut_short) and identical(result.drafts, drafts)
@@ -158,15 +158,12 @@ fn shown(
 }
 
 // The page gets the time that's left and not a deadline, since a phone's clock may be wrong.
-fn fixable_in(user: User, dispute: Dispute, exchange: Exchange, now: Moment) -> List<Fixable> {
-  var fixable = List<Fixable>()
-  for place in 0..=exchange.steps.size {
-    if access.permission_to_fix(user, dispute, exchange, place, now) is :granted(time_left) {
-      fixable.push(Fixable { place, time_left })
-    }
+fn fixable_in(user: User, dispute: Dispute, exchange: Exchange, now: Moment) -> Fixable? {
+  place = exchange.last_place()
+  match access.permission_to_fix(user, dispute, exchange, place, now) {
+    :granted(time_left) => Fixable { place, time_left }
+    :refused(_) => none
   }
-
-  fixable
 }
 
 fn cut_short_of(dispute: Dispute, exchange: Exchange) -> CutShort? {

@@ -29,7 +29,7 @@ pub spec fn shows_words(
 }
 
 // A post is marked as fixed just if it has an earlier wording.
-pub spec fn shows_fixes(db: State, id: Text, number: Int, shown: [Int]) -> Bool {
+pub spec fn shows_fixes(db: State, id: Text, number: Int, shown: Set<Int>) -> Bool {
   every place: Int {
     shown.has(place) == any revision: Int {
       db.earlier_wordings.row((id, number, place, revision)) is not none
