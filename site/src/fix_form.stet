@@ -17,32 +17,19 @@ pub view FixForm(id: PostId, text: Str, on.close) {
   }
 }
 
+// Each kind of post needs a form of its own, since a draft's type can't be generic, and the draft
+// and its Autosave have to be in the form's own view. All the rest is in FixBox and FixButtons.
 view PointFix(id: PostId, saved: Point, on.close) {
   var draft = Draft.of(saved)
 
   <form
     edits={edit @draft}
     key={draft_name(id)}
-    on.submit={
-      await Server.fixes.point(id.dispute_id, id.number, form)
-      await on.close()
-    }
+    on.submit={await Server.fixes.point(id.dispute_id, id.number, form); await on.close()}
   >
-    <WritingBox
-      label="Fix your point"
-      typed={@draft.text()}
-      limit={max_point}
-      value={edit @draft}
-      required
-      autofocus
-    />
+    <FixBox noun="point" limit={max_point} typed={@draft.text()} value={edit @draft}/>
     <drafts.Autosave name={draft_name(id)}/>
-    <Buttons
-      on.click={
-        form.reset()
-        on.close()
-      }
-    />
+    <FixButtons on.cancel={on.close()}/>
   </form>
 }
 
@@ -52,34 +39,22 @@ view SummaryFix(id: PostId, saved: Summary, on.close) {
   <form
     edits={edit @draft}
     key={draft_name(id)}
-    on.submit={
-      await Server.fixes.summary(id, form)
-      await on.close()
-    }
+    on.submit={await Server.fixes.summary(id, form); await on.close()}
   >
-    <WritingBox
-      label="Fix your summary"
-      typed={@draft.text()}
-      limit={max_summary}
-      value={edit @draft}
-      required
-      autofocus
-    />
+    <FixBox noun="summary" limit={max_summary} typed={@draft.text()} value={edit @draft}/>
     <drafts.Autosave name={draft_name(id)}/>
-    <Buttons
-      on.click={
-        form.reset()
-        on.close()
-      }
-    />
+    <FixButtons on.cancel={on.close()}/>
   </form>
 }
 
-// A handler goes to Cancel.
-view Buttons(...button) {
+view FixBox(noun: Str, limit: Int, typed: Str, ...WritingBox) {
+  <WritingBox label="Fix your {noun}" typed={typed} limit={limit} required autofocus .../>
+}
+
+view FixButtons(on.cancel) {
   <div class="row">
     <button class="primary">"Save the fix"</button>
-    <button type="button" ...>"Cancel"</button>
+    <button type="button" on.click={form.reset(); on.cancel()}>"Cancel"</button>
     <small class="muted">"The earlier wording stays readable."</small>
   </div>
 }
