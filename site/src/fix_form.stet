@@ -25,7 +25,10 @@ view PointFix(id: PostId, saved: Point, on.close) {
   <form
     edits={edit @draft}
     key={draft_name(id)}
-    on.submit={await Server.fixes.point(id.dispute_id, id.number, form); await on.close()}
+    on.submit={
+      await Server.fixes.point(id.dispute_id, id.number, form)
+      await on.close()
+    }
   >
     <FixBox noun="point" limit={max_point} typed={@draft.text()} value={edit @draft}/>
     <drafts.Autosave name={draft_name(id)}/>
@@ -39,7 +42,10 @@ view SummaryFix(id: PostId, saved: Summary, on.close) {
   <form
     edits={edit @draft}
     key={draft_name(id)}
-    on.submit={await Server.fixes.summary(id, form); await on.close()}
+    on.submit={
+      await Server.fixes.summary(id, form)
+      await on.close()
+    }
   >
     <FixBox noun="summary" limit={max_summary} typed={@draft.text()} value={edit @draft}/>
     <drafts.Autosave name={draft_name(id)}/>
@@ -54,7 +60,15 @@ view FixBox(noun: Str, limit: Int, typed: Str, ...WritingBox) {
 view FixButtons(on.cancel) {
   <div class="row">
     <button class="primary">"Save the fix"</button>
-    <button type="button" on.click={form.reset(); on.cancel()}>"Cancel"</button>
+    <button
+      type="button"
+      on.click={
+        form.reset()
+        on.cancel()
+      }
+    >
+      "Cancel"
+    </button>
     <small class="muted">"The earlier wording stays readable."</small>
   </div>
 }

@@ -9,7 +9,11 @@ import ./fix_form { FixForm, draft_name }
 
 pub view PostWords(dispute_id: Text, exchange: ShownExchange, post: Post) {
   live id = PostId { dispute_id, number: exchange.number, place: post.place }
-  live time_left = if exchange.fixable?.place == post.place { exchange.fixable?.time_left } else { none }
+  live time_left = if exchange.fixable?.place == post.place {
+    exchange.fixable?.time_left
+  } else {
+    none
+  }
 
   // An open form outlasts the button, so that a late fix is told why it's refused.
   var is_fixing = @time_left is not none and drafts.exists(draft_name(@id))
