@@ -5,11 +5,17 @@ import server/backend { Password, Session, User }
 import ../share/joining { anyone_may_join }
 import ../share/words { UserName }
 import ./account_mail
+import ./dispute { Dispute }
+import ./drafting { SideNames }
 import ./names { sets_direction, spelling_of }
 import ./roles { Role }
 import ./state { database, State }
 
 pub fn name_of(db: State, user_id: Str) -> Text { db.names.get(user_id) else "" }
+
+pub fn side_names(db: State, dispute: Dispute) -> SideNames {
+  SideNames { opener: name_of(db, dispute.opener_id), opponent: name_of(db, dispute.opponent_id) }
+}
 
 pub fn holders_of(db: State, name: Str) -> List<Text> {
   db.names.all_with_key(it => it.spelling, spelling_of(name)).keys()

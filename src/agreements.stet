@@ -4,9 +4,9 @@ import server/backend { Tx, User }
 import ../share/terms { Terms }
 import ../share/turns { Task, max_drafts }
 import ./access
-import ./account { name_of }
+import ./account { side_names }
 import ./dispute { Dispute, Ending }
-import ./drafting { Draft, Drafting, SideNames }
+import ./drafting { Draft, Drafting }
 import ./drafting_spec {
   drafts_sent, last_draft, returns_rebuttal, sends_draft, signs_draft, writes_draft,
 }
@@ -136,10 +136,7 @@ fn new_draft(db: State, dispute: Dispute, user: User, terms: Terms, now: Moment)
     at: now,
     terms,
     signers: if dispute.has_side(user.id) { :only(dispute.side_of(user.id)) } else { :nobody },
-    names: SideNames {
-      opener: name_of(db, dispute.opener_id),
-      opponent: name_of(db, dispute.opponent_id),
-    },
+    names: side_names(db, dispute),
   }
 }
 

@@ -178,7 +178,7 @@ test "a new moderator writes the draft, which goes to the asker and then to the 
     expect debate.transcript().overview.status == :waiting("ann", :answer_draft, false)
     ann.send(Server.agreements.sign(debate.seen()))
     expect debate.transcript().overview.status == :ended("ann and bo", :agreed)
-    expect debate.transcript().agreement == agreeing("One hive, for a year")
+    expect debate.transcript().agreement?.terms == agreeing("One hive, for a year")
   })
 }
 
@@ -246,7 +246,7 @@ test "the longest draft gets one email, and can be signed after a restart" {
     kill()
     start([])
     debate.bo.send(Server.agreements.sign(debate.seen()))
-    expect debate.transcript().agreement == longest
+    expect debate.transcript().agreement?.terms == longest
     wait(15m)
     expect since.outgoing_calls("MAIL").size == 1
   })

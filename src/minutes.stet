@@ -2,18 +2,16 @@
 // but the agreement.
 import calls
 import server/backend { Now, User }
-import ../share/terms { Terms }
 import ./access
-import ./drafting { SideNames }
 import ./overview { Overview }
+import ./shown_drafts { NamedTerms }
 import ./state { State }
 import ./transcript { Acceptance }
 import ./transcript_spec { shows_agreement }
 
 pub data Minutes {
   overview: Overview,  // An ending is final, so `changed_at` is when it ended.
-  agreement: Terms?,
-  agreement_names: SideNames?,
+  agreement: NamedTerms?,
   summaries: List<AcceptedSummary>,
   cut_short_speaker: Text?,  // whose last point is missing
 }
@@ -22,9 +20,7 @@ pub data AcceptedSummary { speaker: Text, listener: Text, acceptance: Acceptance
 
 export query read(user: User, db: State, now: Now, id: Text) -> Minutes {
   claim succeeds == (db.disputes.row(id)?.ending is not none)
-  claim if succeeds {
-    shows_agreement(db, id, result.agreement, result.agreement_names)
-  }
+  claim if succeeds { shows_agreement(db, id, result.agreement) }
 
   if access.dispute(db, user, id).ending is none {
     fail calls.not_found("This dispute is still open, so it has no record yet.")
@@ -34,7 +30,6 @@ export query read(user: User, db: State, now: Now, id: Text) -> Minutes {
   Minutes {
     overview: said.overview,
     agreement: said.agreement,
-    agreement_names: said.agreement_names,
     summaries: said.exchanges.filter_map(it => some(AcceptedSummary {
       speaker: it.speaker,
       listener: it.listener,

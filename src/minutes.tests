@@ -1,6 +1,6 @@
 import test_tabs { css }
 import server/scenarios { TestClient, anonymous, wait }
-import ../share/terms { NextStep }
+import ../share/terms { NextStep, Terms }
 import ../share/words { Line }
 import ./account { joined }
 import ./agreements

@@ -3,6 +3,7 @@ import server/scenarios { wait }
 import ../share/terms { NextStep }
 import ./account { joined }
 import ./agreements
+import ./dispute { Ending, bees }
 import ./endings
 import ./main { play }
 import ./moderators
@@ -50,6 +51,23 @@ test "both views begin with the agreement, whose lines keep their order under ea
       ]
     }
   })
+}
+
+test "a draft that was saved without names has the current ones" {
+  var db = State {}
+  db.names.insert("ann", "ann")
+  db.names.insert("bo", "The committee")
+  terms = agreeing("Two hives")
+  drafting = Drafting {
+    current: Draft { author_id: "ann", at: Moment.epoch(), terms, signers: :both },
+  }
+
+  dispute = Dispute { ..bees(), ending: Ending { outcome: :agreed, author_id: "bo" } }
+
+  current = SideNames { opener: "ann", opponent: "The committee" }
+  expected = NamedTerms { terms, names_then: current, names_now: current }
+  expect drafts_of(db, dispute, drafting).map(draft => draft.content) == [expected]
+  expect agreement_of(db, dispute, drafting) == expected
 }
 
 test "every draft is under its author, and only the signed one is among the summaries" {

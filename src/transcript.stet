@@ -2,18 +2,16 @@
 import time
 import server/backend { Now, User }
 import ../share/posts { ShownStep }
-import ../share/terms { Terms }
 import ../share/turns { Side }
 import ./access
 import ./account { name_of }
 import ./dispute { Dispute, Outcome }
-import ./drafting { SideNames }
 import ./exchange { Exchange }
 import ./history
 import ./move_spec
 import ./overview { Overview, overview_of }
 import ./revisions { Version }
-import ./shown_drafts { ShownDraft, agreement_of, drafts_of }
+import ./shown_drafts { NamedTerms, ShownDraft, agreement_of, drafts_of }
 import ./state { State }
 import ./transcript_spec {
   shows_agreement, shows_cut_short, shows_drafts, shows_fixes, shows_verdict, shows_words,
@@ -22,8 +20,7 @@ import ./transcript_spec {
 pub data Transcript {
   version: Version,
   overview: Overview,
-  agreement: Terms?,
-  agreement_names: SideNames?,  // when its draft was sent, if they were kept
+  agreement: NamedTerms?,
   exchanges: List<ShownExchange>,
   handovers: List<ShownHandover>,
   allowed_outcomes: List<Outcome>,
@@ -62,9 +59,7 @@ export query read(user: User, db: State, now: Now, id: Text) -> Transcript {
     move_spec.is_current(db, result.version) and result.version.dispute_id == id
   }
 
-  claim if succeeds {
-    shows_agreement(db, id, result.agreement, result.agreement_names)
-  }
+  claim if succeeds { shows_agreement(db, id, result.agreement) }
 
   // Each of the dispute's exchanges is shown once, in order, and nothing else is.
   claim if succeeds {
@@ -87,7 +82,7 @@ export query read(user: User, db: State, now: Now, id: Text) -> Transcript {
         and shows_words(db, found, saved, it)
         and shows_fixes(db, id, it.number, it.fixed_places)
         and shows_cut_short(found, saved, it.cut_short)
-        and shows_drafts(db, db.draftings.row((id, it.number)), it.drafts)
+        and shows_drafts(db, found, db.draftings.row((id, it.number)), it.drafts)
         and if history.is_sound(db) { shows_verdict(db, saved, it.acceptance) }
     }
   }
@@ -101,12 +96,10 @@ export query read(user: User, db: State, now: Now, id: Text) -> Transcript {
     shown(db, dispute, number, exchange, marks, drafts, fixed_places, fixable)
   })
 
-  agreed = agreement_of(dispute, db.latest_drafting(id))
   Transcript {
     version: Version { dispute_id: id, revision: dispute.revision },
     overview: overview_of(db, user, id, dispute),
-    agreement: agreed?.terms,
-    agreement_names: agreed?.names,
+    agreement: agreement_of(db, dispute, db.latest_drafting(id)),
     exchanges,
     handovers: dispute.handovers.map(handover => ShownHandover {
       author: name_of(db, handover.author_id),

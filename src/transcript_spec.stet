@@ -1,11 +1,10 @@
 // What a reader has to be shown of a dispute. The claims in transcript.stet are written with
 // these, which share no helper with the code that they judge.
-import ../share/terms { Terms }
 import ./dispute { Dispute }
-import ./drafting { Draft, Drafting, SideNames }
+import ./drafting { Draft, Drafting }
 import ./exchange { Exchange, Step }
 import ./history { latest_drafting }
-import ./shown_drafts { ShownDraft }
+import ./shown_drafts { NamedTerms, ShownDraft }
 import ./state { State }
 import ./transcript { Acceptance, CutShort, ShownExchange }
 
@@ -56,27 +55,39 @@ pub spec fn shows_cut_short(dispute: Dispute, saved: Exchange, shown: CutShort?)
 }
 
 // Each draft is shown once and in order, as it was saved, under its author's name.
-pub spec fn shows_drafts(db: State, saved: Drafting?, shown: [ShownDraft]) -> Bool {
+pub spec fn shows_drafts(
+  db: State,
+  dispute: Dispute,
+  saved: Drafting?,
+  shown: [ShownDraft],
+) -> Bool {
   drafting = saved else return shown.is_empty()
   shown.size == drafting.earlier.size + 1
-    and shows_draft(db, drafting.current, shown[drafting.earlier.size])
-    and every i, draft in drafting.earlier { shows_draft(db, draft, shown[i]) }
+    and shows_draft(db, dispute, drafting.current, shown[drafting.earlier.size])
+    and every i, draft in drafting.earlier { shows_draft(db, dispute, draft, shown[i]) }
 }
 
-spec fn shows_draft(db: State, saved: Draft, shown: ShownDraft) -> Bool {
-  identical(shown.terms, saved.terms)
-    and shown.names == saved.names
+spec fn shows_draft(db: State, dispute: Dispute, saved: Draft, shown: ShownDraft) -> Bool {
+  shows_terms(db, dispute, saved, shown.content)
     and shown.signers == saved.signers
     and shown.author == name(db, saved.author_id)
 }
 
-// There's an agreement just if the dispute ended in one. It's the last draft, word for word,
-// with the names that were saved in it.
-pub spec fn shows_agreement(db: State, id: Text, shown: Terms?, names: SideNames?) -> Bool {
-  if db.disputes.row(id)?.ending?.outcome != :agreed { return shown is none }
+// There's an agreement just if the dispute ended in one, and it's the last draft.
+pub spec fn shows_agreement(db: State, id: Text, shown: NamedTerms?) -> Bool {
+  dispute = db.disputes.row(id) else return shown is none
+  if dispute.ending?.outcome != :agreed { return shown is none }
 
   draft = latest_drafting(db, id)?.current else return false
-  identical(shown, some(draft.terms)) and names == draft.names
+  shown is some(agreement) and shows_terms(db, dispute, draft, agreement)
+}
+
+// The terms are word for word, and come with the sides' current names and any that were saved.
+spec fn shows_terms(db: State, dispute: Dispute, saved: Draft, shown: NamedTerms) -> Bool {
+  identical(shown.terms, saved.terms)
+    and shown.names_now.opener == name(db, dispute.opener_id)
+    and shown.names_now.opponent == name(db, dispute.opponent_id)
+    and shown.names_then == (saved.names else shown.names_now)
 }
 
 spec fn is_last_summary(steps: [Step], text: Text) -> Bool {

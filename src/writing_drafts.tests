@@ -18,7 +18,7 @@ fn sign(tab: BrowserTab) {
 fn choices(tab: BrowserTab) -> List<Text> { tab.texts(css("#turn > .stack > .row > button")) }
 
 fn sent_drafts(debate: Debate) -> List<Terms> {
-  debate.transcript().exchanges[1].drafts.map(draft => draft.terms)
+  debate.transcript().exchanges[1].drafts.map(draft => draft.content.terms)
 }
 
 test "a proposal is amended and signed, each on their own screen" {

@@ -57,9 +57,7 @@ view Conversation(dispute: Transcript, edit reading: Reading) {
       view label(choice) { {choice.label} }
     </tabs.Tabs>
     <tabs.Panel id="reading" class="conversation">
-      if dispute.agreement is some(terms) {
-        <AgreementCard terms={terms} names={dispute.agreement_names} dispute={dispute.overview}/>
-      }
+      if dispute.agreement is some(agreement) { <AgreementCard agreement={agreement}/> }
       if @reading is :summaries {
         <Summaries
           exchanges={dispute.exchanges}
@@ -70,7 +68,7 @@ view Conversation(dispute: Transcript, edit reading: Reading) {
       } else {
         for exchange in dispute.exchanges {
           <ExchangeCard dispute_id={dispute.overview.id} exchange={exchange}/>
-          <DraftCards drafts={exchange.drafts} dispute={dispute.overview}/>
+          <DraftCards drafts={exchange.drafts}/>
         }
       }
     </tabs.Panel>

@@ -2,54 +2,48 @@
 import icons { Icon }
 import extra/diff_view
 import extra/prose_diff { Paragraph, Span }
-import ../../share/terms { Terms }
 import ../../src/drafting { SideNames, Signers }
-import ../../src/overview { Overview }
-import ../../src/shown_drafts { ShownDraft }
+import ../../src/shown_drafts { NamedTerms, ShownDraft }
 import ./exchange_card { Byline }
 import ./terms_list { TermsList, sections_of }
 
-pub view AgreementCard(terms: Terms, names: SideNames?, dispute: Overview) {
+pub view AgreementCard(agreement: NamedTerms) {
   <article id="agreement" class="card stack" aria-label="The agreement">
     <h2><Icon name={icons.handshake}/>"The agreement"</h2>
-    <TermsList terms={terms} names={names} dispute={dispute}/>
-    <p class="signatures success">{signatures(:both, dispute)}</p>
+    <TermsList content={agreement}/>
+    <p class="signatures success">{signatures(:both, agreement.names_now)}</p>
   </article>
 }
 
-pub view DraftCards(drafts: [ShownDraft], dispute: Overview) {
+pub view DraftCards(drafts: [ShownDraft]) {
   for i, draft in drafts {
     <article
       class="card stack draft {draft.side?.name else "moderator"}"
       aria-label="Draft {draft.number}"
     >
       <Byline name={draft.author} deed={deed(draft)} at={draft.at}/>
-      <TermsList terms={draft.terms} names={draft.names} dispute={dispute}/>
+      <TermsList content={draft.content}/>
       if i > 0 {
         <details class="changes">
           <summary>"Compare with the last draft"</summary>
-          <DraftChanges earlier={drafts[i - 1]} later={draft} dispute={dispute}/>
+          <DraftChanges earlier={drafts[i - 1]} later={draft}/>
         </details>
       }
       <div>
-        <p class="signatures">{signatures(draft.signers, dispute)}</p>
+        <p class="signatures">{signatures(draft.signers, draft.content.names_now)}</p>
         <p class="fate muted">{fate(draft)}</p>
       </div>
     </article>
   }
 }
 
-pub view DraftChanges(earlier: ShownDraft, later: ShownDraft, dispute: Overview) {
-  <diff_view.Prose
-    before={paragraphs(earlier, dispute)}
-    after={paragraphs(later, dispute)}
-    whole_text={true}
-  />
+pub view DraftChanges(earlier: ShownDraft, later: ShownDraft) {
+  <diff_view.Prose before={paragraphs(earlier)} after={paragraphs(later)} whole_text={true}/>
 }
 
 // Each line begins with its heading, so that a move to another heading shows as a change to it.
-fn paragraphs(draft: ShownDraft, dispute: Overview) -> List<Paragraph> {
-  sections_of(draft.terms, draft.names, dispute).flat_map(section => {
+fn paragraphs(draft: ShownDraft) -> List<Paragraph> {
+  sections_of(draft.content).flat_map(section => {
     section.lines.map(line => Paragraph {
       spans: [Span { text: "{section.heading.label} · {line}" }],
     })
@@ -61,12 +55,12 @@ fn deed(draft: ShownDraft) -> Text {
   if draft.number == 1 { "proposes an agreement" } else { "amends the draft" }
 }
 
-fn signatures(signers: Signers, dispute: Overview) -> Text {
+fn signatures(signers: Signers, names: SideNames) -> Text {
   match signers {
     :nobody => "Signed by nobody"
-    :only(:opener) => "Signed by {dispute.opener.name} alone"
-    :only(:opponent) => "Signed by {dispute.opponent.name} alone"
-    :both => "Signed by {dispute.opener.name} and {dispute.opponent.name}"
+    :only(:opener) => "Signed by {names.opener} alone"
+    :only(:opponent) => "Signed by {names.opponent} alone"
+    :both => "Signed by {names.opener} and {names.opponent}"
   }
 }
 

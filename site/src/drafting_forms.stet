@@ -66,7 +66,7 @@ pub view AnswerForm(seen: Seen<Version>, dispute: Overview, exchange: ShownExcha
       dispute={dispute}
       purpose={:amendment}
       name={next_draft(exchange)}
-      original={copy draft.terms}
+      original={copy draft.content.terms}
       on.cancel={@is_amending = false}
     />
     return
@@ -78,10 +78,10 @@ pub view AnswerForm(seen: Seen<Version>, dispute: Overview, exchange: ShownExcha
       "The other side has signed this draft. If you sign it too, the dispute ends, and can't be reopened."
     }
   </p>
-  <TermsList terms={draft.terms} names={draft.names} dispute={dispute}/>
+  <TermsList content={draft.content}/>
   if draft.number > 1 {
     <h3>"What changed since the last draft"</h3>
-    <DraftChanges earlier={exchange.drafts[draft.number - 2]} later={draft} dispute={dispute}/>
+    <DraftChanges earlier={exchange.drafts[draft.number - 2]} later={draft}/>
   }
   <div class="row">
     <button class="primary" on.click={await sign()}>
@@ -107,7 +107,7 @@ pub view ModeratorsDraftForm(seen: Seen<Version>, dispute: Overview, exchange: S
       dispute={dispute}
       purpose={:moderators_draft}
       name={next_draft(exchange)}
-      original={copy exchange.drafts.last()?.terms}
+      original={copy exchange.drafts.last()?.content.terms}
       on.cancel={@is_writing = false}
     />
   } else {

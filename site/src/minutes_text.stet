@@ -28,9 +28,9 @@ pub fn parts_of(minutes: Minutes, date: Str) -> List<(Kind, Text)> {
     (:remark, "{status_text(dispute.status)} · {date}"),
   ]
 
-  if minutes.agreement is some(terms) {
+  if minutes.agreement is some(agreement) {
     parts.push((:heading, "The agreement"))
-    for section in sections_of(terms, minutes.agreement_names, dispute) {
+    for section in sections_of(agreement) {
       parts.push((:subheading, section.heading.label))
       for line in section.lines { parts.push((:line, line)) }
     }

@@ -127,7 +127,8 @@ view Rows(edit rows: Draft<List<Row>>, heading: Heading, dispute: Overview) {
             <select aria-label="Who takes step {number}" value={edit @rows[i].taker} required>
               <option value="">"Who takes this step?"</option>
               for taker in Taker.all {
-                <option value={taker.name}>{taker_name(taker, names: none, dispute)}</option>
+                name = taker_name(taker, dispute.opener.name, dispute.opponent.name)
+                <option value={taker.name}>{name}</option>
               }
             </select>
           }

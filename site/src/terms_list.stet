@@ -1,7 +1,6 @@
 // The lines of a draft or an agreement, under their headings.
-import ../../share/terms { Taker, Terms }
-import ../../src/drafting { SideNames }
-import ../../src/overview { Overview }
+import ../../share/terms { Taker }
+import ../../src/shown_drafts { NamedTerms }
 
 pub table Heading | label: Str {
   agreed          | "We agree"
@@ -11,10 +10,13 @@ pub table Heading | label: Str {
 
 pub data Section { key heading: Heading, lines: List<Text> }
 
-// `names` are the sides' when the draft was sent. A heading that has no lines is left out.
-pub fn sections_of(terms: Terms, names: SideNames?, dispute: Overview) -> List<Section> {
+// A heading that has no lines is left out.
+pub fn sections_of(content: NamedTerms) -> List<Section> {
+  NamedTerms { terms, names_then, names_now } = content
+  opener = then_and_now(names_then.opener, names_now.opener)
+  opponent = then_and_now(names_then.opponent, names_now.opponent)
   steps = terms.next_steps.map(step => {
-    Text("{taker_name(step.taker, names, dispute)}: {step.text.trim()}")
+    Text("{taker_name(step.taker, opener, opponent)}: {step.text.trim()}")
   })
 
   [
@@ -24,9 +26,7 @@ pub fn sections_of(terms: Terms, names: SideNames?, dispute: Overview) -> List<S
   ].filter(section => not section.lines.is_empty())
 }
 
-pub fn taker_name(taker: Taker, names: SideNames?, dispute: Overview) -> Text {
-  opener = then_and_now(names?.opener, dispute.opener.name)
-  opponent = then_and_now(names?.opponent, dispute.opponent.name)
+pub fn taker_name(taker: Taker, opener: Str, opponent: Str) -> Text {
   match taker {
     :opener => opener
     :opponent => opponent
@@ -34,13 +34,13 @@ pub fn taker_name(taker: Taker, names: SideNames?, dispute: Overview) -> Text {
   }
 }
 
-fn then_and_now(earlier: Str?, current: Str) -> Text {
-  if earlier is some(name) and name != current { "{name} (now {current})" } else { current }
+fn then_and_now(earlier: Str, current: Str) -> Text {
+  if earlier == current { current } else { "{earlier} (now {current})" }
 }
 
-pub view TermsList(terms: Terms, names: SideNames?, dispute: Overview) {
+pub view TermsList(content: NamedTerms) {
   <div class="terms">
-    for section in sections_of(terms, names, dispute) {
+    for section in sections_of(content) {
       <div>
         <h3>{section.heading.label}</h3>
         <ul>
