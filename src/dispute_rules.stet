@@ -1,11 +1,50 @@
-// How a dispute's own row may change. `State.rules` asks these about every change. They don't use
+// How a dispute's own row may change. `State.rules` applies these to every change. They don't use
 // access.stet or the code that works out turns, so that a mistake there can't get past them.
+import server/saved_state { Tx }
 import ./dispute { Dispute, Handover }
 import ./exchange_rules { holds_up_rebuttal, is_accepted }
 import ./roles { Role }
 import ./state { State }
 
-pub fn sides_speak_for_themselves(before: State, after: State, user_id: Str) -> Bool {
+pub inline fn apply(before: State, after: State, edit tx: Tx) {
+  positions_are_own = tx.keeps_rule(
+    "each side states their own position, and a dispute is never reworded or removed",
+    sides_speak_for_themselves(before, after, tx.user_id),
+  )
+  proved require positions_are_own
+
+  endings_stand = tx.keeps_rule(
+    "an ending is in its author's name, and is final",
+    endings_are_final(before, after) and endings_are_signed(before, after, tx.user_id),
+  )
+  proved require endings_stand
+
+  ender_is_allowed = tx.keeps_rule(
+    "a dispute is only ended by someone who may end it in that way",
+    right_person_ends(before, after, tx.user_id, tx.role),
+  )
+  proved require ender_is_allowed
+
+  replacer_is_allowed = tx.keeps_rule(
+    "only the moderator, or staff who have no side, can replace the moderator",
+    sides_keep_their_moderator(before, after, tx.user_id, tx.role),
+  )
+  proved require replacer_is_allowed
+
+  handover_is_recorded = tx.keeps_rule(
+    "each change of moderator is recorded in its author's name, and the record is kept",
+    handovers_are_recorded(before, after, tx.user_id),
+  )
+  proved require handover_is_recorded
+
+  revision_is_raised = tx.keeps_rule(
+    "every change to a dispute, its exchanges or its drafts raises its revision",
+    revisions_go_up(before, after),
+  )
+  proved require revision_is_raised
+}
+
+fn sides_speak_for_themselves(before: State, after: State, user_id: Str) -> Bool {
   after.disputes.all_changes(before.disputes, (_, was, now) => {
     dispute = now else return false
     earlier = was else return dispute.opener_id == user_id and dispute.opponent_position is none
@@ -19,11 +58,11 @@ pub fn sides_speak_for_themselves(before: State, after: State, user_id: Str) -> 
   })
 }
 
-pub fn endings_are_final(before: State, after: State) -> Bool {
+fn endings_are_final(before: State, after: State) -> Bool {
   after.disputes.all_old_rows(before.disputes, dispute => dispute.ending is none)
 }
 
-pub fn sides_keep_their_moderator(before: State, after: State, user_id: Str, rank: Int) -> Bool {
+fn sides_keep_their_moderator(before: State, after: State, user_id: Str, rank: Int) -> Bool {
   after.disputes.all_changes(before.disputes, (_, was, now) => {
     earlier = was else return true
     dispute = now else return true
@@ -32,7 +71,7 @@ pub fn sides_keep_their_moderator(before: State, after: State, user_id: Str, ran
 }
 
 // A change of moderator adds one true handover, in the user's name. Nothing else touches the list.
-pub fn handovers_are_recorded(before: State, after: State, user_id: Str) -> Bool {
+fn handovers_are_recorded(before: State, after: State, user_id: Str) -> Bool {
   after.disputes.all_changes(before.disputes, (_, was, now) => {
     dispute = now else return true
     earlier = was else return dispute.handovers.is_empty()
@@ -46,7 +85,7 @@ pub fn handovers_are_recorded(before: State, after: State, user_id: Str) -> Bool
 }
 
 // Nobody is shown as persuaded, or as having withdrawn, unless they said so.
-pub fn endings_are_signed(before: State, after: State, user_id: Str) -> Bool {
+fn endings_are_signed(before: State, after: State, user_id: Str) -> Bool {
   after.disputes.all_new_values(
     before.disputes,
     dispute => dispute.ending,
@@ -56,7 +95,7 @@ pub fn endings_are_signed(before: State, after: State, user_id: Str) -> Bool {
 
 // A side's ending is judged by where it leaves the dispute, so one change can't both take a side
 // and decline, or both post a rebuttal and end in place of one.
-pub fn right_person_ends(before: State, after: State, user_id: Str, rank: Int) -> Bool {
+fn right_person_ends(before: State, after: State, user_id: Str, rank: Int) -> Bool {
   after.disputes.all_changes(before.disputes, (id, was, now) => {
     dispute = now else return true
     ending = dispute.ending else return true
@@ -78,7 +117,7 @@ pub fn right_person_ends(before: State, after: State, user_id: Str, rank: Int) -
 }
 
 // So two screens that have the same revision show the same dispute, down to its last word.
-pub fn revisions_go_up(before: State, after: State) -> Bool {
+fn revisions_go_up(before: State, after: State) -> Bool {
   after.disputes.all_changes(
     before.disputes,
     (id, was, _) => was is none or is_revised(before, after, id),

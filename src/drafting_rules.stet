@@ -1,14 +1,53 @@
-// How a drafting may change. `State.rules` asks these about every change, whichever code made it.
+// How a drafting may change. `State.rules` applies these to every change, whichever code made it.
 // Apart from `moves_in_turn`, they don't use the code that works out stages and turns, so that a
 // mistake there can't get past them.
+import server/saved_state { Tx }
 import ../share/turns { Side }
 import ./dispute { Dispute }
 import ./drafting { Draft, Drafting, Signers }
 import ./exchange_rules { is_accepted }
 import ./state { State }
 
+pub inline fn apply(before: State, after: State, edit tx: Tx) {
+  proposal_is_allowed = tx.keeps_rule(
+    "a proposal takes the place of its author's rebuttal, once both sides have been said back",
+    proposals_replace_rebuttals(before, after, tx.user_id),
+  )
+  proved require proposal_is_allowed
+
+  answer_is_in_turn = tx.keeps_rule(
+    "only the person whom a drafting waits on can add to it",
+    moves_in_turn(before, after, tx.user_id),
+  )
+  proved require answer_is_in_turn
+
+  signatures_are_own = tx.keeps_rule(
+    "each side signs for themselves, and a draft is never changed or removed",
+    drafts_are_kept(before, after, tx.user_id),
+  )
+  proved require signatures_are_own
+
+  names_are_current = tx.keeps_rule(
+    "a draft is saved with the names that the sides have when it's sent",
+    new_drafts_have_current_names(before, after),
+  )
+  proved require names_are_current
+
+  draft_count_is_allowed = tx.keeps_rule(
+    "the sides send up to three drafts, and the moderator a fourth if they're asked",
+    moderator_writes_the_fourth(before, after),
+  )
+  proved require draft_count_is_allowed
+
+  agreement_ends_dispute = tx.keeps_rule(
+    "a draft that both sides have signed ends its dispute",
+    second_signatures_end_disputes(before, after),
+  )
+  proved require agreement_ends_dispute
+}
+
 // The sides listen in turn, so from the second exchange on, each has had a summary accepted.
-pub fn proposals_replace_rebuttals(before: State, after: State, user_id: Str) -> Bool {
+fn proposals_replace_rebuttals(before: State, after: State, user_id: Str) -> Bool {
   after.draftings.all_changes(before.draftings, (key, was, _) => {
     if was is not none { return true }
     dispute = before.disputes.get(key.0) else return false
@@ -18,7 +57,7 @@ pub fn proposals_replace_rebuttals(before: State, after: State, user_id: Str) ->
 }
 
 // This counts the exchanges in `after`, so one change can't both draft and post a rebuttal.
-pub fn moves_in_turn(before: State, after: State, user_id: Str) -> Bool {
+fn moves_in_turn(before: State, after: State, user_id: Str) -> Bool {
   after.draftings.all_changes(before.draftings, (key, was, _) => {
     key.1 == after.exchanges.count_under(key.0)
       and was?.set_aside_by is none
@@ -27,7 +66,7 @@ pub fn moves_in_turn(before: State, after: State, user_id: Str) -> Bool {
 }
 
 // A change does one thing, as the user: it signs a draft, sends one, asks or sets aside.
-pub fn drafts_are_kept(before: State, after: State, user_id: Str) -> Bool {
+fn drafts_are_kept(before: State, after: State, user_id: Str) -> Bool {
   after.draftings.all_changes(before.draftings, (key, was, now) => {
     Drafting { earlier, current, asker, set_aside_by } = now else return false
     dispute = before.disputes.get(key.0) else return false
@@ -50,7 +89,7 @@ pub fn drafts_are_kept(before: State, after: State, user_id: Str) -> Bool {
 }
 
 // `drafts_are_kept` then keeps them, with the rest of the draft.
-pub fn new_drafts_have_current_names(before: State, after: State) -> Bool {
+fn new_drafts_have_current_names(before: State, after: State) -> Bool {
   after.draftings.all_changes(before.draftings, (key, was, now) => {
     drafting = now else return true
     if was?.earlier.size == drafting.earlier.size { return true }
@@ -62,7 +101,7 @@ pub fn new_drafts_have_current_names(before: State, after: State) -> Bool {
   })
 }
 
-pub fn moderator_writes_the_fourth(before: State, after: State) -> Bool {
+fn moderator_writes_the_fourth(before: State, after: State) -> Bool {
   after.draftings.all_changes(before.draftings, (key, was, now) => {
     kept = was else return true
     drafting = now else return true
@@ -80,7 +119,7 @@ pub fn moderator_writes_the_fourth(before: State, after: State) -> Bool {
 }
 
 // `right_person_ends` has the converse, and an ending is final, so there's only one such draft.
-pub fn second_signatures_end_disputes(before: State, after: State) -> Bool {
+fn second_signatures_end_disputes(before: State, after: State) -> Bool {
   after.draftings.all_changes(before.draftings, (key, _, now) => {
     now?.current.signers != :both or after.disputes.get(key.0)?.ending?.outcome == :agreed
   })

@@ -1,12 +1,51 @@
-// How an exchange may change. `State.rules` asks these about every change, whichever code made it.
+// How an exchange may change. `State.rules` applies these to every change, whichever code made it.
 // Apart from `moves_in_turn`, they don't use the code that works out stages and turns, so that a
 // mistake there can't get past them.
+import server/saved_state { Tx }
 import ../share/posts { Act }
 import ./drafting { Drafting }
 import ./exchange { Exchange }
 import ./state { State }
 
-pub fn right_person_decides(before: State, after: State, user_id: Str) -> Bool {
+pub inline fn apply(before: State, after: State, edit tx: Tx) {
+  decider_is_right = tx.keeps_rule(
+    "only the speaker decides on a summary until the third return, and then only the moderator",
+    right_person_decides(before, after, tx.user_id),
+  )
+  proved require decider_is_right
+
+  writer_is_listener = tx.keeps_rule(
+    "only the listener writes a summary, and they never decide on it",
+    listener_only_summarizes(before, after, tx.user_id),
+  )
+  proved require writer_is_listener
+
+  verdict_has_summary = tx.keeps_rule(
+    "nothing is accepted or returned unless a summary awaits a verdict",
+    verdicts_follow_summaries(before, after),
+  )
+  proved require verdict_has_summary
+
+  step_is_in_turn = tx.keeps_rule(
+    "only the person whom an exchange waits on can add to it",
+    moves_in_turn(before, after, tx.user_id),
+  )
+  proved require step_is_in_turn
+
+  rebuttal_is_unlocked = tx.keeps_rule(
+    "a rebuttal comes from the listener, once their summary is accepted and any draft set aside",
+    rebuttals_follow_acceptance(before, after, tx.user_id),
+  )
+  proved require rebuttal_is_unlocked
+
+  posts_are_kept = tx.keeps_rule(
+    "what's posted is in its author's name, is never removed, and is only changed by a fix",
+    words_are_kept(before, after, tx.user_id),
+  )
+  proved require posts_are_kept
+}
+
+fn right_person_decides(before: State, after: State, user_id: Str) -> Bool {
   after.exchanges.all_changes(before.exchanges, (key, was, now) => {
     exchange = was else return true
     if keeps_step_count(was, now) { return true }
@@ -20,7 +59,7 @@ pub fn right_person_decides(before: State, after: State, user_id: Str) -> Bool {
   })
 }
 
-pub fn listener_only_summarizes(before: State, after: State, user_id: Str) -> Bool {
+fn listener_only_summarizes(before: State, after: State, user_id: Str) -> Bool {
   after.exchanges.all_changes(before.exchanges, (key, was, now) => {
     exchange = was else return true
     if keeps_step_count(was, now) { return true }
@@ -30,7 +69,7 @@ pub fn listener_only_summarizes(before: State, after: State, user_id: Str) -> Bo
 }
 
 // The moderator rules on the summary that has just been returned, or on a new one.
-pub fn verdicts_follow_summaries(before: State, after: State) -> Bool {
+fn verdicts_follow_summaries(before: State, after: State) -> Bool {
   after.exchanges.all_changes(before.exchanges, (_, was, now) => match last_act(now) {
     _ if keeps_step_count(was, now) => true
     some(:accepted | :returned(_)) => last_act(was) is some(:summarized(_))
@@ -39,7 +78,7 @@ pub fn verdicts_follow_summaries(before: State, after: State) -> Bool {
   })
 }
 
-pub fn moves_in_turn(before: State, after: State, user_id: Str) -> Bool {
+fn moves_in_turn(before: State, after: State, user_id: Str) -> Bool {
   after.exchanges.all_changes(before.exchanges, (key, was, now) => {
     exchange = was else return true
     if keeps_step_count(was, now) { return true }
@@ -50,7 +89,7 @@ pub fn moves_in_turn(before: State, after: State, user_id: Str) -> Bool {
 
 // Every point but a dispute's first is a rebuttal. This reads `before`, so one change can't both
 // accept a summary and post the rebuttal.
-pub fn rebuttals_follow_acceptance(before: State, after: State, user_id: Str) -> Bool {
+fn rebuttals_follow_acceptance(before: State, after: State, user_id: Str) -> Bool {
   after.exchanges.all_changes(before.exchanges, (key, was, _) => {
     if was is not none { return true }
     (dispute_id, number) = key
@@ -66,7 +105,7 @@ pub fn rebuttals_follow_acceptance(before: State, after: State, user_id: Str) ->
 }
 
 // A change posts the user's own point, adds one step of theirs, or is left to fix_rules.stet.
-pub fn words_are_kept(before: State, after: State, user_id: Str) -> Bool {
+fn words_are_kept(before: State, after: State, user_id: Str) -> Bool {
   after.exchanges.all_changes(before.exchanges, (_, was, now) => {
     exchange = now else return false
     earlier = was else return exchange.speaker_id == user_id and exchange.steps.is_empty()
@@ -75,18 +114,6 @@ pub fn words_are_kept(before: State, after: State, user_id: Str) -> Bool {
     var expected = copy earlier
     expected.steps.push(step)
     step.author_id == user_id and exchange == expected
-  })
-}
-
-pub fn readers_mark_accepted_summaries(before: State, after: State, user_id: Str) -> Bool {
-  after.marks.all_changes(before.marks, (key, _, now) => {
-    if now is none { return true }
-    dispute = before.disputes.get(key.0) else return false
-    exchange = before.exchanges.get((key.0, key.1)) else return false
-    is_accepted(exchange)
-      and user_id != dispute.opener_id
-      and user_id != dispute.opponent_id
-      and user_id != dispute.moderator_id
   })
 }
 

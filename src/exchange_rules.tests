@@ -4,7 +4,7 @@ import ./dispute { Dispute, bees }
 import ./exchange { Step, anns_exchange, returns }
 import ./roles { Role }
 import ./rule_trials {
-  broken_rule, ended, everyone, nobody, passes_rules, revised, state_with, who_may, who_passes,
+  broken_rule, ended, everyone, passes_rules, revised, state_with, who_may, who_passes,
 }
 
 fn after_acts(acts: [Act]) -> State { state_with(bees(), [anns_exchange(acts)]) }
@@ -86,32 +86,6 @@ test "words can't be forged, changed or removed" {
     state_with(bees(), [Exchange { ..accepted, point: "Something else" }]),
   )
   expect who_passes(words_are_kept, after_acts([:summarized("So")]), tampered).is_empty()
-}
-
-fn with_mark(unmarked: State, number: Int, marker_id: Str) -> State {
-  var marked = copy unmarked
-  marked.marks.put(("bees", number, marker_id), Moment.epoch())
-  marked
-}
-
-fn who_may_mark(before: State, number: Int) -> List<Text> {
-  everyone.filter(user_id => passes_rules(before, with_mark(before, number, user_id), user_id))
-}
-
-test "a reader gives and takes back only their own marks" {
-  unmarked = after_acts([:summarized("So"), :accepted])
-  marked = with_mark(unmarked, 1, "reader")
-  expect everyone.filter(user_id => passes_rules(unmarked, marked, user_id)) == ["reader"]
-  expect everyone.filter(user_id => passes_rules(marked, unmarked, user_id)) == ["reader"]
-}
-
-test "only a reader marks a summary, and only one that's accepted" {
-  accepted = after_acts([:summarized("So"), :accepted])
-
-  // To this rule, a reader is anyone who has no part in the dispute.
-  expect who_may_mark(accepted, 1) == ["reader", nobody]
-  expect who_may_mark(accepted, 2).is_empty()
-  expect who_may_mark(after_acts([:summarized("So")]), 1).is_empty()
 }
 
 test "the store applies these rules" {

@@ -13,6 +13,7 @@ import ./exchange { Exchange }
 import ./exchange_rules
 import ./fix_rules
 import ./history
+import ./member_rules
 import ./names { spelling_of }
 import ./roles { Role }
 
@@ -115,197 +116,28 @@ pub State is saved_state.Stored {
   staff_role = Role.staff.rank()  // The lowest rank for an export that takes `Staff`.
 
   // This runs after every change, whichever mutation, job or sign-up made it. If a rule is broken,
-  // nothing is saved. `proved require` has `stet prove` show that no change can break one.
+  // nothing is saved. Each file's `apply` begins with its rules in plain words, and a rule's
+  // `proved require` has `stet prove` show that no change can break it.
   fn rules(before: State, after: State, edit tx: saved_state.Tx) {
-    // A new table won't compile until it's listed here. Give it a rule, or write `name: _`.
+    // A new table won't compile until it's listed here. Give it a rule in one of the files below.
     State {
-      names,
+      names: _,
       disputes: _,
       exchanges: _,
       earlier_wordings: _,
       draftings: _,
-      marks,
-      notes,
-      reminders: _,
-      wants_mail,
-      disabled,
+      marks: _,
+      notes: _,
+      reminders: _,  // Any change may schedule one.
+      wants_mail: _,
+      disabled: _,
     } = after
 
-    only_own_name = names.all_changes(before.names, (member_id, _, _) => member_id == tx.user_id)
-    kept_names = tx.keeps_rule(
-      "only staff can set someone else's name",
-      only_own_name or tx.role >= Role.staff.rank(),
-    )
-    proved require kept_names
-
-    tx.guard_rule(
-      "nobody takes a name that reads as someone else's",
-      names.all_new_values(
-        before.names,
-        name => name,
-        name => names.count_by(it => it.spelling, spelling_of(name)) == 1,
-      ),
-    )
-
-    tx.guard_rule(
-      "a change to the copy of who is disabled agrees with the account",
-      disabled.all_changes(before.disabled, (member_id, _, row) => {
-        (row is not none) == (tx.members.get(member_id)?.disabled == true)
-      }),
-    )
-
-    kept_mail_choices = tx.keeps_rule(
-      "only a member can turn their own mail on or off",
-      wants_mail.all_changes(before.wants_mail, (member_id, _, _) => member_id == tx.user_id),
-    )
-    proved require kept_mail_choices
-
-    kept_marks = tx.keeps_rule(
-      "a reader gives and takes back only their own marks",
-      marks.all_changes(before.marks, (key, _, _) => key.2 == tx.user_id),
-    )
-    proved require kept_marks
-
-    kept_applause = tx.keeps_rule(
-      "only a reader marks a summary, and only one that's accepted",
-      exchange_rules.readers_mark_accepted_summaries(before, after, tx.user_id),
-    )
-    proved require kept_applause
-
-    kept_notes = tx.keeps_rule(
-      "only its owner can write, change or remove a note",
-      notes.all_changes(before.notes, (key, _, note) => {
-        key.0 == tx.user_id and (note is none or note?.owner == tx.user_id)
-      }),
-    )
-    proved require kept_notes
-
-    kept_sides = tx.keeps_rule(
-      "each side states their own position, and a dispute is never reworded or removed",
-      dispute_rules.sides_speak_for_themselves(before, after, tx.user_id),
-    )
-    proved require kept_sides
-
-    kept_endings = tx.keeps_rule(
-      "an ending is in its author's name, and is final",
-      dispute_rules.endings_are_final(before, after)
-        and dispute_rules.endings_are_signed(before, after, tx.user_id),
-    )
-    proved require kept_endings
-
-    kept_outcomes = tx.keeps_rule(
-      "a dispute is only ended by someone who may end it in that way",
-      dispute_rules.right_person_ends(before, after, tx.user_id, tx.role),
-    )
-    proved require kept_outcomes
-
-    kept_moderator = tx.keeps_rule(
-      "only the moderator, or staff who have no side, can replace the moderator",
-      dispute_rules.sides_keep_their_moderator(before, after, tx.user_id, tx.role),
-    )
-    proved require kept_moderator
-
-    kept_handovers = tx.keeps_rule(
-      "each change of moderator is recorded in its author's name, and the record is kept",
-      dispute_rules.handovers_are_recorded(before, after, tx.user_id),
-    )
-    proved require kept_handovers
-
-    kept_revisions = tx.keeps_rule(
-      "every change to a dispute, its exchanges or its drafts raises its revision",
-      dispute_rules.revisions_go_up(before, after),
-    )
-    proved require kept_revisions
-
-    kept_decider = tx.keeps_rule(
-      "only the speaker decides on a summary until the third return, and then only the moderator",
-      exchange_rules.right_person_decides(before, after, tx.user_id),
-    )
-    proved require kept_decider
-
-    kept_listener = tx.keeps_rule(
-      "only the listener writes a summary, and they never decide on it",
-      exchange_rules.listener_only_summarizes(before, after, tx.user_id),
-    )
-    proved require kept_listener
-
-    kept_verdicts = tx.keeps_rule(
-      "nothing is accepted or returned unless a summary awaits a verdict",
-      exchange_rules.verdicts_follow_summaries(before, after),
-    )
-    proved require kept_verdicts
-
-    kept_turns = tx.keeps_rule(
-      "only the person whom an exchange waits on can add to it",
-      exchange_rules.moves_in_turn(before, after, tx.user_id),
-    )
-    proved require kept_turns
-
-    kept_rebuttals = tx.keeps_rule(
-      "a rebuttal comes from the listener, once their summary is accepted and any draft set aside",
-      exchange_rules.rebuttals_follow_acceptance(before, after, tx.user_id),
-    )
-    proved require kept_rebuttals
-
-    kept_words = tx.keeps_rule(
-      "what's posted is in its author's name, is never removed, and is only changed by a fix",
-      exchange_rules.words_are_kept(before, after, tx.user_id),
-    )
-    proved require kept_words
-
-    kept_fixes = tx.keeps_rule(
-      "a fix only rewords a point or a summary, and only for its author, within ten minutes",
-      fix_rules.only_authors_fix(before, after, tx.user_id, tx.now),
-    )
-    proved require kept_fixes
-
-    kept_replies = tx.keeps_rule(
-      "once a post has had a reply, its words never change",
-      fix_rules.posts_with_replies_are_final(before, after),
-    )
-    proved require kept_replies
-
-    kept_wordings = tx.keeps_rule(
-      "each wording that a fix replaces is kept for good, and no other is made up",
-      fix_rules.earlier_wordings_are_kept(before, after),
-    )
-    proved require kept_wordings
-
-    kept_proposals = tx.keeps_rule(
-      "a proposal takes the place of its author's rebuttal, once both sides have been said back",
-      drafting_rules.proposals_replace_rebuttals(before, after, tx.user_id),
-    )
-    proved require kept_proposals
-
-    kept_drafting_turns = tx.keeps_rule(
-      "only the person whom a drafting waits on can add to it",
-      drafting_rules.moves_in_turn(before, after, tx.user_id),
-    )
-    proved require kept_drafting_turns
-
-    kept_drafts = tx.keeps_rule(
-      "each side signs for themselves, and a draft is never changed or removed",
-      drafting_rules.drafts_are_kept(before, after, tx.user_id),
-    )
-    proved require kept_drafts
-
-    kept_draft_names = tx.keeps_rule(
-      "a draft is saved with the names that the sides have when it's sent",
-      drafting_rules.new_drafts_have_current_names(before, after),
-    )
-    proved require kept_draft_names
-
-    kept_draft_counts = tx.keeps_rule(
-      "the sides send up to three drafts, and the moderator a fourth if they're asked",
-      drafting_rules.moderator_writes_the_fourth(before, after),
-    )
-    proved require kept_draft_counts
-
-    kept_agreements = tx.keeps_rule(
-      "a draft that both sides have signed ends its dispute",
-      drafting_rules.second_signatures_end_disputes(before, after),
-    )
-    proved require kept_agreements
+    member_rules.apply(before, after, edit tx)
+    dispute_rules.apply(before, after, edit tx)
+    exchange_rules.apply(before, after, edit tx)
+    fix_rules.apply(before, after, edit tx)
+    drafting_rules.apply(before, after, edit tx)
 
     if not tx.skips_proof {
       proved require if history.is_sound(before) { history.is_sound(after) }

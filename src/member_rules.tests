@@ -1,6 +1,11 @@
-// These tests break each rule in `State.rules` on purpose. The mutations never do, so nothing else
-// would notice if a rule were weakened or removed. The same works for a rule that you add.
-import ./rule_trials { passes_rules }
+// These tests break each rule on purpose. The mutations never do, so nothing else would notice if
+// one were weakened.
+import server/private_rows { Private }
+import ../share/posts { Act }
+import ./dispute { bees }
+import ./exchange { anns_exchange }
+import ./rule_trials { everyone, nobody, passes_rules, state_with }
+import ./state { Note }
 
 // Returns whether the rules let `user_id` make this edit to an empty State.
 fn is_allowed(user_id: Str, role: Int = 0, make_edit: fn(edit State)) -> Bool {
@@ -56,4 +61,34 @@ test "two saved names that read alike can stay or be changed, but no third can j
   renamed.names.put("bo", "Bo")
   joined.names.put("cy", "ann lee")
   expect passes_rules(before, renamed, "bo") and not passes_rules(before, joined, "cy")
+}
+
+// ## Marks
+
+fn after_acts(acts: [Act]) -> State { state_with(bees(), [anns_exchange(acts)]) }
+
+fn with_mark(unmarked: State, number: Int, marker_id: Str) -> State {
+  var marked = copy unmarked
+  marked.marks.put(("bees", number, marker_id), Moment.epoch())
+  marked
+}
+
+fn who_may_mark(before: State, number: Int) -> List<Text> {
+  everyone.filter(user_id => passes_rules(before, with_mark(before, number, user_id), user_id))
+}
+
+test "a reader gives and takes back only their own marks" {
+  unmarked = after_acts([:summarized("So"), :accepted])
+  marked = with_mark(unmarked, 1, "reader")
+  expect everyone.filter(user_id => passes_rules(unmarked, marked, user_id)) == ["reader"]
+  expect everyone.filter(user_id => passes_rules(marked, unmarked, user_id)) == ["reader"]
+}
+
+test "only a reader marks a summary, and only one that's accepted" {
+  accepted = after_acts([:summarized("So"), :accepted])
+
+  // To this rule, a reader is anyone who has no part in the dispute.
+  expect who_may_mark(accepted, 1) == ["reader", nobody]
+  expect who_may_mark(accepted, 2).is_empty()
+  expect who_may_mark(after_acts([:summarized("So")]), 1).is_empty()
 }
