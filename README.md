@@ -89,7 +89,7 @@ Everything else. That includes moves made at once, lost replies and restarts, wh
 - src/history.stet, src/move_spec.stet, src/drafting_spec.stet, src/fix_spec.stet, src/transcript_spec.stet and src/privacy.stet say what's proved of the saved history, a move, a fix, what a reader is sent, and notes.
 - src/access.stet says who may see and do what, and src/routes.stet lists the files that the page calls.
 - src/people.stet disables and enables accounts, and keeps the copy of who is disabled that the queries read.
-- site/src/judging.stet stops a verdict on a summary that has changed.
+- site/src/presses.stet says which press is stopped by which change.
 - site/src/app.stet lists the screens, and share/ has what both the page and the server use.
 
 The page uses Stet's look, tabs, dialog, toasts, combobox, relative times, avatars, icons, data_table and diff_view. Disputes are listed as cards and not in a data_table, since each is read as a question with two sides, and has no columns to compare. The staff's list of accounts is the starter's. The ways to end a dispute aren't in a menu, so that "I'm persuaded" is in plain sight. A draft's lines aren't in a sortable, since they keep the order that they're written in, and each is a field in which a finger has to select text. A fix is typed in its post's place and not in a dialog, which a phone's keyboard would crowd. Earlier wordings are shown whole and not in a diff_view, so that each can be read as it was posted.

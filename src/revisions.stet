@@ -8,7 +8,7 @@ import ./reminders
 import ./state { State }
 
 // A dispute as someone saw it. A move, an ending or a handover brings this back, and is refused if
-// anything has changed since, including by a fix.
+// anything has changed since, including by a fix. site/src/presses.stet says which one each brings.
 pub data Version { dispute_id: Text, revision: Int }
 
 pub fn check_up_to_date(seen: Seen<Version>, dispute: Dispute) {

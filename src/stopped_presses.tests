@@ -1,5 +1,5 @@
-// Which presses a change to the dispute stops. stopped_verdicts.tests has more on verdicts, and
-// endings.tests has the endings.
+// Which presses a change to the dispute stops, as site/src/presses.stet lays out. There are more
+// verdicts in stopped_verdicts.tests, and the endings are in endings.tests.
 import test_tabs { css }
 import server/scenarios
 import ../share/posts { Act }

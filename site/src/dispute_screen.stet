@@ -12,6 +12,7 @@ import ./exchange_card { ExchangeCard }
 import ./layout { MemberLayout }
 import ./moderator_panel { ModeratorPanel }
 import ./notes_form { NotesForm }
+import ./presses
 import ./status { StatusLine }
 import ./summaries { Summaries }
 import ./turn_panel { TurnPanel }
@@ -38,7 +39,10 @@ view DisputeScreen(
         <NotesForm dispute_id={id} saved={@my_notes}/>
         <ModeratorPanel dispute={@dispute}/>
         if not @dispute.allowed_outcomes.is_empty() {
-          <EndingButtons version={@dispute.version} outcomes={@dispute.allowed_outcomes}/>
+          <EndingButtons
+            seen={presses.ending(@dispute.version)}
+            outcomes={@dispute.allowed_outcomes}
+          />
         }
       </aside>
     </div>

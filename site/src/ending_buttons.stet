@@ -1,14 +1,13 @@
 // The ways in which this person may end a dispute. Each asks first, since none can be undone.
-import calls
+import calls { Seen }
 import widgets/dialog
 import ../../src/dispute { Outcome }
 import ../../src/endings
 import ../../src/revisions { Version }
 
-pub view EndingButtons(version: Version, outcomes: [Outcome]) {
+pub view EndingButtons(seen: Seen<Version>, outcomes: [Outcome]) {
+  // A handler keeps the `seen` that it began with, so this sends the one from before the question.
   fn end(outcome: Outcome) {
-    // allow(unchecked-edit): the question is their chance to look, so only a later change counts
-    seen = calls.Seen.of(version)
     is_sure = await dialog.confirm(
       "End this dispute?",
       detail: "{consequence(outcome)} It stays readable, but can't be reopened.",

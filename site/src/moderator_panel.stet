@@ -1,12 +1,12 @@
 // Who moderates a dispute, who did before them, and the way to hand it over.
 import avatar { Avatar }
-import calls
 import widgets/dialog
 import widgets/relative_time { RelativeTime }
 import ../../src/group
 import ../../src/moderators
 import ../../src/transcript { Transcript }
 import ./person_picker { PersonPicker }
+import ./presses
 
 pub view ModeratorPanel(dispute: Transcript) {
   var is_choosing = false
@@ -41,7 +41,7 @@ pub view ModeratorPanel(dispute: Transcript) {
 
 view HandoverDialog(dispute: Transcript, on.close) {
   live candidates = Server.group.candidates()
-  live decision = calls.deciding_on(dispute.version)
+  live handover = presses.handing_over(dispute.version)
   live overview = dispute.overview
   live involved = [@overview.opener.name, @overview.opponent.name, @overview.moderator]
   live outsiders = (@candidates else []).filter(person => not @involved.has(person.name))
@@ -49,7 +49,7 @@ view HandoverDialog(dispute: Transcript, on.close) {
   <dialog.Dialog aria-label="Choose a new moderator" on.close={on.close()}>
     <form
       on.submit={
-        await Server.moderators.hand_over(@decision.seen, form)
+        await Server.moderators.hand_over(@handover.seen, form)
         on.close()
       }
     >

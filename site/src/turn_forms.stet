@@ -10,8 +10,8 @@ import ../../src/moves
 import ../../src/notes
 import ../../src/revisions { Version }
 import ../../src/transcript { ShownExchange }
-import ./judging { judging }
 import ./layout { Field }
+import ./presses { judging }
 import ./writing_box { WritingBox }
 
 pub view SideForm(seen: Seen<Version>, opener: Str, moderator: Str) {
@@ -92,18 +92,14 @@ pub view SummaryForm(seen: Seen<Version>, exchange: ShownExchange) {
   </form>
 }
 
-pub view CheckForm(version: Version, exchange: ShownExchange) {
-  live judge = judging(version, exchange)
+pub view CheckForm(judge: judging, exchange: ShownExchange) {
   var is_returning = false
   var typed = ""
 
   <p>"Is this what you meant? Accepting it lets {exchange.listener} answer."</p>
   <SummaryInQuestion exchange={exchange}/>
   if @is_returning {
-    <form
-      key={exchange.steps.size}
-      on.submit={await Server.moves.send_back(@judge.seen, form) catch e { fail @judge.warn(e) }}
-    >
+    <form key={exchange.steps.size} on.submit={await judge.send_back(form)}>
       <WritingBox
         label="Your correction"
         name="correction"
@@ -125,10 +121,7 @@ pub view CheckForm(version: Version, exchange: ShownExchange) {
     </form>
   } else {
     <div class="row">
-      <button
-        class="primary"
-        on.click={await Server.moves.accept(@judge.seen) catch e { fail @judge.warn(e) }}
-      >
+      <button class="primary" on.click={await judge.accept()}>
         <Icon name={icons.check}/>"Yes, that's my point"
       </button>
       <button on.click={@is_returning = true}><Icon name={icons.undo_2}/>"Not quite"</button>
@@ -136,18 +129,14 @@ pub view CheckForm(version: Version, exchange: ShownExchange) {
   }
 }
 
-pub view RulingForm(version: Version, exchange: ShownExchange) {
-  live judge = judging(version, exchange)
+pub view RulingForm(judge: judging, exchange: ShownExchange) {
   var typed = ""
 
   <p>
     "{exchange.speaker} has returned three summaries, so the choice is yours. Is this one fair to their point? You aren't ruling on who is right."
   </p>
   <SummaryInQuestion exchange={exchange}/>
-  <form
-    key={exchange.steps.size}
-    on.submit={await Server.moves.rule(@judge.seen, form) catch e { fail @judge.warn(e) }}
-  >
+  <form key={exchange.steps.size} on.submit={await judge.rule(form)}>
     <WritingBox
       label="Your reason"
       name="reason"

@@ -1,10 +1,10 @@
 // What comes next in a dispute: the reader's own turn, or whose it is.
-import calls
 import icons { Icon }
-import ../../share/posts { point_place }
 import ../../share/turns { Task }
-import ../../src/transcript { Transcript }
+import ../../src/revisions { Version }
+import ../../src/transcript { ShownExchange, Transcript }
 import ./drafting_forms { AnswerForm, ModeratorsDraftForm, RebuttalOrProposal, next_draft }
+import ./presses
 import ./status { status_text }
 import ./turn_forms { CheckForm, PointForm, RulingForm, SideForm, SummaryForm }
 
@@ -40,12 +40,9 @@ table way_out(task: Task) -> Str {
 }
 
 view MyTurn(dispute: Transcript, task: Task) {
-  live decision = calls.deciding_on(dispute.version)
-  live seen = @decision.seen
+  live turn = presses.taking_turn(dispute, task)
+  live seen = @turn.seen
   live overview = dispute.overview
-
-  // allow(unchecked-edit): a summary decides nothing, so a fix to its point needn't stop it
-  live as_shown = calls.Seen.of(dispute.version)
 
   match (task, copy dispute.exchanges.last()) {
     (:take_side, _) => <SideForm
@@ -58,12 +55,12 @@ view MyTurn(dispute: Transcript, task: Task) {
       number={1}
       listener={@overview.opponent.name}
     />
-    (:summarize, some(latest)) => <SummaryForm
-      seen={if latest.fixed_places.has(point_place) { @as_shown } else { @seen }}
+    (:summarize, some(latest)) => <SummaryForm seen={@seen} exchange={latest}/>
+    (:check | :rule, some(latest)) => <MyVerdict
+      shown={dispute.version}
+      task={task}
       exchange={latest}
     />
-    (:check, some(latest)) => <CheckForm version={dispute.version} exchange={latest}/>
-    (:rule, some(latest)) => <RulingForm version={dispute.version} exchange={latest}/>
     (:rebut, some(latest)) => <RebuttalOrProposal
       seen={@seen}
       dispute={@overview}
@@ -82,5 +79,16 @@ view MyTurn(dispute: Transcript, task: Task) {
       dispute={@overview}
       exchange={latest}
     />
+  }
+}
+
+// This is a view of its own, so that the judging begins when the verdict is first asked for.
+view MyVerdict(shown: Version, task: Task, exchange: ShownExchange) {
+  live judge = presses.judging(shown, exchange)
+
+  if task is :check {
+    <CheckForm judge={@judge} exchange={exchange}/>
+  } else {
+    <RulingForm judge={@judge} exchange={exchange}/>
   }
 }
