@@ -36,9 +36,9 @@ An *exchange* is one point and the tries at summarizing it. Its *speaker* made t
 - No turn has a deadline. Someone whose turn has waited for ten minutes gets one email about it, unless they've turned that off.
 
 ### Fixing
-- A post can be fixed any number of times in the ten minutes after it was first posted. A change of one space is enough. The post keeps its place and its time, and the fix counts neither as a return nor among the listeners' figures.
+- A post can be fixed any number of times in the ten minutes after it was first posted. A change of one space is enough. The post keeps its place and its time, and the fix counts neither as a return nor among the listeners' figures. It sends no email, and doesn't move its dispute in the lists.
 - The button goes once a post can't be fixed. A form that's still open is told the first of these that applies: that ten minutes have passed, that the dispute has ended, that the summary was accepted, or "You can't fix a post once it has had a reply."
-- "Everything said" marks a fixed post "Fixed", and any member can open its earlier wordings there, oldest first. The accepted summaries and the record have just the latest wording.
+- "Everything said" marks a fixed post "Fixed", and any member can open its earlier wordings there, oldest first. The accepted summaries and the record have just the latest wording. What others are typing stays in their forms.
 
 ### Presses that are stopped
 A stopped press saves nothing, says that the dispute has changed, and keeps what was typed. The next one goes through.
@@ -48,7 +48,7 @@ A stopped press saves nothing, says that the dispute has changed, and keeps what
 - A fix is only stopped by another fix to the same post, and its author is then shown the other wording.
 
 ### Ending
-- Either side can withdraw at any time, even just after a rebuttal or ahead of a ruling. No ending carries a message, since that would be an answer which nobody has to summarize.
+- An opponent can only decline before taking a side. Either side can withdraw at any time, even just after a rebuttal or ahead of a ruling. No ending carries a message, since that would be an answer which nobody has to summarize.
 - If a dispute has ended on a point that has no accepted summary, a line under that point says that it ended before any summary was written, or while waiting for a ruling, or else before one was accepted. The accepted summaries say whose point is missing, with none of its words or its summaries'.
 - An ended dispute with no accepted summary says "No summary was accepted.", on its screen and in its record.
 - The record has the question, the sides and their positions, the last moderator, the ending and its date, any agreement, the accepted summaries, and any sentence about a missing last point. The date is the day in the reader's time zone. In the copy, whatever follows a line break in someone's words is indented, so that it can't pass for a part of the record.
