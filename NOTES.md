@@ -43,7 +43,7 @@ An *exchange* is one point and the tries at summarizing it. Its *speaker* made t
 ### Presses that are stopped
 A stopped press saves nothing, says that the dispute has changed, and keeps what was typed. The next one goes through.
 - A verdict is stopped by any change since that tab first asked for it, whatever else the tab is doing, and even after a reload or a visit to another screen. Each tab stops it once.
-- Any other turn is stopped by a change that arrives during that turn, and a handover by one that arrives while its dialog is open. But a summary of a point that has been fixed is only stopped on a screen that's behind.
+- Any other turn is stopped by a change that arrives during that turn, and a handover by one that arrives while its dialog is open, unless it comes during a save of the person's own. But a summary of a point that has been fixed is only stopped on a screen that's behind.
 - An ending other than an agreement is only stopped on a screen that's behind, or by a change while "End this dispute?" is open.
 - A fix is only stopped by another fix to the same post, and its author is then shown the other wording.
 

@@ -50,7 +50,7 @@ Members can also fix a typo for ten minutes, keep private notes, mark a summary 
 - Only an accepted summary is marked as helpful, and never by a side or the moderator. Nobody changes another's notes, marks or choice about mail, and only staff set another's name.
 
 **What's allowed goes through,** and is saved as it was sent.
-- A move goes through just when it's the awaited one, from the awaited person, with the current revision and a valid text. The turn then passes to the right person. That includes each step toward an agreement, and setting drafts aside gives the rebuttal back to the side who had it.
+- A move goes through just when it's the awaited one, from the awaited person, with the current revision and a valid text. The turn then passes to the right person. The same goes for each step toward an agreement that its rules allow, and setting drafts aside gives the rebuttal back to the side who had it.
 - An ending goes through just when the person may choose it and has the current revision.
 - A fix goes through just when its author may make it, and it's a valid change to the latest wording. It changes nobody's turn, and doesn't move an email that's due.
 - A reader can mark an accepted summary, and anyone can take their mark back.

@@ -9,6 +9,7 @@
 // | A handover     | its dialog opened                                               |
 // | An ending      | "End this dispute?" was asked                                   |
 //
+// The middle two use `calls.deciding_on`, which misses a change during the person's own save.
 // A fix isn't a turn, and brings no revision. Only another fix to the same post stops it.
 import calls { CallError, Seen }
 import ../../share/posts { point_place }
@@ -25,9 +26,8 @@ type Verdict = accept | send_back(Correction) | rule(Ruling, Reason)
 const has_changed =
   "That wasn't saved, because this has changed since you opened it. Please check it and try again."
 
-// A verdict must never land on words that took the place of those that were being judged.
-// `calls.deciding_on` won't do for that, since it takes whatever arrives during a save, such as of
-// the judge's notes, for their own change.
+// A verdict must never land on words that took the place of those that were being judged, even if
+// the judge was saving their notes just then. So this holds its own revision.
 pub helper judging(shown: Version, exchange: ShownExchange) {
   live turn: Text = "verdict {shown.dispute_id} {exchange.number}.{exchange.steps.size}"
 
